@@ -1,0 +1,25 @@
+# Notes
+
+## Open questions for the owner
+1. **Does a job in a later shift already rely on its valves?** I took the safer reading, which is
+   yes. A valve that's needed in shifts 1 and 3 stays closed through shift 2, and what that stops is
+   shown and flagged. So a plan can't take out pump A, then B, then A again without a flag. A job
+   that isn't in a package relies on nothing.
+2. **Is one closed valve enough?** The spec says so, so there's no double block and bleed, and no
+   spades. Every valve is taken to hold, and to be open before the shutdown. There are no normally
+   closed valves.
+3. **What stops a pump?** I count losing its supply or its way out, as well as being cut off or
+   worked on. A pump that's stopped in that way may still be under pressure.
+4. **What is a pressure source?** Each `source`, and each `outlet` too, since a pipeline or a flare
+   header can push back. A pump isn't one, so stopping it is left to the safety review.
+
+## Rules that must always hold
+1. A package is shown as isolated only if every path from a pressure source to any of its jobs
+   crosses a closed valve, whichever way the pipes normally flow.
+2. A valve that someone is working on never counts as closed.
+3. No valve is listed for reopening while an unfinished job relies on it.
+4. Packages that together stop both a duty pump and its standby are flagged.
+5. A crew that follows the lists has each of a package's valves closed in every shift of that
+   package.
+6. Rearranging the outline never loses or duplicates a job, and a save never overwrites someone
+   else's changes.
