@@ -1,0 +1,118 @@
+// The plant: its items, the pipes between them, and which pumps stand by for which.
+//
+// A valve is an item like any other, so a job can be on one, and a pipe is just a pair of items.
+
+// An item's position in `Network.items`.
+pub type Id = Size
+
+// An outlet has pressure because a pipeline or a flare header can push back. A drain is open to
+// the air.
+pub table Kind | has_pressure: Bool | is_exit: Bool | is_equipment: Bool {
+  source       | true               | false         | false
+  outlet       | true               | true          | false
+  drain        | false              | true          | false
+  valve        | false              | false         | false
+  junction     | false              | false         | false
+  equipment    | false              | false         | true
+  pump         | false              | false         | true
+}
+
+pub data Item { tag: Text, kind: Kind, description: Text = "" }
+pub data PumpPair { duty: Id, standby: Id }
+
+// Product flows one way along a pipe, but pressure goes either way.
+pub type Direction = downstream | upstream | either_way
+
+pub type Network {
+  pub readonly items: List<Item> = [],
+  // Each is written in the direction of flow.
+  pub readonly pipes: List<(Id, Id)> = [],
+  pub readonly pump_pairs: List<PumpPair> = [],
+  ids: Map<Text, Id> = Map(),
+  links: Map<(Id, Direction), List<Id>> = Map(),
+}
+  claim every from: Id, to: Id, direction: Direction {
+    is_linked(@links, from, to, direction) == is_piped(@pipes, from, to, direction)
+  }
+  claim every tag, id in @ids { id < @items.size and @items[id].tag == tag }
+
+pub spec fn is_piped(pipes: [(Id, Id)], from: Id, to: Id, direction: Direction) -> Bool {
+  match direction {
+    :downstream => pipes.has((from, to))
+    :upstream => pipes.has((to, from))
+    :either_way => pipes.has((from, to)) or pipes.has((to, from))
+  }
+}
+
+spec fn is_linked(
+  links: Map<(Id, Direction), List<Id>>,
+  from: Id,
+  to: Id,
+  direction: Direction,
+) -> Bool {
+  links.get((from, direction)) is some(ids) and ids.has(to)
+}
+
+pub fn Network.new() -> Network { Network {} }
+
+// Returns false, and adds nothing, if the tag is taken.
+pub fn Network.add(edit self, take item: Item) -> Bool {
+  if @ids.has(item.tag) { return false }
+  @ids[item.tag] = @items.size
+  @items.push(item)
+  true
+}
+
+pub fn Network.connect(edit self, from: Id, to: Id) {
+  @pipes.push((from, to))
+  link(edit @links, from, to, :downstream)
+  link(edit @links, to, from, :upstream)
+  link(edit @links, from, to, :either_way)
+  link(edit @links, to, from, :either_way)
+}
+
+fn link(edit links: Map<(Id, Direction), List<Id>>, from: Id, to: Id, direction: Direction) {
+  claim every a: Id, b: Id, way: Direction {
+    is_linked(links, a, b, way)
+      == (is_linked(old links, a, b, way) or (a == from and b == to and way == direction))
+  }
+
+  edit ids = links.get_or_insert((from, direction), [])
+  if not ids.has(to) { ids.push(to) }
+}
+
+pub fn Network.add_pump_pair(edit self, pair: PumpPair) {
+  if not @pump_pairs.has(pair) { @pump_pairs.push(pair) }
+}
+
+pub fn Network.find(self, tag: Str) -> Id? {
+  claim if result is some(id) { id < @items.size and @items[id].tag == tag }
+
+  @ids.get(tag)
+}
+
+// The items that are one pipe away, each once.
+pub fn Network.neighbors(self, id: Id, direction: Direction) -> [Id] {
+  claim every other: Id { result.has(other) == is_piped(@pipes, id, other, direction) }
+
+  @links.get((id, direction)) else []
+}
+
+pub fn Network.is_valve(self, id: Id) -> Bool { id < @items.size and @items[id].kind == :valve }
+
+pub fn Network.has_pressure(self, id: Id) -> Bool {
+  id < @items.size and @items[id].kind.has_pressure
+}
+
+pub fn Network.ids_where(self, is_wanted: fn(Kind) -> Bool) -> List<Id> {
+  claim every id: Id {
+    result.has(id) == (id < @items.size and is_wanted(@items[id].kind))
+  }
+
+  var ids = List<Id>()
+  for id, item in @items {
+    if is_wanted(item.kind) { ids.push(id) }
+  }
+
+  ids
+}

@@ -1,0 +1,90 @@
+// Reads a network from text. README.md describes the format.
+import system
+import ./network { Id, Item, Kind, Network, PumpPair }
+
+pub data Mistake { line_number: Int, reason: Text }
+
+Mistake is Shown {
+  fn text(self) -> LogLine { "line {@line_number}: {system.unquoted_line(@reason)}" }
+}
+
+type Line { number: Int, words: List<Str> }
+
+pub fn parse(text: Str) -> Network {
+  var network = Network.new(), declarations = List<Line>(), connections = List<Line>()
+  for index, content in text.trim_prefix("\u{feff}").lines() {
+    line = Line { number: index + 1, words: content.words().list() }
+    keyword = line.words.first() else continue
+    if keyword.starts_with("#") { continue }
+    if keyword is "flow" | "standby" { connections.push(line) } else { declarations.push(line) }
+  }
+
+  // Items come first, so that a line can name one that's declared below it.
+  for line in declarations { declare(edit network, line) }
+  for line in connections {
+    if line.words[0] == "flow" { connect(edit network, line) } else { pair(edit network, line) }
+  }
+
+  for id, line in declarations { check_item(network, id, line) }
+  network
+}
+
+fn Line.mistake(self, reason: Str) -> Mistake { Mistake { line_number: @number, reason } }
+
+fn declare(edit network: Network, line: Line) {
+  keyword = line.words[0]
+  kind = Kind.from_name(keyword) else {
+    keywords = Kind.all.map(each => each.name).join(", ")
+    fail line.mistake("expected {keywords}, flow or standby, but found {keyword}")
+  }
+
+  tag = line.words.get(1) else fail line.mistake("this {keyword} needs a tag")
+  if tag.contains(">") { fail line.mistake("a tag can't contain >") }
+  if not network.add(Item { tag, kind, description: line.words[2..].join(" ") }) {
+    fail line.mistake("{tag} is declared twice")
+  }
+}
+
+fn connect(edit network: Network, line: Line) {
+  chain = line.words[1..].join(" ")
+  tags = chain.split('>').map(tag => tag.trim())
+  if tags.size < 2 or tags.any(tag => tag.is_empty() or tag.contains(" ")) {
+    fail line.mistake("expected flow TAG > TAG > …")
+  }
+
+  ids = tags.map(tag => look_up(network, tag, line))
+  for at in 1..ids.size {
+    if ids[at - 1] == ids[at] { fail line.mistake("{tags[at]} can't flow into itself") }
+    network.connect(ids[at - 1], ids[at])
+  }
+}
+
+fn pair(edit network: Network, line: Line) {
+  [_, standby, "for", duty] = line.words else fail line.mistake("expected standby TAG for TAG")
+  if standby == duty { fail line.mistake("{duty} can't be its own standby") }
+  pumps = PumpPair {
+    duty: look_up_pump(network, duty, line),
+    standby: look_up_pump(network, standby, line),
+  }
+
+  network.add_pump_pair(pumps)
+}
+
+fn look_up(network: Network, tag: Str, line: Line) -> Id {
+  network.find(tag) else fail line.mistake("{tag} isn't declared")
+}
+
+fn look_up_pump(network: Network, tag: Str, line: Line) -> Id {
+  id = look_up(network, tag, line)
+  if network.items[id].kind != :pump { fail line.mistake("{tag} isn't a pump") }
+  id
+}
+
+// A tee that's drawn at a valve would seem to be shut off when the valve closes, though it's really
+// on one side and stays open.
+fn check_item(network: Network, id: Id, line: Line) {
+  sides = network.neighbors(id, :either_way).size
+  if network.is_valve(id) and sides != 2 {
+    fail line.mistake("valve {network.items[id].tag} has to join two items, but it joins {sides}")
+  }
+}

@@ -1,0 +1,67 @@
+const two_pumps = """
+  # A comment.
+  flow IN>V1 > A > OUT
+  source IN  Well   fluids #2
+  valve V1
+  pump A
+  pump B
+  outlet OUT
+
+  flow IN > B > OUT
+  standby B for A
+  """
+
+fn mistake_in(text: Str) -> Text {
+  _ = parse(text) catch mistake { return "{mistake.line_number}: {mistake.reason}" }
+  "no mistake"
+}
+
+test "items, pipes and pump pairs are read, in any order" {
+  network = parse(two_pumps)
+  expect network.items[0] == Item { tag: "IN", kind: :source, description: "Well fluids #2" }
+  expect network.items.map(item => item.kind) == [:source, :valve, :pump, :pump, :outlet]
+  expect network.pipes == [(0, 1), (1, 2), (2, 4), (0, 3), (3, 4)]
+  expect network.pump_pairs == [PumpPair { duty: 2, standby: 3 }]
+  expect network.find("B") == 3 and network.find("b") is none
+}
+
+test "a file from Windows reads the same" {
+  expect parse("\u{feff}" + two_pumps.replace("\n", "\r\n")).items == parse(two_pumps).items
+}
+
+test "a line that's repeated adds nothing" {
+  network = parse("{two_pumps}\nflow IN > V1 > A\nstandby B for A")
+  expect network.neighbors(1, :either_way) == [0, 2] and network.pump_pairs.size == 1
+}
+
+test "a mistake is reported with its line" {
+  (line, reason) = each(
+    ("valve", "this valve needs a tag"),
+    ("valve A", "A is declared twice"),
+    ("valve X>Y", "a tag can't contain >"),
+    ("valve V2", "valve V2 has to join two items, but it joins 0"),
+    ("flow A", "expected flow TAG > TAG > …"),
+    ("flow A >", "expected flow TAG > TAG > …"),
+    ("flow A B > OUT", "expected flow TAG > TAG > …"),
+    ("flow A > C", "C isn't declared"),
+    ("flow A > A", "A can't flow into itself"),
+    ("standby A B", "expected standby TAG for TAG"),
+    ("standby A for A", "A can't be its own standby"),
+    ("standby V1 for A", "V1 isn't a pump"),
+  )
+  expect mistake_in("{two_pumps}\n{line}") == "11: {reason}"
+}
+
+test "an unknown keyword is refused" {
+  expect mistake_in("tank T").ends_with("equipment, pump, flow or standby, but found tank")
+}
+
+test "a tee at a valve is refused" {
+  expect mistake_in("{two_pumps}\nflow V1 > B")
+    == "4: valve V1 has to join two items, but it joins 3"
+}
+
+test "no text makes the reader panic" (text: Text) {
+  _ = mistake_in(text)
+  _ = mistake_in("{two_pumps}\n{each("flow", "standby", "pump")} {text}")
+}
