@@ -1,0 +1,166 @@
+// Finds how far pressure or flow can get. Isolation and service are both worked out by this search.
+import ./network { Direction, Id, Network, is_piped }
+
+// Items that follow each other along pipes. A route may visit an item twice.
+pub spec data Route { items: List<Id> }
+
+pub spec fn Route.start(self) -> Id? { @items.first() }
+pub spec fn Route.end(self) -> Id? { @items.last() }
+
+pub spec fn Route.follows(self, network: Network, direction: Direction) -> Bool {
+  every at in 1..@items.size {
+    is_piped(network.pipes, @items[at - 1], @items[at], direction)
+  }
+}
+
+pub spec fn Route.avoids(self, blocked: Set<Id>) -> Bool {
+  every id in @items { not blocked.has(id) }
+}
+
+// Whether the route leads from one of `starts` to `end`.
+pub spec fn Route.joins(self, starts: [Id], end: Id) -> Bool {
+  @start() is some(start) and starts.has(start) and @end() == end
+}
+
+pub spec fn has_open_route(
+  network: Network,
+  direction: Direction,
+  blocked: Set<Id>,
+  starts: [Id],
+  end: Id,
+) -> Bool {
+  any route: Route {
+    route.joins(starts, end) and route.follows(network, direction) and route.avoids(blocked)
+  }
+}
+
+// The items that were reached, and the blocked ones that stopped the search, each nearest first.
+pub data Reach { items: Set<Id> = Set(), stops: Set<Id> = Set() }
+
+pub spec fn Reach.touches(self, id: Id) -> Bool { @items.has(id) or @stops.has(id) }
+
+// Whether every pipe from an item that was reached leads to another, or to a stop.
+pub spec fn Reach.is_fenced(self, network: Network, direction: Direction) -> Bool {
+  every from: Id, to: Id {
+    if @items.has(from) and is_piped(network.pipes, from, to, direction) { @touches(to) }
+  }
+}
+
+pub fn spread(network: Network, direction: Direction, blocked: Set<Id>, starts: [Id]) -> Reach {
+  claim every start in starts { result.touches(start) }
+  claim every id in result.stops { blocked.has(id) }
+  claim every id in result.items { not blocked.has(id) }
+  claim result.is_fenced(network, direction)
+  claim every id: Id {
+    result.items.has(id) == has_open_route(network, direction, blocked, starts, id)
+  }
+
+  var reach = Reach {}, queue = List<Id>(), done = 0
+  visit(edit reach, edit queue, blocked, starts)
+  prove every id in reach.items { has_open_route(network, direction, blocked, starts, id) } by {
+    route_begins(network, direction, blocked, starts, id)
+  }
+
+  while done < queue.size {
+    invariant 0 <= done <= queue.size
+    invariant every id: Id { reach.items.has(id) == queue.has(id) }
+    invariant every start in starts { reach.touches(start) }
+    invariant every id in reach.stops { blocked.has(id) }
+    invariant every id in reach.items { not blocked.has(id) }
+    invariant every at in 0..done {
+      every to: Id {
+        if is_piped(network.pipes, queue[at], to, direction) { reach.touches(to) }
+      }
+    }
+
+    invariant every id in reach.items { has_open_route(network, direction, blocked, starts, id) }
+
+    from = queue[done]
+    next = network.neighbors(from, direction)
+    prove every to in next {
+      blocked.has(to) or has_open_route(network, direction, blocked, starts, to)
+    } by {
+      route_grows(network, direction, blocked, starts, from, to)
+    }
+
+    visit(edit reach, edit queue, blocked, next)
+    done += 1
+  }
+
+  prove every id: Id, route: Route {
+    if route.joins(starts, id) and route.follows(network, direction) and route.avoids(blocked) {
+      reach.items.has(id)
+    }
+  } by {
+    route_stays_inside(network, direction, reach, route)
+  }
+
+  reach
+}
+
+// Records each of `ids` as reached or as a stop, and queues those that are newly reached.
+fn visit(edit reach: Reach, edit queue: List<Id>, blocked: Set<Id>, ids: [Id]) {
+  proved require every id: Id { reach.items.has(id) == queue.has(id) }
+  claim every id: Id { reach.items.has(id) == queue.has(id) }
+  claim (old queue).is_prefix_of(queue)
+  claim every id: Id {
+    reach.items.has(id) == ((old reach).items.has(id) or (ids.has(id) and not blocked.has(id)))
+  }
+
+  claim every id: Id {
+    reach.stops.has(id) == ((old reach).stops.has(id) or (ids.has(id) and blocked.has(id)))
+  }
+
+  for id in ids {
+    if blocked.has(id) { reach.stops.add(id) } else if reach.items.add(id) { queue.push(id) }
+  }
+}
+
+proof fn route_begins(
+  network: Network,
+  direction: Direction,
+  blocked: Set<Id>,
+  starts: [Id],
+  id: Id,
+) {
+  require starts.has(id), not blocked.has(id)
+  claim has_open_route(network, direction, blocked, starts, id)
+
+  route = Route { items: [id] }
+  prove route.joins(starts, id) and route.follows(network, direction) and route.avoids(blocked)
+}
+
+proof fn route_grows(
+  network: Network,
+  direction: Direction,
+  blocked: Set<Id>,
+  starts: [Id],
+  from: Id,
+  to: Id,
+) {
+  require has_open_route(network, direction, blocked, starts, from)
+  require is_piped(network.pipes, from, to, direction)
+  claim blocked.has(to) or has_open_route(network, direction, blocked, starts, to)
+
+  prove every route: Route {
+    if route.joins(starts, from) and route.follows(network, direction) and route.avoids(blocked) {
+      blocked.has(to) or has_open_route(network, direction, blocked, starts, to)
+    }
+  } by {
+    longer = Route { items: route.items + [to] }
+    prove longer.joins(starts, to) and longer.follows(network, direction)
+    prove blocked.has(to) or longer.avoids(blocked)
+  }
+}
+
+// A route can't leave a region except by its fence.
+pub proof fn route_stays_inside(
+  network: Network,
+  direction: Direction,
+  reach: Reach,
+  route: Route,
+) {
+  require reach.is_fenced(network, direction), route.follows(network, direction)
+  require route.avoids(reach.stops), route.start() is some(start) and reach.touches(start)
+  claim every at in 0..route.items.size { reach.items.has(route.items[at]) }
+}
