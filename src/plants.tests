@@ -1,0 +1,70 @@
+// Networks for tests: the example platform, and small generated ones.
+import ./network { Id, Item, Kind, Network, PumpPair }
+import ./network_file
+
+pub const platform_text: [u8] = embed "../examples/platform.txt"
+
+pub fn platform() -> Network { network_file.parse(platform_text.utf8_lossy()) }
+
+pub fn ids_of(network: Network, tags: Str) -> List<Id> {
+  tags.words().map(tag => network.find(tag) else panic("there's no {tag}"))
+}
+
+pub fn tags_of(network: Network, ids: [Id]) -> Text {
+  ids.map(id => network.items[id].tag).join(" ")
+}
+
+// Generated plants have a source, an outlet and a pair of pumps, and six more items that are
+// mostly valves. Any item may be piped to any other.
+pub type Spot = Int where 0 <= it < 10
+
+pub data Sketch { others: [Kind?; 6], pipes: List<(Spot, Spot)>, has_trains: Bool }
+
+pub fn Sketch.network(self) -> Network {
+  var network = Network.new(), kinds: List<Kind> = [:source, :outlet, :pump, :pump]
+  for other in @others { kinds.push(other else :valve) }
+  for id, kind in kinds { _ = network.add(Item { tag: "T{id}", kind }) }
+  network.add_pump_pair(PumpPair { duty: 2, standby: 3 })
+
+  if @has_trains {
+    for (from, to) in [
+      (0, 8),
+      (8, 4),
+      (4, 2),
+      (2, 5),
+      (5, 9),
+      (8, 6),
+      (6, 3),
+      (3, 7),
+      (7, 9),
+      (9, 1),
+    ] {
+      network.connect(from, to)
+    }
+  }
+
+  // With many more pipes, everything would be joined to everything.
+  for (from, to) in @pipes.first_items(if @has_trains { 2 } else { 14 }) {
+    network.connect(from, to)
+  }
+
+  network
+}
+
+// A slow search, which reads only the list of pipes.
+pub fn is_joined(network: Network, from: Id, to: Id, blocked: [Id], follows_flow: Bool) -> Bool {
+  var found: List<Id> = if blocked.has(from) { [] } else { [from] }
+  for _ in network.items {
+    for (a, b) in network.pipes {
+      if found.has(a) and not blocked.has(b) { found.push_unique(b) }
+      if not follows_flow and found.has(b) and not blocked.has(a) { found.push_unique(a) }
+    }
+  }
+
+  found.has(to)
+}
+
+pub fn is_pressurized(network: Network, id: Id, closed: [Id]) -> Bool {
+  sources = network.ids_where(kind => kind is :source | :outlet)
+  sources.any(source => is_joined(network, source, id, closed, follows_flow: false))
+}
