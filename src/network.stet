@@ -104,6 +104,10 @@ pub fn Network.has_pressure(self, id: Id) -> Bool {
   id < @items.size and @items[id].kind.has_pressure
 }
 
+pub fn Network.sources(self) -> List<Id> { @ids_where(kind => kind == :source) }
+pub fn Network.exits(self) -> List<Id> { @ids_where(kind => kind.is_exit) }
+pub fn Network.pressure_sources(self) -> List<Id> { @ids_where(kind => kind.has_pressure) }
+
 pub fn Network.ids_where(self, is_wanted: fn(Kind) -> Bool) -> List<Id> {
   claim every id: Id {
     result.has(id) == (id < @items.size and is_wanted(@items[id].kind))

@@ -1,6 +1,8 @@
 // Reads a network from text. README.md describes the format.
 import system
 import ./network { Id, Item, Kind, Network, PumpPair }
+import ./reach
+import ./service
 
 pub data Mistake { line_number: Int, reason: Text }
 
@@ -25,7 +27,8 @@ pub fn parse(text: Str) -> Network {
     if line.words[0] == "flow" { connect(edit network, line) } else { pair(edit network, line) }
   }
 
-  for id, line in declarations { check_item(network, id, line) }
+  check_valves(network, declarations)
+  check_for_missing_pipes(network, declarations)
   network
 }
 
@@ -82,9 +85,28 @@ fn look_up_pump(network: Network, tag: Str, line: Line) -> Id {
 
 // A tee that's drawn at a valve would seem to be shut off when the valve closes, though it's really
 // on one side and stays open.
-fn check_item(network: Network, id: Id, line: Line) {
-  sides = network.neighbors(id, :either_way).size
-  if network.is_valve(id) and sides != 2 {
-    fail line.mistake("valve {network.items[id].tag} has to join two items, but it joins {sides}")
+fn check_valves(network: Network, declarations: [Line]) {
+  for id, line in declarations {
+    sides = network.neighbors(id, :either_way).size
+    if network.is_valve(id) and sides != 2 {
+      fail line.mistake("valve {network.items[id].tag} has to join two items, but it joins {sides}")
+    }
+  }
+}
+
+// An item whose pipes were left out would seem to be isolated already.
+fn check_for_missing_pipes(network: Network, declarations: [Line]) {
+  pressurized = reach.spread(network, :either_way, Set(), network.pressure_sources()).items
+  normal = service.flow(network, Set())
+  for id, line in declarations {
+    item = network.items[id]
+    if network.neighbors(id, :either_way).is_empty() {
+      fail line.mistake("{item.tag} has no pipes")
+    }
+
+    if not pressurized.has(id) { fail line.mistake("nothing joins {item.tag} to a source") }
+    if item.kind == :pump and not normal.runs(id) {
+      fail line.mistake("nothing flows from a source through {item.tag} to an outlet or a drain")
+    }
   }
 }

@@ -40,6 +40,9 @@ test "a mistake is reported with its line" {
     ("valve A", "A is declared twice"),
     ("valve X>Y", "a tag can't contain >"),
     ("valve V2", "valve V2 has to join two items, but it joins 0"),
+    ("source S", "S has no pipes"),
+    ("equipment E\ndrain D\nflow E > D", "nothing joins E to a source"),
+    ("pump C\nflow IN > C", "nothing flows from a source through C to an outlet or a drain"),
     ("flow A", "expected flow TAG > TAG > …"),
     ("flow A >", "expected flow TAG > TAG > …"),
     ("flow A B > OUT", "expected flow TAG > TAG > …"),

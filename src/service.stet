@@ -1,0 +1,69 @@
+// Works out what stops when some items are closed or being worked on.
+import ./network { Id, Network, PumpPair }
+import ./reach { has_open_route, spread }
+
+// `blocked` holds the closed valves and the items that are being worked on.
+pub data Flow { blocked: Set<Id>, supplied: Set<Id>, drained: Set<Id> }
+
+// Whether product can get from a source to the item, and on from there to an outlet or a drain.
+pub spec fn can_run(network: Network, blocked: Set<Id>, id: Id) -> Bool {
+  has_open_route(network, :downstream, blocked, network.sources(), id)
+    and has_open_route(network, :upstream, blocked, network.exits(), id)
+}
+
+pub fn flow(network: Network, blocked: Set<Id>) -> Flow {
+  claim identical(result.blocked, blocked)
+  claim every id: Id { result.runs(id) == can_run(network, blocked, id) }
+
+  Flow {
+    blocked,
+    supplied: spread(network, :downstream, blocked, network.sources()).items,
+    drained: spread(network, :upstream, blocked, network.exits()).items,
+  }
+}
+
+pub fn Flow.runs(self, id: Id) -> Bool { @supplied.has(id) and @drained.has(id) }
+
+pub fn Flow.stops_both(self, pair: PumpPair) -> Bool {
+  not @runs(pair.duty) and not @runs(pair.standby)
+}
+
+// The blocked items that are nearest to a stopped one, on whichever side it has lost.
+pub fn Flow.causes(self, network: Network, id: Id) -> Set<Id> {
+  var causes = Set<Id>()
+  if not @supplied.has(id) {
+    causes.add_all(spread(network, :upstream, @blocked, [id]).stops)
+  }
+
+  if not @drained.has(id) {
+    causes.add_all(spread(network, :downstream, @blocked, [id]).stops)
+  }
+
+  causes
+}
+
+// The equipment that's out of service apart from what's being worked on, in the network's order.
+pub data Outage {
+  // No open path leads to these from a pressure source.
+  cut_off: List<Id> = [],
+  // These have lost their supply or their way out, but pressure can still reach them.
+  stopped: List<Id> = [],
+}
+
+pub fn outage(network: Network, closed: Set<Id>, worked_on: Set<Id>) -> Outage {
+  normal = flow(network, Set())
+  now = flow(network, closed.union(worked_on))
+  pressurized = spread(network, :either_way, closed, network.pressure_sources()).items
+
+  var lost = Outage {}
+  for id in network.ids_where(kind => kind.is_equipment) {
+    if worked_on.has(id) { continue }
+    if not pressurized.has(id) {
+      lost.cut_off.push(id)
+    } else if normal.runs(id) and not now.runs(id) {
+      lost.stopped.push(id)
+    }
+  }
+
+  lost
+}
