@@ -1,6 +1,7 @@
-// Networks for tests: the example platform, and small generated ones.
+// Networks and plans for tests: the example platform, and small generated ones.
 import ./network { Id, Item, Kind, Network, PumpPair }
 import ./network_file
+import ./plan { Job, Plan, Slot }
 
 pub const platform_text: [u8] = embed "../examples/platform.txt"
 
@@ -67,4 +68,24 @@ pub fn is_joined(network: Network, from: Id, to: Id, blocked: [Id], follows_flow
 pub fn is_pressurized(network: Network, id: Id, closed: [Id]) -> Bool {
   sources = network.ids_where(kind => kind is :source | :outlet)
   sources.any(source => is_joined(network, source, id, closed, follows_flow: false))
+}
+
+// Builds a plan from text such as "0-1 P-120A F-120A*; 2 V-100", which gives each package's shifts
+// and then its jobs' tags. A star marks a job that's finished.
+pub fn plan_of(outline: Str) -> Plan {
+  var plan = Plan.new()
+  for part in outline.split(';') {
+    words = part.words().list()
+    shifts =
+      (words.first() else continue).split('-').map(word => word.to_int() else panic("no shift"))
+    while plan.shifts.size <= shifts[0] { plan.insert_shift(plan.shifts.size) }
+    package = plan.add_package(words[1..].join("+").replace("*", ""), shifts[0])
+    plan.set_last_shift(package, shifts[shifts.size - 1])
+    for at, word in words[1..] {
+      job = Job { tag: word.trim_suffix("*"), title: "Overhaul", is_finished: word.ends_with("*") }
+      plan.insert_job(Slot { package, at }, job)
+    }
+  }
+
+  plan
 }

@@ -1,0 +1,176 @@
+// The planner's outline: shifts, the work packages in them, and the jobs in those.
+//
+// It knows nothing of valves. Shifts, packages and jobs are all counted from 0.
+import json { Json }
+
+pub data Job { tag: Text, title: Text, is_finished: Bool = false }
+
+pub data Package { name: Text, first_shift: Size, last_shift: Size, jobs: List<Job> = [] }
+
+pub fn Package.is_in(self, shift: Int) -> Bool { @first_shift <= shift <= @last_shift }
+pub fn Package.has_unfinished_job(self) -> Bool { @jobs.any(job => not job.is_finished) }
+
+// Where a job is. It's unplanned if `package` is none.
+pub data Slot { package: Size?, at: Size }
+
+pub type Plan {
+  // Each shift's label, such as "Monday night", which may be empty.
+  pub readonly shifts: List<Text> = [""],
+  // These are kept in order of their first shifts.
+  pub readonly packages: List<Package> = [],
+  pub readonly unplanned: List<Job> = [],
+}
+  claim @shifts.size > 0, "a plan needs at least one shift"
+  claim every package in @packages { package.first_shift <= package.last_shift < @shifts.size },
+    "a package's shifts have to be in order, and among the plan's, which are counted from 0"
+
+pub Plan is Json { is_saved = true }
+
+pub fn Plan.new() -> Plan { Plan {} }
+
+pub spec fn Plan.copies_of(self, job: Job) -> Int {
+  @unplanned.count_of(job) + @packages.sum(package => package.jobs.count_of(job))
+}
+
+pub spec fn has_same_jobs(a: Plan, b: Plan) -> Bool {
+  every job: Job { a.copies_of(job) == b.copies_of(job) }
+}
+
+// ## Jobs
+
+pub fn Plan.jobs_in(self, package: Size?) -> [Job] {
+  if package is some(at) { @packages[at].jobs } else { @unplanned }
+}
+
+pub fn Plan.job(self, slot: Slot) -> read Job { @jobs_in(slot.package)[slot.at] }
+
+pub fn Plan.insert_job(edit self, slot: Slot, take job: Job) {
+  claim every other: Job {
+    @copies_of(other) == (old self).copies_of(other) + if other == old job { 1 } else { 0 }
+  }
+
+  if slot.package is some(at) {
+    @packages[at].jobs.insert(slot.at, job)
+  } else {
+    @unplanned.insert(slot.at, job)
+  }
+}
+
+pub fn Plan.remove_job(edit self, slot: Slot) -> Job {
+  claim every other: Job {
+    @copies_of(other) == (old self).copies_of(other) - if other == result { 1 } else { 0 }
+  }
+
+  if slot.package is some(at) {
+    @packages[at].jobs.remove(slot.at)
+  } else {
+    @unplanned.remove(slot.at)
+  }
+}
+
+// `to` is where the job ends up.
+pub fn Plan.move_job(edit self, from: Slot, to: Slot) {
+  claim has_same_jobs(self, old self)
+
+  job = @remove_job(from)
+  @insert_job(to, job)
+}
+
+pub fn Plan.change_job(edit self, slot: Slot, change: fn(edit Job)) {
+  var job = @remove_job(slot)
+  change(edit job)
+  @insert_job(slot, job)
+}
+
+// ## Packages
+
+// Adds an empty package at the end of a shift, and returns its position.
+pub fn Plan.add_package(edit self, name: Str, shift: Size) -> Size {
+  require shift < @shifts.size
+  claim has_same_jobs(self, old self)
+
+  at = @packages.count(package => package.first_shift <= shift)
+  @packages.insert(at, Package { name, first_shift: shift, last_shift: shift })
+  at
+}
+
+// Its jobs become unplanned.
+pub fn Plan.dissolve_package(edit self, at: Size) {
+  claim has_same_jobs(self, old self)
+
+  package = @packages.remove(at)
+  @unplanned.append(package.jobs)
+}
+
+pub fn Plan.rename_package(edit self, at: Size, name: Str) { @packages[at].name = name }
+
+// Adds shifts to the plan if it needs more.
+pub fn Plan.set_last_shift(edit self, at: Size, shift: Size) {
+  require shift >= @packages[at].first_shift
+  claim has_same_jobs(self, old self)
+
+  @shifts.grow_to(shift + 1, "")
+  @packages[at].last_shift = shift
+}
+
+// Moves a package to another shift, keeping its length, and returns its new position. It goes to
+// the end of that shift that's nearer to where it was.
+pub fn Plan.start_package_in(edit self, at: Size, shift: Size) -> Size {
+  claim has_same_jobs(self, old self)
+
+  var package = @packages.remove(at)
+  is_later = shift > package.first_shift
+  to = @packages.count(
+    other => other.first_shift < shift or (other.first_shift == shift and not is_later)
+  )
+  package.last_shift = shift + (package.last_shift - package.first_shift)
+  package.first_shift = shift
+  @shifts.grow_to(package.last_shift + 1, "")
+  @packages.insert(to, package)
+  to
+}
+
+pub fn Plan.swap_packages(edit self, a: Size, b: Size) {
+  require @packages[a].first_shift == @packages[b].first_shift
+  claim has_same_jobs(self, old self)
+
+  @packages.swap(a, b)
+}
+
+// Puts the packages of a file that was edited by hand back in order.
+pub fn Plan.sort_packages(edit self) {
+  claim has_same_jobs(self, old self)
+
+  @packages.sort_by(package => package.first_shift)
+}
+
+// ## Shifts
+
+// Later packages move along, and one that spans the new shift gets longer.
+pub fn Plan.insert_shift(edit self, at: Size) {
+  claim has_same_jobs(self, old self)
+
+  @shifts.insert(at, "")
+  for edit package in @packages {
+    if package.first_shift >= at { package.first_shift += 1 }
+    if package.last_shift >= at { package.last_shift += 1 }
+  }
+}
+
+// Returns false, and changes nothing, if the shift has work in it or is the only one.
+pub fn Plan.remove_shift(edit self, at: Size) -> Bool {
+  claim has_same_jobs(self, old self)
+
+  if @shifts.size == 1 or @packages.any(package => package.is_in(at)) { return false }
+  _ = @shifts.remove(at)
+  for edit package in @packages {
+    if package.first_shift > at {
+      package.first_shift -= 1
+      package.last_shift -= 1
+    }
+  }
+
+  true
+}
+
+pub fn Plan.label_shift(edit self, at: Size, label: Str) { @shifts[at] = label }
