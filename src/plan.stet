@@ -10,6 +10,10 @@ pub data Package { name: Text, first_shift: Size, last_shift: Size, jobs: List<J
 pub fn Package.is_in(self, shift: Int) -> Bool { @first_shift <= shift <= @last_shift }
 pub fn Package.has_unfinished_job(self) -> Bool { @jobs.any(job => not job.is_finished) }
 
+pub fn Package.overlaps(self, other: Package) -> Bool {
+  @first_shift <= other.last_shift and other.first_shift <= @last_shift
+}
+
 // Where a job is. It's unplanned if `package` is none.
 pub data Slot { package: Size?, at: Size }
 

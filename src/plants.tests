@@ -89,3 +89,25 @@ pub fn plan_of(outline: Str) -> Plan {
 
   plan
 }
+
+pub type Few = Int where 0 <= it < 3
+
+pub data SketchedPackage {
+  first_shift: Few,
+  is_long: Bool,
+  spot: Spot,
+  other_spot: Spot?,
+  is_finished: Bool,
+}
+
+// A plan for a generated plant.
+pub fn sketched_plan(packages: [SketchedPackage]) -> Plan {
+  parts = packages.first_items(4).map(package => {
+    last_shift = package.first_shift + if package.is_long { 1 } else { 0 }
+    mark = if package.is_finished { "*" } else { "" }
+    other = if package.other_spot is some(spot) { "T{spot}*" } else { "" }
+    "{package.first_shift}-{last_shift} {other} T{package.spot}{mark}"
+  })
+
+  plan_of(parts.join(";"))
+}

@@ -1,0 +1,223 @@
+// Turns a plan into an isolation for each package, and lists of valves for each shift.
+//
+// A valve stays closed from the first shift that needs it to the last, so it's closed only once.
+import ./isolation { Isolation, shuts_out, surround, usable_valves }
+import ./network { Id, Network }
+import ./plan { Job, Package, Plan }
+
+// There's an isolation for each of the plan's packages, and steps for each of its shifts.
+pub data Schedule {
+  isolations: List<Isolation>,
+  shifts: List<Steps>,
+  // For each valve that can't be reopened yet, the unfinished packages that it's waiting for.
+  holds: Map<Id, List<Size>>,
+}
+
+// The lists are in the network's order.
+pub data Steps {
+  to_close: List<Id>,
+
+  // How things stand during the shift.
+  closed: Set<Id>,
+  worked_on: Set<Id>,
+
+  // At the end of the shift, a closed valve is needed later, or else is waiting for work to finish,
+  // or else is free.
+  to_carry: List<Id>,
+  to_hold: List<Id>,
+  to_reopen: List<Id>,
+}
+
+// Every job's tag has to be in the network.
+pub fn draw_up(network: Network, plan: Plan) -> Schedule {
+  claim result.isolations.size == plan.packages.size, result.shifts.size == plan.shifts.size
+
+  // A package is isolated only if every path from a pressure source crosses one of its valves.
+  claim every at, package in plan.packages { protects(network, package, result.isolations[at]) }
+
+  // Those valves are closed in each of its shifts, and nobody is working on them then.
+  claim every shift, steps in result.shifts {
+    every at, package in plan.packages {
+      if package.first_shift <= shift <= package.last_shift { steps.covers(result.isolations[at]) }
+    }
+  }
+
+  claim every steps in result.shifts { steps.is_consistent() }
+
+  // A valve counts as closed only if the crew was told to close it, or to leave it closed.
+  claim every shift, steps in result.shifts {
+    every id in steps.closed {
+      steps.to_close.has(id) or (shift > 0 and result.shifts[shift - 1].to_carry.has(id))
+    }
+  }
+
+  // No shift lists a valve for reopening while an unfinished job relies on it.
+  claim every at, package in plan.packages {
+    if any job in package.jobs { not job.is_finished } {
+      every steps in result.shifts {
+        every id in result.isolations[at].valves { not steps.to_reopen.has(id) }
+      }
+    }
+  }
+
+  isolations = isolate_each(network, plan.packages)
+  holds = find_holds(plan.packages, isolations)
+  var shifts = List<Steps>()
+  for shift in 0..plan.shifts.size {
+    carried_in = if shift > 0 { Set.of(shifts[shift - 1].to_carry) } else { Set<Id>() }
+    shifts.push(steps_for(plan.packages, isolations, holds, shift, carried_in))
+  }
+
+  Schedule { isolations, shifts, holds }
+}
+
+spec fn protects(network: Network, package: Package, isolation: Isolation) -> Bool {
+  (every id in isolation.valves { network.is_valve(id) })
+    and every job in package.jobs {
+      any site in isolation.sites {
+        site < network.items.size and network.items[site].tag == job.tag
+      }
+    }
+    and if isolation.is_complete() {
+      every site in isolation.sites { shuts_out(network, isolation.valves, site) }
+    }
+}
+
+spec fn Steps.covers(self, isolation: Isolation) -> Bool {
+  (every id in isolation.valves { @closed.has(id) })
+    and every id in isolation.sites { @worked_on.has(id) }
+}
+
+// Each closed valve is listed at the shift's end, either to stay closed or to reopen, and none is
+// being worked on.
+spec fn Steps.is_consistent(self) -> Bool {
+  every id: Id {
+    @closed.has(id) == (@to_carry.has(id) or @to_hold.has(id) or @to_reopen.has(id))
+      and not (@to_reopen.has(id) and (@to_carry.has(id) or @to_hold.has(id)))
+      and not (@closed.has(id) and @worked_on.has(id))
+  }
+}
+
+// Whether no package works on another's valves while they're in use.
+spec fn leave_valves_alone(packages: [Package], isolations: [Isolation]) -> Bool {
+  every a in 0..isolations.size, b in 0..isolations.size {
+    if packages[a].overlaps(packages[b]) {
+      every id in isolations[a].valves { not isolations[b].sites.has(id) }
+    }
+  }
+}
+
+pub fn site_of(network: Network, job: Job) -> Id {
+  claim result < network.items.size and network.items[result].tag == job.tag
+
+  network.find(job.tag) else panic("a job's tag is checked when it's added or loaded")
+}
+
+// A package keeps the same valves from start to end, so it does without any valve that's worked on
+// in one of its shifts.
+fn isolate_each(network: Network, packages: [Package]) -> List<Isolation> {
+  claim result.size == packages.size
+  claim every at, package in packages { protects(network, package, result[at]) }
+  claim leave_valves_alone(packages, result)
+
+  sites = packages.map(package => package.jobs.map(job => site_of(network, job)))
+  var isolations = List<Isolation>()
+  for at, package in packages {
+    invariant isolations.size == at
+    invariant every a in 0..at {
+      isolations[a].sites == sites[a] and protects(network, packages[a], isolations[a])
+    }
+
+    invariant every a in 0..at, b in 0..packages.size {
+      if packages[a].overlaps(packages[b]) {
+        every id in isolations[a].valves { not sites[b].has(id) }
+      }
+    }
+
+    worked_on = gather(sites, other => other == at or package.overlaps(packages[other]))
+    isolations.push(surround(network, usable_valves(network, worked_on), sites[at]))
+  }
+
+  isolations
+}
+
+// Merges the lists whose positions are wanted.
+fn gather(lists: [List<Id>], is_wanted: fn(Size) -> Bool) -> Set<Id> {
+  var ids = Set<Id>()
+  for at, list in lists {
+    invariant every id: Id {
+      ids.has(id) == any done in 0..at { is_wanted(done) and lists[done].has(id) }
+    }
+
+    if is_wanted(at) { ids.extend(list) }
+  }
+
+  ids
+}
+
+// If a package overruns and a later one works on one of its valves, that valve may be left open.
+// Only the later package's valves keep the pressure out then, so they wait for the first one too.
+fn find_holds(packages: [Package], isolations: [Isolation]) -> Map<Id, List<Size>> {
+  require isolations.size == packages.size
+  claim every at, package in packages {
+    if package.has_unfinished_job() {
+      every id in isolations[at].valves { result.has(id) }
+    }
+  }
+
+  var holds = Map<Id, List<Size>>()
+  for at, package in packages {
+    var awaited = List<Size>()
+    for site in isolations[at].sites { awaited.extend(holds.get(site) else []) }
+    if package.has_unfinished_job() { awaited.push(at) }
+    if not awaited.is_empty() { hold(edit holds, isolations[at].valves, awaited) }
+  }
+
+  holds
+}
+
+fn hold(edit holds: Map<Id, List<Size>>, valves: [Id], awaited: [Size]) {
+  claim every id: Id { holds.has(id) == ((old holds).has(id) or valves.has(id)) }
+
+  for id in valves {
+    edit packages = holds.get_or_insert(id, [])
+    for package in awaited { packages.push_unique(package) }
+  }
+}
+
+fn steps_for(
+  packages: [Package],
+  isolations: [Isolation],
+  holds: Map<Id, List<Size>>,
+  shift: Size,
+  carried_in: Set<Id>,
+) -> Steps {
+  require isolations.size == packages.size
+  proved require leave_valves_alone(packages, isolations)
+  claim every at, package in packages {
+    if package.is_in(shift) { result.covers(isolations[at]) }
+  }
+
+  claim result.is_consistent()
+  claim every id in result.closed { result.to_close.has(id) or carried_in.has(id) }
+  claim every id in result.to_reopen { not holds.has(id) }
+
+  valves = isolations.map(isolation => isolation.valves)
+  needed_before = gather(valves, at => packages[at].first_shift < shift)
+  needed_now = gather(valves, at => packages[at].is_in(shift))
+  needed_later = gather(valves, at => packages[at].last_shift > shift)
+  worked_on = gather(isolations.map(isolation => isolation.sites), at => packages[at].is_in(shift))
+  prove every id in needed_now { not worked_on.has(id) }
+
+  closed = needed_before.intersection(needed_later).difference(worked_on).union(needed_now)
+  in_order = closed.keys().sorted()
+  prove every id: Id { in_order.has(id) == closed.has(id) }
+  Steps {
+    to_close: in_order.filter(id => not carried_in.has(id)),
+    closed,
+    worked_on,
+    to_carry: in_order.filter(id => needed_later.has(id)),
+    to_hold: in_order.filter(id => not needed_later.has(id) and holds.has(id)),
+    to_reopen: in_order.filter(id => not needed_later.has(id) and not holds.has(id)),
+  }
+}

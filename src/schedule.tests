@@ -1,0 +1,102 @@
+import ./plants {
+  Sketch, SketchedPackage, is_pressurized, plan_of, platform, sketched_plan, tags_of,
+}
+
+// For each shift: "close | carry | hold | reopen".
+fn lists(outline: Str) -> List<Text> {
+  network = platform()
+  draw_up(network, plan_of(outline)).shifts.map(steps => {
+    columns = [steps.to_close, steps.to_carry, steps.to_hold, steps.to_reopen]
+    columns.map(ids => tags_of(network, ids)).join("|")
+  })
+}
+
+test "an empty plan closes nothing" { expect lists("") == ["|||"] and lists("0") == ["|||"] }
+
+test "valves are held until every job in the package is finished" {
+  expect lists("0 P-120A* F-120A") == ["HV-121A HV-122A||HV-121A HV-122A|"]
+  expect lists("0 P-120A* F-120A*") == ["HV-121A HV-122A|||HV-121A HV-122A"]
+}
+
+test "a closure that the next shift needs is carried over" {
+  expect lists("0 P-120A*; 1 E-120A*")
+    == ["HV-121A HV-122A|HV-122A||HV-121A", "HV-123A|||HV-122A HV-123A"]
+}
+
+test "a closure is carried through a shift that doesn't need it" {
+  expect lists("0 P-120A*; 2 E-120A")
+    == ["HV-121A HV-122A|HV-122A||HV-121A", "|HV-122A||", "HV-123A||HV-122A HV-123A|"]
+}
+
+test "a shared valve waits for a job that has overrun from an earlier shift" {
+  expect lists("0 P-120A; 1 E-120A*")
+    == ["HV-121A HV-122A|HV-122A|HV-121A|", "HV-123A||HV-122A|HV-123A"]
+}
+
+test "a package does without a valve that another is working on" {
+  network = platform()
+  isolation = draw_up(network, plan_of("0-1 P-120A; 1 HV-122A")).isolations[0]
+  expect tags_of(network, isolation.valves) == "HV-121A HV-123A"
+  expect tags_of(network, isolation.passed_valves) == "HV-122A"
+}
+
+test "a valve that's been worked on is closed again" {
+  expect lists("0 P-120A*; 1 HV-122A*; 2 P-120A*")[2] == "HV-122A|||HV-121A HV-122A"
+}
+
+test "work on an unfinished job's valve keeps the valves beyond it closed" {
+  expect lists("0 P-120A; 1 HV-122A*")[1] == "HV-123A||HV-121A HV-123A|"
+}
+
+// The crew does only what the lists say, and leaves open each valve that it works on. Work that
+// isn't finished goes on for ever.
+test "pressure never reaches work in progress" (sketch: Sketch, packages: List<SketchedPackage>) {
+  network = sketch.network()
+  plan = sketched_plan(packages)
+  schedule = draw_up(network, plan)
+  var closed = List<Id>()
+  for shift, steps in schedule.shifts {
+    // The crew stops at a package that isn't isolated.
+    if any_is_open(plan, schedule, shift) { return }
+    sites = sites_where(network, plan, package => package.is_in(shift))
+    closed = (closed + steps.to_close).filter(id => not sites.has(id))
+    expect not sites.any(site => is_pressurized(network, site, closed))
+
+    closed.retain(id => not steps.to_reopen.has(id))
+    ongoing = sites_where(network, plan, package => {
+      package.first_shift <= shift and (package.last_shift > shift or package.has_unfinished_job())
+    })
+
+    expect not ongoing.any(site => is_pressurized(network, site, closed))
+  }
+}
+
+test "when all is finished, every valve is reopened" (
+  sketch: Sketch,
+  packages: List<SketchedPackage>,
+) {
+  network = sketch.network()
+  plan = sketched_plan(packages.map(package => SketchedPackage { ..package, is_finished: true }))
+  var closed = Set<Id>()
+  for steps in draw_up(network, plan).shifts {
+    closed.remove_all(steps.worked_on)
+    for id in steps.to_close { expect closed.add(id) }
+    expect closed == steps.closed
+    for id in steps.to_reopen { expect closed.swap_remove(id) }
+  }
+
+  expect closed.is_empty()
+}
+
+fn any_is_open(plan: Plan, schedule: Schedule, shift: Int) -> Bool {
+  for at, package in plan.packages {
+    if package.is_in(shift) and not schedule.isolations[at].is_complete() { return true }
+  }
+
+  false
+}
+
+fn sites_where(network: Network, plan: Plan, is_wanted: fn(Package) -> Bool) -> List<Id> {
+  plan.packages.filter(is_wanted)
+    .flat_map(package => package.jobs.map(job => site_of(network, job)))
+}
