@@ -70,6 +70,13 @@ pub fn is_pressurized(network: Network, id: Id, closed: [Id]) -> Bool {
   sources.any(source => is_joined(network, source, id, closed, follows_flow: false))
 }
 
+pub fn is_running(network: Network, id: Id, blocked: [Id]) -> Bool {
+  sources = network.ids_where(kind => kind == :source)
+  exits = network.ids_where(kind => kind is :outlet | :drain)
+  sources.any(source => is_joined(network, source, id, blocked, follows_flow: true))
+    and exits.any(exit => is_joined(network, id, exit, blocked, follows_flow: true))
+}
+
 // Builds a plan from text such as "0-1 P-120A F-120A*; 2 V-100", which gives each package's shifts
 // and then its jobs' tags. A star marks a job that's finished.
 pub fn plan_of(outline: Str) -> Plan {

@@ -20,6 +20,8 @@ pub data Steps {
   // How things stand during the shift.
   closed: Set<Id>,
   worked_on: Set<Id>,
+  // The closed valves that only a later shift needs.
+  kept_for_later: Set<Id>,
 
   // At the end of the shift, a closed valve is needed later, or else is waiting for work to finish,
   // or else is free.
@@ -216,6 +218,7 @@ fn steps_for(
     to_close: in_order.filter(id => not carried_in.has(id)),
     closed,
     worked_on,
+    kept_for_later: closed.difference(needed_now),
     to_carry: in_order.filter(id => needed_later.has(id)),
     to_hold: in_order.filter(id => not needed_later.has(id) and holds.has(id)),
     to_reopen: in_order.filter(id => not needed_later.has(id) and not holds.has(id)),

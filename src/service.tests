@@ -1,5 +1,5 @@
 import ./network_file
-import ./plants { Sketch, Spot, ids_of, is_joined, is_pressurized, platform, tags_of }
+import ./plants { Sketch, Spot, ids_of, is_pressurized, is_running, platform, tags_of }
 
 fn lost(network: Network, closed: Str, worked_on: Str) -> (Text, Text) {
   found = outage(network, Set.of(ids_of(network, closed)), Set.of(ids_of(network, worked_on)))
@@ -34,13 +34,6 @@ test "the causes of a stop are the nearest closures on the side that's lost" {
   expect tags_of(network, now.causes(network, ids_of(network, "P-120A")[0]).keys()) == "XV-110"
 }
 
-fn runs_slowly(network: Network, id: Id, blocked: [Id]) -> Bool {
-  sources = network.ids_where(kind => kind == :source)
-  exits = network.ids_where(kind => kind is :outlet | :drain)
-  sources.any(source => is_joined(network, source, id, blocked, follows_flow: true))
-    and exits.any(exit => is_joined(network, id, exit, blocked, follows_flow: true))
-}
-
 test "the outage agrees with a slow search" (sketch: Sketch, spots: [Spot; 3], site: Spot) {
   network = sketch.network()
   closed: List<Id> = spots.filter(id => network.is_valve(id) and id != site).map(id => Id(id))
@@ -48,7 +41,7 @@ test "the outage agrees with a slow search" (sketch: Sketch, spots: [Spot; 3], s
   for id, item in network.items {
     is_other_equipment = item.kind is :pump | :equipment and id != site
     has_pressure = is_pressurized(network, id, closed)
-    has_stopped = runs_slowly(network, id, []) and not runs_slowly(network, id, closed + [site])
+    has_stopped = is_running(network, id, []) and not is_running(network, id, closed + [site])
     expect found.cut_off.has(id) == (is_other_equipment and not has_pressure)
     expect found.stopped.has(id) == (is_other_equipment and has_pressure and has_stopped)
   }

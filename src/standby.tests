@@ -1,0 +1,101 @@
+import ./network_file
+import ./plants { Sketch, SketchedPackage, is_running, plan_of, platform, sketched_plan }
+import ./schedule { draw_up, site_of }
+
+fn flags_in(network: Network, outline: Str, shift: Size) -> Flags {
+  plan = plan_of(outline)
+  check_shift(network, plan, draw_up(network, plan), shift)
+}
+
+// Each clash's duty pump, and the packages that are blamed.
+fn clashes(
+  outline: Str,
+  shift: Size = 0,
+  network: Network = platform(),
+) -> List<(Text, List<Size>)> {
+  flags_in(network, outline, shift).clashes
+    .map(clash => (network.items[clash.pair.duty].tag, clash.packages))
+}
+
+test "packages that each stop one pump of a pair are flagged, and a bystander isn't" {
+  expect clashes("0 P-120A; 0 K-210; 0 P-120B") == [("P-120A", [0, 2])]
+}
+
+test "one pump from each pair is fine, and so are both in different shifts" {
+  expect clashes("0 P-120A; 0 P-310B").is_empty()
+  expect clashes("0 P-120A; 1 P-120B", each(0, 1)).is_empty()
+}
+
+test "a pump that only loses its way out counts as stopped" {
+  expect clashes("0 E-120A; 0 F-120B") == [("P-120A", [0, 1])]
+}
+
+test "one package can stop several pairs" {
+  expect clashes("0 V-100") == [("P-120A", [0]), ("P-310A", [0])]
+}
+
+test "a package is flagged even if a nearer one stops the same pump" {
+  expect clashes("0 P-120A; 0 E-120A; 0 P-120B") == [("P-120A", [0, 1, 2])]
+}
+
+test "a package that runs on into the next shift is flagged there" {
+  expect clashes("0-1 P-120A; 1 P-120B", 1) == [("P-120A", [0, 1])]
+}
+
+test "a closure that's carried through a shift is put down to the package it's kept for" {
+  expect clashes("0 P-120A; 1 P-120B; 2 F-120A", 1) == [("P-120A", [1, 2])]
+}
+
+test "packages are flagged that stop no pump alone" {
+  filters = network_file.parse("""
+    source IN
+    drain OUT
+    equipment F1
+    equipment F2
+    valve V1
+    valve V2
+    valve V3
+    valve V4
+    junction J
+    pump A
+    pump B
+    flow IN > V1 > F1 > V2 > J > A > OUT
+    flow IN > V3 > F2 > V4 > J > B > OUT
+    standby B for A
+    """)
+  expect clashes("0 F1", 0, filters).is_empty()
+  expect clashes("0 F1; 0 F2", 0, filters) == [("A", [0, 1])]
+}
+
+test "a change from one pump to the other is pointed out" {
+  expect flags_in(platform(), "0 P-120A; 1 P-120B", 1).changeovers.size == 1
+  expect flags_in(platform(), "0 P-120A; 1 P-310B", 1).changeovers.is_empty()
+}
+
+test "the flagged packages are enough to stop both pumps" (
+  sketch: Sketch,
+  packages: List<SketchedPackage>,
+) {
+  network = sketch.network()
+  plan = sketched_plan(packages)
+  schedule = draw_up(network, plan)
+
+  // The reader refuses a network whose pumps can't run to begin with.
+  if not is_running(network, 2, []) or not is_running(network, 3, []) { return }
+  for shift, steps in schedule.shifts {
+    sites = plan.packages
+      .filter(package => package.is_in(shift))
+      .flat_map(package => package.jobs.map(job => site_of(network, job)))
+    blocked = steps.closed.keys() + sites
+    flagged = check_shift(network, plan, schedule, shift).clashes
+    expect flagged.is_empty()
+      == (is_running(network, 2, blocked) or is_running(network, 3, blocked))
+    for clash in flagged {
+      theirs = clash.packages.flat_map(
+        at => schedule.isolations[at].valves + schedule.isolations[at].sites
+      )
+      by_them = blocked.filter(id => theirs.has(id))
+      expect not is_running(network, 2, by_them) and not is_running(network, 3, by_them)
+    }
+  }
+}
