@@ -46,6 +46,8 @@ pub fn Plan.jobs_in(self, package: Size?) -> [Job] {
   if package is some(at) { @packages[at].jobs } else { @unplanned }
 }
 
+pub fn Plan.planned_jobs(self) -> List<Job> { @packages.flat_map(package => package.jobs) }
+
 pub fn Plan.job(self, slot: Slot) -> read Job { @jobs_in(slot.package)[slot.at] }
 
 pub fn Plan.insert_job(edit self, slot: Slot, take job: Job) {
