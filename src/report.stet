@@ -1,0 +1,208 @@
+// Describes packages and shifts in words. The screen and the printed draft both use these, so they
+// can't disagree.
+import ./analysis { Analysis }
+import ./isolation { Isolation }
+import ./network { Id, Network, PumpPair }
+import ./page { Page, Tone }
+import ./plan { Job, Plan }
+import ./service
+import ./standby { Clash }
+
+// ## Names
+
+pub fn shift_name(plan: Plan, shift: Size) -> Text {
+  label = plan.shifts[shift]
+  if label.is_empty() { "Shift {shift + 1}" } else { "Shift {shift + 1}: {label}" }
+}
+
+pub fn package_code(package: Size) -> Text { "WP{package + 1}" }
+
+pub fn package_name(plan: Plan, package: Size) -> Text {
+  "{package_code(package)} {plan.packages[package].name}"
+}
+
+pub fn span(plan: Plan, package: Size) -> Text {
+  (first, last) = (plan.packages[package].first_shift + 1, plan.packages[package].last_shift + 1)
+  if first == last { "shift {first}" } else { "shifts {first}-{last}" }
+}
+
+pub fn checkbox(job: Job) -> Str {
+  if job.is_finished { "[x]" } else { "[ ]" }
+}
+
+fn codes(packages: [Size]) -> Text { packages.map(package_code).join(", ") }
+fn tags(network: Network, ids: [Id]) -> Text { ids.map(id => network.items[id].tag).join(", ") }
+
+// Most tags fit in this, so that what follows them lines up.
+fn tag_column(tag: Str) -> Text { tag.pad_end(8) + " " }
+
+// ## Packages
+
+pub fn add_package(edit page: Page, analysis: Analysis, package: Size) {
+  isolation = analysis.schedule.isolations[package]
+  match analysis.status(package) {
+    :empty => return page.add("It has no jobs yet.", :muted)
+    :isolated => page.add("Isolated once the valves below are closed.", :good)
+    :not_isolated => page.add(open_path_warning(analysis.network.value, isolation), :danger)
+  }
+
+  for shift, flags in analysis.flags {
+    for clash in flags.clashes {
+      if clash.packages.has(package) { page.add(clash_warning(analysis, shift, clash), :danger) }
+    }
+  }
+
+  add_jobs(edit page, "Jobs", analysis.plan.packages[package].jobs)
+  add_boundary(edit page, analysis.network.value, isolation)
+}
+
+pub fn open_path_warning(network: Network, isolation: Isolation) -> Text {
+  sources = tags(network, isolation.open_sources)
+  "NOT ISOLATED. No usable valve shuts out pressure from {sources}. Don't start this work."
+}
+
+pub fn add_jobs(edit page: Page, title: Str, jobs: [Job]) {
+  if jobs.is_empty() { return }
+  page.section(title, (edit list) => {
+    for job in jobs {
+      list.add(job.title, lead: "{checkbox(job)} {tag_column(job.tag)}")
+    }
+  })
+}
+
+// Adds the valves around some work, and what else they put out of service.
+pub fn add_boundary(edit page: Page, network: Network, isolation: Isolation) {
+  add_items(edit page, network, "Surrounding valves", isolation.valves)
+  add_items(
+    edit page,
+    network,
+    "Valves that can't be used, as they're being worked on",
+    isolation.passed_valves,
+  )
+  add_outage(
+    edit page,
+    network,
+    "Cut off with it",
+    Set.of(isolation.valves),
+    Set.of(isolation.sites),
+  )
+}
+
+fn add_outage(edit page: Page, network: Network, title: Str, closed: Set<Id>, worked_on: Set<Id>) {
+  outage = service.outage(network, closed, worked_on)
+  add_items(edit page, network, title, outage.cut_off)
+  add_items(edit page, network, "Stopped, but still under pressure", outage.stopped)
+  if outage == service.Outage {} { page.add("No other equipment goes out of service.", :muted) }
+}
+
+fn add_items(edit page: Page, network: Network, title: Str, ids: [Id], tone: Tone = :heading) {
+  add_noted_items(edit page, network, title, ids, tone, _ => "")
+}
+
+fn add_noted_items(
+  edit page: Page,
+  network: Network,
+  title: Str,
+  ids: [Id],
+  tone: Tone,
+  note: fn(Id) -> Text,
+) {
+  if ids.is_empty() { return }
+  page.section(title, tone, (edit list) => {
+    for id in ids {
+      item = network.items[id]
+      list.add("{item.description} {note(id)}".trim(), lead: tag_column(item.tag))
+    }
+  })
+}
+
+// ## Shifts
+
+pub fn clash_warning(analysis: Analysis, shift: Size, clash: Clash) -> Text {
+  pumps = pair_name(analysis.network.value, clash.pair)
+  "BOTH PUMPS STOPPED in shift {shift + 1}: {pumps}, by {codes(clash.packages)}."
+}
+
+fn pair_name(network: Network, pair: PumpPair) -> Text {
+  "{network.items[pair.duty].tag} and its standby {network.items[pair.standby].tag}"
+}
+
+pub fn add_shift_start(edit page: Page, analysis: Analysis, shift: Size) {
+  network = analysis.network.value
+  steps = analysis.schedule.shifts[shift]
+  add_shift_warnings(edit page, analysis, shift)
+  if steps.closed.is_empty() and steps.worked_on.is_empty() {
+    return page.add("Nothing is closed or worked on.", :muted)
+  }
+
+  already_closed = steps.closed.difference(Set.of(steps.to_close)).keys().sorted()
+  add_items(edit page, network, "Carried over, so check that they're closed", already_closed)
+  add_items(edit page, network, "Close at the start", steps.to_close)
+  add_outage(edit page, network, "Cut off in this shift", steps.closed, steps.worked_on)
+}
+
+fn add_shift_warnings(edit page: Page, analysis: Analysis, shift: Size) {
+  network = analysis.network.value
+  for at, package in analysis.plan.packages {
+    if package.is_in(shift) and analysis.status(at) == :not_isolated {
+      page.add(
+        open_path_warning(network, analysis.schedule.isolations[at]),
+        :danger,
+        "{package_code(at)} ",
+      )
+    }
+  }
+
+  flags = analysis.flags[shift]
+  for clash in flags.clashes { page.add(clash_warning(analysis, shift, clash), :danger) }
+  for pair in flags.changeovers {
+    page.add(
+      "Finish shift {shift} and reopen its valves first, or {pair_name(network, pair)} both stop.",
+      :caution,
+    )
+  }
+
+  for id in analysis.schedule.shifts[shift].worked_on {
+    awaited = analysis.schedule.holds.get(id) else continue
+    earlier = awaited.filter(at => analysis.plan.packages[at].last_shift < shift)
+    if not earlier.is_empty() {
+      page.add(
+        "Finish {codes(earlier)} before working on {network.items[id].tag}, which isolates it.",
+        :caution,
+      )
+    }
+  }
+}
+
+pub fn add_shift_end(edit page: Page, analysis: Analysis, shift: Size) {
+  network = analysis.network.value
+  steps = analysis.schedule.shifts[shift]
+  add_noted_items(
+    edit page,
+    network,
+    "At the end, carry over closed",
+    steps.to_carry,
+    :heading,
+    id => { "(for {codes(later_users(analysis, id, shift))})" },
+  )
+  add_noted_items(
+    edit page,
+    network,
+    "At the end, keep closed for unfinished work",
+    steps.to_hold,
+    :caution,
+    id => { "(waiting for {codes(analysis.schedule.holds[id])})" },
+  )
+  add_items(edit page, network, "At the end, reopen", steps.to_reopen, :good)
+}
+
+fn later_users(analysis: Analysis, valve: Id, shift: Size) -> List<Size> {
+  var users = List<Size>()
+  for at, package in analysis.plan.packages {
+    if package.last_shift > shift and analysis.schedule.isolations[at].valves.has(valve) {
+      users.push(at)
+    }
+  }
+
+  users
+}

@@ -1,0 +1,76 @@
+import ./plants { plan_of, platform }
+
+fn written(outline: Str, add: fn(edit Page, Analysis)) -> Text {
+  var page = Page.new()
+  add(edit page, Analysis.new(Frozen.of(platform()), Frozen.of(plan_of(outline))))
+  page.printed()
+}
+
+fn package_text(outline: Str) -> Text {
+  written(outline, (edit page, analysis) => add_package(edit page, analysis, 0))
+}
+
+fn shift_text(outline: Str, shift: Size) -> Text {
+  written(outline, (edit page, analysis) => {
+    add_shift_start(edit page, analysis, shift)
+    add_shift_end(edit page, analysis, shift)
+  })
+}
+
+test "a package has its valves, and what goes out of service with it" {
+  expect package_text("0 P-120A") == """
+    Isolated once the valves below are closed.
+    Jobs
+      [ ] P-120A   Overhaul
+    Surrounding valves
+      HV-121A  Train A suction
+      HV-122A  Pump A discharge
+    Cut off with it
+      F-120A   Strainer A
+    Stopped, but still under pressure
+      E-120A   Oil cooler A
+
+    """
+}
+
+test "a package that's open to a source, or empty, isn't called isolated" {
+  expect package_text("0 CH-100")
+    .starts_with("NOT ISOLATED. No usable valve shuts out pressure from WELLS.")
+  expect not package_text(each("0 P-120A CH-100", "0")).contains("Isolated")
+  expect shift_text("0-1 CH-100", 1).starts_with("WP1 NOT ISOLATED.")
+}
+
+test "a clash is shown on the package and on the shift" {
+  warning = "BOTH PUMPS STOPPED in shift 1: P-120A and its standby P-120B, by WP1, WP2."
+  expect package_text("0 P-120A; 0 P-120B").contains(warning)
+  expect shift_text("0 P-120A; 0 P-120B", 0).contains(warning)
+}
+
+test "each of a shift's valves is under the right heading" {
+  expect shift_text("0 P-120A; 1 E-120A* P-310A*; 2 HV-312A", 1) == """
+    Carried over, so check that they're closed
+      HV-122A  Pump A discharge
+    Close at the start
+      HV-123A  Train A outlet
+      HV-311A  Water pump A suction
+      HV-312A  Water pump A discharge
+    Stopped, but still under pressure
+      F-120A   Strainer A
+      P-120A   Oil export pump A
+    At the end, carry over closed
+      HV-311A  Water pump A suction (for WP3)
+    At the end, keep closed for unfinished work
+      HV-122A  Pump A discharge (waiting for WP1)
+    At the end, reopen
+      HV-123A  Train A outlet
+      HV-312A  Water pump A discharge
+
+    """
+}
+
+test "a shift says what has to be finished before it starts" {
+  expect shift_text("0 P-120A; 1 P-120B", 1)
+    .starts_with("Finish shift 1 and reopen its valves first")
+  expect shift_text("0 P-120A; 1 HV-122A", 1).starts_with("Finish WP1 before working on HV-122A")
+  expect not shift_text(each("0 P-120A*; 1 HV-122A", "1 HV-122A; 2 P-120A"), 1).contains("Finish")
+}
