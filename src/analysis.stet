@@ -33,6 +33,20 @@ pub fn Analysis.status(self, package: Size) -> Status {
   if @schedule.isolations[package].is_complete() { :isolated } else { :not_isolated }
 }
 
+// The packages that can't be isolated.
+pub fn Analysis.open_packages(self) -> List<Size> {
+  var open = List<Size>()
+  for package in 0..@plan.packages.size {
+    if @status(package) == :not_isolated { open.push(package) }
+  }
+
+  open
+}
+
+pub fn Analysis.problem_count(self) -> Int {
+  @open_packages().size + @flags.sum(flags => flags.clashes.size)
+}
+
 pub fn Analysis.is_flagged(self, package: Size) -> Bool {
   @flags.any(flags => flags.clashes.any(clash => clash.packages.has(package)))
 }

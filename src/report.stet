@@ -36,6 +36,17 @@ fn tags(network: Network, ids: [Id]) -> Text { ids.map(id => network.items[id].t
 // Most tags fit in this, so that what follows them lines up.
 fn tag_column(tag: Str) -> Text { tag.pad_end(8) + " " }
 
+// ## Totals
+
+pub fn progress(plan: Plan) -> Text {
+  jobs = plan.planned_jobs() + plan.unplanned
+  "{jobs.count(job => job.is_finished)} of {jobs.size.with_noun("job", "jobs")} finished"
+}
+
+pub fn savings(analysis: Analysis) -> Text {
+  "{analysis.closures().with_noun("closure", "closures")}, against {analysis.closures_apart()} job by job"
+}
+
 // ## Packages
 
 pub fn add_package(edit page: Page, analysis: Analysis, package: Size) {
@@ -59,6 +70,11 @@ pub fn add_package(edit page: Page, analysis: Analysis, package: Size) {
 pub fn open_path_warning(network: Network, isolation: Isolation) -> Text {
   sources = tags(network, isolation.open_sources)
   "NOT ISOLATED. No usable valve shuts out pressure from {sources}. Don't start this work."
+}
+
+pub fn add_open_package(edit page: Page, analysis: Analysis, package: Size) {
+  warning = open_path_warning(analysis.network.value, analysis.schedule.isolations[package])
+  page.add(warning, :danger, lead: "{package_code(package)} ")
 }
 
 pub fn add_jobs(edit page: Page, title: Str, jobs: [Job]) {
@@ -143,14 +159,8 @@ pub fn add_shift_start(edit page: Page, analysis: Analysis, shift: Size) {
 
 fn add_shift_warnings(edit page: Page, analysis: Analysis, shift: Size) {
   network = analysis.network.value
-  for at, package in analysis.plan.packages {
-    if package.is_in(shift) and analysis.status(at) == :not_isolated {
-      page.add(
-        open_path_warning(network, analysis.schedule.isolations[at]),
-        :danger,
-        "{package_code(at)} ",
-      )
-    }
+  for at in analysis.open_packages() {
+    if analysis.plan.packages[at].is_in(shift) { add_open_package(edit page, analysis, at) }
   }
 
   flags = analysis.flags[shift]

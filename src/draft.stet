@@ -1,0 +1,68 @@
+// The whole plan, as a draft for the crew's formal safety review.
+import ./analysis { Analysis }
+import ./page { Page }
+import ./report
+
+pub fn write(analysis: Analysis) -> Page {
+  var page = Page.new()
+  page.add("SHUTDOWN PLAN: DRAFT FOR FORMAL SAFETY REVIEW", :heading)
+  page.add(
+    "This isn't a permit or an isolation certificate. It comes from a simplified network, and takes "
+      + "every valve to hold and to start open. It doesn't cover trapped pressure, draining, purging "
+      + "or electrical isolation. Each shift takes the earlier work to have finished on time."
+  )
+  page.add_gap()
+  page.add("{report.progress(analysis.plan.value)}. {report.savings(analysis)}.")
+  page.add_gap()
+  add_problems(edit page, analysis)
+  for shift in 0..analysis.plan.shifts.size { add_shift(edit page, analysis, shift) }
+
+  if not analysis.plan.unplanned.is_empty() {
+    page.add_gap()
+    report.add_jobs(edit page, "Unplanned jobs, which have no isolation", analysis.plan.unplanned)
+  }
+
+  page.add_gap()
+  page.add("Reviewed by ______________________   Date ____________")
+  page
+}
+
+fn add_problems(edit page: Page, analysis: Analysis) {
+  if analysis.problem_count() == 0 {
+    return page.add("No package is open to pressure, and no pair of pumps is stopped.", :good)
+  }
+
+  page.section("Needs attention", :danger, (edit list) => {
+    for package in analysis.open_packages() {
+      report.add_open_package(edit list, analysis, package)
+    }
+
+    for shift, flags in analysis.flags {
+      for clash in flags.clashes {
+        list.add(report.clash_warning(analysis, shift, clash), :danger)
+      }
+    }
+  })
+}
+
+// A package is described in full in its first shift.
+fn add_shift(edit page: Page, analysis: Analysis, shift: Size) {
+  plan = analysis.plan.value
+  page.add_gap()
+  page.section("== {report.shift_name(plan, shift)} ==", (edit body) => {
+    report.add_shift_start(edit body, analysis, shift)
+    for at, package in plan.packages {
+      if not package.is_in(shift) { continue }
+      body.add_gap()
+      title = "{report.package_name(plan, at)} ({report.span(plan, at)})"
+      body.section(title, (edit details) => if package.first_shift == shift {
+        report.add_package(edit details, analysis, at)
+      } else {
+        details.add("Continues, as described in shift {package.first_shift + 1}.")
+      })
+    }
+
+    if not analysis.schedule.shifts[shift].closed.is_empty() { body.add_gap() }
+    report.add_shift_end(edit body, analysis, shift)
+  })
+}

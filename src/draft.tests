@@ -1,0 +1,58 @@
+import ./plants { plan_of, platform }
+
+fn draft_of(outline: Str) -> Text {
+  write(Analysis.new(Frozen.of(platform()), Frozen.of(plan_of(outline)))).printed()
+}
+
+test "the draft has the totals, each shift in turn, and a line to sign" {
+  (_, body) = draft_of("0-1 K-210*").cut_text("on time.\n\n")
+  expect body == """
+    1 of 1 job finished. 2 closures, against 2 job by job.
+
+    No package is open to pressure, and no pair of pumps is stopped.
+
+    == Shift 1 ==
+      Close at the start
+        HV-210   Compressor suction
+        XV-220   Gas export riser
+      Stopped, but still under pressure
+        V-200    Gas scrubber
+
+      WP1 K-210 (shifts 1-2)
+        Isolated once the valves below are closed.
+        Jobs
+          [x] K-210    Overhaul
+        Surrounding valves
+          HV-210   Compressor suction
+          XV-220   Gas export riser
+        Stopped, but still under pressure
+          V-200    Gas scrubber
+
+      At the end, carry over closed
+        HV-210   Compressor suction (for WP1)
+        XV-220   Gas export riser (for WP1)
+
+    == Shift 2 ==
+      Carried over, so check that they're closed
+        HV-210   Compressor suction
+        XV-220   Gas export riser
+      Stopped, but still under pressure
+        V-200    Gas scrubber
+
+      WP1 K-210 (shifts 1-2)
+        Continues, as described in shift 1.
+
+      At the end, reopen
+        HV-210   Compressor suction
+        XV-220   Gas export riser
+
+    Reviewed by ______________________ Date ____________
+
+    """
+}
+
+test "every problem is listed at the top" {
+  (top, _) = draft_of("0 P-310A; 0 P-310B; 1 XV-220").cut_text("== Shift 1")
+  expect top.contains("Needs attention\n  WP3 NOT ISOLATED.")
+  expect top.contains("shift 1: P-310A and its standby P-310B, by WP1, WP2.")
+}
