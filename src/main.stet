@@ -11,6 +11,7 @@ import ./app { App }
 import ./draft
 import ./network { Network }
 import ./network_file
+import ./plan { Plan }
 import ./plan_file
 import ./view
 
@@ -60,7 +61,7 @@ fn run(options: Options) -> u8 {
     return 0
   }
 
-  var app = App.new()
+  var app = App.new(network, saved else Plan.new())
   ending = run_on_screen(edit app) catch e {
     fail Failure { message: "can't use the terminal: {e}" }
   }

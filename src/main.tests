@@ -24,10 +24,10 @@ with Env = FakeEnv { vars: Map(), arguments: ["platform.txt", "plan.json"] },
 test "q quits, and the terminal is put back" {
   // If the q were lost, the program would rightly keep running.
   run_as_written()
-  Stdin.after(1s, "+")
+  Stdin.after(1s, "j")
   Stdin.after(2s, "q")
   expect main() == 0 and Terminal.mode is :normal
-  expect Stdout.out.contains("Count")
+  expect Stdout.out.contains("Oil pump A")
 }
 
 test "Ctrl-C isn't a success" {

@@ -1,0 +1,20 @@
+// The plan as rows: each shift, the packages that start in it and their jobs, then unplanned jobs.
+import ./plan { Plan, Slot }
+
+pub type Row = shift(Size) | package(Size) | job(Slot) | unplanned
+
+pub fn rows(plan: Plan) -> List<Row> {
+  var found = List<Row>()
+  for shift in 0..plan.shifts.size {
+    found.push(:shift(shift))
+    for package in 0..plan.packages.size {
+      if plan.packages[package].first_shift != shift { continue }
+      found.push(:package(package))
+      for at in 0..plan.packages[package].jobs.size { found.push(:job(Slot { package, at })) }
+    }
+  }
+
+  found.push(:unplanned)
+  for at in 0..plan.unplanned.size { found.push(:job(Slot { package: none, at })) }
+  found
+}
