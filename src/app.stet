@@ -1,5 +1,6 @@
 // The state of the interface. There are no ports here.
 import ./analysis { Analysis }
+import ./edits { Edit }
 import ./network { Network }
 import ./outline { Row }
 import ./plan { Plan }
@@ -8,8 +9,13 @@ import ./plan { Plan }
 pub type App {
   pub readonly analysis: Frozen<Analysis>,
   pub readonly rows: Frozen<List<Row>>,
-  pub selected: Size = 0,
+  pub readonly selected: Size = 0,
+  // What happened at the last key, if that isn't plain to see.
+  pub readonly notice: Text = "",
+  history: List<Version> = [],
 }
+
+type Version { plan: Frozen<Plan>, cursor: Row }
 
 pub fn App.new(take network: Network, take plan: Plan) -> App {
   rows = Frozen.of(outline.rows(plan))
@@ -17,3 +23,40 @@ pub fn App.new(take network: Network, take plan: Plan) -> App {
 }
 
 pub fn App.cursor(self) -> Row { @rows.value[@selected] }
+
+// Does nothing if there's no such row.
+pub fn App.select(edit self, row: Int) {
+  if row == @selected or not 0 <= row < @rows.value.size { return }
+  @selected = row
+  @notice.clear()
+}
+
+pub fn App.apply(edit self, change: Edit) {
+  var plan = @analysis.plan.value
+  cursor = edits.apply(edit plan, @cursor(), change) catch refusal {
+    @notice = refusal.message
+    return
+  }
+
+  if plan != @analysis.plan.value {
+    @history.push(Version { plan: @analysis.plan, cursor: @cursor() })
+  }
+
+  @show(Version { plan: Frozen.of(plan), cursor })
+  if change is :delete { @notice = "Deleted. Press u to undo." }
+}
+
+pub fn App.undo(edit self) {
+  if @history.pop() is some(version) {
+    @show(version)
+  } else {
+    @notice = "There's nothing to undo."
+  }
+}
+
+fn App.show(edit self, version: Version) {
+  @analysis = Frozen.of(Analysis.new(@analysis.network, version.plan))
+  @rows = Frozen.of(outline.rows(version.plan.value))
+  @selected = @rows.value.find(version.cursor) else panic("an edit selects one of its plan's rows")
+  @notice.clear()
+}

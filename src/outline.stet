@@ -3,6 +3,15 @@ import ./plan { Plan, Slot }
 
 pub type Row = shift(Size) | package(Size) | job(Slot) | unplanned
 
+// The package that this row is, or is in.
+pub fn Row.owner(self) -> Size? {
+  match self {
+    :package(at) => at
+    :job(slot) => slot.package
+    :shift(_) | :unplanned => none
+  }
+}
+
 pub fn rows(plan: Plan) -> List<Row> {
   var found = List<Row>()
   for shift in 0..plan.shifts.size {

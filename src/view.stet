@@ -18,8 +18,24 @@ pub fn show(edit app: App) {
     }))
   })
 
-  if ui.is_pressed(:char('q'), help: "quit") { ui.quit() }
+  ui.label(app.notice, style: styles.style(:caution))
   ui.key_help()
+  handle_keys(edit app)
+}
+
+fn handle_keys(edit app: App) {
+  if ui.is_pressed(:char('q'), help: "quit") { ui.quit() }
+  if ui.is_pressed(:char(' '), help: "finish") { app.apply(:toggle_finished) }
+  if ui.is_pressed(:char('<'), help: "earlier") { app.apply(:start_earlier) }
+  if ui.is_pressed(:char('>'), help: "later") { app.apply(:start_later) }
+  if ui.is_pressed(:char('K')) or ui.is_pressed(:up, mods: :shift) { app.apply(:move_up) }
+  if ui.is_pressed(:char('J')) or ui.is_pressed(:down, mods: :shift) { app.apply(:move_down) }
+  if ui.is_pressed(:char('+')) { app.apply(:lengthen) }
+  if ui.is_pressed(:char('-')) { app.apply(:shorten) }
+  if ui.is_pressed(:left) { app.apply(:unplan) }
+  if ui.is_pressed(:char('s')) { app.apply(:add_shift) }
+  if ui.is_pressed(:char('x')) or ui.is_pressed(:delete) { app.apply(:delete) }
+  if ui.is_pressed(:char('u'), help: "undo") { app.undo() }
 }
 
 fn header(analysis: Analysis) {
@@ -35,7 +51,7 @@ fn header(analysis: Analysis) {
 }
 
 fn outline_list(edit app: App) {
-  app.selected = ui.list("outline", app.rows.value.size, app.selected, at => {
+  selected = ui.list("outline", app.rows.value.size, app.selected, at => {
     (text, marks) = row_runs(app.analysis.value, app.rows.value[at])
 
     // The marks get their room first, so that a long name can't push a warning out of sight.
@@ -45,8 +61,9 @@ fn outline_list(edit app: App) {
     })
   })
 
-  if ui.is_pressed(:char('j')) and app.selected + 1 < app.rows.value.size { app.selected += 1 }
-  if ui.is_pressed(:char('k')) and app.selected > 0 { app.selected -= 1 }
+  app.select(selected)
+  if ui.is_pressed(:char('j')) { app.select(selected + 1) }
+  if ui.is_pressed(:char('k')) { app.select(selected - 1) }
 }
 
 fn row_runs(analysis: Analysis, row: Row) -> (Run, List<Run>) {

@@ -1,4 +1,5 @@
 // A Session runs the view with no terminal.
+import ./plan { Job, Plan }
 import ./plants { plan_of, platform }
 
 fn render(edit session: ui.Session, edit app: App) -> Text {
@@ -40,4 +41,69 @@ test "the details follow the selection, which stops at each end" {
   expect screen_after("0 P-120A", "j").contains("Cut off with it")
   expect screen_after("0 P-120A", "\x1b[B\x1b[B").contains("Part of WP1")
   expect screen_after("0 P-120A", "jjjjj").contains("No valve is closed for a job")
+}
+
+fn plan_after(outline: Str, keys: Str) -> Plan { after(outline, keys).0.analysis.plan.value }
+
+// Each package's shifts and jobs, in the form that `plan_of` reads, and then the unplanned jobs.
+fn outline_after(outline: Str, keys: Str) -> Text {
+  plan = plan_after(outline, keys)
+  parts =
+    plan.packages.map(package => "{package.first_shift}-{package.last_shift}{tags(package.jobs)}")
+  "{parts.join("; ")} |{tags(plan.unplanned)}"
+}
+
+fn tags(jobs: [Job]) -> Text {
+  jobs.map(job => if job.is_finished { " {job.tag}*" } else { " {job.tag}" }).join("")
+}
+
+test "each key makes its edit, and the selection follows what moved" {
+  (keys, outline) = each(
+    ("jj ", "0-0 V-100* V-200; 0-0 V-300 |"),
+    ("jj  ", "0-0 V-100 V-200; 0-0 V-300 |"),
+    ("jjJ", "0-0 V-200 V-100; 0-0 V-300 |"),
+    ("jjJJ", "0-0 V-200; 0-0 V-100 V-300 |"),
+    ("jjJJJJ", "0-0 V-200; 0-0 V-300 | V-100"),
+    ("jjJJJJK", "0-0 V-200; 0-0 V-300 V-100 |"),
+    ("jjj\x1b[1;2A", "0-0 V-200 V-100; 0-0 V-300 |"),
+    ("jj\x1b[D", "0-0 V-200; 0-0 V-300 | V-100"),
+    ("jJ", "0-0 V-300; 0-0 V-100 V-200 |"),
+    ("jJJ", "0-0 V-300; 1-1 V-100 V-200 |"),
+    ("jJJKK", "0-0 V-100 V-200; 0-0 V-300 |"),
+    ("jj>><", "0-0 V-300; 1-1 V-100 V-200 |"),
+    ("j++-", "0-1 V-100 V-200; 0-0 V-300 |"),
+    ("jjxx", "0-0; 0-0 V-300 |"),
+    ("jx", "0-0 V-300 | V-100 V-200"),
+  )
+  expect outline_after("0 V-100 V-200; 0 V-300", keys) == outline
+}
+
+test "a shift is added after the selected one, and can be deleted" {
+  expect outline_after("0 V-100; 1 V-200", "s") == "0-0 V-100; 2-2 V-200 |"
+  expect plan_after("0 V-100; 1 V-200", "sx") == plan_of("0 V-100; 1 V-200")
+}
+
+test "an edit that's refused says why, until the selection moves" {
+  (keys, reason) = each(
+    (" ", "Select a job"),
+    (">", "Select a package"),
+    ("j<", "can't move"),
+    ("jjK", "can't move"),
+    ("j-", "at least one shift"),
+    ("x", "Only an empty shift"),
+    ("u", "nothing to undo"),
+  )
+  expect screen_after("0 V-100", keys).contains(reason)
+  expect not screen_after("0 V-100", "{keys}j").contains(reason)
+  expect plan_after("0 V-100", keys) == plan_of("0 V-100")
+}
+
+test "moving a package clears its flag, and undo brings it back" {
+  expect screen_after("0 P-120A; 0 P-120B", "j>").contains("No flags")
+  expect screen_after("0 P-120A; 0 P-120B", "j>u").contains("BOTH PUMPS")
+}
+
+test "valves are listed for reopening only while the job is marked finished" {
+  expect screen_after("0 P-120A", "jj kk").contains("At the end, reopen")
+  expect not screen_after("0 P-120A", each("", "jj  kk")).contains("reopen")
 }

@@ -1,0 +1,171 @@
+// What the planner can do to the selected row.
+import ./outline { Row }
+import ./plan { Plan, Slot }
+
+pub type Edit =
+  | move_up
+  | move_down
+  | start_earlier
+  | start_later
+  | lengthen
+  | shorten
+  | toggle_finished
+  | unplan
+  | add_shift
+  | delete
+
+pub table Refusal | message: Str {
+  needs_job       | "Select a job first."
+  needs_package   | "Select a package first."
+  cannot_move     | "That can't move any further."
+  too_short       | "A package takes at least one shift."
+  shift_in_use    | "Only an empty shift can be deleted, and not the only one."
+  not_deletable   | "Select a job, a package or a shift first."
+}
+
+// Makes the edit, and returns the row to select next.
+pub fn apply(edit plan: Plan, row: Row, change: Edit) -> Row {
+  match change {
+    :move_up => if row is :job(slot) {
+      move_job_up(edit plan, slot)
+    } else {
+      move_package_up(edit plan, package_of(row))
+    }
+    :move_down => if row is :job(slot) {
+      move_job_down(edit plan, slot)
+    } else {
+      move_package_down(edit plan, package_of(row))
+    }
+    :start_earlier => :package(start_earlier(edit plan, package_of(row)))
+    :start_later => :package(start_later(edit plan, package_of(row)))
+    :lengthen => change_length(edit plan, row, 1)
+    :shorten => change_length(edit plan, row, -1)
+    :toggle_finished => {
+      plan.change_job(slot_of(row), (edit job) => job.is_finished = not job.is_finished)
+      row
+    }
+    :unplan => if slot_of(row).package is none {
+      row
+    } else {
+      move_to_end(edit plan, slot_of(row), none)
+    }
+    :add_shift => {
+      at = shift_of(plan, row) + 1
+      plan.insert_shift(at)
+      :shift(at)
+    }
+    :delete => delete(edit plan, row)
+  }
+}
+
+pub fn slot_of(row: Row) -> Slot {
+  :job(slot) = row else fail Refusal.needs_job
+  slot
+}
+
+// A job stands for its package.
+fn package_of(row: Row) -> Size { row.owner() else fail Refusal.needs_package }
+
+// Unplanned jobs come after the last shift.
+fn shift_of(plan: Plan, row: Row) -> Size {
+  if row is :shift(shift) { return shift }
+  if row.owner() is some(at) { plan.packages[at].first_shift } else { plan.shifts.size - 1 }
+}
+
+// ## Jobs
+
+fn move_job(edit plan: Plan, from: Slot, to: Slot) -> Row {
+  plan.move_job(from, to)
+  :job(to)
+}
+
+fn move_to_end(edit plan: Plan, from: Slot, package: Size?) -> Row {
+  others = plan.jobs_in(package).size - if from.package == package { 1 } else { 0 }
+  move_job(edit plan, from, Slot { package, at: others })
+}
+
+// The first job of a list goes to the end of the one above.
+fn move_job_up(edit plan: Plan, slot: Slot) -> Row {
+  if slot.at > 0 {
+    return move_job(edit plan, slot, Slot { ..slot, at: slot.at - 1 })
+  }
+
+  packages_above = slot.package else plan.packages.size
+  if packages_above == 0 { fail Refusal.cannot_move }
+  move_to_end(edit plan, slot, packages_above - 1)
+}
+
+fn move_job_down(edit plan: Plan, slot: Slot) -> Row {
+  if slot.at + 1 < plan.jobs_in(slot.package).size {
+    return move_job(edit plan, slot, Slot { ..slot, at: slot.at + 1 })
+  }
+
+  next = (slot.package else fail Refusal.cannot_move) + 1
+  move_job(edit plan, slot, Slot {
+    package: if next < plan.packages.size { next } else { none },
+    at: 0,
+  })
+}
+
+// ## Packages
+
+// The first package of a shift goes to the end of the shift before.
+fn move_package_up(edit plan: Plan, at: Size) -> Row {
+  if at == 0 or not start_together(plan, at - 1, at) {
+    return :package(start_earlier(edit plan, at))
+  }
+
+  plan.swap_packages(at - 1, at)
+  :package(at - 1)
+}
+
+fn move_package_down(edit plan: Plan, at: Size) -> Row {
+  if at + 1 == plan.packages.size or not start_together(plan, at, at + 1) {
+    return :package(start_later(edit plan, at))
+  }
+
+  plan.swap_packages(at, at + 1)
+  :package(at + 1)
+}
+
+fn start_together(plan: Plan, a: Size, b: Size) -> Bool {
+  plan.packages[a].first_shift == plan.packages[b].first_shift
+}
+
+fn start_earlier(edit plan: Plan, at: Size) -> Size {
+  shift = Size.of(plan.packages[at].first_shift - 1) else fail Refusal.cannot_move
+  plan.start_package_in(at, shift)
+}
+
+fn start_later(edit plan: Plan, at: Size) -> Size {
+  plan.start_package_in(at, plan.packages[at].first_shift + 1)
+}
+
+fn change_length(edit plan: Plan, row: Row, shifts: Int) -> Row {
+  at = package_of(row)
+  last_shift = plan.packages[at].last_shift + shifts
+  if last_shift < plan.packages[at].first_shift { fail Refusal.too_short }
+  plan.set_last_shift(at, last_shift)
+  row
+}
+
+fn delete(edit plan: Plan, row: Row) -> Row {
+  match row {
+    :shift(shift) => {
+      if not plan.remove_shift(shift) { fail Refusal.shift_in_use }
+      :shift(min(shift, plan.shifts.size - 1))
+    }
+    :package(at) => {
+      shift = plan.packages[at].first_shift
+      plan.dissolve_package(at)
+      :shift(shift)
+    }
+    :job(slot) => {
+      _ = plan.remove_job(slot)
+      if slot.at < plan.jobs_in(slot.package).size { return row }
+      if slot.at > 0 { return :job(Slot { ..slot, at: slot.at - 1 }) }
+      if slot.package is some(at) { :package(at) } else { :unplanned }
+    }
+    :unplanned => fail Refusal.not_deletable
+  }
+}
