@@ -11,8 +11,8 @@ import ./app { App }
 import ./draft
 import ./network { Network }
 import ./network_file
-import ./plan { Plan }
-import ./plan_file
+import ./plan_file { PlanFile }
+import ./styles
 import ./view
 
 // Groups maintenance jobs under shared valve closures. NETWORK describes the plant. PLAN holds the
@@ -30,17 +30,52 @@ type Failure { message: LogLine }
 // How long the program has to finish after a signal such as SIGTERM.
 const time_to_stop = 5s
 
+const save_interval = 250ms
+
+type State { app: App, file: PlanFile, save_problem: Text? = none }
+
+// The planner can go on working after a failure, and the save is tried again.
+fn autosave(path: Path, edit state: State) {
+  if not state.file.holds(state.app.analysis.plan.value) and ui.every("save", save_interval) {
+    state.save_problem = none
+    state.file.save(path, state.app.analysis.plan) catch e { state.save_problem = "NOT SAVED: {e}" }
+  }
+
+  if state.save_problem is some(problem) { ui.label(problem, style: styles.style(:danger)) }
+}
+
 // Takes over the terminal, runs the view until it ends, and then puts the terminal back.
-fn run_on_screen(edit app: App) -> ui.Ending {
+fn run_on_screen(path: Path, edit state: State) -> ui.Ending {
   (ending, received) = terminal.full_screen(time_to_stop, screen => with ScreenIo = screen.io() {
-    ui.run(edit app, (edit state, edit provider) => with ui.View = edit provider {
-      view.show(edit state)
+    ui.run(edit state, (edit current, edit provider) => with ui.View = edit provider {
+      view.show(edit current.app)
+      autosave(path, edit current)
     })
   })
 
   // If a signal stopped the program, it exits by that signal once main has returned.
   if received is some(signal) { Signals.exit_with_signal(signal) }
   ending
+}
+
+fn edit_plan(path: Path, take state: State) -> u8 {
+  ending = run_on_screen(path, edit state) catch e {
+    save_or_print(path, edit state)
+    fail Failure { message: "can't use the terminal: {e}" }
+  }
+
+  save_or_print(path, edit state)
+  match ending {
+    :quit => 0
+    :interrupted => 130  // as a shell reports Ctrl-C
+  }
+}
+
+fn save_or_print(path: Path, edit state: State) {
+  state.file.save(path, state.app.analysis.plan) catch e {
+    Console.print(plan_file.encode(state.app.analysis.plan.value))
+    fail Failure { message: "can't save the plan, so it's printed above: {e}" }
+  }
 }
 
 fn load_network(path: Path) -> Network {
@@ -51,25 +86,17 @@ fn load_network(path: Path) -> Network {
 
 fn run(options: Options) -> u8 {
   network = load_network(options.network.path())
-  saved = plan_file.load(options.plan.path(), network) catch e {
+  file = plan_file.load(options.plan.path(), network) catch e {
     fail Failure { message: "can't load the plan: {e}" }
   }
 
-  if options.print {
-    plan = saved else fail Failure { message: "there's no such plan to print" }
-    print_draft(Analysis.new(Frozen.of(network), Frozen.of(plan)))
-    return 0
+  if not options.print {
+    return edit_plan(options.plan.path(), State { app: App.new(network, file.saved.value), file })
   }
 
-  var app = App.new(network, saved else Plan.new())
-  ending = run_on_screen(edit app) catch e {
-    fail Failure { message: "can't use the terminal: {e}" }
-  }
-
-  match ending {
-    :quit => 0
-    :interrupted => 130  // as a shell reports Ctrl-C
-  }
+  if file.was_missing() { fail Failure { message: "there's no such plan to print" } }
+  print_draft(Analysis.new(Frozen.of(network), file.saved))
+  0
 }
 
 fn print_draft(analysis: Analysis) {

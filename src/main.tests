@@ -2,7 +2,8 @@
 import sockets { FakeSignals }
 import system { FakeDisk, FakeEnv, FakeLog, FakeStdin, FakeStdout }
 import unix { FakeTerminal }
-import ./plants { platform_text }
+import ./plan { Plan }
+import ./plants { platform, platform_text }
 
 const example_plan: [u8] = embed "../examples/plan.json"
 
@@ -77,4 +78,36 @@ test "a plan that can't be used is refused, and left alone" {
   )
   Fs.files["plan.json"] = copy contents.bytes
   expect main() == 1 and logged().contains(reason) and Fs.files["plan.json"] == contents
+}
+
+fn saved_plan() -> Plan { plan_file.load("plan.json", platform()).saved.value }
+
+test "a change is saved however the program ends" {
+  run_as_written()
+  Stdin.after(1s, "jj ")
+  match each("quit", "interrupt", "signal") {
+    "quit" => Stdin.after(1010ms, "q")
+    "interrupt" => Stdin.after(1010ms, "\x03")
+    else => Signals.after(1010ms, :term)
+  }
+
+  _ = main()
+  expect saved_plan().packages[0].jobs[0].is_finished
+}
+
+test "a missing plan is created at the first change, and not before" {
+  run_as_written()
+  Env.arguments = ["platform.txt", "new.json"]
+  keys = each("q", "sq")
+  Stdin.after(1s, keys)
+  expect main() == 0 and Fs.files.has("new.json") == (keys == "sq")
+}
+
+test "a plan that can't be saved is printed at the end" {
+  run_as_written()
+  Fs.free_bytes = 0
+  Stdin.after(1s, "jj ")
+  Stdin.after(2s, "q")
+  expect main() == 1 and Fs.files["plan.json"] == example_plan
+  expect Stdout.out.contains("NOT SAVED") and Stdout.out.contains(`"is_finished": true`)
 }

@@ -1,4 +1,4 @@
-// Loads the plan from its JSON file.
+// Loads and saves the plan, as JSON.
 import io
 import json
 import ./network { Network }
@@ -10,14 +10,51 @@ UnknownTag is Shown {
   fn text(self) -> LogLine { "a job is on {@tag}, which isn't in the network" }
 }
 
-// Returns none if there's no such file.
-pub fn load(path: Path, network: Network) -> Plan? {
-  contents = io.read(path) catch io.Error { reason: :missing, .. } { return none }
+pub data ChangedElsewhere {}
+
+ChangedElsewhere is Shown {
+  fn text(self) -> LogLine { "someone else has changed the plan's file" }
+}
+
+pub type PlanFile {
+  // This is an empty plan if the file is missing.
+  pub readonly saved: Frozen<Plan>,
+  // What the file may hold if nobody else has changed it. There can be several, since a save that
+  // failed may still have been written.
+  expected: List<Frozen<List<u8>?>>,
+  is_in_doubt: Bool = false,
+}
+
+pub fn load(path: Path, network: Network) -> PlanFile {
+  contents = io.read(path) catch io.Error { reason: :missing, .. } {
+    return PlanFile { saved: Frozen.of(Plan.new()), expected: [Frozen.of(none)] }
+  }
+
   var plan = json.decode_saved<Plan>(contents)
   for job in plan.planned_jobs() + plan.unplanned {
     if network.find(job.tag) is none { fail UnknownTag { tag: job.tag } }
   }
 
   plan.sort_packages()
-  plan
+  PlanFile { saved: Frozen.of(plan), expected: [Frozen.of(some(contents))] }
+}
+
+pub fn PlanFile.was_missing(self) -> Bool { @expected.any(contents => contents.value is none) }
+
+pub fn PlanFile.holds(self, plan: Plan) -> Bool { not @is_in_doubt and @saved.value == plan }
+
+pub fn encode(plan: Plan) -> Text { json.pretty(json.encode(plan)) + "\n" }
+
+pub fn PlanFile.save(edit self, path: Path, plan: Frozen<Plan>) {
+  if @holds(plan.value) { return }
+  contents = encode(plan.value).into_bytes()
+  written: Frozen<List<u8>?> = Frozen.of(some(contents))
+  if not @expected.has(written) { @expected.push(written) }
+  @is_in_doubt = true
+  io.update(path, wait: 1s, found => {
+    if not @expected.any(ours => ours.value == found) { fail ChangedElsewhere {} }
+    contents
+  })
+
+  self = PlanFile { saved: plan, expected: [written] }
 }

@@ -38,9 +38,12 @@ fn main() {
   wait_for(terminal, edit screen, "BOTH PUMPS")
   terminal.add("j".bytes)
   wait_for(terminal, edit screen, "Surrounding valves")
+  terminal.add(">".bytes)
+  wait_for(terminal, edit screen, "No flags")
   terminal.add("q".bytes)
 
   // Read to the end, since it can't end while the terminal's buffer is full.
   while tasks.limit_waits(10s, () => terminal.next()) is not none {}
   if not exec.wait_for_end(child) is :exited(0) { panic("it didn't end cleanly") }
+  if io.read("plan.json") == plan { panic("it didn't save the change") }
 }
