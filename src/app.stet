@@ -1,7 +1,7 @@
 // The state of the interface. There are no ports here.
 import ./analysis { Analysis }
 import ./edits { Edit }
-import ./network { Network }
+import ./network { Id, Network }
 import ./outline { Row }
 import ./plan { Plan }
 
@@ -13,7 +13,14 @@ pub type App {
   // What happened at the last key, if that isn't plain to see.
   pub readonly notice: Text = "",
   history: List<Version> = [],
+
+  pub readonly dialog: Dialog? = none,
+  // What has been typed into the dialog, and the selected item of its list.
+  pub typed: Text = "",
+  pub choice: Size = 0,
 }
+
+pub type Dialog = job_site | job_title(site: Id) | rename
 
 type Version { plan: Frozen<Plan>, cursor: Row }
 
@@ -31,7 +38,26 @@ pub fn App.select(edit self, row: Int) {
   @notice.clear()
 }
 
+pub fn App.open(edit self, dialog: Dialog) {
+  @typed.clear()
+  @choice = 0
+  @notice.clear()
+  @prepare(dialog) catch refusal {
+    @notice = refusal.message
+    return
+  }
+
+  @dialog = dialog
+}
+
+fn App.prepare(edit self, dialog: Dialog) {
+  if dialog is :rename { @typed = edits.name_of(@analysis.plan.value, @cursor()) }
+}
+
+pub fn App.close_dialog(edit self) { @dialog = none }
+
 pub fn App.apply(edit self, change: Edit) {
+  @close_dialog()
   var plan = @analysis.plan.value
   cursor = edits.apply(edit plan, @cursor(), change) catch refusal {
     @notice = refusal.message

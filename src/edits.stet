@@ -1,6 +1,6 @@
 // What the planner can do to the selected row.
 import ./outline { Row }
-import ./plan { Plan, Slot }
+import ./plan { Job, Plan, Slot }
 
 pub type Edit =
   | move_up
@@ -13,14 +13,17 @@ pub type Edit =
   | unplan
   | add_shift
   | delete
+  | add_job(Job)
+  | rename(Text)
 
 pub table Refusal | message: Str {
+  blank_name      | "A job or a package needs a name."
   needs_job       | "Select a job first."
   needs_package   | "Select a package first."
   cannot_move     | "That can't move any further."
   too_short       | "A package takes at least one shift."
   shift_in_use    | "Only an empty shift can be deleted, and not the only one."
-  not_deletable   | "Select a job, a package or a shift first."
+  needs_item      | "Select a job, a package or a shift first."
 }
 
 // Makes the edit, and returns the row to select next.
@@ -55,6 +58,8 @@ pub fn apply(edit plan: Plan, row: Row, change: Edit) -> Row {
       :shift(at)
     }
     :delete => delete(edit plan, row)
+    :add_job(job) => add_job(edit plan, row, job)
+    :rename(name) => rename(edit plan, row, name)
   }
 }
 
@@ -73,6 +78,19 @@ fn shift_of(plan: Plan, row: Row) -> Size {
 }
 
 // ## Jobs
+
+// It goes below the selected job, or else at the end of the selected package or the unplanned jobs.
+fn add_job(edit plan: Plan, row: Row, job: Job) -> Row {
+  if job.title.is_empty() { fail Refusal.blank_name }
+  package = row.owner()
+  slot = Slot {
+    package,
+    at: if row is :job(above) { above.at + 1 } else { plan.jobs_in(package).size },
+  }
+
+  plan.insert_job(slot, job)
+  :job(slot)
+}
 
 fn move_job(edit plan: Plan, from: Slot, to: Slot) -> Row {
   plan.move_job(from, to)
@@ -149,6 +167,29 @@ fn change_length(edit plan: Plan, row: Row, shifts: Int) -> Row {
   row
 }
 
+// ## Any row
+
+pub fn name_of(plan: Plan, row: Row) -> Text {
+  match row {
+    :shift(shift) => plan.shifts[shift]
+    :package(at) => plan.packages[at].name
+    :job(slot) => plan.job(slot).title
+    :unplanned => fail Refusal.needs_item
+  }
+}
+
+fn rename(edit plan: Plan, row: Row, name: Str) -> Row {
+  match row {
+    :shift(shift) => plan.label_shift(shift, name)
+    _ if name.is_empty() => fail Refusal.blank_name
+    :package(at) => plan.rename_package(at, name)
+    :job(slot) => plan.change_job(slot, (edit job) => job.title = name)
+    :unplanned => fail Refusal.needs_item
+  }
+
+  row
+}
+
 fn delete(edit plan: Plan, row: Row) -> Row {
   match row {
     :shift(shift) => {
@@ -166,6 +207,6 @@ fn delete(edit plan: Plan, row: Row) -> Row {
       if slot.at > 0 { return :job(Slot { ..slot, at: slot.at - 1 }) }
       if slot.package is some(at) { :package(at) } else { :unplanned }
     }
-    :unplanned => fail Refusal.not_deletable
+    :unplanned => fail Refusal.needs_item
   }
 }

@@ -4,6 +4,7 @@ import extra/tui { Run }
 import ./analysis { Analysis }
 import ./app { App }
 import ./details
+import ./dialogs
 import ./outline { Row }
 import ./report
 import ./styles { run }
@@ -21,10 +22,13 @@ pub fn show(edit app: App) {
   ui.label(app.notice, style: styles.style(:caution))
   ui.key_help()
   handle_keys(edit app)
+  dialogs.show(edit app)
 }
 
 fn handle_keys(edit app: App) {
   if ui.is_pressed(:char('q'), help: "quit") { ui.quit() }
+  if ui.is_pressed(:char('a'), help: "add job") { app.open(:job_site) }
+  if ui.is_pressed(:char('r')) { app.open(:rename) }
   if ui.is_pressed(:char(' '), help: "finish") { app.apply(:toggle_finished) }
   if ui.is_pressed(:char('<'), help: "earlier") { app.apply(:start_earlier) }
   if ui.is_pressed(:char('>'), help: "later") { app.apply(:start_later) }

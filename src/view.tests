@@ -107,3 +107,25 @@ test "valves are listed for reopening only while the job is marked finished" {
   expect screen_after("0 P-120A", "jj kk").contains("At the end, reopen")
   expect not screen_after("0 P-120A", each("", "jj  kk")).contains("reopen")
 }
+
+test "a job is added by its tag or description, where the selection is" {
+  (keys, outline) = each(
+    ("ap-120b\rFix\r", "0-0 V-100 V-200 | P-120B"),
+    ("jastrainer\x1b[B\rFix\r", "0-0 V-100 V-200 F-120B |"),
+    ("jjak-2\rFix\r", "0-0 V-100 K-210 V-200 |"),
+    ("av-100\rFix\r", "0-0 V-100 V-200 | V-100"),
+  )
+  expect outline_after("0 V-100 V-200", keys) == outline
+}
+
+test "no job is added without an item and a title" {
+  keys = each("anothing\r\r", "aV-100\r  \r", "aV-100\rFix\x1b")
+  expect plan_after("0 V-100", keys) == plan_of("0 V-100")
+}
+
+test "a shift, a package and a job can be renamed, and keys typed there aren't commands" {
+  plan = plan_after("0 V-100", "r Tue \rjr\x15xqs\rjr it\r")
+  expect plan.shifts == ["Tue"] and plan.packages[0].name == "xqs"
+  expect plan.packages[0].jobs[0].title == "Overhaul it"
+  expect screen_after("0 V-100", "jr\x15\r").contains("needs a name")
+}
