@@ -20,7 +20,7 @@ pub type App {
   pub choice: Size = 0,
 }
 
-pub type Dialog = job_site | job_title(site: Id) | rename
+pub type Dialog = job_site | job_title(site: Id) | rename | nest
 
 type Version { plan: Frozen<Plan>, cursor: Row }
 
@@ -50,8 +50,10 @@ pub fn App.open(edit self, dialog: Dialog) {
   @dialog = dialog
 }
 
+// Fails if the dialog makes no sense for the selected row.
 fn App.prepare(edit self, dialog: Dialog) {
   if dialog is :rename { @typed = edits.name_of(@analysis.plan.value, @cursor()) }
+  if dialog is :nest { _ = edits.slot_of(@cursor()) }
 }
 
 pub fn App.close_dialog(edit self) { @dialog = none }
@@ -70,6 +72,20 @@ pub fn App.apply(edit self, change: Edit) {
 
   @show(Version { plan: Frozen.of(plan), cursor })
   if change is :delete { @notice = "Deleted. Press u to undo." }
+}
+
+// Groups the selected package or job with the unplanned jobs that share its valves.
+pub fn App.group(edit self) {
+  plan = @analysis.plan.value
+  companions: List<Size> = if @cursor().owner() is some(package) {
+    @analysis.grouping.companions(plan, @analysis.schedule.isolations[package])
+  } else if @cursor() is :job(slot) {
+    @analysis.grouping.companions(plan, @analysis.grouping.isolation_of(plan.job(slot)))
+  } else {
+    []
+  }
+
+  @apply(:gather(companions))
 }
 
 pub fn App.undo(edit self) {

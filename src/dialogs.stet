@@ -1,9 +1,13 @@
 // The dialogs that open over the outline.
 import unicode
 import extra/term_ui as ui
+import ./analysis { Analysis }
 import ./app { App }
+import ./edits { Edit }
 import ./network { Id, Network }
-import ./plan { Job }
+import ./plan { Job, Slot }
+import ./report
+import ./styles
 
 const list_height = 10
 
@@ -12,6 +16,7 @@ pub fn show(edit app: App) {
     :job_site => job_site(edit app)
     :job_title(site) => job_title(edit app, site)
     :rename => rename(edit app)
+    :nest => nest(edit app)
   }
 }
 
@@ -74,4 +79,51 @@ fn rename(edit app: App) {
     if ui.text_input("name", edit app.typed) { app.apply(:rename(app.typed.trim())) }
     footer(edit app)
   })
+}
+
+fn nest(edit app: App) {
+  :job(slot) = app.cursor() else panic("this dialog only opens on a job")
+  analysis = app.analysis
+  options = destinations(analysis.value, slot)
+  ui.dialog("nest", "Nest {analysis.plan.value.job(slot).tag} in", width: :fixed(70), () => {
+    app.choice = ui.list(
+      "packages",
+      options.size,
+      app.choice,
+      height: :at_most(list_height),
+      at => ui.row(gap: 1, () => {
+        ui.label(options[at].name, width: :fill)
+        ui.label(options[at].benefit, style: styles.style(:good))
+      }),
+    )
+
+    if ui.is_pressed(:char('j')) and app.choice + 1 < options.size { app.choice += 1 }
+    if ui.is_pressed(:char('k')) and app.choice > 0 { app.choice -= 1 }
+    if ui.is_pressed(:enter, help: "nest") { app.apply(options[app.choice].change) }
+    footer(edit app)
+  })
+}
+
+data Destination { name: Text, benefit: Text = "", shared_valves: Size = 0, change: Edit }
+
+// The packages that share the most valves come first, then a new package, and then the rest.
+fn destinations(analysis: Analysis, slot: Slot) -> List<Destination> {
+  plan = analysis.plan.value
+  job = plan.job(slot)
+  needed = analysis.grouping.isolation_of(job).valves.size
+  var options: List<Destination> = [
+    Destination { name: "A new package", change: :nest_in_new_package },
+  ]
+  for package, isolation in analysis.schedule.isolations {
+    if package == slot.package { continue }
+    shared_valves = analysis.grouping.shared_valves(job, isolation)
+    options.push(Destination {
+      name: "{report.package_name(plan, package)} ({report.span(plan, package)})",
+      benefit: if shared_valves > 0 { "shares {shared_valves} of {needed} valves" } else { "" },
+      shared_valves,
+      change: :nest_in(package),
+    })
+  }
+
+  options.sorted_by(option => -option.shared_valves)
 }

@@ -15,11 +15,15 @@ pub type Edit =
   | delete
   | add_job(Job)
   | rename(Text)
+  | nest_in(package: Size)
+  | nest_in_new_package
+  | gather(unplanned: List<Size>)
 
 pub table Refusal | message: Str {
   blank_name      | "A job or a package needs a name."
   needs_job       | "Select a job first."
   needs_package   | "Select a package first."
+  no_companions   | "No unplanned job shares a valve with this package."
   cannot_move     | "That can't move any further."
   too_short       | "A package takes at least one shift."
   shift_in_use    | "Only an empty shift can be deleted, and not the only one."
@@ -60,6 +64,9 @@ pub fn apply(edit plan: Plan, row: Row, change: Edit) -> Row {
     :delete => delete(edit plan, row)
     :add_job(job) => add_job(edit plan, row, job)
     :rename(name) => rename(edit plan, row, name)
+    :nest_in(package) => move_to_end(edit plan, slot_of(row), package)
+    :nest_in_new_package => :package(start_package(edit plan, slot_of(row)))
+    :gather(unplanned) => gather(edit plan, row, unplanned)
   }
 }
 
@@ -126,6 +133,38 @@ fn move_job_down(edit plan: Plan, slot: Slot) -> Row {
 }
 
 // ## Packages
+
+// Makes a package of one job. It starts in the job's shift, or in the last if the job is unplanned.
+fn start_package(edit plan: Plan, slot: Slot) -> Size {
+  // The new package comes after the job's own, so `slot` still finds the job.
+  package = plan.add_package("Around {plan.job(slot).tag}", shift_of(plan, :job(slot)))
+  plan.move_job(slot, Slot { package, at: 0 })
+  package
+}
+
+// Moves these unplanned jobs into the row's package, or into a new one with the row's own job.
+fn gather(edit plan: Plan, row: Row, unplanned: [Size]) -> Row {
+  if row.owner() is some(package) {
+    if unplanned.is_empty() { fail Refusal.no_companions }
+    return pull_in(edit plan, package, unplanned)
+  }
+
+  own = slot_of(row)
+  others =
+    unplanned.filter(at => at != own.at).map(at => Size(if at > own.at { at - 1 } else { at }))
+  package = start_package(edit plan, own)
+  pull_in(edit plan, package, others)
+}
+
+// `unplanned` is in ascending order.
+fn pull_in(edit plan: Plan, package: Size, unplanned: [Size]) -> Row {
+  end = plan.packages[package].jobs.size
+  for at in reverse unplanned {
+    plan.move_job(Slot { package: none, at }, Slot { package, at: end })
+  }
+
+  :package(package)
+}
 
 // The first package of a shift goes to the end of the shift before.
 fn move_package_up(edit plan: Plan, at: Size) -> Row {

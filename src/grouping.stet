@@ -37,9 +37,10 @@ pub fn Grouping.shared_valves(self, job: Job, other: Isolation) -> Size {
   @isolation_of(job).valves.count(id => other.valves.has(id))
 }
 
-// The positions of the unplanned jobs that share a valve with this isolation. Those that can't be
-// isolated are left out, since they'd hold up any package that they joined.
+// The positions of the unplanned jobs that share a valve with this isolation. Work that can't be
+// isolated has no companions and isn't one, since it would hold up the whole package.
 pub fn Grouping.companions(self, plan: Plan, other: Isolation) -> List<Size> {
+  if not other.is_complete() { return [] }
   var found = List<Size>()
   for at, job in plan.unplanned {
     is_ready = not job.is_finished and @isolation_of(job).is_complete()

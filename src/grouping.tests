@@ -11,4 +11,5 @@ test "companions share a valve, aren't finished and can be isolated" {
   grouping = Grouping.new(platform(), plan)
   expect grouping.companions(plan, grouping.isolation_of(plan.unplanned[0])) == [0, 2]
   expect grouping.companions(plan, grouping.isolation_of(plan.unplanned[5])) == [5]
+  expect grouping.companions(plan, grouping.isolation_of(plan.unplanned[4])).is_empty()
 }

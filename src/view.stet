@@ -28,6 +28,8 @@ pub fn show(edit app: App) {
 fn handle_keys(edit app: App) {
   if ui.is_pressed(:char('q'), help: "quit") { ui.quit() }
   if ui.is_pressed(:char('a'), help: "add job") { app.open(:job_site) }
+  if ui.is_pressed(:char('n'), help: "nest") or ui.is_pressed(:right) { app.open(:nest) }
+  if ui.is_pressed(:char('g'), help: "group") { app.group() }
   if ui.is_pressed(:char('r')) { app.open(:rename) }
   if ui.is_pressed(:char(' '), help: "finish") { app.apply(:toggle_finished) }
   if ui.is_pressed(:char('<'), help: "earlier") { app.apply(:start_earlier) }

@@ -129,3 +129,24 @@ test "a shift, a package and a job can be renamed, and keys typed there aren't c
   expect plan.packages[0].jobs[0].title == "Overhaul it"
   expect screen_after("0 V-100", "jr\x15\r").contains("needs a name")
 }
+
+test "nesting offers the package that shares the most valves first" {
+  outline = "0 F-120A; 0 K-210; 1 E-120A; 1 P-120A"
+  screen = screen_after(outline, "jjn")
+  expect screen.contains("shares 2 of 2 valves") and screen.contains("shares 1 of 2 valves")
+  expect outline_after(outline, "jjn\r") == "0-0; 0-0 K-210; 1-1 E-120A; 1-1 P-120A F-120A |"
+  expect outline_after(outline, "jjnj\r") == "0-0; 0-0 K-210; 1-1 E-120A F-120A; 1-1 P-120A |"
+  expect outline_after(outline, "jjnjj\r") == "0-0; 0-0 K-210; 0-0 F-120A; 1-1 E-120A; 1-1 P-120A |"
+  expect screen_after(outline, "jn").contains("Select a job")
+}
+
+test "g makes a package of an unplanned job and those that share its valves" {
+  expect outline_after("0 E-120A K-210 P-120A V-300 F-120A; 1", "jx\x1b[Fkkg")
+    == "1-1; 1-1 P-120A E-120A F-120A | K-210 V-300"
+}
+
+test "g on a package pulls in the unplanned jobs that share its valves" {
+  expect outline_after("0 E-120A K-210 F-120A; 0 P-120A", "jxjg")
+    == "0-0 P-120A E-120A F-120A | K-210"
+  expect screen_after("0 K-210; 0 P-120A", "jxjg").contains("No unplanned job shares")
+}
