@@ -3,6 +3,7 @@ import ./analysis { Analysis }
 import ./edits { Edit }
 import ./network { Id, Network }
 import ./outline { Row }
+import ./page { Page }
 import ./plan { Plan }
 
 // The whole state is copied at every key, so the large parts are shared.
@@ -18,9 +19,11 @@ pub type App {
   // What has been typed into the dialog, and the selected item of its list.
   pub typed: Text = "",
   pub choice: Size = 0,
+  // Whether to print the draft once the screen has closed.
+  pub wants_print: Bool = false,
 }
 
-pub type Dialog = job_site | job_title(site: Id) | rename | nest
+pub type Dialog = job_site | job_title(site: Id) | rename | nest | help | draft(Frozen<Page>)
 
 type Version { plan: Frozen<Plan>, cursor: Row }
 

@@ -5,23 +5,45 @@ import ./analysis { Analysis }
 import ./app { App }
 import ./edits { Edit }
 import ./network { Id, Network }
+import ./page { Page }
 import ./plan { Job, Slot }
 import ./report
 import ./styles
 
 const list_height = 10
 
+const key_guide = [
+  ("↑ ↓  j k", "Select a row. Tab goes to the details, to scroll them."),
+  ("a", "Add a job."),
+  ("n  →", "Nest the job in a package, or in a new one."),
+  ("←", "Take the job out of its package."),
+  ("g", "Group with the unplanned jobs that share a valve."),
+  ("J K", "Move the job or package down or up."),
+  ("< >", "Start the package a shift earlier or later."),
+  ("+ -", "Make the package a shift longer or shorter."),
+  ("Space", "Mark the job finished or unfinished."),
+  ("s", "Add a shift after this one."),
+  ("r", "Rename."),
+  ("x", "Delete. A package's jobs become unplanned."),
+  ("u", "Undo."),
+  ("d", "Read the draft. There, p prints it and quits."),
+  ("q", "Quit. Changes are saved as you go."),
+]
+
 pub fn show(edit app: App) {
-  match app.dialog else return {
+  dialog = copy app.dialog else return
+  match dialog {
     :job_site => job_site(edit app)
     :job_title(site) => job_title(edit app, site)
     :rename => rename(edit app)
     :nest => nest(edit app)
+    :help => help(edit app)
+    :draft(page) => draft(edit app, page.value)
   }
 }
 
 fn footer(edit app: App) {
-  if ui.is_pressed(:escape, help: "cancel") { app.close_dialog() }
+  if ui.is_pressed(:escape, help: "back") { app.close_dialog() }
   ui.key_help()
 }
 
@@ -126,4 +148,23 @@ fn destinations(analysis: Analysis, slot: Slot) -> List<Destination> {
   }
 
   options.sorted_by(option => -option.shared_valves)
+}
+
+fn help(edit app: App) {
+  ui.dialog("help", "Keys", width: :fixed(70), () => {
+    for (keys, action) in key_guide { ui.label("{keys.pad_end(10)}{action}") }
+    footer(edit app)
+  })
+}
+
+fn draft(edit app: App, page: Page) {
+  ui.dialog("draft", "Draft", width: :percent(100), height: :percent(100), () => {
+    styles.scrolling_page("lines", page)
+    if ui.is_pressed(:char('p'), help: "print and quit") {
+      app.wants_print = true
+      ui.quit()
+    }
+
+    footer(edit app)
+  })
 }

@@ -65,6 +65,7 @@ fn edit_plan(path: Path, take state: State) -> u8 {
   }
 
   save_or_print(path, edit state)
+  if state.app.wants_print { print_draft(state.app.analysis.value) }
   match ending {
     :quit => 0
     :interrupted => 130  // as a shell reports Ctrl-C

@@ -111,3 +111,11 @@ test "a plan that can't be saved is printed at the end" {
   expect main() == 1 and Fs.files["plan.json"] == example_plan
   expect Stdout.out.contains("NOT SAVED") and Stdout.out.contains(`"is_finished": true`)
 }
+
+test "p in the draft prints the plan as it was edited" {
+  run_as_written()
+  Stdin.after(1s, "j>dp")
+  expect main() == 0 and Terminal.mode is :normal
+  printed = draft.write(Analysis.new(Frozen.of(platform()), Frozen.of(saved_plan()))).printed()
+  expect Stdout.out.ends_with(printed) and not printed.contains("BOTH PUMPS")
+}

@@ -5,6 +5,7 @@ import ./analysis { Analysis }
 import ./app { App }
 import ./details
 import ./dialogs
+import ./draft
 import ./outline { Row }
 import ./report
 import ./styles { run }
@@ -26,13 +27,13 @@ pub fn show(edit app: App) {
 }
 
 fn handle_keys(edit app: App) {
-  if ui.is_pressed(:char('q'), help: "quit") { ui.quit() }
-  if ui.is_pressed(:char('a'), help: "add job") { app.open(:job_site) }
+  if ui.is_pressed(:char('?'), help: "keys") { app.open(:help) }
+  if ui.is_pressed(:char('a'), help: "add") { app.open(:job_site) }
   if ui.is_pressed(:char('n'), help: "nest") or ui.is_pressed(:right) { app.open(:nest) }
   if ui.is_pressed(:char('g'), help: "group") { app.group() }
   if ui.is_pressed(:char('r')) { app.open(:rename) }
   if ui.is_pressed(:char(' '), help: "finish") { app.apply(:toggle_finished) }
-  if ui.is_pressed(:char('<'), help: "earlier") { app.apply(:start_earlier) }
+  if ui.is_pressed(:char('<')) { app.apply(:start_earlier) }
   if ui.is_pressed(:char('>'), help: "later") { app.apply(:start_later) }
   if ui.is_pressed(:char('K')) or ui.is_pressed(:up, mods: :shift) { app.apply(:move_up) }
   if ui.is_pressed(:char('J')) or ui.is_pressed(:down, mods: :shift) { app.apply(:move_down) }
@@ -41,7 +42,12 @@ fn handle_keys(edit app: App) {
   if ui.is_pressed(:left) { app.apply(:unplan) }
   if ui.is_pressed(:char('s')) { app.apply(:add_shift) }
   if ui.is_pressed(:char('x')) or ui.is_pressed(:delete) { app.apply(:delete) }
-  if ui.is_pressed(:char('u'), help: "undo") { app.undo() }
+  if ui.is_pressed(:char('u')) { app.undo() }
+  if ui.is_pressed(:char('d'), help: "draft") {
+    app.open(:draft(Frozen.of(draft.write(app.analysis.value))))
+  }
+
+  if ui.is_pressed(:char('q'), help: "quit") { ui.quit() }
 }
 
 fn header(analysis: Analysis) {

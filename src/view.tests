@@ -150,3 +150,44 @@ test "g on a package pulls in the unplanned jobs that share its valves" {
     == "0-0 P-120A E-120A F-120A | K-210"
   expect screen_after("0 K-210; 0 P-120A", "jxjg").contains("No unplanned job shares")
 }
+
+test "the draft and the help open and close" {
+  expect screen_after("0 V-100", "d").contains("FORMAL SAFETY REVIEW")
+  expect screen_after("0 V-100", "d\x1b[F").contains("Reviewed by")
+  expect screen_after("0 V-100", "?").contains("Add a shift after this one")
+  expect screen_after("0 V-100", each("d\x1b", "?\x1b")) == screen_after("0 V-100", "")
+}
+
+const commands = [
+  "j", "jj", "jjj", "k", "J", "K", "<", ">", "+", "-", " ", "s", "x", "u", "g", "\x1b[D", "\x1b[F",
+  "n\r", "nj\r", "r!\r", "aHV-122A\rFix\r", "aP-310A\rFix\r",
+]
+
+fn job_tags(plan: Plan) -> List<Text> {
+  (plan.planned_jobs() + plan.unplanned).map(job => job.tag).sorted()
+}
+
+test "whatever is typed, no job is lost and all can be undone" (choices: List<u8>) {
+  start = plan_of("0 P-120A F-120A; 0-1 P-120B; 1 E-120A CH-100")
+  var app = App.new(platform(), start), session = ui.Session.new((60, 12))
+  steps = choices.first_items(20)
+  for choice in steps {
+    keys = commands[choice % commands.size]
+    before = job_tags(app.analysis.plan.value)
+    session.send_keys(keys)
+    _ = render(edit session, edit app)
+
+    plan = app.analysis.plan.value
+    expect plan.packages.map(package => package.first_shift).is_sorted()
+    if keys == "x" {
+      expect before.size - job_tags(plan).size is 0 | 1
+    } else if keys.starts_with("a") {
+      expect job_tags(plan).size == before.size + 1
+    } else if keys != "u" {
+      expect job_tags(plan) == before
+    }
+  }
+
+  for _ in steps { app.undo() }
+  expect app.analysis.plan.value == start
+}
