@@ -40,11 +40,13 @@ fn tag_column(tag: Str) -> Text { tag.pad_end(8) + " " }
 
 pub fn progress(plan: Plan) -> Text {
   jobs = plan.planned_jobs() + plan.unplanned
-  "{jobs.count(job => job.is_finished)} of {jobs.size.with_noun("job", "jobs")} finished"
+  finished = jobs.count(job => job.is_finished)
+  "{finished.with_commas()} of {jobs.size.with_noun("job", "jobs")} finished"
 }
 
 pub fn savings(analysis: Analysis) -> Text {
-  "{analysis.closures().with_noun("closure", "closures")}, against {analysis.closures_apart()} job by job"
+  closures = analysis.closures().with_noun("closure", "closures")
+  "{closures}, against {analysis.closures_apart().with_commas()} job by job"
 }
 
 // ## Packages

@@ -1,0 +1,35 @@
+#!/usr/bin/env python3
+"""Prints the draft of a large plan with the built program, $PROGRAM, and checks its flags."""
+import json
+import os
+import subprocess
+
+UNITS = 500  # Each has a pair of pumps, in 11 items and with 4 jobs.
+SHIFTS = 28
+
+network = ["source IN", "outlet OUT"]
+packages, expected = [], set()
+for unit in range(UNITS):
+    network += [f"valve I{unit}", f"equipment T{unit}", f"junction J{unit}"]
+    network += [f"flow IN > I{unit} > T{unit}", f"flow J{unit} > OUT", f"standby P{unit}B for P{unit}A"]
+    for side, shift in (("A", unit % SHIFTS), ("B", unit * 3 % SHIFTS)):
+        train = f"{unit}{side}"
+        network += [f"valve S{train}", f"equipment F{train}", f"pump P{train}", f"valve D{train}"]
+        network.append(f"flow T{unit} > S{train} > F{train} > P{train} > D{train} > J{unit}")
+        jobs = [{"tag": kind + train, "title": "Overhaul"} for kind in "FP"]
+        packages.append({"name": train, "first_shift": shift, "last_shift": shift, "jobs": jobs})
+    if unit % SHIFTS == unit * 3 % SHIFTS:
+        expected.add(f"BOTH PUMPS STOPPED in shift {unit % SHIFTS + 1}: P{unit}A")
+
+with open("network.txt", "w") as file:
+    file.write("\n".join(network))
+with open("plan.json", "w") as file:
+    json.dump({"shifts": [""] * SHIFTS, "packages": packages}, file)
+
+command = [os.environ["PROGRAM"], "network.txt", "plan.json", "--print"]
+draft = subprocess.run(command, check=True, capture_output=True, encoding="utf-8").stdout
+flagged = {line.strip().split(" and ")[0] for line in draft.splitlines() if "BOTH PUMPS" in line}
+assert expected and flagged == expected, flagged ^ expected
+assert f"{UNITS * 4:,} closures, against {UNITS * 8:,} job by job" in draft, draft[:600]
+assert draft.count("Isolated once") == len(packages)
+assert "At the end, reopen" not in draft
