@@ -4,6 +4,7 @@
 import ./isolation { Isolation, shuts_out, surround, usable_valves }
 import ./network { Id, Network }
 import ./plan { Job, Package, Plan }
+import ./reach { Route }
 
 // There's an isolation for each of the plan's packages, and steps for each of its shifts.
 pub data Schedule {
@@ -73,12 +74,37 @@ pub fn draw_up(network: Network, plan: Plan) -> Schedule {
   Schedule { isolations, shifts, holds }
 }
 
+// The harm that must never happen, from the crew's side: pressure reaching a job that was called
+// isolated. Every path has a closed valve that nobody is working on, and while the job is
+// unfinished, no shift says to reopen it.
+pub proof fn pressure_is_kept_out(
+  network: Network,
+  plan: Plan,
+  at: Size,
+  job: Job,
+  shift: Size,
+  route: Route,
+) {
+  require at < plan.packages.size, plan.packages[at].jobs.has(job), plan.packages[at].is_in(shift)
+  require route.follows(network, :either_way)
+  require route.start() is some(site) and network.find(job.tag) == site
+  require route.end() is some(source) and network.has_pressure(source)
+  claim if draw_up(network, plan) returns schedule {
+    if schedule.isolations[at].is_complete() {
+      any id in route.items {
+        network.is_valve(id)
+          and schedule.shifts[shift].closed.has(id)
+          and not schedule.shifts[shift].worked_on.has(id)
+          and (job.is_finished or every steps in schedule.shifts { not steps.to_reopen.has(id) })
+      }
+    }
+  }
+}
+
 spec fn protects(network: Network, package: Package, isolation: Isolation) -> Bool {
   (every id in isolation.valves { network.is_valve(id) })
     and every job in package.jobs {
-      any site in isolation.sites {
-        site < network.items.size and network.items[site].tag == job.tag
-      }
+      network.find(job.tag) is some(site) and isolation.sites.has(site)
     }
     and if isolation.is_complete() {
       every site in isolation.sites { shuts_out(network, isolation.valves, site) }
@@ -110,7 +136,7 @@ spec fn leave_valves_alone(packages: [Package], isolations: [Isolation]) -> Bool
 }
 
 pub fn site_of(network: Network, job: Job) -> Id {
-  claim result < network.items.size and network.items[result].tag == job.tag
+  claim network.find(job.tag) == result
 
   network.find(job.tag) else panic("a job's tag is checked when it's added or loaded")
 }
