@@ -23,3 +23,22 @@
    package.
 6. Rearranging the outline never loses or duplicates a job, and a save never overwrites someone
    else's changes.
+
+## Other rules
+- A package is surrounded by the nearest valves. One with the package's work on both sides stays open.
+- Every job in a package relies on all of its valves, so none is reopened until all are finished.
+- A package does without any valve that's worked on in one of its shifts, and uses the next ones out.
+- If a later package works on an unfinished package's valve, its own valves are kept closed too.
+- A package that can't be isolated still has its valves listed, since its other jobs may rely on them.
+- Each shift's outages and flags take earlier work to have finished on time, and its valves to have
+  been reopened. There's a caution where overlapping with the shift before would stop both pumps. A
+  longer overrun shows only once the planner lengthens the package.
+- A flag names each package that would stop one of the two pumps alone, or that has one of the
+  closures nearest to them. One package alone can be flagged. A flag doesn't prevent an edit or a print.
+- The order of packages within a shift only numbers them. They all count as being open at once.
+- A new package starts in its job's shift, or in the last shift if the job was unplanned.
+- A network is refused if an item has no pipes or isn't joined to a pressure source, or if a pump has
+  no flow while every valve is open. A plan is refused if a job's tag isn't in the network.
+- The plan is JSON, with shifts counted from 0. If it can't be saved, or someone else has changed the
+  file, the screen says so. On quitting, the plan is then printed, and the exit code is 1.
+- Undo goes back to the start of the session.
