@@ -62,16 +62,17 @@ These hold for every network and plan.
   any of its jobs crosses a valve that's closed and that nobody is working on.
 - A valve counts as closed only if that shift lists it for closing, or the one before carries it over.
 - No shift lists any of a package's valves for reopening while the package has an unfinished job.
-- A shift is flagged for a duty pump and its standby exactly when its closures and work leave
-  neither with an open route from a source to an outlet or a drain.
+- A shift is flagged for a duty pump and its standby whenever its closures and work leave neither
+  with an open route from a source to an outlet or a drain.
 - Moving a job, moving or dissolving a package, and adding or removing a shift lose no job and
   duplicate none.
 
 ## What's only tested
 
 - Against a slow model, on generated plants: that work is isolated whenever valves can do it, which
-  equipment is cut off or stopped, that the packages named in a flag are enough to cause it, that
-  pressure never reaches work that overruns, and that every valve is reopened once all is finished.
+  equipment is cut off or stopped, that no flag is false, that the packages named in a flag are
+  enough to cause it, that pressure never reaches work that overruns, and that every valve is
+  reopened once all is finished.
 - Reading the two files, saving (also with a failing disk, and two planners at once), the keys, the
   suggested groups, the cautions at a change of shift, and putting the results on the screen and in
   the draft.

@@ -36,6 +36,14 @@ test "a long name doesn't hide a warning" {
   expect row_with(screen_after("0 {"XV-220 ".repeat(12)}", ""), "WP1").ends_with("NOT ISOLATED")
 }
 
+test "a control character in a name never reaches the screen" {
+  var plan = plan_of("0 V-100"), session = ui.Session.new((100, 30))
+  plan.rename_package(0, "a\x1b[2Jb")
+  var app = App.new(platform(), plan)
+  session.send_keys(each("j", "jr", "d"))
+  expect not render(edit session, edit app).contains("\x1b")
+}
+
 test "the details follow the selection, which stops at each end" {
   expect screen_after("0 P-120A", "k").contains("Close at the start")
   expect screen_after("0 P-120A", "j").contains("Cut off with it")
