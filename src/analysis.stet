@@ -1,8 +1,9 @@
 // A plan with all that follows from it. It's made again after each edit, so no part is ever stale.
 import ./grouping { Grouping }
 import ./network { Network }
-import ./plan { Plan }
-import ./schedule { Schedule, draw_up }
+import ./plan { Job, Plan }
+import ./reach { Route }
+import ./schedule { Schedule, draw_up, pressure_is_kept_out }
 import ./standby { Flags, check_shift }
 
 pub type Analysis {
@@ -13,8 +14,19 @@ pub type Analysis {
   pub readonly flags: List<Flags>,
   pub readonly grouping: Grouping,
 }
+  claim @schedule.isolations.size == @plan.packages.size
+  claim @schedule.shifts.size == @plan.shifts.size, @flags.size == @plan.shifts.size
+
+  // What's proved of `draw_up` and `check_shift` holds for this analysis's own plan.
+  claim draw_up(@network.value, @plan.value) returns _
+  claim identical(@schedule, draw_up(@network.value, @plan.value))
+  claim every shift, flags in @flags {
+    flags == check_shift(@network.value, @plan.value, @schedule, shift)
+  }
 
 pub fn Analysis.new(take network: Frozen<Network>, take plan: Frozen<Plan>) -> Analysis {
+  claim identical(result.network, old network), identical(result.plan, old plan)
+
   schedule = draw_up(network.value, plan.value)
   flags = List.filled_by(
     plan.shifts.size,
@@ -26,8 +38,22 @@ pub fn Analysis.new(take network: Frozen<Network>, take plan: Frozen<Plan>) -> A
 
 pub type Status = empty | isolated | not_isolated
 
+// Whether the package has jobs, and a pressure source that no valve shuts out.
+pub spec fn Analysis.is_open(self, package: Size) -> Bool {
+  package < @plan.packages.size
+    and @plan.packages[package].jobs.size > 0
+    and @schedule.isolations[package].open_sources.size > 0
+}
+
+// Whether no package is open to pressure, and no shift stops both pumps of a pair.
+pub spec fn Analysis.is_all_clear(self) -> Bool {
+  (every package in 0..@plan.packages.size { not @is_open(package) })
+    and every flags in @flags { flags.clashes.size == 0 }
+}
+
 pub fn Analysis.status(self, package: Size) -> Status {
-  claim if result == :isolated { @schedule.isolations[package].is_complete() }
+  claim (result == :isolated) == (@plan.packages[package].jobs.size > 0 and not @is_open(package))
+  claim (result == :not_isolated) == @is_open(package)
 
   if @plan.packages[package].jobs.is_empty() { return :empty }
   if @schedule.isolations[package].is_complete() { :isolated } else { :not_isolated }
@@ -35,6 +61,8 @@ pub fn Analysis.status(self, package: Size) -> Status {
 
 // The packages that can't be isolated.
 pub fn Analysis.open_packages(self) -> List<Size> {
+  claim every package: Size { result.has(package) == @is_open(package) }
+
   var open = List<Size>()
   for package in 0..@plan.packages.size {
     if @status(package) == :not_isolated { open.push(package) }
@@ -44,12 +72,46 @@ pub fn Analysis.open_packages(self) -> List<Size> {
 }
 
 pub fn Analysis.problem_count(self) -> Int {
+  claim (result == 0) == @is_all_clear()
+
   @open_packages().size + @flags.sum(flags => flags.clashes.size)
 }
 
 pub fn Analysis.is_flagged(self, package: Size) -> Bool {
+  claim result == any flags in @flags {
+    any clash in flags.clashes { clash.packages.has(package) }
+  }
+
   @flags.any(flags => flags.clashes.any(clash => clash.packages.has(package)))
 }
 
 pub fn Analysis.closures(self) -> Int { @schedule.shifts.sum(steps => steps.to_close.size) }
 pub fn Analysis.closures_apart(self) -> Int { @grouping.closures_apart(@plan.planned_jobs()) }
+
+// The harm that must never happen, for any analysis that the screen or the draft can be given:
+// pressure reaching a job of a package that it calls isolated.
+pub proof fn isolated_means_safe(
+  analysis: Analysis,
+  at: Size,
+  job: Job,
+  shift: Size,
+  route: Route,
+) {
+  spec network = analysis.network.value
+  spec plan = analysis.plan.value
+
+  require at < plan.packages.size, plan.packages[at].jobs.has(job), plan.packages[at].is_in(shift)
+  require not analysis.is_open(at), route.follows(network, :either_way)
+  require route.start() is some(site) and network.find(job.tag) == site
+  require route.end() is some(source) and network.has_pressure(source)
+
+  claim any id in route.items {
+    network.is_valve(id)
+      and analysis.schedule.shifts[shift].closed.has(id)
+      and not analysis.schedule.shifts[shift].worked_on.has(id)
+      and (job.is_finished
+        or every steps in analysis.schedule.shifts { not steps.to_reopen.has(id) })
+  }
+
+  pressure_is_kept_out(network, plan, at, job, shift, route)
+}
