@@ -50,16 +50,17 @@ fn handle_keys(edit app: App) {
   if ui.is_pressed(:char('q'), help: "quit") { ui.quit() }
 }
 
-fn header(analysis: Analysis) {
-  problems = analysis.problem_count()
-  verdict = if problems == 0 {
-    run("No flags", :good)
-  } else {
-    run(problems.with_noun("flag", "flags"), :danger)
-  }
+fn verdict(analysis: Analysis) -> Run {
+  claim (result.text == "No flags") == analysis.is_all_clear()
 
+  problems = analysis.problem_count()
+  if problems == 0 { return run("No flags", :good) }
+  run(problems.with_noun("flag", "flags"), :danger)
+}
+
+fn header(analysis: Analysis) {
   totals = " · {report.progress(analysis.plan.value)} · {report.savings(analysis)}"
-  ui.styled_text([run(" DRAFT ", :heading), verdict, run(totals)], wraps: false)
+  ui.styled_text([run(" DRAFT ", :heading), verdict(analysis), run(totals)], wraps: false)
 }
 
 fn outline_list(edit app: App) {
@@ -93,13 +94,29 @@ fn row_runs(analysis: Analysis, row: Row) -> (Run, List<Run>) {
   }
 }
 
+spec fn says(marks: [Run], words: Str) -> Bool {
+  any mark in marks { mark.text == words }
+}
+
 fn shift_marks(analysis: Analysis, shift: Size) -> List<Run> {
+  claim if analysis.flags[shift].clashes.size > 0 { says(result, " BOTH PUMPS") }
+
   if not analysis.flags[shift].clashes.is_empty() { return [run(" BOTH PUMPS", :danger)] }
   closed = analysis.schedule.shifts[shift].closed.size
   if closed == 0 { [] } else { [run(" {closed} closed", :muted)] }
 }
 
 fn package_marks(analysis: Analysis, at: Size) -> List<Run> {
+  claim if analysis.is_open(at) {
+    says(result, " NOT ISOLATED") and not says(result, " isolated")
+  }
+
+  claim every flags in analysis.flags {
+    every clash in flags.clashes {
+      if clash.packages.has(at) { says(result, " PUMPS") }
+    }
+  }
+
   package = analysis.plan.packages[at]
   var marks = List<Run>()
   if package.last_shift > package.first_shift {

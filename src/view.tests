@@ -32,6 +32,25 @@ test "the outline marks each package and shift" {
   expect row_with(screen, "[x]") == "[x] P-120B Overhaul"
 }
 
+test "a long package is marked for pumps that it stops in any of its shifts" {
+  shift = each(0, 1, 2)
+  screen = screen_after("0-2 P-120A; {shift} P-120B; 2 K-210", "")
+  expect row_with(screen, "WP1") == "WP1 P-120A 1-3 PUMPS isolated"
+  expect row_with(screen, "WP2") == "WP2 P-120B PUMPS isolated"
+  expect row_with(screen, "WP3") == "WP3 K-210 isolated"
+  expect row_with(screen, "BOTH PUMPS") == "Shift {shift + 1} BOTH PUMPS"
+}
+
+test "the header counts open packages as well as stopped pumps" {
+  (outline, count) = each(
+    ("0 P-120A; 0", "No flags"),
+    ("0 XV-220", "1 flag"),
+    ("0 P-120A; 0 P-120B", "1 flag"),
+    ("0-1 P-120A P-120B; 1 XV-220", "3 flags"),
+  )
+  expect screen_after(outline, "").starts_with(" DRAFT {count} ·")
+}
+
 test "a long name doesn't hide a warning" {
   expect row_with(screen_after("0 {"XV-220 ".repeat(12)}", ""), "WP1").ends_with("NOT ISOLATED")
 }
@@ -164,6 +183,13 @@ test "the draft and the help open and close" {
   expect screen_after("0 V-100", "d\x1b[F").contains("Reviewed by")
   expect screen_after("0 V-100", "?").contains("Add a shift after this one")
   expect screen_after("0 V-100", each("d\x1b", "?\x1b")) == screen_after("0 V-100", "")
+}
+
+// The draft is written as it opens, so an edit behind it would leave it out of date.
+test "no key changes the plan while the draft is open" {
+  key = each(commands)
+  expect plan_after("0 P-120A F-120A; 1 V-100", "jj jd{key}")
+    == plan_of("0 P-120A* F-120A; 1 V-100")
 }
 
 const commands = [
