@@ -1,3 +1,6 @@
+import random
+import ./random_plants { random_plant, text_of }
+
 const two_pumps = """
   # A comment.
   flow IN>V1 > A > OUT
@@ -32,6 +35,30 @@ test "a file from Windows reads the same" {
 test "a line that's repeated adds nothing" {
   network = parse("{two_pumps}\nflow IN > V1 > A\nstandby B for A")
   expect network.neighbors(1, :either_way) == [0, 2] and network.pump_pairs.size == 1
+}
+
+test "one pump can stand by for two, and have a standby itself" {
+  network = parse(
+    "{two_pumps}\npump C\nflow IN > C > OUT\nstandby B for C\nstandby A for B\nstandby C for A"
+  )
+  expect network.pump_pairs.map(pair => (pair.duty, pair.standby))
+    == [(2, 3), (5, 3), (3, 2), (2, 5)]
+}
+
+// A network in terms of its tags, which don't depend on the order of the lines.
+fn facts(network: Network) -> Set<Text> {
+  tags = network.items.map(item => item.tag)
+  Set.of(
+    network.items.map(item => "{item.tag} is a {item.kind.name}: {item.description}")
+      + network.pipes.map(((from, to)) => "{tags[from]} flows to {tags[to]}")
+      + network.pump_pairs.map(pair => "{tags[pair.standby]} stands by for {tags[pair.duty]}")
+  )
+}
+
+test "every item, pipe and pair that's written is read, and nothing else" (seed: u64) {
+  var rng = random.new(seed)
+  network = random_plant(edit rng)
+  expect facts(parse(text_of(network, edit rng))) == facts(network)
 }
 
 test "a mistake is reported with its line" {

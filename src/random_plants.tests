@@ -1,0 +1,83 @@
+// Random plants that the reader accepts, and their text.
+import random { Rng }
+import ./network { Id, Item, Kind, Network, PumpPair }
+import ./plants { ids_of }
+
+const fixed_items: List<(Text, Kind)> = [
+  ("A", :pump),
+  ("B", :pump),
+  ("C", :pump),
+  ("IN", :source),
+  ("OUT", :outlet),
+  ("SEA", :drain),
+  ("H1", :junction),
+  ("H2", :junction),
+  ("E1", :equipment),
+  ("E2", :equipment),
+]
+
+const pump_count = 3
+
+const trains = ["IN H1", "H1 E1 A H2", "H1 B E2 H2", "H1 C SEA", "H2 OUT"]
+
+// There are three pump trains and up to three more lines, and each stretch of pipe has up to two
+// valves. Any pump may stand by for any others.
+pub fn random_plant(edit rng: Rng) -> Network {
+  var network = Network.new()
+  for (tag, kind) in fixed_items {
+    _ = network.add(Item { tag, kind, description: "The {kind.name}" })
+  }
+
+  for train in trains {
+    ids = ids_of(network, train)
+    for at in 1..ids.size { lay_pipe(edit network, edit rng, ids[at - 1], ids[at]) }
+  }
+
+  for _ in 0..rng.below(4) {
+    from = rng.below(fixed_items.size)
+    to = rng.below(fixed_items.size)
+    if from != to { lay_pipe(edit network, edit rng, from, to) }
+  }
+
+  for duty in 0..pump_count {
+    for standby in 0..pump_count {
+      if duty != standby and rng.below(3) == 0 { network.add_pump_pair(PumpPair { duty, standby }) }
+    }
+  }
+
+  network
+}
+
+fn lay_pipe(edit network: Network, edit rng: Rng, from: Id, to: Id) {
+  var end = from
+  for _ in 0..[0, 1, 1, 1, 1, 2][rng.below(6)] {
+    valve = network.items.size
+    _ = network.add(Item { tag: "V{valve}", kind: :valve })
+    network.connect(end, valve)
+    end = valve
+  }
+
+  network.connect(end, to)
+}
+
+// Writes a network as a person might: in any order, with chains of any length, uneven spacing,
+// comments and repeated lines.
+pub fn text_of(network: Network, edit rng: Rng) -> Text {
+  var lines = network.items.map(item => "{item.kind.name} {item.tag}\t{item.description}")
+  for at, (from, to) in network.pipes {
+    if at == 0 or network.pipes[at - 1].1 != from or rng.below(8) == 0 {
+      lines.push("flow {network.items[from].tag}")
+    }
+
+    lines[lines.size - 1] += "{[">", " > ", "\t>  "][rng.below(3)]}{network.items[to].tag}"
+  }
+
+  for pair in network.pump_pairs {
+    lines.push("standby {network.items[pair.standby].tag}  for {network.items[pair.duty].tag}")
+  }
+
+  repeats = lines.filter(line => line.starts_with("flow") or line.starts_with("standby"))
+  lines += [repeats[rng.below(repeats.size)], "", "# flow IN > OUT", "#standby A for B"]
+  rng.shuffle(edit lines)
+  lines.map(line => " ".repeat(rng.below(2)) + line + ["\n", "\r\n", " \n"][rng.below(3)]).join("")
+}
