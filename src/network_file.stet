@@ -10,16 +10,28 @@ Mistake is Shown {
   fn text(self) -> LogLine { "line {@line_number}: {system.unquoted_line(@reason)}" }
 }
 
-type Line { number: Int, words: List<Str> }
+type Line { number: Int, words: List<Text> }
+
+// The lines that aren't blank or comments. Most editors show a carriage return by itself as the end
+// of a line, so it has to be one here, or a pipe could be taken for part of a comment.
+fn lines_of(text: Str) -> List<Line> {
+  var lines = List<Line>()
+  for index, content in text.replace("\r\n", "\n").replace("\r", "\n").lines() {
+    words = content.words().map(word => copy word)
+    keyword = words.first() else continue
+    if not keyword.starts_with("#") { lines.push(Line { number: index + 1, words }) }
+  }
+
+  lines
+}
+
+fn Line.is_connection(self) -> Bool { @words[0] is "flow" | "standby" }
 
 pub fn parse(text: Str) -> Network {
-  var network = Network.new(), declarations = List<Line>(), connections = List<Line>()
-  for index, content in text.trim_prefix("\u{feff}").lines() {
-    line = Line { number: index + 1, words: content.words().list() }
-    keyword = line.words.first() else continue
-    if keyword.starts_with("#") { continue }
-    if keyword is "flow" | "standby" { connections.push(line) } else { declarations.push(line) }
-  }
+  lines = lines_of(text)
+  declarations = lines.filter(line => not line.is_connection())
+  connections = lines.filter(line => line.is_connection())
+  var network = Network.new()
 
   // Items come first, so that a line can name one that's declared below it.
   for line in declarations { declare(edit network, line) }

@@ -32,6 +32,12 @@ test "a file from Windows reads the same" {
   expect parse("\u{feff}" + two_pumps.replace("\n", "\r\n")).items == parse(two_pumps).items
 }
 
+test "a carriage return alone ends a line, so a comment or a description can't swallow a pipe" {
+  before = each("# The bypass", "flow B > SEA\ndrain SEA Overboard")
+  expect parse("{two_pumps}\n{before}\rflow IN > OUT").pipes.has((0, 4))
+  expect mistake_in("source S\r\ndrain D\rflow S > X") == "3: X isn't declared"
+}
+
 test "a line that's repeated adds nothing" {
   network = parse("{two_pumps}\nflow IN > V1 > A\nstandby B for A")
   expect network.neighbors(1, :either_way) == [0, 2] and network.pump_pairs.size == 1
