@@ -35,6 +35,7 @@ pub type Network {
     is_linked(@links, from, to, direction) == is_piped(@pipes, from, to, direction)
   }
   claim every tag, id in @ids { id < @items.size and @items[id].tag == tag }
+  claim every id, item in @items { @ids.get(item.tag) == id }
 
 pub spec fn is_piped(pipes: [(Id, Id)], from: Id, to: Id, direction: Direction) -> Bool {
   match direction {
@@ -57,6 +58,8 @@ pub fn Network.new() -> Network { Network {} }
 
 // Returns false, and adds nothing, if the tag is taken.
 pub fn Network.add(edit self, take item: Item) -> Bool {
+  claim @items == if result { old @items + [old item] } else { old @items }
+
   if @ids.has(item.tag) { return false }
   @ids[item.tag] = @items.size
   @items.push(item)
@@ -64,6 +67,8 @@ pub fn Network.add(edit self, take item: Item) -> Bool {
 }
 
 pub fn Network.connect(edit self, from: Id, to: Id) {
+  claim @pipes == old @pipes + [(from, to)]
+
   @pipes.push((from, to))
   link(edit @links, from, to, :downstream)
   link(edit @links, to, from, :upstream)
@@ -82,11 +87,18 @@ fn link(edit links: Map<(Id, Direction), List<Id>>, from: Id, to: Id, direction:
 }
 
 pub fn Network.add_pump_pair(edit self, pair: PumpPair) {
+  claim every other: PumpPair {
+    @pump_pairs.has(other) == ((old @pump_pairs).has(other) or other == pair)
+  }
+
   if not @pump_pairs.has(pair) { @pump_pairs.push(pair) }
 }
 
 pub fn Network.find(self, tag: Str) -> Id? {
   claim if result is some(id) { id < @items.size and @items[id].tag == tag }
+  claim every id, item in @items {
+    if item.tag == tag { result == id }
+  }
 
   @ids.get(tag)
 }
@@ -100,7 +112,10 @@ pub fn Network.neighbors(self, id: Id, direction: Direction) -> [Id] {
 
 pub fn Network.is_valve(self, id: Id) -> Bool { id < @items.size and @items[id].kind == :valve }
 
+// The claims about isolation are in terms of this, so a slip in the table would get past them.
 pub fn Network.has_pressure(self, id: Id) -> Bool {
+  claim result == (id < @items.size and @items[id].kind is :source | :outlet)
+
   id < @items.size and @items[id].kind.has_pressure
 }
 

@@ -27,15 +27,62 @@ fn lines_of(text: Str) -> List<Line> {
 
 fn Line.is_connection(self) -> Bool { @words[0] is "flow" | "standby" }
 
+// The tags between the arrows of a flow line.
+fn Line.chain(self) -> List<Text> { @words[1..].join(" ").split('>').map(tag => copy tag.trim()) }
+
+// Whether the network has all that the line says.
+spec fn has_line(network: Network, line: Line) -> Bool {
+  match line.words.first() {
+    some("flow") => has_chain(network, line.chain())
+    some("standby") => has_pair(network, line.words)
+    else => has_item(network.items, line.words)
+  }
+}
+
+spec fn has_item(items: [Item], words: [Text]) -> Bool {
+  words is [kind, tag, ..] and any item in items { item.tag == tag and item.kind.name == kind }
+}
+
+spec fn has_chain(network: Network, tags: [Text]) -> Bool {
+  every at in 1..tags.size { has_pipe(network, tags[at - 1], tags[at]) }
+}
+
+spec fn has_pipe(network: Network, from_tag: Str, to_tag: Str) -> Bool {
+  network.find(from_tag) is some(from)
+    and network.find(to_tag) is some(to)
+    and network.pipes.has((from, to))
+}
+
+spec fn has_pair(network: Network, words: [Text]) -> Bool {
+  words is [_, standby_tag, "for", duty_tag]
+    and network.find(duty_tag) is some(duty)
+    and network.find(standby_tag) is some(standby)
+    and network.pump_pairs.has(PumpPair { duty, standby })
+}
+
 pub fn parse(text: Str) -> Network {
+  // No line is skipped. A missing pipe or pair would make a plan look safer than it is.
+  claim if succeeds {
+    every line in lines_of(text) { has_line(result, line) }
+  }
+
   lines = lines_of(text)
   declarations = lines.filter(line => not line.is_connection())
   connections = lines.filter(line => line.is_connection())
   var network = Network.new()
 
   // Items come first, so that a line can name one that's declared below it.
-  for line in declarations { declare(edit network, line) }
-  for line in connections {
+  for at, line in declarations {
+    invariant every done in declarations[..at] { has_item(network.items, done.words) }
+
+    declare(edit network, line)
+  }
+
+  spec declared = network
+  for at, line in connections {
+    invariant network.items == declared.items
+    invariant every done in connections[..at] { has_line(network, done) }
+
     if line.words[0] == "flow" { connect(edit network, line) } else { pair(edit network, line) }
   }
 
@@ -47,6 +94,9 @@ pub fn parse(text: Str) -> Network {
 fn Line.mistake(self, reason: Str) -> Mistake { Mistake { line_number: @number, reason } }
 
 fn declare(edit network: Network, line: Line) {
+  claim if succeeds { has_item(network.items, line.words) }
+  claim (old network).items.is_prefix_of(network.items)
+
   keyword = line.words[0]
   kind = Kind.from_name(keyword) else {
     keywords = Kind.all.map(each => each.name).join(", ")
@@ -61,20 +111,29 @@ fn declare(edit network: Network, line: Line) {
 }
 
 fn connect(edit network: Network, line: Line) {
-  chain = line.words[1..].join(" ")
-  tags = chain.split('>').map(tag => tag.trim())
+  claim if succeeds { has_chain(network, line.chain()) }
+  claim (old network).pipes.is_prefix_of(network.pipes)
+
+  tags = line.chain()
   if tags.size < 2 or tags.any(tag => tag.is_empty() or tag.contains(" ")) {
     fail line.mistake("expected flow TAG > TAG > …")
   }
 
   ids = tags.map(tag => look_up(network, tag, line))
+  prove every at, tag in tags { network.find(tag) == ids[at] }
   for at in 1..ids.size {
+    invariant (old network).pipes.is_prefix_of(network.pipes)
+    invariant every done in 1..at { network.pipes.has((ids[done - 1], ids[done])) }
+
     if ids[at - 1] == ids[at] { fail line.mistake("{tags[at]} can't flow into itself") }
     network.connect(ids[at - 1], ids[at])
   }
 }
 
 fn pair(edit network: Network, line: Line) {
+  claim if succeeds { has_pair(network, line.words) }
+  claim every known in (old network).pump_pairs { network.pump_pairs.has(known) }
+
   [_, standby, "for", duty] = line.words else fail line.mistake("expected standby TAG for TAG")
   if standby == duty { fail line.mistake("{duty} can't be its own standby") }
   pumps = PumpPair {
