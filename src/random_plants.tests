@@ -1,7 +1,8 @@
-// Random plants that the reader accepts, and their text.
+// Random plants that the reader accepts, with their text and plans for them.
 import random { Rng }
 import ./network { Id, Item, Kind, Network, PumpPair }
-import ./plants { ids_of }
+import ./plan { Plan }
+import ./plants { ids_of, plan_of }
 
 const fixed_items: List<(Text, Kind)> = [
   ("A", :pump),
@@ -80,4 +81,27 @@ pub fn text_of(network: Network, edit rng: Rng) -> Text {
   lines += [repeats[rng.below(repeats.size)], "", "# flow IN > OUT", "#standby A for B"]
   rng.shuffle(edit lines)
   lines.map(line => " ".repeat(rng.below(2)) + line + ["\n", "\r\n", " \n"][rng.below(3)]).join("")
+}
+
+// There are up to four packages of up to three jobs, which take up to three shifts each.
+pub fn random_plan(network: Network, edit rng: Rng) -> Plan {
+  equipment = network.ids_where(kind => kind is :pump | :equipment)
+  var parts = List<Text>()
+  for _ in 0..=rng.below(4) {
+    first_shift = rng.below(3)
+    var part = "{first_shift}-{first_shift + [0, 0, 0, 1, 2][rng.below(5)]}"
+    for _ in 0..[0, 1, 1, 1, 1, 1, 2, 3][rng.below(8)] {
+      site = if rng.below(2) == 0 {
+        rng.below(network.items.size)
+      } else {
+        equipment[rng.below(equipment.size)]
+      }
+
+      part += " {network.items[site].tag}{["", "*"][rng.below(2)]}"
+    }
+
+    parts.push(part)
+  }
+
+  plan_of(parts.join(";"))
 }

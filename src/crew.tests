@@ -1,0 +1,236 @@
+// Reads printed drafts as a crew would, and checks them against a slow model of the plant.
+//
+// The program gets the plant only as text, and the checks get its answers only as text.
+import random
+import ./analysis { Analysis }
+import ./draft
+import ./network { Id, Network }
+import ./network_file
+import ./plan { Package, Plan }
+import ./plants { ids_of, is_pressurized, is_running }
+import ./random_plants { random_plan, random_plant, text_of }
+
+data Shutdown { plant: Network, plan: Plan, draft: List<Text> }
+
+fn random_shutdown(seed: u64) -> Shutdown {
+  var rng = random.new(seed)
+  plant = random_plant(edit rng)
+  plan = random_plan(plant, edit rng)
+  analysis = Analysis.new(Frozen.of(network_file.parse(text_of(plant, edit rng))), Frozen.of(plan))
+  Shutdown { plant, plan, draft: draft.write(analysis).printed().lines().map(line => copy line) }
+}
+
+// ## Reading the draft
+
+// What's indented below each line that starts with this heading, moved to the margin.
+fn below(lines: [Text], heading: Str) -> List<Text> {
+  var found = List<Text>(), is_below = false
+  for line in lines {
+    if line.strip_prefix("  ") is some(inner) {
+      if is_below { found.push(inner) }
+    } else if not line.is_empty() {
+      is_below = line.starts_with(heading)
+    }
+  }
+
+  found
+}
+
+fn says(lines: [Text], start: Str) -> Bool { lines.any(line => line.starts_with(start)) }
+
+fn Shutdown.shift_text(self, shift: Int) -> List<Text> { below(@draft, "== Shift {shift + 1} ") }
+
+fn Shutdown.package_text(self, at: Int) -> List<Text> {
+  below(@shift_text(@plan.packages[at].first_shift), "WP{at + 1} ")
+}
+
+// The items that are listed below a heading, sorted.
+fn Shutdown.listed(self, lines: [Text], heading: Str) -> List<Id> {
+  ids_of(@plant, below(lines, heading).map(line => copy line.cut(' ').0).join(" ")).sorted()
+}
+
+fn Shutdown.valves_of(self, at: Int) -> List<Id> {
+  @listed(@package_text(at), "Surrounding valves")
+}
+
+fn Shutdown.is_called_isolated(self, at: Int) -> Bool { says(@package_text(at), "Isolated") }
+
+fn Shutdown.closed_in(self, shift: Int) -> List<Id> {
+  text = @shift_text(shift)
+  (@listed(text, "Carried over") + @listed(text, "Close at the start")).sorted()
+}
+
+// ## The model
+
+fn Shutdown.sites_of(self, package: Package) -> List<Id> {
+  package.jobs.flat_map(job => ids_of(@plant, job.tag))
+}
+
+fn Shutdown.sites_between(self, first_shift: Int, last_shift: Int) -> List<Id> {
+  @plan.packages
+    .filter(package => package.first_shift <= last_shift and package.last_shift >= first_shift)
+    .flat_map(package => @sites_of(package))
+}
+
+// Whether pressure reaches the package even with every valve closed that nobody is working on.
+fn Shutdown.is_open(self, package: Package) -> Bool {
+  worked_on = @sites_between(package.first_shift, package.last_shift)
+  valves = @plant.ids_where(kind => kind == :valve).filter(id => not worked_on.has(id))
+  @sites_of(package).any(site => is_pressurized(@plant, site, valves))
+}
+
+fn is_unfinished(package: Package) -> Bool { package.jobs.any(job => not job.is_finished) }
+
+// A valve that's being worked on doesn't hold, even if it was closed.
+fn Shutdown.is_safe(self, in_progress: [Package], closed: [Id]) -> Bool {
+  sites = in_progress.flat_map(package => @sites_of(package))
+  holding = closed.filter(id => not sites.has(id))
+  not sites.any(site => is_pressurized(@plant, site, holding))
+}
+
+// How each of the shift's flags should begin, sorted.
+fn Shutdown.due_flags(self, shift: Int) -> List<Text> {
+  blocked = @closed_in(shift) + @sites_between(shift, shift)
+  @plant.pump_pairs
+    .filter(pair => not [pair.duty, pair.standby].any(pump => is_running(@plant, pump, blocked)))
+    .map(pair => {
+      (duty, standby) = (@plant.items[pair.duty].tag, @plant.items[pair.standby].tag)
+      "BOTH PUMPS STOPPED in shift {shift + 1}: {duty} and its standby {standby}"
+    })
+    .sorted()
+}
+
+// ## Tests
+
+// The crew does only what the lists say. It doesn't start a package that isn't called isolated, and
+// one that isn't finished goes on for ever. It leaves open each valve that it works on.
+test "pressure never reaches a crew that follows the draft" (seed: u64) {
+  shutdown = random_shutdown(seed)
+  var closed = List<Id>(), in_progress = List<Package>()
+  for shift in 0..shutdown.plan.shifts.size {
+    text = shutdown.shift_text(shift)
+    expect shutdown.listed(text, "Carried over").all(id => closed.has(id))
+    closed += shutdown.listed(text, "Close at the start")
+    for at, package in shutdown.plan.packages {
+      if package.first_shift == shift and shutdown.is_called_isolated(at) {
+        in_progress.push(package)
+      }
+    }
+
+    for package in in_progress.filter(package => package.last_shift >= shift) {
+      closed.retain(id => not shutdown.sites_of(package).has(id))
+    }
+
+    expect shutdown.is_safe(in_progress, closed)
+
+    in_progress.retain(package => package.last_shift > shift or is_unfinished(package))
+    closed.retain(id => not shutdown.listed(text, "At the end, reopen").has(id))
+    expect shutdown.is_safe(in_progress, closed)
+  }
+}
+
+test "each package is described with its jobs, and valves that isolate it if any can" (seed: u64) {
+  shutdown = random_shutdown(seed)
+  for at, package in shutdown.plan.packages {
+    text = shutdown.package_text(at)
+    expect below(text, "Jobs") == package.jobs.map(job => {
+      "[{if job.is_finished { "x" } else { " " }}] {job.tag.pad_end(8)} {job.title}"
+    })
+
+    is_open = shutdown.is_open(package)
+    expect says(text, "NOT ISOLATED") == is_open
+    expect shutdown.is_called_isolated(at) == (package.jobs.size > 0 and not is_open)
+
+    valves = shutdown.valves_of(at)
+    expect shutdown.sites_of(package).any(site => is_pressurized(shutdown.plant, site, valves))
+      == is_open
+    for shift in 0..shutdown.plan.shifts.size {
+      is_in = package.first_shift <= shift <= package.last_shift
+      if is_in { expect valves.all(id => shutdown.closed_in(shift).has(id)) }
+      expect says(shutdown.shift_text(shift), "WP{at + 1} NOT ISOLATED") == (is_in and is_open)
+    }
+  }
+}
+
+test "each closed valve is in one list at the end of its shift, and waits for its jobs" (
+  seed: u64,
+) {
+  shutdown = random_shutdown(seed)
+  for shift in 0..shutdown.plan.shifts.size {
+    text = shutdown.shift_text(shift)
+    closed = shutdown.closed_in(shift)
+    carried = shutdown.listed(text, "At the end, carry over")
+    held = shutdown.listed(text, "At the end, keep closed")
+    reopened = shutdown.listed(text, "At the end, reopen")
+    expect (carried + held + reopened).sorted() == closed
+    expect not closed.any(id => shutdown.sites_between(shift, shift).has(id))
+
+    var needed_later = List<Id>()
+    for at, package in shutdown.plan.packages {
+      valves = shutdown.valves_of(at)
+      if package.last_shift > shift { needed_later += valves }
+      if is_unfinished(package) { expect not valves.any(id => reopened.has(id)) }
+    }
+
+    expect carried == closed.filter(id => needed_later.has(id))
+    if shutdown.plan.planned_jobs().all(job => job.is_finished) { expect held.is_empty() }
+  }
+}
+
+fn flags_in(lines: [Text]) -> List<Text> {
+  lines.filter(line => line.starts_with("BOTH PUMPS")).map(line => copy line.cut(',').0).sorted()
+}
+
+test "the top of the draft has every problem, and the all-clear only if there are none" (
+  seed: u64,
+) {
+  shutdown = random_shutdown(seed)
+  top = below(shutdown.draft, "Needs attention")
+  var flags = List<Text>()
+  for shift in 0..shutdown.plan.shifts.size {
+    due = shutdown.due_flags(shift)
+    expect flags_in(shutdown.shift_text(shift)) == due
+    flags += due
+  }
+
+  expect flags_in(top) == flags
+  open = shutdown.plan.packages.map(package => shutdown.is_open(package))
+  for at, is_open in open { expect says(top, "WP{at + 1} NOT ISOLATED") == is_open }
+  expect says(shutdown.draft, "No package is open") == (flags.is_empty() and not open.has(true))
+}
+
+fn Shutdown.expect_outage(self, text: [Text], closed: [Id], sites: [Id]) {
+  equipment = @plant.ids_where(kind => kind is :pump | :equipment).filter(id => not sites.has(id))
+  cut_off = equipment.filter(id => not is_pressurized(@plant, id, closed))
+  stopped =
+    equipment.filter(id => not cut_off.has(id) and not is_running(@plant, id, closed + sites))
+  expect @listed(text, "Cut off") == cut_off
+  expect @listed(text, "Stopped, but still under pressure") == stopped
+}
+
+test "only equipment that pressure can't reach is listed as cut off" (seed: u64) {
+  shutdown = random_shutdown(seed)
+  for shift in 0..shutdown.plan.shifts.size {
+    sites = shutdown.sites_between(shift, shift)
+    shutdown.expect_outage(shutdown.shift_text(shift), shutdown.closed_in(shift), sites)
+  }
+
+  for at, package in shutdown.plan.packages {
+    shutdown.expect_outage(
+      shutdown.package_text(at),
+      shutdown.valves_of(at),
+      shutdown.sites_of(package),
+    )
+  }
+}
+
+// The tests above would pass on drafts that had nothing in them.
+test "random drafts have every kind of list and warning" {
+  drafts = List.filled_by(100, seed => random_shutdown(u64(seed)).draft.join("\n"))
+  for words in [
+    "No package is open", "Isolated once", "NOT ISOLATED", "BOTH PUMPS", "Carried over",
+    "keep closed", "At the end, reopen", "Cut off", "can't be used", "before working on",
+  ] {
+    expect drafts.count(text => text.contains(words)) >= 3
+  }
+}
