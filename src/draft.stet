@@ -3,7 +3,17 @@ import ./analysis { Analysis }
 import ./page { Page }
 import ./report
 
+const all_clear = "No package is open to pressure, and no pair of pumps is stopped."
+
 pub fn write(analysis: Analysis) -> Page {
+  // A job's title could have the same words, but not the tone.
+  claim before Page.add(_, text, tone, _) {
+    if text == all_clear and tone == :good { analysis.is_all_clear() }
+  }
+
+  claim add_problems called
+  claim every shift in 0..analysis.plan.shifts.size { add_shift(shift: shift) called }
+
   var page = Page.new()
   page.add("SHUTDOWN PLAN: DRAFT FOR FORMAL SAFETY REVIEW", :heading)
   page.add(
@@ -28,9 +38,17 @@ pub fn write(analysis: Analysis) -> Page {
 }
 
 fn add_problems(edit page: Page, analysis: Analysis) {
-  if analysis.problem_count() == 0 {
-    return page.add("No package is open to pressure, and no pair of pumps is stopped.", :good)
+  claim every package: Size {
+    if analysis.is_open(package) { report.add_open_package(package: package) called }
   }
+
+  claim every shift, flags in analysis.flags {
+    every clash in flags.clashes {
+      Page.add(text: report.clash_warning(analysis, shift, clash)) called
+    }
+  }
+
+  if analysis.problem_count() == 0 { return page.add(all_clear, :good) }
 
   page.section("Needs attention", :danger, (edit list) => {
     for package in analysis.open_packages() {
@@ -47,6 +65,8 @@ fn add_problems(edit page: Page, analysis: Analysis) {
 
 // A package is described in full in its first shift.
 fn add_shift(edit page: Page, analysis: Analysis, shift: Size) {
+  claim report.add_shift_start(shift: shift) called, report.add_shift_end(shift: shift) called
+
   plan = analysis.plan.value
   page.add_gap()
   page.section("== {report.shift_name(plan, shift)} ==", (edit body) => {

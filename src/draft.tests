@@ -56,3 +56,13 @@ test "every problem is listed at the top" {
   expect top.contains("Needs attention\n  WP3 NOT ISOLATED.")
   expect top.contains("shift 1: P-310A and its standby P-310B, by WP1, WP2.")
 }
+
+test "one problem of either kind is enough to lose the all-clear" {
+  (outline, problem) = each(
+    ("0 XV-220", "WP1 NOT ISOLATED."),
+    ("0 P-120A; 2 XV-220*", "WP2 NOT ISOLATED."),
+    ("0-1 P-120A; 1 P-120B", "BOTH PUMPS STOPPED in shift 2"),
+  )
+  expect draft_of(outline).contains("Needs attention\n  {problem}")
+  expect not draft_of(outline).contains("No package is open")
+}

@@ -1,5 +1,6 @@
 // Describes packages and shifts in words. The screen and the printed draft both use these, so they
 // can't disagree.
+import printf
 import ./analysis { Analysis }
 import ./isolation { Isolation }
 import ./network { Id, Network, PumpPair }
@@ -52,6 +53,10 @@ pub fn savings(analysis: Analysis) -> Text {
 // ## Packages
 
 pub fn add_package(edit page: Page, analysis: Analysis, package: Size) {
+  claim before Page.add(_, _, tone, _) {
+    if tone == :good { not analysis.is_open(package) }
+  }
+
   isolation = analysis.schedule.isolations[package]
   match analysis.status(package) {
     :empty => return page.add("It has no jobs yet.", :muted)
@@ -114,6 +119,8 @@ fn add_outage(edit page: Page, network: Network, title: Str, closed: Set<Id>, wo
 }
 
 fn add_items(edit page: Page, network: Network, title: Str, ids: [Id], tone: Tone = :heading) {
+  claim add_noted_items(title: title, ids: ids) called
+
   add_noted_items(edit page, network, title, ids, tone, _ => "")
 }
 
@@ -125,6 +132,15 @@ fn add_noted_items(
   tone: Tone,
   note: fn(Id) -> Text,
 ) {
+  // Below the title, there's a line for each item, which is led by its tag.
+  claim page.lines.size == (old page).lines.size + if ids.size == 0 { 0 } else { 1 + ids.size }
+  claim (old page).lines.is_prefix_of(page.lines)
+  claim every at, id in ids {
+    page.lines[(old page).lines.size + 1 + at].lead.ends_with(
+      printf.replace_control_chars(tag_column(network.items[id].tag))
+    )
+  }
+
   if ids.is_empty() { return }
   page.section(title, tone, (edit list) => {
     for id in ids {
@@ -146,6 +162,19 @@ fn pair_name(network: Network, pair: PumpPair) -> Text {
 }
 
 pub fn add_shift_start(edit page: Page, analysis: Analysis, shift: Size) {
+  // The crew is told of every valve that the shift counts as closed.
+  claim every id in analysis.schedule.shifts[shift].closed {
+    any add_items(_, _, title, ids, _) returned _ {
+      ids.has(id)
+        and title
+          == if analysis.schedule.shifts[shift].to_close.has(id) {
+            "Close at the start"
+          } else {
+            "Carried over, so check that they're closed"
+          }
+    }
+  }
+
   network = analysis.network.value
   steps = analysis.schedule.shifts[shift]
   add_shift_warnings(edit page, analysis, shift)
@@ -187,6 +216,16 @@ fn add_shift_warnings(edit page: Page, analysis: Analysis, shift: Size) {
 }
 
 pub fn add_shift_end(edit page: Page, analysis: Analysis, shift: Size) {
+  claim before add_noted_items(_, _, title, ids, _, _) {
+    match title {
+      "At the end, carry over closed" => ids == analysis.schedule.shifts[shift].to_carry
+      "At the end, keep closed for unfinished work" =>
+        ids == analysis.schedule.shifts[shift].to_hold
+      "At the end, reopen" => ids == analysis.schedule.shifts[shift].to_reopen
+      else => false
+    }
+  }
+
   network = analysis.network.value
   steps = analysis.schedule.shifts[shift]
   add_noted_items(
