@@ -60,3 +60,11 @@ test "a control character is never printed" {
   page.add("a\nb\x1b", lead: "\r")
   expect page.printed() == "\u{fffd}a\u{fffd}b\u{fffd}\n"
 }
+
+test "wrapping loses no word, however long" (lead_size: u8, sizes: List<u8>) {
+  lead = "#".repeat(lead_size) + " "
+  text = sizes.map(size => "é".repeat(size)).join(" ")
+  var page = Page.new()
+  page.add(text, lead: lead)
+  expect page.printed().words().list() == (lead + text).words().list()
+}

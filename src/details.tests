@@ -1,0 +1,43 @@
+import random
+import ./draft
+import ./plants { plan_of, platform }
+import ./random_plants { random_plan, random_plant }
+
+fn words_of(page: Page, first_line: Size) -> Text {
+  page.lines[first_line..]
+    .flat_map(line => "{line.lead} {line.text}".words().map(word => copy word))
+    .join(" ")
+}
+
+// crew.tests checks the draft, so this carries those checks over to the screen.
+test "the details of a shift, a package or its job are what the draft says of it" (seed: u64) {
+  var rng = random.new(seed)
+  network = random_plant(edit rng)
+  plan = random_plan(network, edit rng)
+  analysis = Analysis.new(Frozen.of(network), Frozen.of(plan))
+  whole = words_of(draft.write(analysis), 0)
+  for at, package in plan.packages {
+    expect whole.contains(words_of(describe(analysis, :package(at)), 0))
+    for job in 0..package.jobs.size {
+      expect words_of(describe(analysis, :job(Slot { package: at, at: job })), 2)
+        == words_of(describe(analysis, :package(at)), 1)
+    }
+  }
+
+  // The draft has the shift's packages between its start and its end.
+  for shift in 0..plan.shifts.size {
+    (_, some(rest)) = whole.cut_text("== Shift {shift + 1} == ") else panic("a shift is missing")
+    in_draft = rest.cut_text(" == ").0.cut_text(" Reviewed by").0
+    shown = words_of(describe(analysis, :shift(shift)), 1)
+    expect in_draft.starts_with(shown.cut_text(" At the end").0)
+    expect in_draft.cut_text("At the end").1 == shown.cut_text("At the end").1
+  }
+}
+
+test "an unplanned job says so if it couldn't be isolated" {
+  (tag, start) = each(("P-120A", "Unplanned. By itself"), ("CH-100", "NOT ISOLATED."))
+  var plan = plan_of("0 {tag}")
+  plan.dissolve_package(0)
+  analysis = Analysis.new(Frozen.of(platform()), Frozen.of(plan))
+  expect words_of(describe(analysis, :job(Slot { package: none, at: 0 })), 1).starts_with(start)
+}
