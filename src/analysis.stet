@@ -1,10 +1,11 @@
 // A plan with all that follows from it. It's made again after each edit, so no part is ever stale.
 import ./grouping { Grouping }
-import ./network { Network }
+import ./network { Id, Network, PumpPair }
 import ./plan { Job, Plan }
 import ./reach { Route }
 import ./schedule { Schedule, draw_up, pressure_is_kept_out }
-import ./standby { Flags, check_shift }
+import ./service { can_run, stays_stopped }
+import ./standby { Flags, blocked_in, check_shift, names_enough }
 
 pub type Analysis {
   pub readonly network: Frozen<Network>,
@@ -21,7 +22,8 @@ pub type Analysis {
   claim draw_up(@network.value, @plan.value) returns _
   claim identical(@schedule, draw_up(@network.value, @plan.value))
   claim every shift, flags in @flags {
-    flags == check_shift(@network.value, @plan.value, @schedule, shift)
+    check_shift(@network.value, @plan.value, @schedule, shift) returns _
+      and flags == check_shift(@network.value, @plan.value, @schedule, shift)
   }
 
 pub fn Analysis.new(take network: Frozen<Network>, take plan: Frozen<Plan>) -> Analysis {
@@ -114,4 +116,42 @@ pub proof fn isolated_means_safe(
   }
 
   pressure_is_kept_out(network, plan, at, job, shift, route)
+}
+
+// The other harm: a shift's packages stopping both pumps of a pair without a flag. `blocked` is any
+// of their valves and sites.
+pub proof fn stopped_pumps_are_flagged(
+  analysis: Analysis,
+  shift: Size,
+  pair: PumpPair,
+  blocked: Set<Id>,
+) {
+  spec network = analysis.network.value
+  spec plan = analysis.plan.value
+
+  require shift < plan.shifts.size, network.pump_pairs.has(pair)
+  require every id in blocked {
+    any at, package in plan.packages {
+      package.is_in(shift)
+        and (analysis.schedule.isolations[at].valves.has(id)
+          or any job in package.jobs { network.find(job.tag) == id })
+    }
+  }
+
+  require not can_run(network, blocked, pair.duty), not can_run(network, blocked, pair.standby)
+
+  claim any clash in analysis.flags[shift].clashes {
+    clash.pair == pair and names_enough(network, plan, analysis.schedule, shift, clash)
+  }
+
+  all = blocked_in(analysis.schedule.shifts[shift])
+  stays_stopped(network, blocked, all, pair.duty)
+  stays_stopped(network, blocked, all, pair.standby)
+  flags = check_shift(network, plan, analysis.schedule, shift)
+  prove flags.clashes.any(clash => clash.pair == pair)
+  prove every clash in flags.clashes {
+    names_enough(network, plan, analysis.schedule, shift, clash)
+  }
+
+  prove flags == analysis.flags[shift]
 }

@@ -199,6 +199,26 @@ test "the top of the draft has every problem, and the all-clear only if there ar
   expect says(shutdown.draft, "No package is open") == (flags.is_empty() and not open.has(true))
 }
 
+test "a flag names each package that stops one of its pumps, and is repeated on them" (seed: u64) {
+  shutdown = random_shutdown(seed)
+  for shift in 0..shutdown.plan.shifts.size {
+    for flag in shutdown.shift_text(shift).filter(line => line.starts_with("BOTH PUMPS")) {
+      [.., duty, "and", "its", "standby", standby] =
+        flag.cut(',').0.words().list() else panic("no pumps in {flag}")
+      pumps = ids_of(shutdown.plant, "{duty} {standby}")
+      for at, package in shutdown.plan.packages {
+        is_named = flag.contains("WP{at + 1}")
+        expect shutdown.package_text(at).has(flag) == is_named
+        if package.last_shift < shift { expect not is_named }
+
+        blocked = shutdown.valves_of(at) + shutdown.sites_of(package)
+        stops_one = pumps.any(pump => not is_running(shutdown.plant, pump, blocked))
+        if stops_one and package.first_shift <= shift <= package.last_shift { expect is_named }
+      }
+    }
+  }
+}
+
 fn Shutdown.expect_outage(self, text: [Text], closed: [Id], sites: [Id]) {
   equipment = @plant.ids_where(kind => kind is :pump | :equipment).filter(id => not sites.has(id))
   cut_off = equipment.filter(id => not is_pressurized(@plant, id, closed))

@@ -164,3 +164,37 @@ pub proof fn route_stays_inside(
   require route.avoids(reach.stops), route.start() is some(start) and reach.touches(start)
   claim every at in 0..route.items.size { reach.items.has(route.items[at]) }
 }
+
+// A search back from `end` finds the blocked items that matter to it. If there's a route that
+// avoids just those, then that route is open.
+pub proof fn only_stops_matter(
+  network: Network,
+  direction: Direction,
+  back: Direction,
+  reach: Reach,
+  blocked: Set<Id>,
+  others: Set<Id>,
+  starts: [Id],
+  end: Id,
+) {
+  require (direction, back) is (:downstream, :upstream) | (:upstream, :downstream)
+  require reach.is_fenced(network, back), reach.touches(end)
+  require every id in reach.items { not blocked.has(id) }
+  require every id in reach.stops { others.has(id) }
+  claim if has_open_route(network, direction, others, starts, end) {
+    has_open_route(network, direction, blocked, starts, end)
+  }
+
+  prove every route: Route {
+    if route.joins(starts, end) and route.follows(network, direction) and route.avoids(others) {
+      route.avoids(blocked)
+    }
+  } by {
+    reversed = Route { items: route.items.reversed() }
+    size = route.items.size
+    prove every at in 0..size { reversed.items[at] == route.items[size - 1 - at] }
+    prove reversed.follows(network, back)
+    route_stays_inside(network, back, reach, reversed)
+    prove every at in 0..size { reach.items.has(reversed.items[size - 1 - at]) }
+  }
+}

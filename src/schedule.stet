@@ -47,6 +47,11 @@ pub fn draw_up(network: Network, plan: Plan) -> Schedule {
 
   claim every steps in result.shifts { steps.is_consistent() }
 
+  // Nothing else is closed or worked on, apart from valves that are kept for a later package.
+  claim every shift, steps in result.shifts {
+    steps.is_needed(plan.packages, result.isolations, shift)
+  }
+
   // A valve counts as closed only if the crew was told to close it, or to leave it closed.
   claim every shift, steps in result.shifts {
     every id in steps.closed {
@@ -114,6 +119,33 @@ spec fn protects(network: Network, package: Package, isolation: Isolation) -> Bo
 spec fn Steps.covers(self, isolation: Isolation) -> Bool {
   (every id in isolation.valves { @closed.has(id) })
     and every id in isolation.sites { @worked_on.has(id) }
+}
+
+pub spec fn Steps.blocks(self, id: Id) -> Bool { @closed.has(id) or @worked_on.has(id) }
+
+// Whether the package is a reason why the item is closed or worked on in this shift.
+pub spec fn Steps.blocks_for(
+  self,
+  package: Package,
+  isolation: Isolation,
+  shift: Int,
+  id: Id,
+) -> Bool {
+  if package.first_shift > shift { return isolation.valves.has(id) and @kept_for_later.has(id) }
+  shift <= package.last_shift and (isolation.valves.has(id) or isolation.sites.has(id))
+}
+
+pub spec fn Steps.is_needed(
+  self,
+  packages: [Package],
+  isolations: [Isolation],
+  shift: Int,
+) -> Bool {
+  isolations.size == packages.size and every id: Id {
+    if @blocks(id) {
+      any at in 0..packages.size { @blocks_for(packages[at], isolations[at], shift, id) }
+    }
+  }
 }
 
 // Each closed valve is listed at the shift's end, either to stay closed or to reopen, and none is
@@ -226,7 +258,7 @@ fn steps_for(
     if package.is_in(shift) { result.covers(isolations[at]) }
   }
 
-  claim result.is_consistent()
+  claim result.is_consistent(), result.is_needed(packages, isolations, shift)
   claim every id in result.closed { result.to_close.has(id) or carried_in.has(id) }
   claim every id in result.to_reopen { not holds.has(id) }
 

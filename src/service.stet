@@ -1,6 +1,6 @@
 // Works out what stops when some items are closed or being worked on.
 import ./network { Id, Network, PumpPair }
-import ./reach { has_open_route, spread }
+import ./reach { has_open_route, only_stops_matter, spread }
 
 // `blocked` holds the closed valves and the items that are being worked on.
 pub data Flow { blocked: Set<Id>, supplied: Set<Id>, drained: Set<Id> }
@@ -11,8 +11,15 @@ pub spec fn can_run(network: Network, blocked: Set<Id>, id: Id) -> Bool {
     and has_open_route(network, :upstream, blocked, network.exits(), id)
 }
 
+pub spec fn Flow.is_for(self, network: Network) -> Bool {
+  every id: Id {
+    @supplied.has(id) == has_open_route(network, :downstream, @blocked, network.sources(), id)
+      and @drained.has(id) == has_open_route(network, :upstream, @blocked, network.exits(), id)
+  }
+}
+
 pub fn flow(network: Network, blocked: Set<Id>) -> Flow {
-  claim identical(result.blocked, blocked)
+  claim identical(result.blocked, blocked), result.is_for(network)
   claim every id: Id { result.runs(id) == can_run(network, blocked, id) }
 
   Flow {
@@ -28,15 +35,63 @@ pub fn Flow.stops_both(self, pair: PumpPair) -> Bool {
   not @runs(pair.duty) and not @runs(pair.standby)
 }
 
+// Blocking more never starts anything.
+pub proof fn stays_stopped(network: Network, fewer: Set<Id>, more: Set<Id>, id: Id) {
+  require every blocked in fewer { more.has(blocked) }
+  claim if can_run(network, more, id) { can_run(network, fewer, id) }
+}
+
 // The blocked items that are nearest to a stopped one, on whichever side it has lost.
 pub fn Flow.causes(self, network: Network, id: Id) -> Set<Id> {
+  proved require @is_for(network)
+  claim every cause in result { @blocked.has(cause) }
+
+  // These alone would stop it.
+  claim every others: Set<Id> {
+    if not @runs(id) and every cause in result { others.has(cause) } {
+      not can_run(network, others, id)
+    }
+  }
+
   var causes = Set<Id>()
   if not @supplied.has(id) {
-    causes.add_all(spread(network, :upstream, @blocked, [id]).stops)
+    reach = spread(network, :upstream, @blocked, [id])
+    prove every others: Set<Id> {
+      if every cause in reach.stops { others.has(cause) } { not can_run(network, others, id) }
+    } by {
+      only_stops_matter(
+        network,
+        :downstream,
+        :upstream,
+        reach,
+        @blocked,
+        others,
+        network.sources(),
+        id,
+      )
+    }
+
+    causes.add_all(reach.stops)
   }
 
   if not @drained.has(id) {
-    causes.add_all(spread(network, :downstream, @blocked, [id]).stops)
+    reach = spread(network, :downstream, @blocked, [id])
+    prove every others: Set<Id> {
+      if every cause in reach.stops { others.has(cause) } { not can_run(network, others, id) }
+    } by {
+      only_stops_matter(
+        network,
+        :upstream,
+        :downstream,
+        reach,
+        @blocked,
+        others,
+        network.exits(),
+        id,
+      )
+    }
+
+    causes.add_all(reach.stops)
   }
 
   causes

@@ -18,12 +18,15 @@ data Share { package: Size, alone: Flow }
 
 pub fn check_shift(network: Network, plan: Plan, schedule: Schedule, shift: Size) -> Flags {
   require shift < schedule.shifts.size
+  proved require schedule.shifts[shift].is_needed(plan.packages, schedule.isolations, shift)
   claim every pair: PumpPair {
     result.clashes.any(clash => clash.pair == pair)
       == (network.pump_pairs.has(pair)
         and not can_run(network, blocked_in(schedule.shifts[shift]), pair.duty)
         and not can_run(network, blocked_in(schedule.shifts[shift]), pair.standby))
   }
+
+  claim every clash in result.clashes { names_enough(network, plan, schedule, shift, clash) }
 
   now = flow(network, blocked_in(schedule.shifts[shift]))
   stopped = network.pump_pairs.filter(pair => now.stops_both(pair))
@@ -43,7 +46,38 @@ pub fn check_shift(network: Network, plan: Plan, schedule: Schedule, shift: Size
   }
 }
 
-fn blocked_in(steps: Steps) -> Set<Id> {
+// Whether both pumps would stop for what the clash's packages close and work on, without the rest.
+pub spec fn names_enough(
+  network: Network,
+  plan: Plan,
+  schedule: Schedule,
+  shift: Size,
+  clash: Clash,
+) -> Bool {
+  opaque
+  every blocked: Set<Id> {
+    if every at in clash.packages { has_share(blocked, plan, schedule, shift, at) } {
+      not can_run(network, blocked, clash.pair.duty)
+        and not can_run(network, blocked, clash.pair.standby)
+    }
+  }
+}
+
+// Whether `blocked` has all that's closed or worked on for this package.
+spec fn has_share(blocked: Set<Id>, plan: Plan, schedule: Schedule, shift: Size, at: Size) -> Bool {
+  every id: Id {
+    if is_down_to(plan, schedule, shift, at, id) { blocked.has(id) }
+  }
+}
+
+spec fn is_down_to(plan: Plan, schedule: Schedule, shift: Size, at: Size, id: Id) -> Bool {
+  shift < schedule.shifts.size
+    and at < plan.packages.size
+    and at < schedule.isolations.size
+    and schedule.shifts[shift].blocks_for(plan.packages[at], schedule.isolations[at], shift, id)
+}
+
+pub fn blocked_in(steps: Steps) -> Set<Id> {
   claim every id: Id {
     result.has(id) == (steps.closed.has(id) or steps.worked_on.has(id))
   }
@@ -51,10 +85,23 @@ fn blocked_in(steps: Steps) -> Set<Id> {
   steps.closed.union(steps.worked_on)
 }
 
+spec fn has_blocked(shares: [Share], package: Size, id: Id) -> Bool {
+  any share in shares { share.package == package and share.alone.blocked.has(id) }
+}
+
 // A valve that no package in the shift needs is put down to the later ones that it's kept for.
 fn shares_of(network: Network, plan: Plan, schedule: Schedule, shift: Size) -> List<Share> {
+  require shift < schedule.shifts.size
+  claim every at: Size, id: Id {
+    is_down_to(plan, schedule, shift, at, id) == has_blocked(result, at, id)
+  }
+
   var shares = List<Share>()
   for at, package in plan.packages {
+    invariant every done: Size, id: Id {
+      (done < at and is_down_to(plan, schedule, shift, done, id)) == has_blocked(shares, done, id)
+    }
+
     isolation = schedule.isolations[at]
     blocked: List<Id> = if package.is_in(shift) {
       isolation.valves + isolation.sites
@@ -75,11 +122,49 @@ fn shares_of(network: Network, plan: Plan, schedule: Schedule, shift: Size) -> L
 // A package is to blame if it would stop one of the pumps by itself, or if it has one of the
 // nearest closures. The second covers packages that each close one of several ways to a pump.
 fn blame(network: Network, now: Flow, shares: [Share], pair: PumpPair) -> List<Size> {
+  proved require now.is_for(network), now.stops_both(pair)
+  proved require every id in now.blocked {
+    any share in shares { share.alone.blocked.has(id) }
+  }
+
+  claim every blocked: Set<Id> {
+    if every at in result {
+      every id: Id {
+        if has_blocked(shares, at, id) { blocked.has(id) }
+      }
+    } {
+      not can_run(network, blocked, pair.duty) and not can_run(network, blocked, pair.standby)
+    }
+  }
+
   causes = now.causes(network, pair.duty).union(now.causes(network, pair.standby))
-  shares.filter_map(share => {
+  blamed = shares.filter_map(share => {
     stops_one = not share.alone.runs(pair.duty) or not share.alone.runs(pair.standby)
     if stops_one or share.alone.blocked.has_any(causes) { share.package } else { none }
   })
+
+  prove every share in shares {
+    if share.alone.blocked.has_any(causes) { blamed.has(share.package) }
+  }
+
+  prove every id in causes { now.blocked.has(id) }
+  prove every id in causes {
+    any at in blamed { has_blocked(shares, at, id) }
+  } by {
+    if shares.first_where(share => share.alone.blocked.has(id)) is some(share) {
+      prove share.alone.blocked.has_any(causes)
+      prove blamed.has(share.package)
+      prove has_blocked(shares, share.package, id)
+    }
+  }
+
+  prove every blocked: Set<Id> {
+    if every id in causes { blocked.has(id) } {
+      not can_run(network, blocked, pair.duty) and not can_run(network, blocked, pair.standby)
+    }
+  }
+
+  blamed
 }
 
 fn changeovers(network: Network, previous: Steps, now: Flow) -> List<PumpPair> {
