@@ -1,10 +1,10 @@
 // The state of the interface. There are no ports here.
 import ./analysis { Analysis }
-import ./edits { Edit }
+import ./edits { Edit, only_rearranges }
 import ./network { Id, Network }
 import ./outline { Row }
 import ./page { Page }
-import ./plan { Plan }
+import ./plan { Plan, has_same_jobs }
 
 // The whole state is copied at every key, so the large parts are shared.
 pub type App {
@@ -62,6 +62,10 @@ fn App.prepare(edit self, dialog: Dialog) {
 pub fn App.close_dialog(edit self) { @dialog = none }
 
 pub fn App.apply(edit self, change: Edit) {
+  claim if only_rearranges(change, (old self).cursor()) {
+    has_same_jobs(@analysis.plan.value, (old @analysis).plan.value)
+  }
+
   @close_dialog()
   var plan = @analysis.plan.value
   cursor = edits.apply(edit plan, @cursor(), change) catch refusal {

@@ -1,6 +1,6 @@
 // What the planner can do to the selected row.
 import ./outline { Row }
-import ./plan { Job, Plan, Slot }
+import ./plan { Job, Plan, Slot, has_same_jobs }
 
 pub type Edit =
   | move_up
@@ -30,8 +30,42 @@ pub table Refusal | message: Str {
   needs_item      | "Select a job, a package or a shift first."
 }
 
+// Whether the edit is one of those that may not add, remove or change a job.
+pub spec fn only_rearranges(change: Edit, row: Row) -> Bool {
+  match change {
+    :add_job(_) | :toggle_finished => false
+    :delete | :rename(_) => row is not :job(_)
+    else => true
+  }
+}
+
+// Whether the job in `slot` has become `job`, and every other job is as it was.
+spec fn replaces_job(before: Plan, after: Plan, slot: Slot, job: Job) -> Bool {
+  after.packages.size == before.packages.size and every package: Size? {
+    if (package else -1) < before.packages.size {
+      jobs = before.jobs_in(package)
+      after.jobs_in(package)
+        == if package == slot.package { jobs.with_item_at(slot.at, job) } else { jobs }
+    }
+  }
+}
+
 // Makes the edit, and returns the row to select next.
 pub fn apply(edit plan: Plan, row: Row, change: Edit) -> Row {
+  claim if only_rearranges(change, row) { has_same_jobs(plan, old plan) }
+
+  // If the wrong job were marked finished, its valves could be listed for reopening.
+  claim if succeeds and row is :job(slot) and change is :toggle_finished | :rename(_) {
+    job = (old plan).job(slot)
+    changed = if change is :rename(title) {
+      Job { ..job, title }
+    } else {
+      Job { ..job, is_finished: not job.is_finished }
+    }
+
+    replaces_job(old plan, plan, slot, changed)
+  }
+
   match change {
     :move_up => if row is :job(slot) {
       move_job_up(edit plan, slot)
@@ -158,6 +192,8 @@ fn gather(edit plan: Plan, row: Row, unplanned: [Size]) -> Row {
 
 // `unplanned` is in ascending order.
 fn pull_in(edit plan: Plan, package: Size, unplanned: [Size]) -> Row {
+  claim has_same_jobs(plan, old plan)
+
   end = plan.packages[package].jobs.size
   for at in reverse unplanned {
     plan.move_job(Slot { package: none, at }, Slot { package, at: end })
