@@ -46,13 +46,19 @@ pub fn PlanFile.holds(self, plan: Plan) -> Bool { not @is_in_doubt and @saved.va
 pub fn encode(plan: Plan) -> Text { json.pretty(json.encode(plan)) + "\n" }
 
 pub fn PlanFile.save(edit self, path: Path, plan: Frozen<Plan>) {
+  // An update holds a lock, so another planner can't save between the check and the write.
+  claim never uses files except [io.update]
+
   if @holds(plan.value) { return }
   contents = encode(plan.value).into_bytes()
   written: Frozen<List<u8>?> = Frozen.of(some(contents))
-  if not @expected.has(written) { @expected.push(written) }
   @is_in_doubt = true
   io.update(path, wait: 1s, found => {
-    if not @expected.any(ours => ours.value == found) { fail ChangedElsewhere {} }
+    is_ours = @expected.any(ours => ours.value == found)
+    if not is_ours and written.value != found { fail ChangedElsewhere {} }
+
+    // A version that's refused was never written, so if it turns up later, it's someone else's.
+    @expected.push_unique(written)
     contents
   })
 

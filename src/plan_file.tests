@@ -1,5 +1,5 @@
 import system { FakeDisk }
-import ./plants { plan_of, platform }
+import ./plants { Few, plan_of, platform }
 
 with Fs, Disk, FileInfo, FileControl = FakeDisk.new()
 
@@ -39,4 +39,43 @@ test "when the disk fails, the file is always whole, and a later save mends it" 
   // This is an undo, back to the last version that's known to have been saved.
   file.save("plan.json", Frozen.of(versions[0]))
   expect loaded() == versions[0]
+}
+
+test "a version that was refused isn't taken for our own when someone else saves the same" {
+  var ours = load("plan.json", platform()), theirs = load("plan.json", platform())
+  theirs.save("plan.json", Frozen.of(plan_of("2")))
+  expect ours.save("plan.json", Frozen.of(plan_of("1"))) fails ChangedElsewhere {}
+
+  theirs.save("plan.json", Frozen.of(plan_of("1")))
+  expect ours.save("plan.json", Frozen.of(Plan.new())) fails ChangedElsewhere {}
+  expect loaded() == plan_of("1")
+}
+
+// Three planners each save one of three plans, or start the program again.
+type Turn = saves(planner: Few, version: Few) | restarts(planner: Few)
+
+test "a save only replaces what that planner last loaded or saved" (turns: List<Turn>) {
+  network = platform()
+  var files = List.filled(3, load("plan.json", network))
+  var on_disk: Plan? = none, last_seen = List.filled(3, on_disk)
+  for turn in turns {
+    match turn {
+      :restarts(planner) => {
+        files[planner] = load("plan.json", network)
+        last_seen[planner] = on_disk
+      }
+      :saves(planner, version) => {
+        plan = plan_of("{version} V-100")
+        if files[planner].holds(plan) { continue }
+        if on_disk == last_seen[planner] or on_disk == plan {
+          files[planner].save("plan.json", Frozen.of(plan))
+          (on_disk, last_seen[planner]) = (plan, plan)
+        } else {
+          expect files[planner].save("plan.json", Frozen.of(plan)) fails ChangedElsewhere {}
+        }
+      }
+    }
+
+    expect load("plan.json", network).saved.value == (on_disk else Plan.new())
+  }
 }
