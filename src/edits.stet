@@ -53,6 +53,7 @@ spec fn replaces_job(before: Plan, after: Plan, slot: Slot, job: Job) -> Bool {
 // Makes the edit, and returns the row to select next.
 pub fn apply(edit plan: Plan, row: Row, change: Edit) -> Row {
   claim if only_rearranges(change, row) { has_same_jobs(plan, old plan) }
+  claim if (old plan).is_in_order() { plan.is_in_order() }
 
   // If the wrong job were marked finished, its valves could be listed for reopening.
   claim if succeeds and row is :job(slot) and change is :toggle_finished | :rename(_) {
@@ -193,6 +194,7 @@ fn gather(edit plan: Plan, row: Row, unplanned: [Size]) -> Row {
 // `unplanned` is in ascending order.
 fn pull_in(edit plan: Plan, package: Size, unplanned: [Size]) -> Row {
   claim has_same_jobs(plan, old plan)
+  claim if (old plan).is_in_order() { plan.is_in_order() }
 
   end = plan.packages[package].jobs.size
   for at in reverse unplanned {

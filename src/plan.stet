@@ -40,6 +40,13 @@ pub spec fn has_same_jobs(a: Plan, b: Plan) -> Bool {
   every job: Job { a.copies_of(job) == b.copies_of(job) }
 }
 
+// This can't be a claim on Plan, since a file that was edited by hand may be out of order.
+pub spec fn Plan.is_in_order(self) -> Bool {
+  every a in 0..@packages.size, b in a..@packages.size {
+    @packages[a].first_shift <= @packages[b].first_shift
+  }
+}
+
 // ## Jobs
 
 pub fn Plan.jobs_in(self, package: Size?) -> [Job] {
@@ -55,6 +62,8 @@ pub fn Plan.insert_job(edit self, slot: Slot, take job: Job) {
     @copies_of(other) == (old self).copies_of(other) + if other == old job { 1 } else { 0 }
   }
 
+  claim if (old self).is_in_order() { @is_in_order() }
+
   if slot.package is some(at) {
     @packages[at].jobs.insert(slot.at, job)
   } else {
@@ -67,6 +76,8 @@ pub fn Plan.remove_job(edit self, slot: Slot) -> Job {
     @copies_of(other) == (old self).copies_of(other) - if other == result { 1 } else { 0 }
   }
 
+  claim if (old self).is_in_order() { @is_in_order() }
+
   if slot.package is some(at) {
     @packages[at].jobs.remove(slot.at)
   } else {
@@ -77,6 +88,7 @@ pub fn Plan.remove_job(edit self, slot: Slot) -> Job {
 // `to` is where the job ends up.
 pub fn Plan.move_job(edit self, from: Slot, to: Slot) {
   claim has_same_jobs(self, old self)
+  claim if (old self).is_in_order() { @is_in_order() }
 
   job = @remove_job(from)
   @insert_job(to, job)
@@ -94,6 +106,7 @@ pub fn Plan.change_job(edit self, slot: Slot, change: fn(edit Job)) {
 pub fn Plan.add_package(edit self, name: Str, shift: Size) -> Size {
   require shift < @shifts.size
   claim has_same_jobs(self, old self)
+  claim if (old self).is_in_order() { @is_in_order() }
 
   at = @packages.count(package => package.first_shift <= shift)
   @packages.insert(at, Package { name, first_shift: shift, last_shift: shift })
@@ -103,6 +116,7 @@ pub fn Plan.add_package(edit self, name: Str, shift: Size) -> Size {
 // Its jobs become unplanned.
 pub fn Plan.dissolve_package(edit self, at: Size) {
   claim has_same_jobs(self, old self)
+  claim if (old self).is_in_order() { @is_in_order() }
 
   package = @packages.remove(at)
   @unplanned.append(package.jobs)
@@ -114,6 +128,7 @@ pub fn Plan.rename_package(edit self, at: Size, name: Str) { @packages[at].name 
 pub fn Plan.set_last_shift(edit self, at: Size, shift: Size) {
   require shift >= @packages[at].first_shift
   claim has_same_jobs(self, old self)
+  claim if (old self).is_in_order() { @is_in_order() }
 
   @shifts.grow_to(shift + 1, "")
   @packages[at].last_shift = shift
@@ -123,6 +138,7 @@ pub fn Plan.set_last_shift(edit self, at: Size, shift: Size) {
 // the end of that shift that's nearer to where it was.
 pub fn Plan.start_package_in(edit self, at: Size, shift: Size) -> Size {
   claim has_same_jobs(self, old self)
+  claim if (old self).is_in_order() { @is_in_order() }
 
   var package = @packages.remove(at)
   is_later = shift > package.first_shift
@@ -139,13 +155,14 @@ pub fn Plan.start_package_in(edit self, at: Size, shift: Size) -> Size {
 pub fn Plan.swap_packages(edit self, a: Size, b: Size) {
   require @packages[a].first_shift == @packages[b].first_shift
   claim has_same_jobs(self, old self)
+  claim if (old self).is_in_order() { @is_in_order() }
 
   @packages.swap(a, b)
 }
 
 // Puts the packages of a file that was edited by hand back in order.
 pub fn Plan.sort_packages(edit self) {
-  claim has_same_jobs(self, old self)
+  claim has_same_jobs(self, old self), @is_in_order()
 
   @packages.sort_by(package => package.first_shift)
 }
@@ -155,6 +172,7 @@ pub fn Plan.sort_packages(edit self) {
 // Later packages move along, and one that spans the new shift gets longer.
 pub fn Plan.insert_shift(edit self, at: Size) {
   claim has_same_jobs(self, old self)
+  claim if (old self).is_in_order() { @is_in_order() }
 
   @shifts.insert(at, "")
   for edit package in @packages {
@@ -166,6 +184,7 @@ pub fn Plan.insert_shift(edit self, at: Size) {
 // Returns false, and changes nothing, if the shift has work in it or is the only one.
 pub fn Plan.remove_shift(edit self, at: Size) -> Bool {
   claim has_same_jobs(self, old self)
+  claim if (old self).is_in_order() { @is_in_order() }
 
   if @shifts.size == 1 or @packages.any(package => package.is_in(at)) { return false }
   _ = @shifts.remove(at)

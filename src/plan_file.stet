@@ -26,6 +26,8 @@ pub type PlanFile {
 }
 
 pub fn load(path: Path, network: Network) -> PlanFile {
+  claim if succeeds { result.saved.value.is_in_order() }
+
   contents = io.read(path) catch io.Error { reason: :missing, .. } {
     return PlanFile { saved: Frozen.of(Plan.new()), expected: [Frozen.of(none)] }
   }

@@ -68,6 +68,16 @@ pub fn draw_up(network: Network, plan: Plan) -> Schedule {
     }
   }
 
+  // If a later package works on one of those valves, its own valves aren't reopened either.
+  claim every earlier in 0..plan.packages.size, later in earlier + 1..plan.packages.size {
+    if plan.packages[earlier].has_unfinished_job()
+        and works_on_valve(result.isolations[later], result.isolations[earlier]) {
+      every steps in result.shifts {
+        every id in result.isolations[later].valves { not steps.to_reopen.has(id) }
+      }
+    }
+  }
+
   isolations = isolate_each(network, plan.packages)
   holds = find_holds(plan.packages, isolations)
   var shifts = List<Steps>()
@@ -158,6 +168,10 @@ spec fn Steps.is_consistent(self) -> Bool {
   }
 }
 
+spec fn works_on_valve(work: Isolation, other: Isolation) -> Bool {
+  any id in work.sites { other.valves.has(id) }
+}
+
 // Whether no package works on another's valves while they're in use.
 spec fn leave_valves_alone(packages: [Package], isolations: [Isolation]) -> Bool {
   every a in 0..isolations.size, b in 0..isolations.size {
@@ -225,10 +239,35 @@ fn find_holds(packages: [Package], isolations: [Isolation]) -> Map<Id, List<Size
     }
   }
 
+  claim every earlier in 0..packages.size, later in earlier + 1..packages.size {
+    if packages[earlier].has_unfinished_job()
+        and works_on_valve(isolations[later], isolations[earlier]) {
+      every id in isolations[later].valves { result.has(id) }
+    }
+  }
+
   var holds = Map<Id, List<Size>>()
   for at, package in packages {
+    invariant every _, waiting in holds { waiting.size > 0 }
+    invariant every done in 0..at {
+      if packages[done].has_unfinished_job() {
+        every id in isolations[done].valves { holds.has(id) }
+      }
+    }
+
+    invariant every earlier in 0..at, later in earlier + 1..at {
+      if packages[earlier].has_unfinished_job()
+          and works_on_valve(isolations[later], isolations[earlier]) {
+        every id in isolations[later].valves { holds.has(id) }
+      }
+    }
+
     var awaited = List<Size>()
     for site in isolations[at].sites { awaited.extend(holds.get(site) else []) }
+    prove every site in isolations[at].sites {
+      if holds.has(site) { awaited.size > 0 }
+    }
+
     if package.has_unfinished_job() { awaited.push(at) }
     if not awaited.is_empty() { hold(edit holds, isolations[at].valves, awaited) }
   }
@@ -237,6 +276,9 @@ fn find_holds(packages: [Package], isolations: [Isolation]) -> Map<Id, List<Size
 }
 
 fn hold(edit holds: Map<Id, List<Size>>, valves: [Id], awaited: [Size]) {
+  require not awaited.is_empty()
+  proved require every _, waiting in holds { waiting.size > 0 }
+  claim every _, waiting in holds { waiting.size > 0 }
   claim every id: Id { holds.has(id) == ((old holds).has(id) or valves.has(id)) }
 
   for id in valves {
