@@ -51,8 +51,9 @@ pub fn surround(network: Network, usable: Set<Id>, sites: [Id]) -> Isolation {
   valves = reach.stops.keys().filter(id => not is_enclosed(network, reach.items, id)).sorted()
   open_sources = inside.filter(id => network.has_pressure(id))
 
-  prove every id in reach.stops { valves.has(id) or is_enclosed(network, reach.items, id) }
-  prove is_sealed(network, reach, valves)
+  // A stop that's left open leads only back inside. Without the lemma, this search is slow.
+  prove every id in reach.stops { valves.has(id) or leads_only_into(network, reach.items, id) }
+  proof fence_seals(network, reach, valves)
   prove every id in reach.items { inside.has(id) }
   prove if open_sources.is_empty() {
     every id: Id { not (reach.touches(id) and network.has_pressure(id)) }
@@ -76,7 +77,15 @@ pub fn surround(network: Network, usable: Set<Id>, sites: [Id]) -> Isolation {
 
 // A valve with the work on both sides can stay open. That's what grouping jobs saves.
 fn is_enclosed(network: Network, inside: Set<Id>, valve: Id) -> Bool {
+  claim result == leads_only_into(network, inside, valve)
+
   network.neighbors(valve, :either_way).all(id => inside.has(id))
+}
+
+spec fn leads_only_into(network: Network, inside: Set<Id>, from: Id) -> Bool {
+  every to: Id {
+    if is_piped(network.pipes, from, to, :either_way) { inside.has(to) }
+  }
 }
 
 // Whether the only ways out of what the search touched are through `valves`.
@@ -86,6 +95,12 @@ spec fn is_sealed(network: Network, reach: Reach, valves: [Id]) -> Bool {
       valves.has(from) or reach.touches(to)
     }
   }
+}
+
+proof fn fence_seals(network: Network, reach: Reach, valves: [Id]) {
+  require reach.is_fenced(network, :either_way)
+  require every id in reach.stops { valves.has(id) or leads_only_into(network, reach.items, id) }
+  claim is_sealed(network, reach, valves)
 }
 
 proof fn seal_holds(network: Network, reach: Reach, valves: [Id], route: Route) {

@@ -78,9 +78,7 @@ pub fn parse(text: Str) -> Network {
     declare(edit network, line)
   }
 
-  spec declared = network
   for at, line in connections {
-    invariant network.items == declared.items
     invariant every done in connections[..at] { has_line(network, done) }
 
     if line.words[0] == "flow" { connect(edit network, line) } else { pair(edit network, line) }
@@ -123,7 +121,6 @@ fn connect(edit network: Network, line: Line) {
   prove every at, tag in tags { network.find(tag) == ids[at] }
   for at in 1..ids.size {
     invariant (old network).pipes.is_prefix_of(network.pipes)
-    invariant every done in 1..at { network.pipes.has((ids[done - 1], ids[done])) }
 
     if ids[at - 1] == ids[at] { fail line.mistake("{tags[at]} can't flow into itself") }
     network.connect(ids[at - 1], ids[at])

@@ -191,10 +191,6 @@ pub proof fn only_stops_matter(
     }
   } by {
     reversed = Route { items: route.items.reversed() }
-    size = route.items.size
-    prove every at in 0..size { reversed.items[at] == route.items[size - 1 - at] }
-    prove reversed.follows(network, back)
     route_stays_inside(network, back, reach, reversed)
-    prove every at in 0..size { reach.items.has(reversed.items[size - 1 - at]) }
   }
 }

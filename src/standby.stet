@@ -36,8 +36,15 @@ pub fn check_shift(network: Network, plan: Plan, schedule: Schedule, shift: Size
     shares_of(network, plan, schedule, shift)
   }
 
+  clashes = stopped.map(pair => Clash { pair, packages: blame(network, now, shares, pair) })
+
+  // Without the lemma, this search takes minutes.
+  prove every clash in clashes { names_enough(network, plan, schedule, shift, clash) } by {
+    shares_are_enough(network, plan, schedule, shift, shares, clash)
+  }
+
   Flags {
-    clashes: stopped.map(pair => Clash { pair, packages: blame(network, now, shares, pair) }),
+    clashes,
     changeovers: if shift == 0 {
       []
     } else {
@@ -89,12 +96,43 @@ spec fn has_blocked(shares: [Share], package: Size, id: Id) -> Bool {
   any share in shares { share.package == package and share.alone.blocked.has(id) }
 }
 
+spec fn are_shares_of(shares: [Share], plan: Plan, schedule: Schedule, shift: Size) -> Bool {
+  every at: Size, id: Id {
+    is_down_to(plan, schedule, shift, at, id) == has_blocked(shares, at, id)
+  }
+}
+
+// Whether the shares of these packages are enough to stop both pumps.
+spec fn stop_both(network: Network, shares: [Share], packages: [Size], pair: PumpPair) -> Bool {
+  opaque
+  every blocked: Set<Id> {
+    if every at in packages {
+      every id: Id {
+        if has_blocked(shares, at, id) { blocked.has(id) }
+      }
+    } {
+      not can_run(network, blocked, pair.duty) and not can_run(network, blocked, pair.standby)
+    }
+  }
+}
+
+proof fn shares_are_enough(
+  network: Network,
+  plan: Plan,
+  schedule: Schedule,
+  shift: Size,
+  shares: [Share],
+  clash: Clash,
+) {
+  require are_shares_of(shares, plan, schedule, shift)
+  require stop_both(network, shares, clash.packages, clash.pair)
+  claim names_enough(network, plan, schedule, shift, clash)
+}
+
 // A valve that no package in the shift needs is put down to the later ones that it's kept for.
 fn shares_of(network: Network, plan: Plan, schedule: Schedule, shift: Size) -> List<Share> {
   require shift < schedule.shifts.size
-  claim every at: Size, id: Id {
-    is_down_to(plan, schedule, shift, at, id) == has_blocked(result, at, id)
-  }
+  claim are_shares_of(result, plan, schedule, shift)
 
   var shares = List<Share>()
   for at, package in plan.packages {
@@ -127,25 +165,13 @@ fn blame(network: Network, now: Flow, shares: [Share], pair: PumpPair) -> List<S
     any share in shares { share.alone.blocked.has(id) }
   }
 
-  claim every blocked: Set<Id> {
-    if every at in result {
-      every id: Id {
-        if has_blocked(shares, at, id) { blocked.has(id) }
-      }
-    } {
-      not can_run(network, blocked, pair.duty) and not can_run(network, blocked, pair.standby)
-    }
-  }
+  claim stop_both(network, shares, result, pair)
 
   causes = now.causes(network, pair.duty).union(now.causes(network, pair.standby))
   blamed = shares.filter_map(share => {
     stops_one = not share.alone.runs(pair.duty) or not share.alone.runs(pair.standby)
     if stops_one or share.alone.blocked.has_any(causes) { share.package } else { none }
   })
-
-  prove every share in shares {
-    if share.alone.blocked.has_any(causes) { blamed.has(share.package) }
-  }
 
   prove every id in causes { now.blocked.has(id) }
   prove every id in causes {
