@@ -88,15 +88,12 @@ fn Shutdown.is_safe(self, in_progress: [Package], closed: [Id]) -> Bool {
   not sites.any(site => is_pressurized(@plant, site, holding))
 }
 
-// How each of the shift's flags should begin, sorted.
-fn Shutdown.due_flags(self, shift: Int) -> List<Text> {
-  blocked = @closed_in(shift) + @sites_between(shift, shift)
+// The names of the pairs that have no pump to run if all of these shifts are going on at once.
+fn Shutdown.stopped_pairs(self, shifts: [Int]) -> List<Text> {
+  blocked = shifts.flat_map(shift => @closed_in(shift) + @sites_between(shift, shift))
   @plant.pump_pairs
     .filter(pair => not [pair.duty, pair.standby].any(pump => is_running(@plant, pump, blocked)))
-    .map(pair => {
-      (duty, standby) = (@plant.items[pair.duty].tag, @plant.items[pair.standby].tag)
-      "BOTH PUMPS STOPPED in shift {shift + 1}: {duty} and its standby {standby}"
-    })
+    .map(pair => "{@plant.items[pair.duty].tag} and its standby {@plant.items[pair.standby].tag}")
     .sorted()
 }
 
@@ -188,7 +185,8 @@ test "the top of the draft has every problem, and the all-clear only if there ar
   top = below(shutdown.draft, "Needs attention")
   var flags = List<Text>()
   for shift in 0..shutdown.plan.shifts.size {
-    due = shutdown.due_flags(shift)
+    due = shutdown.stopped_pairs([shift])
+      .map(pair => "BOTH PUMPS STOPPED in shift {shift + 1}: {pair}")
     expect flags_in(shutdown.shift_text(shift)) == due
     flags += due
   }
@@ -214,6 +212,28 @@ test "a flag names each package that stops one of its pumps, and is repeated on 
         blocked = shutdown.valves_of(at) + shutdown.sites_of(package)
         stops_one = pumps.any(pump => not is_running(shutdown.plant, pump, blocked))
         if stops_one and package.first_shift <= shift <= package.last_shift { expect is_named }
+      }
+    }
+  }
+}
+
+test "there's a caution wherever an overrun would stop both pumps, or open a job's valve" (
+  seed: u64,
+) {
+  shutdown = random_shutdown(seed)
+  for shift in 1..shutdown.plan.shifts.size {
+    text = shutdown.shift_text(shift)
+    flagged = shutdown.stopped_pairs([shift - 1]) + shutdown.stopped_pairs([shift])
+    due = shutdown.stopped_pairs([shift - 1, shift]).filter(pair => not flagged.has(pair))
+    expect text.filter(line => line.starts_with("Finish shift")).sorted()
+      == due.map(pair => "Finish shift {shift} and reopen its valves first, or {pair} both stop.")
+
+    for at, package in shutdown.plan.packages {
+      if package.last_shift >= shift or not is_unfinished(package) { continue }
+      for valve in shutdown.valves_of(at)
+          .filter(id => shutdown.sites_between(shift, shift).has(id)) {
+        warning = "before working on {shutdown.plant.items[valve].tag},"
+        expect text.any(line => line.contains(warning) and line.contains("WP{at + 1}"))
       }
     }
   }
@@ -250,6 +270,7 @@ test "random drafts have every kind of list and warning" {
   for words in [
     "No package is open", "Isolated once", "NOT ISOLATED", "BOTH PUMPS", "Carried over",
     "keep closed", "At the end, reopen", "Cut off", "can't be used", "before working on",
+    "Finish shift",
   ] {
     expect drafts.count(text => text.contains(words)) >= 3
   }

@@ -66,3 +66,17 @@ test "one problem of either kind is enough to lose the all-clear" {
   expect draft_of(outline).contains("Needs attention\n  {problem}")
   expect not draft_of(outline).contains("No package is open")
 }
+
+test "unplanned jobs are listed as having no isolation" {
+  var plan = plan_of("0 P-120A K-210*")
+  plan.dissolve_package(0)
+  printed = write(Analysis.new(Frozen.of(platform()), Frozen.of(plan))).printed()
+  expect printed.contains("""
+    == Shift 1 ==
+      Nothing is closed or worked on.
+
+    Unplanned jobs, which have no isolation
+      [ ] P-120A   Overhaul
+      [x] K-210    Overhaul
+    """)
+}

@@ -42,7 +42,7 @@ pub fn random_plant(edit rng: Rng) -> Network {
 
   for duty in 0..pump_count {
     for standby in 0..pump_count {
-      if duty != standby and rng.below(3) == 0 { network.add_pump_pair(PumpPair { duty, standby }) }
+      if duty != standby and rng.below(2) == 0 { network.add_pump_pair(PumpPair { duty, standby }) }
     }
   }
 
@@ -51,7 +51,7 @@ pub fn random_plant(edit rng: Rng) -> Network {
 
 fn lay_pipe(edit network: Network, edit rng: Rng, from: Id, to: Id) {
   var end = from
-  for _ in 0..[0, 1, 1, 1, 1, 2][rng.below(6)] {
+  for _ in 0..[0, 1, 1, 1, 1, 1, 1, 1, 2, 2][rng.below(10)] {
     valve = network.items.size
     _ = network.add(Item { tag: "V{valve}", kind: :valve })
     network.connect(end, valve)
@@ -83,20 +83,22 @@ pub fn text_of(network: Network, edit rng: Rng) -> Text {
   lines.map(line => " ".repeat(rng.below(2)) + line + ["\n", "\r\n", " \n"][rng.below(3)]).join("")
 }
 
-// There are up to four packages of up to three jobs, which take up to three shifts each.
+// There are up to four packages of up to three jobs, which take up to three shifts each. Work
+// that's scattered seldom interacts, so most plans keep to the pumps, or to one pump and what's
+// next to it.
 pub fn random_plan(network: Network, edit rng: Rng) -> Plan {
-  equipment = network.ids_where(kind => kind is :pump | :equipment)
-  var parts = List<Text>()
-  for _ in 0..=rng.below(4) {
-    first_shift = rng.below(3)
-    var part = "{first_shift}-{first_shift + [0, 0, 0, 1, 2][rng.below(5)]}"
-    for _ in 0..[0, 1, 1, 1, 1, 1, 2, 3][rng.below(8)] {
-      site = if rng.below(2) == 0 {
-        rng.below(network.items.size)
-      } else {
-        equipment[rng.below(equipment.size)]
-      }
+  sites: List<Id> = match rng.below(3) {
+    0 => ids_of(network, "A B C")
+    1 => ids_of(network, "A") + network.neighbors(0, :either_way)
+    else => network.ids_where(_ => true)
+  }
 
+  var parts = List<Text>()
+  for _ in 0..[1, 2, 3, 3, 4, 4][rng.below(6)] {
+    first_shift = rng.below(3)
+    var part = "{first_shift}-{first_shift + [0, 0, 0, 0, 1, 2][rng.below(6)]}"
+    for _ in 0..[0, 1, 1, 1, 1, 1, 2, 3][rng.below(8)] {
+      site = sites[rng.below(sites.size)]
       part += " {network.items[site].tag}{["", "*"][rng.below(2)]}"
     }
 
