@@ -53,6 +53,7 @@ pub fn savings(analysis: Analysis) -> Text {
 // ## Packages
 
 pub fn add_package(edit page: Page, analysis: Analysis, package: Size) {
+  // The line that calls it isolated is the only one with this tone.
   claim before Page.add(_, _, tone, _) {
     if tone == :good { not analysis.is_open(package) }
   }
@@ -80,6 +81,10 @@ pub fn open_path_warning(network: Network, isolation: Isolation) -> Text {
 }
 
 pub fn add_open_package(edit page: Page, analysis: Analysis, package: Size) {
+  claim Page.add(
+    text: open_path_warning(analysis.network.value, analysis.schedule.isolations[package])
+  ) called
+
   warning = open_path_warning(analysis.network.value, analysis.schedule.isolations[package])
   page.add(warning, :danger, lead: "{package_code(package)} ")
 }
