@@ -56,25 +56,59 @@ even a valve.
 
 ## What's proved
 
-These hold for every network and plan.
+These hold for every network and plan. They don't say that the program can't crash or hang.
 
-- If a package counts as isolated, then in each of its shifts, every path from a pressure source to
-  any of its jobs crosses a valve that's closed and that nobody is working on.
+**Valves and pumps.** The results behind the screen and the draft are those of the plan they show.
+
+- If a package counts as isolated, then in each of its shifts, every path from a source or an outlet
+  to any of its jobs crosses a valve that's closed and that no job of that shift is on.
 - A valve counts as closed only if that shift lists it for closing, or the one before carries it over.
-- No shift lists any of a package's valves for reopening while the package has an unfinished job.
-- A shift is flagged for a duty pump and its standby whenever its closures and work leave neither
-  with an open route from a source to an outlet or a drain.
-- Moving a job, moving or dissolving a package, and adding or removing a shift lose no job and
-  duplicate none.
+- No shift lists any of a package's valves for reopening while the package has an unfinished job. If
+  a package further down the plan works on one of those valves, its own aren't listed either.
+- A shift is flagged for a duty pump and its standby exactly when its closures and work leave neither
+  with an open route from a source to an outlet or a drain. The packages that the flag names are
+  enough to stop both. Earlier work is taken to have finished, with its valves reopened.
+
+**The outline's marks.** The proof stops at their words. Drawing them on the right row is only tested.
+
+- A package that's open to pressure is marked `NOT ISOLATED`, and never `isolated`. One that's named
+  in any shift's flag is marked `PUMPS`, and the shift `BOTH PUMPS`.
+- The header says `No flags` exactly when no package is open to pressure and no shift is flagged.
+
+**The draft.** The proof stops where a line is added to the page. Wrapping, printing, the wording of
+a warning, and that each line ends up in the right place are only tested.
+
+- It gives the all-clear only if there's no such problem, and adds a warning for each that there is.
+- A package that's open to pressure never gets the green line that calls it isolated.
+- Each shift lists every valve that it counts as closed, to close or to check. A list at its end has
+  exactly the valves that were worked out for that heading. No list skips a tag.
+
+**The network.** If a file is accepted, every item, pipe and standby pair in its lines is in the
+network. Cutting the text into lines, words and tags is only tested, and so is adding nothing else.
+
+**Edits.** The proof starts from an edit and a row. Undo, and which key makes which edit, are only
+tested.
+
+- Only adding, deleting, renaming or ticking a job changes the plan's jobs. No other edit loses,
+  duplicates or finishes one. Renaming or ticking a job changes no other.
+- A plan is loaded with its packages in order of their first shifts, and each edit keeps that order.
+
+## What's checked as it runs
+
+- The plan's shifts and tags, and the network's rules in NOTES.md, as each file is loaded.
+- That nobody else has changed the plan's file, at each save. The check and the write share a lock,
+  which a text editor doesn't take, so its save in that same instant could still be lost.
 
 ## What's only tested
 
-- Against a slow model, on generated plants: that work is isolated whenever valves can do it, which
-  equipment is cut off or stopped, that no flag is false, that the packages named in a flag are
-  enough to cause it, that pressure never reaches work that overruns, and that every valve is
-  reopened once all is finished.
-- Reading the two files, saving (also with a failing disk, and two planners at once), the keys, the
-  suggested groups, the cautions at a change of shift, and putting the results on the screen and in
-  the draft.
+- From a random network's text to its printed draft, against a slow model (src/crew.tests): that
+  pressure never reaches a crew that follows the lists, even if work overruns; that work is isolated
+  whenever valves can do it; the flags, and that they name each package that stops a pump by itself;
+  the cautions at a change of shift; and which equipment is cut off or stopped. These plants have
+  three pumps, and the plans up to four packages. test/large.py checks the flags of one large plan.
+- On generated input: that every valve is reopened once all is finished, that the details on the
+  screen match the draft, that any keys can be undone, and saves by three planners in turn.
+- By example: refusing a bad file, saving (also with a failing disk, and two planners at once), the
+  keys, the suggested groups, the totals and the screen's layout.
 
 With 5,500 items and 2,000 jobs, an edit takes about a third of a second, and the draft four seconds.
