@@ -51,10 +51,8 @@ pub fn surround(network: Network, usable: Set<Id>, sites: [Id]) -> Isolation {
   valves = reach.stops.keys().filter(id => not is_enclosed(network, reach.items, id)).sorted()
   open_sources = inside.filter(id => network.has_pressure(id))
 
-  // A stop that's left open leads only back inside. Without the lemma, this search is slow.
+  // A stop that's left open leads only back inside.
   prove every id in reach.stops { valves.has(id) or leads_only_into(network, reach.items, id) }
-  proof fence_seals(network, reach, valves)
-  prove every id in reach.items { inside.has(id) }
   prove if open_sources.is_empty() {
     every id: Id { not (reach.touches(id) and network.has_pressure(id)) }
   }
@@ -95,12 +93,6 @@ spec fn is_sealed(network: Network, reach: Reach, valves: [Id]) -> Bool {
       valves.has(from) or reach.touches(to)
     }
   }
-}
-
-proof fn fence_seals(network: Network, reach: Reach, valves: [Id]) {
-  require reach.is_fenced(network, :either_way)
-  require every id in reach.stops { valves.has(id) or leads_only_into(network, reach.items, id) }
-  claim is_sealed(network, reach, valves)
 }
 
 proof fn seal_holds(network: Network, reach: Reach, valves: [Id], route: Route) {

@@ -179,7 +179,6 @@ fn blame(network: Network, now: Flow, shares: [Share], pair: PumpPair) -> List<S
   } by {
     if shares.first_where(share => share.alone.blocked.has(id)) is some(share) {
       prove share.alone.blocked.has_any(causes)
-      prove blamed.has(share.package)
       prove has_blocked(shares, share.package, id)
     }
   }
