@@ -74,3 +74,17 @@ test "a shift says what has to be finished before it starts" {
   expect shift_text("0 P-120A; 1 HV-122A", 1).starts_with("Finish WP1 before working on HV-122A")
   expect not shift_text(each("0 P-120A*; 1 HV-122A", "1 HV-122A; 2 P-120A"), 1).contains("Finish")
 }
+
+test "a shift says what an earlier one kept closed that would stop both pumps" {
+  expect shift_text("0 P-120A; 2 P-120B", 2).starts_with("""
+    Finish WP1 and reopen its valves first, or P-120A and its standby P-120B both
+    stop.
+    """)
+  expect not shift_text(each("0 P-120A*; 2 P-120B", "0 P-310A; 2 P-120B"), 2).contains("Finish")
+}
+
+test "an idle shift doesn't say that nothing is closed while valves are kept closed" {
+  expect shift_text("0 P-120A*; 2 K-210", 1) == "Nothing is closed or worked on.\n"
+  expect shift_text("0 P-120A; 2 K-210", 1)
+    == "Nothing is worked on. Earlier valves stay closed until their work is finished.\n"
+}
