@@ -4,9 +4,9 @@
 import random
 import ./analysis { Analysis }
 import ./draft
-import ./network { Id, Network }
+import ./network { Id, Network, PumpPair }
 import ./network_file
-import ./plan { Package, Plan }
+import ./plan { Package, Plan, Slot }
 import ./plants { ids_of, is_pressurized, is_running }
 import ./random_plants { random_plan, random_plant, text_of }
 
@@ -16,7 +16,11 @@ fn random_shutdown(seed: u64) -> Shutdown {
   var rng = random.new(seed)
   plant = random_plant(edit rng)
   plan = random_plan(plant, edit rng)
-  analysis = Analysis.new(Frozen.of(network_file.parse(text_of(plant, edit rng))), Frozen.of(plan))
+  shutdown_of(plant, plan, network_file.parse(text_of(plant, edit rng)))
+}
+
+fn shutdown_of(plant: Network, plan: Plan, as_read: Network) -> Shutdown {
+  analysis = Analysis.new(Frozen.of(as_read), Frozen.of(plan))
   Shutdown { plant, plan, draft: draft.write(analysis).printed().lines().map(line => copy line) }
 }
 
@@ -60,6 +64,21 @@ fn Shutdown.closed_in(self, shift: Int) -> List<Id> {
   (@listed(text, "Carried over") + @listed(text, "Close at the start")).sorted()
 }
 
+// The valves that the shifts before this one said to keep closed.
+fn Shutdown.left_closed(self, shift: Int) -> List<Id> {
+  var valves = List<Id>()
+  for past in 0..shift {
+    valves += @listed(@shift_text(past), "At the end, keep closed")
+  }
+
+  valves
+}
+
+// What each of the shift's cautions says after "Finish", unwrapped.
+fn Shutdown.cautions(self, shift: Int) -> List<Text> {
+  @shift_text(shift).join(" ").split_text("Finish ").list()[1..].map(rest => copy rest.cut('.').0)
+}
+
 // ## The model
 
 fn Shutdown.sites_of(self, package: Package) -> List<Id> {
@@ -90,11 +109,23 @@ fn Shutdown.is_safe(self, in_progress: [Package], closed: [Id]) -> Bool {
 
 // The names of the pairs that have no pump to run if all of these shifts are going on at once.
 fn Shutdown.stopped_pairs(self, shifts: [Int]) -> List<Text> {
-  blocked = shifts.flat_map(shift => @closed_in(shift) + @sites_between(shift, shift))
+  blocked = shifts.flat_map(shift => @blocked_in(shift))
   @plant.pump_pairs
-    .filter(pair => not [pair.duty, pair.standby].any(pump => is_running(@plant, pump, blocked)))
-    .map(pair => "{@plant.items[pair.duty].tag} and its standby {@plant.items[pair.standby].tag}")
+    .filter(pair => @pumps_running(pair, blocked) == 0)
+    .map(pair => @name_of(pair))
     .sorted()
+}
+
+fn Shutdown.blocked_in(self, shift: Int) -> List<Id> {
+  @closed_in(shift) + @sites_between(shift, shift)
+}
+
+fn Shutdown.pumps_running(self, pair: PumpPair, blocked: [Id]) -> Int {
+  [pair.duty, pair.standby].count(pump => is_running(@plant, pump, blocked))
+}
+
+fn Shutdown.name_of(self, pair: PumpPair) -> Text {
+  "{@plant.items[pair.duty].tag} and its standby {@plant.items[pair.standby].tag}"
 }
 
 // ## Tests
@@ -234,6 +265,51 @@ test "there's a caution wherever an overrun would stop both pumps, or open a job
           .filter(id => shutdown.sites_between(shift, shift).has(id)) {
         warning = "before working on {shutdown.plant.items[valve].tag},"
         expect text.any(line => line.contains(warning) and line.contains("WP{at + 1}"))
+      }
+    }
+  }
+}
+
+// The draft as it would be once the crew had finished all that these cautions name.
+fn Shutdown.after_heeding(self, cautions: [Text], shift: Int) -> Shutdown {
+  var plan = @plan
+  for at, package in @plan.packages {
+    is_named = cautions.any(caution => {
+      caution.contains("WP{at + 1}")
+        or (caution.starts_with("shift {shift} ") and package.last_shift == shift - 1)
+    })
+
+    if not is_named { continue }
+    expect package.last_shift < shift
+    for job in 0..package.jobs.size {
+      plan.change_job(Slot { package: at, at: job }, (edit done) => done.is_finished = true)
+    }
+  }
+
+  shutdown_of(@plant, plan, @plant)
+}
+
+// The crew does only what the lists say, so a valve that's kept closed stays closed.
+test "no shift has a crew stop both pumps without a flag, or a caution that prevents it" (
+  seed: u64,
+) {
+  shutdown = random_shutdown(seed)
+  for shift in 0..shutdown.plan.shifts.size {
+    blocked = shutdown.blocked_in(shift)
+    left_closed = shutdown.left_closed(shift)
+    for pair in shutdown.plant.pump_pairs {
+      name = shutdown.name_of(pair)
+      if shutdown.shift_text(shift).any(line => line.contains(": {name}, by")) { continue }
+
+      cautions = shutdown.cautions(shift).filter(caution => caution.ends_with("{name} both stop"))
+      is_stopped = shutdown.pumps_running(pair, left_closed + blocked) == 0
+      is_down_to_earlier_shifts = shutdown.pumps_running(pair, left_closed) == 0
+        and shutdown.pumps_running(pair, blocked) == 2
+      if is_stopped and not is_down_to_earlier_shifts {
+        heeded = shutdown.after_heeding(cautions, shift)
+        expect shutdown.pumps_running(pair, heeded.left_closed(shift) + blocked) > 0
+      } else {
+        expect not cautions.any(caution => caution.starts_with("WP"))
       }
     }
   }
