@@ -31,8 +31,9 @@
 - If a later package works on an unfinished package's valve, its own valves are kept closed too.
 - A package that can't be isolated still has its valves listed, since its other jobs may rely on them.
 - Each shift's outages and flags take earlier work to have finished on time, and its valves to have
-  been reopened. There's a caution where overlapping with the shift before would stop both pumps. A
-  longer overrun shows only once the planner lengthens the package.
+  been reopened. There's a caution where both pumps would stop if the shift overlapped the one
+  before, or if valves that any earlier shift kept closed were still closed. It says what to finish.
+  Once those valves alone stop both pumps, it's only repeated in shifts that stop one of them.
 - A flag names each package that would stop one of the two pumps alone, or that has one of the
   closures nearest to them. One package alone can be flagged. A flag doesn't prevent an edit or a print.
 - The order of packages within a shift only numbers them. They all count as being open at once.

@@ -344,9 +344,18 @@ test "only equipment that pressure can't reach is listed as cut off" (seed: u64)
 test "random drafts have every kind of list and warning" {
   drafts = List.filled_by(100, seed => random_shutdown(u64(seed)).draft.join("\n"))
   for words in [
-    "No package is open", "Isolated once", "NOT ISOLATED", "BOTH PUMPS", "Carried over",
-    "keep closed", "At the end, reopen", "Cut off", "can't be used", "before working on",
+    "No package is open",
+    "Isolated once",
+    "NOT ISOLATED",
+    "BOTH PUMPS",
+    "Carried over",
+    "keep closed",
+    "At the end, reopen",
+    "Cut off",
+    "can't be used",
+    "before working on",
     "Finish shift",
+    "Earlier valves stay closed",
   ] {
     expect drafts.count(text => text.contains(words)) >= 3
   }

@@ -184,7 +184,13 @@ pub fn add_shift_start(edit page: Page, analysis: Analysis, shift: Size) {
   steps = analysis.schedule.shifts[shift]
   add_shift_warnings(edit page, analysis, shift)
   if steps.closed.is_empty() and steps.worked_on.is_empty() {
-    return page.add("Nothing is closed or worked on.", :muted)
+    idle = if analysis.schedule.left_closed(shift).is_empty() {
+      "Nothing is closed or worked on."
+    } else {
+      "Nothing is worked on. Earlier valves stay closed until their work is finished."
+    }
+
+    return page.add(idle, :muted)
   }
 
   already_closed = steps.closed.difference(Set.of(steps.to_close)).keys().sorted()
@@ -199,14 +205,11 @@ fn add_shift_warnings(edit page: Page, analysis: Analysis, shift: Size) {
     if analysis.plan.packages[at].is_in(shift) { add_open_package(edit page, analysis, at) }
   }
 
-  flags = analysis.flags[shift]
-  for clash in flags.clashes { page.add(clash_warning(analysis, shift, clash), :danger) }
-  for pair in flags.changeovers {
-    page.add(
-      "Finish shift {shift} and reopen its valves first, or {pair_name(network, pair)} both stop.",
-      :caution,
-    )
+  for clash in analysis.flags[shift].clashes {
+    page.add(clash_warning(analysis, shift, clash), :danger)
   }
+
+  add_pump_cautions(edit page, analysis, shift)
 
   for id in analysis.schedule.shifts[shift].worked_on {
     awaited = analysis.schedule.holds.get(id) else continue
@@ -218,6 +221,27 @@ fn add_shift_warnings(edit page: Page, analysis: Analysis, shift: Size) {
       )
     }
   }
+}
+
+fn add_pump_cautions(edit page: Page, analysis: Analysis, shift: Size) {
+  network = analysis.network.value
+  flags = analysis.flags[shift]
+  for pair in flags.changeovers {
+    page.add(pump_caution(network, pair, "shift {shift} and reopen its valves"), :caution)
+  }
+
+  for overrun in flags.overruns {
+    is_said = flags.changeovers.has(overrun.pair)
+      and overrun.packages.all(at => analysis.plan.packages[at].last_shift == shift - 1)
+    if is_said { continue }
+    whose = if overrun.packages.size == 1 { "its" } else { "their" }
+    work = "{codes(overrun.packages)} and reopen {whose} valves"
+    page.add(pump_caution(network, overrun.pair, work), :caution)
+  }
+}
+
+fn pump_caution(network: Network, pair: PumpPair, work: Str) -> Text {
+  "Finish {work} first, or {pair_name(network, pair)} both stop."
 }
 
 pub fn add_shift_end(edit page: Page, analysis: Analysis, shift: Size) {

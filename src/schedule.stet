@@ -89,6 +89,19 @@ pub fn draw_up(network: Network, plan: Plan) -> Schedule {
   Schedule { isolations, shifts, holds }
 }
 
+// The valves that the shifts before this one kept closed for unfinished work. No list reopens them
+// until that work is marked finished.
+pub fn Schedule.left_closed(self, shift: Size) -> Set<Id> {
+  require shift <= @shifts.size
+  claim every id: Id {
+    result.has(id) == any past in 0..shift { @shifts[past].to_hold.has(id) }
+  }
+
+  var valves = Set<Id>()
+  for past in 0..shift { valves.extend(@shifts[past].to_hold) }
+  valves
+}
+
 // The harm that must never happen, from the crew's side: pressure reaching a job that was called
 // isolated. Every path has a closed valve that nobody is working on, and while the job is
 // unfinished, no shift says to reopen it.

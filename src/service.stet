@@ -97,6 +97,15 @@ pub fn Flow.causes(self, network: Network, id: Id) -> Set<Id> {
   causes
 }
 
+// The stretches of an item's routes that `worse`, which blocks more, has lost. It would run again
+// if these were open.
+pub fn Flow.lost_routes(self, network: Network, worse: Flow, id: Id) -> List<Id> {
+  if not @runs(id) { return [] }
+  way_in = spread(network, :upstream, worse.supplied.union(@blocked), [id]).items
+  way_out = spread(network, :downstream, worse.drained.union(@blocked), [id]).items
+  way_in.intersection(@supplied).keys() + way_out.intersection(@drained).keys()
+}
+
 // The equipment that's out of service apart from what's being worked on, in the network's order.
 pub data Outage {
   // No open path leads to these from a pressure source.

@@ -11,6 +11,8 @@ pub data Flags {
   clashes: List<Clash>,
   // These pairs have a pump to run in this shift and in the one before, but not if the two overlap.
   changeovers: List<PumpPair>,
+  // These pairs have a pump to run in this shift only if some earlier packages are finished first.
+  overruns: List<Clash>,
 }
 
 // What one package closes or works on in a shift, and the flow if that were all.
@@ -50,6 +52,7 @@ pub fn check_shift(network: Network, plan: Plan, schedule: Schedule, shift: Size
     } else {
       changeovers(network, schedule.shifts[shift - 1], now)
     },
+    overruns: overruns(network, schedule, shift, now),
   }
 }
 
@@ -197,5 +200,28 @@ fn changeovers(network: Network, previous: Steps, now: Flow) -> List<PumpPair> {
   overlap = flow(network, before.blocked.union(now.blocked))
   network.pump_pairs.filter(pair => {
     overlap.stops_both(pair) and not before.stops_both(pair) and not now.stops_both(pair)
+  })
+}
+
+// In a new plan nothing is finished, so what earlier shifts leave closed would in the end stop
+// every pair. A pair that they stop by themselves is only pointed out again if this shift stops one
+// of its pumps.
+fn overruns(network: Network, schedule: Schedule, shift: Size, now: Flow) -> List<Clash> {
+  left_closed = schedule.left_closed(shift)
+  if left_closed.is_empty() { return [] }
+
+  before = flow(network, left_closed)
+  overlap = flow(network, left_closed.union(now.blocked))
+  at_risk = network.pump_pairs.filter(pair => {
+    stops_one = not now.runs(pair.duty) or not now.runs(pair.standby)
+    overlap.stops_both(pair)
+      and not now.stops_both(pair)
+      and (stops_one or not before.stops_both(pair))
+  })
+
+  at_risk.map(pair => {
+    valves = [pair.duty, pair.standby].flat_map(pump => now.lost_routes(network, overlap, pump))
+    awaited = valves.filter(id => left_closed.has(id)).flat_map(id => schedule.holds[id])
+    Clash { pair, packages: Set.of(awaited).keys().sorted() }
   })
 }

@@ -72,6 +72,20 @@ test "a change from one pump to the other is pointed out" {
   expect flags_in(platform(), "0 P-120A; 1 P-310B", 1).changeovers.is_empty()
 }
 
+// Each pair's earlier packages that have to be finished before this shift.
+fn awaited(outline: Str, shift: Size) -> List<List<Size>> {
+  flags_in(platform(), outline, shift).overruns.map(overrun => overrun.packages)
+}
+
+test "a caution names the unfinished packages in the other pump's way, and no bystander" {
+  expect awaited("0 P-120A; 0 K-210; 1 E-120A; 1 P-310A; 3 P-120B", 3) == [[0, 2]]
+  expect awaited("0 XV-110; 2 P-120B", 2) == [[0]]
+}
+
+test "a caution isn't repeated in shifts that leave the pumps alone" {
+  expect awaited("0 P-120A; 2 P-120B; 4 K-210", each(3, 4)).is_empty()
+}
+
 test "the flagged packages are enough to stop both pumps" (
   sketch: Sketch,
   packages: List<SketchedPackage>,
