@@ -88,3 +88,10 @@ test "an idle shift doesn't say that nothing is closed while valves are kept clo
   expect shift_text("0 P-120A; 2 K-210", 1)
     == "Nothing is worked on. Earlier valves stay closed until their work is finished.\n"
 }
+
+test "a shift says so before it relies on a valve that's still being worked on" {
+  shift = each(1, 2)
+  expect shift_text("0 HV-122A; {shift} P-120A", shift)
+    .starts_with("Finish WP1's work on HV-122A before relying on it.")
+  expect not shift_text("0 HV-122A* F-120A; {shift} P-120A", shift).contains("relying")
+}
