@@ -270,6 +270,24 @@ test "there's a caution wherever an overrun would stop both pumps, or open a job
   }
 }
 
+test "a valve whose job isn't finished is never closed without a caution" (seed: u64) {
+  shutdown = random_shutdown(seed)
+  for shift in 0..shutdown.plan.shifts.size {
+    var due = Set<Text>()
+    for at, package in shutdown.plan.packages {
+      for job in package.jobs {
+        is_closed = shutdown.closed_in(shift).has(ids_of(shutdown.plant, job.tag)[0])
+        if is_closed and package.first_shift <= shift and not job.is_finished {
+          due.add("WP{at + 1}'s work on {job.tag} before relying on it")
+        }
+      }
+    }
+
+    expect shutdown.cautions(shift).filter(caution => caution.contains("relying")).sorted()
+      == due.keys().sorted()
+  }
+}
+
 // The draft as it would be once the crew had finished all that these cautions name.
 fn Shutdown.after_heeding(self, cautions: [Text], shift: Int) -> Shutdown {
   var plan = @plan
