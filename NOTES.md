@@ -16,7 +16,8 @@
 ## Rules that must always hold
 1. A package is shown as isolated only if every path from a pressure source to any of its jobs
    crosses a closed valve, whichever way the pipes normally flow.
-2. A valve that someone is working on never counts as closed.
+2. A valve that's worked on in a shift never counts as closed in it. A later shift that closes it
+   has a caution until that job is finished.
 3. No valve is listed for reopening while an unfinished job relies on it.
 4. Packages that together stop both a duty pump and its standby are flagged.
 5. A crew that follows the lists has each of a package's valves closed in every shift of that

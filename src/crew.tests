@@ -374,6 +374,7 @@ test "random drafts have every kind of list and warning" {
     "before working on",
     "Finish shift",
     "Earlier valves stay closed",
+    "before relying",
   ] {
     expect drafts.count(text => text.contains(words)) >= 3
   }

@@ -6,6 +6,7 @@ import ./isolation { Isolation }
 import ./network { Id, Network, PumpPair }
 import ./page { Page, Tone }
 import ./plan { Job, Plan }
+import ./schedule { site_of }
 import ./service
 import ./standby { Clash }
 
@@ -200,7 +201,6 @@ pub fn add_shift_start(edit page: Page, analysis: Analysis, shift: Size) {
 }
 
 fn add_shift_warnings(edit page: Page, analysis: Analysis, shift: Size) {
-  network = analysis.network.value
   for at in analysis.open_packages() {
     if analysis.plan.packages[at].is_in(shift) { add_open_package(edit page, analysis, at) }
   }
@@ -210,13 +210,31 @@ fn add_shift_warnings(edit page: Page, analysis: Analysis, shift: Size) {
   }
 
   add_pump_cautions(edit page, analysis, shift)
+  add_valve_cautions(edit page, analysis, shift)
+}
 
-  for id in analysis.schedule.shifts[shift].worked_on {
+// An earlier package that overruns may still need a valve that this shift works on, or still be
+// working on one that this shift needs.
+fn add_valve_cautions(edit page: Page, analysis: Analysis, shift: Size) {
+  network = analysis.network.value
+  steps = analysis.schedule.shifts[shift]
+  for id in steps.worked_on {
     awaited = analysis.schedule.holds.get(id) else continue
     earlier = awaited.filter(at => analysis.plan.packages[at].last_shift < shift)
     if not earlier.is_empty() {
       page.add(
         "Finish {codes(earlier)} before working on {network.items[id].tag}, which isolates it.",
+        :caution,
+      )
+    }
+  }
+
+  for at, package in analysis.plan.packages {
+    if package.last_shift >= shift { continue }
+    unfinished = package.jobs.filter(job => not job.is_finished).map(job => site_of(network, job))
+    for id in Set.of(unfinished).intersection(steps.closed) {
+      page.add(
+        "Finish {package_code(at)}'s work on {network.items[id].tag} before relying on it.",
         :caution,
       )
     }
