@@ -28,6 +28,22 @@ test "a dead end has no flow to lose, but can be cut off" {
   expect lost(network, "W", "") == ("", "") and lost(network, "V", "") == ("TANK", "")
 }
 
+test "a dead end stops when it loses its supply, and a feed when it loses its way out" {
+  network = network_file.parse("""
+    source WELL
+    outlet PIPELINE
+    valve V1
+    valve V2
+    junction J
+    equipment TURBINE
+    equipment DOSING
+    flow WELL > V1 > J > V2 > PIPELINE
+    flow J > TURBINE
+    flow DOSING > J
+    """)
+  expect lost(network, "V1", "") == ("", "TURBINE") and lost(network, "V2", "") == ("", "DOSING")
+}
+
 test "the causes of a stop are the nearest closures on the side that's lost" {
   network = platform()
   now = flow(network, Set.of(ids_of(network, "XV-100 XV-110 HV-123B XV-220")))
