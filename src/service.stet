@@ -1,5 +1,5 @@
 // Works out what stops when some items are closed or being worked on.
-import ./network { Id, Network, PumpPair }
+import ./network { Direction, Id, Network, PumpPair }
 import ./reach { has_open_route, only_stops_matter, spread }
 
 // `blocked` holds the closed valves and the items that are being worked on.
@@ -114,7 +114,34 @@ pub data Outage {
   stopped: List<Id> = [],
 }
 
+// Whether the item normally has a route from or to one of `ends`, and has none while `blocked` is.
+spec fn has_lost(
+  network: Network,
+  direction: Direction,
+  blocked: Set<Id>,
+  ends: [Id],
+  id: Id,
+) -> Bool {
+  has_open_route(network, direction, Set(), ends, id)
+    and not has_open_route(network, direction, blocked, ends, id)
+}
+
 pub fn outage(network: Network, closed: Set<Id>, worked_on: Set<Id>) -> Outage {
+  // No other equipment loses its supply or its way out without being listed.
+  claim every id, item in network.items {
+    blocked = closed.union(worked_on)
+    if item.kind is :equipment | :pump
+        and not worked_on.has(id)
+        and (has_lost(network, :downstream, blocked, network.sources(), id)
+          or has_lost(network, :upstream, blocked, network.exits(), id)) {
+      result.cut_off.has(id) or result.stopped.has(id)
+    }
+  }
+
+  claim every id in result.cut_off {
+    not has_open_route(network, :either_way, closed, network.pressure_sources(), id)
+  }
+
   normal = flow(network, Set())
   now = flow(network, closed.union(worked_on))
   pressurized = spread(network, :either_way, closed, network.pressure_sources()).items
