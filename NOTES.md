@@ -35,6 +35,8 @@
   been reopened. There's a caution where both pumps would stop if the shift overlapped the one
   before, or if valves that any earlier shift kept closed were still closed. It says what to finish.
   Once those valves alone stop both pumps, it's only repeated in shifts that stop one of them.
+- Equipment is listed as stopped if it loses a supply or a way out that it normally has, even if it
+  only has one of them, as a turbine or a tank may.
 - A flag names each package that would stop one of the two pumps alone, or that has one of the
   closures nearest to them. One package alone can be flagged. A flag doesn't prevent an edit or a print.
 - The order of packages within a shift only numbers them. They all count as being open at once.

@@ -70,11 +70,18 @@ pub fn is_pressurized(network: Network, id: Id, closed: [Id]) -> Bool {
   sources.any(source => is_joined(network, source, id, closed, follows_flow: false))
 }
 
-pub fn is_running(network: Network, id: Id, blocked: [Id]) -> Bool {
+pub fn is_supplied(network: Network, id: Id, blocked: [Id]) -> Bool {
   sources = network.ids_where(kind => kind == :source)
-  exits = network.ids_where(kind => kind is :outlet | :drain)
   sources.any(source => is_joined(network, source, id, blocked, follows_flow: true))
-    and exits.any(exit => is_joined(network, id, exit, blocked, follows_flow: true))
+}
+
+pub fn has_way_out(network: Network, id: Id, blocked: [Id]) -> Bool {
+  exits = network.ids_where(kind => kind is :outlet | :drain)
+  exits.any(exit => is_joined(network, id, exit, blocked, follows_flow: true))
+}
+
+pub fn is_running(network: Network, id: Id, blocked: [Id]) -> Bool {
+  is_supplied(network, id, blocked) and has_way_out(network, id, blocked)
 }
 
 // Builds a plan from text such as "0-1 P-120A F-120A*; 2 V-100", which gives each package's shifts

@@ -31,6 +31,12 @@ pub fn flow(network: Network, blocked: Set<Id>) -> Flow {
 
 pub fn Flow.runs(self, id: Id) -> Bool { @supplied.has(id) and @drained.has(id) }
 
+// A turbine or a tank may have a supply and no way out, and still has that to lose.
+fn Flow.has_less_than(self, normal: Flow, id: Id) -> Bool {
+  (normal.supplied.has(id) and not @supplied.has(id))
+    or (normal.drained.has(id) and not @drained.has(id))
+}
+
 pub fn Flow.stops_both(self, pair: PumpPair) -> Bool {
   not @runs(pair.duty) and not @runs(pair.standby)
 }
@@ -146,15 +152,9 @@ pub fn outage(network: Network, closed: Set<Id>, worked_on: Set<Id>) -> Outage {
   now = flow(network, closed.union(worked_on))
   pressurized = spread(network, :either_way, closed, network.pressure_sources()).items
 
-  var lost = Outage {}
-  for id in network.ids_where(kind => kind.is_equipment) {
-    if worked_on.has(id) { continue }
-    if not pressurized.has(id) {
-      lost.cut_off.push(id)
-    } else if normal.runs(id) and not now.runs(id) {
-      lost.stopped.push(id)
-    }
+  others = network.ids_where(kind => kind.is_equipment).filter(id => not worked_on.has(id))
+  Outage {
+    cut_off: others.filter(id => not pressurized.has(id)),
+    stopped: others.filter(id => pressurized.has(id) and now.has_less_than(normal, id)),
   }
-
-  lost
 }

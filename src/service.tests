@@ -1,5 +1,7 @@
 import ./network_file
-import ./plants { Sketch, Spot, ids_of, is_pressurized, is_running, platform, tags_of }
+import ./plants {
+  Sketch, Spot, ids_of, has_way_out, is_pressurized, is_supplied, platform, tags_of,
+}
 
 fn lost(network: Network, closed: Str, worked_on: Str) -> (Text, Text) {
   found = outage(network, Set.of(ids_of(network, closed)), Set.of(ids_of(network, worked_on)))
@@ -21,7 +23,7 @@ test "pumps stop when their way out is closed" {
     == ("", "F-120A P-120A E-120A F-120B P-120B E-120B")
 }
 
-test "a dead end has no flow to lose, but can be cut off" {
+test "a dead end has no way out to lose, but can be cut off" {
   network = network_file.parse(
     "source S\nvalve V\nvalve W\nequipment TANK\ndrain D\nflow S > V > TANK\nflow S > W > D"
   )
@@ -57,7 +59,8 @@ test "the outage agrees with a slow search" (sketch: Sketch, spots: [Spot; 3], s
   for id, item in network.items {
     is_other_equipment = item.kind is :pump | :equipment and id != site
     has_pressure = is_pressurized(network, id, closed)
-    has_stopped = is_running(network, id, []) and not is_running(network, id, closed + [site])
+    has_stopped = (is_supplied(network, id, []) and not is_supplied(network, id, closed + [site]))
+      or (has_way_out(network, id, []) and not has_way_out(network, id, closed + [site]))
     expect found.cut_off.has(id) == (is_other_equipment and not has_pressure)
     expect found.stopped.has(id) == (is_other_equipment and has_pressure and has_stopped)
   }
