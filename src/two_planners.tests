@@ -1,4 +1,5 @@
 // Runs two copies of the real program on one simulated machine.
+import tasks
 import extra/tui
 import server/scenarios { HostProcess, becomes_true, read_file, start_command, write_file }
 import ./main
@@ -45,5 +46,47 @@ test "a planner who only reads is told of another's change, and can't print" wit
     expect becomes_true(3s, () => shows(first, "someone else has changed the plan's file"))
     first.type_text("dp")
     expect first.wait_for_exit(3s) == 1
+  })
+}
+
+test "a draft that the files no longer give is marked, and isn't printed" with scenarios {
+  changed = each("nothing", "plan", "network")
+  (keys_before, keys_after) = each(("", "d"), ("d", ""), ("s", "d"), ("", "sd"))
+  is_hasty = each(false, true)
+  scenarios.run(main.main, autostart: false, () => {
+    write_file("platform.txt", platform_text)
+    write_file("plan.json", finished_plan)
+    planner = start_command("platform.txt plan.json", has_terminal: true)
+    expect becomes_true(1s, () => shows(planner, "Shift 1"))
+    planner.type_text(keys_before)
+    _ = tasks.sleep(1s)
+
+    if changed == "plan" {
+      write_file("plan.json", plan_file.encode(plan_of("0 P-120A")))
+    }
+
+    if changed == "network" {
+      write_file("platform.txt", concat([platform_text, "flow WELLS > P-120A\n"]))
+    }
+
+    planner.type_text(keys_after)
+    if not is_hasty {
+      _ = tasks.sleep(2s)
+      expect shows(planner, "SAFETY REVIEW")
+      expect shows(planner, "has changed") == (changed != "nothing")
+    }
+
+    planner.type_text("p")
+    exit_code = planner.wait_for_exit(3s)
+    fresh = start_command("platform.txt plan.json --print")
+    expect fresh.wait_for_exit(3s) == 0
+
+    // The screen never shows the end of the draft.
+    output = planner.terminal_output().replace("\r\n", "\n")
+    if changed == "nothing" {
+      expect exit_code == 0 and output.ends_with(fresh.stdout())
+    } else {
+      expect exit_code == 1 and not output.contains("Reviewed by")
+    }
   })
 }
