@@ -44,6 +44,8 @@
 - A network is refused if an item has no pipes or isn't joined to a pressure source, or if a pump has
   no flow while every valve is open. A plan is refused if a job's tag isn't in the network.
 - A line of the network ends at a line feed, a carriage return or both.
-- The plan is JSON, with shifts counted from 0. If it can't be saved, or someone else has changed the
-  file, the screen says so. On quitting, the plan is then printed, and the exit code is 1.
+- The plan is JSON, with shifts counted from 0. If it can't be saved, as when someone else has
+  changed the file, the screen says so. On quitting, the plan is then printed, and the exit code is 1.
+- If someone else changes the plan's file or the network's, the screen says so within a second or
+  two, and `p` prints no draft and exits with 1. To see their changes, start the program again.
 - Undo goes back to the start of the session.

@@ -32,24 +32,61 @@ const time_to_stop = 5s
 
 const save_interval = 250ms
 
-type State { app: App, file: PlanFile, save_problem: Text? = none }
+const check_interval = 1s
+
+// `network_text` is what the network's file held at the start.
+type Files { network: Path, network_text: Text, plan: Path }
+
+type State { app: App, file: PlanFile, file_problem: Text? = none }
+
+type NetworkChanged {}
+
+NetworkChanged is Shown {
+  fn text(self) -> LogLine { "someone has changed the network's file" }
+}
+
+// A pipe can only be read once.
+fn can_read_again(path: Path) -> Bool { (io.stat(path)?.kind else :file) == :file }
+
+// Fails if the files no longer hold what's on the screen. The plan has to have been saved.
+fn check_files(files: Files, file: PlanFile) {
+  if can_read_again(files.plan) { file.check(files.plan) }
+  if can_read_again(files.network) and io.read_text(files.network) != files.network_text {
+    fail NetworkChanged {}
+  }
+}
 
 // The planner can go on working after a failure, and the save is tried again.
-fn autosave(path: Path, edit state: State) {
-  if not state.file.holds(state.app.analysis.plan.value) and ui.every("save", save_interval) {
-    state.save_problem = none
-    state.file.save(path, state.app.analysis.plan) catch e { state.save_problem = "NOT SAVED: {e}" }
+fn save_or_check(files: Files, edit state: State) {
+  if state.file.holds(state.app.analysis.plan.value) {
+    if not ui.every("check", check_interval) { return }
+    state.file_problem = none
+    check_files(files, state.file) catch e { state.file_problem = "MAY BE OUT OF DATE: {e}" }
+  } else if ui.every("save", save_interval) {
+    state.file_problem = none
+    state.file.save(files.plan, state.app.analysis.plan) catch e {
+      state.file_problem = "NOT SAVED: {e}"
+    }
   }
+}
 
-  if state.save_problem is some(problem) { ui.label(problem, style: styles.style(:danger)) }
+fn show_file_problem(state: State) {
+  problem = state.file_problem else return
+  if state.app.dialog is some(:draft(_)) {
+    // The draft covers the whole screen.
+    ui.overlay(:bottom_left, () => ui.label(problem, style: styles.style(:danger)))
+  } else {
+    ui.label(problem, style: styles.style(:danger))
+  }
 }
 
 // Takes over the terminal, runs the view until it ends, and then puts the terminal back.
-fn run_on_screen(path: Path, edit state: State) -> ui.Ending {
+fn run_on_screen(files: Files, edit state: State) -> ui.Ending {
   (ending, received) = terminal.full_screen(time_to_stop, screen => with ScreenIo = screen.io() {
     ui.run(edit state, (edit current, edit provider) => with ui.View = edit provider {
       view.show(edit current.app)
-      autosave(path, edit current)
+      save_or_check(files, edit current)
+      show_file_problem(current)
     })
   })
 
@@ -58,14 +95,21 @@ fn run_on_screen(path: Path, edit state: State) -> ui.Ending {
   ending
 }
 
-fn edit_plan(path: Path, take state: State) -> u8 {
-  ending = run_on_screen(path, edit state) catch e {
-    save_or_print(path, edit state)
+fn edit_plan(files: Files, take state: State) -> u8 {
+  ending = run_on_screen(files, edit state) catch e {
+    save_or_print(files.plan, edit state)
     fail Failure { message: "can't use the terminal: {e}" }
   }
 
-  save_or_print(path, edit state)
-  if state.app.wants_print { print_draft(state.app.analysis.value) }
+  save_or_print(files.plan, edit state)
+  if state.app.wants_print {
+    check_files(files, state.file) catch e {
+      fail Failure { message: "the draft isn't printed, as it may be out of date: {e}" }
+    }
+
+    print_draft(state.app.analysis.value)
+  }
+
   match ending {
     :quit => 0
     :interrupted => 130  // as a shell reports Ctrl-C
@@ -79,20 +123,25 @@ fn save_or_print(path: Path, edit state: State) {
   }
 }
 
-fn load_network(path: Path) -> Network {
-  network_file.parse(io.read_text(path)) catch e {
+// Returns the file's text too.
+fn load_network(path: Path) -> (Network, Text) {
+  {
+    text = io.read_text(path)
+    (network_file.parse(text), text)
+  } catch e {
     fail Failure { message: "can't load the network: {e}" }
   }
 }
 
 fn run(options: Options) -> u8 {
-  network = load_network(options.network.path())
+  (network, network_text) = load_network(options.network.path())
   file = plan_file.load(options.plan.path(), network) catch e {
     fail Failure { message: "can't load the plan: {e}" }
   }
 
   if not options.print {
-    return edit_plan(options.plan.path(), State { app: App.new(network, file.saved.value), file })
+    files = Files { network: options.network.path(), network_text, plan: options.plan.path() }
+    return edit_plan(files, State { app: App.new(network, file.saved.value), file })
   }
 
   if file.was_missing() { fail Failure { message: "there's no such plan to print" } }

@@ -45,6 +45,12 @@ pub fn PlanFile.was_missing(self) -> Bool { @expected.any(contents => contents.v
 
 pub fn PlanFile.holds(self, plan: Plan) -> Bool { not @is_in_doubt and @saved.value == plan }
 
+// Fails if someone else has changed the file since it was loaded or saved.
+pub fn PlanFile.check(self, path: Path) {
+  found: List<u8>? = io.read(path) catch io.Error { reason: :missing, .. } { none }
+  if not @expected.any(ours => ours.value == found) { fail ChangedElsewhere {} }
+}
+
 pub fn encode(plan: Plan) -> Text { json.pretty(json.encode(plan)) + "\n" }
 
 pub fn PlanFile.save(edit self, path: Path, plan: Frozen<Plan>) {
