@@ -38,6 +38,10 @@ test "a carriage return alone ends a line, so a comment or a description can't s
   expect mistake_in("source S\r\ndrain D\rflow S > X") == "3: X isn't declared"
 }
 
+test "a line separator from a word processor ends a line too" {
+  expect parse("{two_pumps}\n# The bypass\u{2028}flow IN > OUT").pipes.has((0, 4))
+}
+
 test "a line that's repeated adds nothing" {
   network = parse("{two_pumps}\nflow IN > V1 > A\nstandby B for A")
   expect network.neighbors(1, :either_way) == [0, 2] and network.pump_pairs.size == 1
