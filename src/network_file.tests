@@ -1,4 +1,5 @@
 import random
+import unicode
 import ./random_plants { random_plant, text_of }
 
 const two_pumps = """
@@ -40,6 +41,18 @@ test "a carriage return alone ends a line, so a comment or a description can't s
 
 test "a line separator from a word processor ends a line too" {
   expect parse("{two_pumps}\n# The bypass\u{2028}flow IN > OUT").pipes.has((0, 4))
+}
+
+// Of Unicode's white space, only a tab and the spaces keep text on one line.
+test "a pipe is read after any kind of line break, and after no other character" {
+  for code in 0..=0x3000 {
+    char = Char.of(u32(code)) else continue
+    if not char.is_space() and code > 0xff { continue }
+    is_break = char.is_space() and char != '\t' and unicode.category(char) != :space_separator
+    for before in ["# The bypass", "flow B > SEA\ndrain SEA Overboard"] {
+      expect parse("{two_pumps}\n{before}{char}flow IN > OUT").pipes.has((0, 4)) == is_break
+    }
+  }
 }
 
 test "a line that's repeated adds nothing" {
