@@ -43,7 +43,7 @@
 - A new package starts in its job's shift, or in the last shift if the job was unplanned.
 - A network is refused if an item has no pipes or isn't joined to a pressure source, or if a pump has
   no flow while every valve is open. A plan is refused if a job's tag isn't in the network.
-- A line of the network ends at a line feed, a carriage return or both.
+- A line of the network ends at a line feed, a carriage return, both, or any other Unicode line break.
 - The plan is JSON, with shifts counted from 0. If it can't be saved, as when someone else has
   changed the file, the screen says so. On quitting, the plan is then printed, and the exit code is 1.
 - If someone else changes the plan's file or the network's, the screen says so within a second or

@@ -12,11 +12,20 @@ Mistake is Shown {
 
 type Line { number: Int, words: List<Text> }
 
-// The lines that aren't blank or comments. Most editors show a carriage return by itself as the end
-// of a line, so it has to be one here, or a pipe could be taken for part of a comment.
+// Some editor shows each of these as the end of a line, so it has to be one here, or a pipe could
+// be taken for part of a comment.
+const line_breaks = ["\r\n", "\r", "\u{b}", "\u{c}", "\u{85}", "\u{2028}", "\u{2029}"]
+
+fn with_line_feeds(text: Str) -> Text {
+  var plain = copy text
+  for line_break in line_breaks { plain = plain.replace(line_break, "\n") }
+  plain
+}
+
+// The lines that aren't blank or comments.
 fn lines_of(text: Str) -> List<Line> {
   var lines = List<Line>()
-  for index, content in text.replace("\r\n", "\n").replace("\r", "\n").lines() {
+  for index, content in with_line_feeds(text).lines() {
     words = content.words().map(word => copy word)
     keyword = words.first() else continue
     if not keyword.starts_with("#") { lines.push(Line { number: index + 1, words }) }
