@@ -119,9 +119,28 @@ pub fn Network.has_pressure(self, id: Id) -> Bool {
   id < @items.size and @items[id].kind.has_pressure
 }
 
-pub fn Network.sources(self) -> List<Id> { @ids_where(kind => kind == :source) }
-pub fn Network.exits(self) -> List<Id> { @ids_where(kind => kind.is_exit) }
-pub fn Network.pressure_sources(self) -> List<Id> { @ids_where(kind => kind.has_pressure) }
+// Likewise, the claims about pumps and outages are in terms of these three.
+pub fn Network.sources(self) -> List<Id> {
+  claim every id: Id {
+    result.has(id) == (id < @items.size and @items[id].kind is :source)
+  }
+
+  @ids_where(kind => kind == :source)
+}
+
+pub fn Network.exits(self) -> List<Id> {
+  claim every id: Id {
+    result.has(id) == (id < @items.size and @items[id].kind is :outlet | :drain)
+  }
+
+  @ids_where(kind => kind.is_exit)
+}
+
+pub fn Network.pressure_sources(self) -> List<Id> {
+  claim every id: Id { result.has(id) == @has_pressure(id) }
+
+  @ids_where(kind => kind.has_pressure)
+}
 
 pub fn Network.ids_where(self, is_wanted: fn(Kind) -> Bool) -> List<Id> {
   claim every id: Id {

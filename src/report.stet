@@ -273,6 +273,11 @@ pub fn add_shift_end(edit page: Page, analysis: Analysis, shift: Size) {
     }
   }
 
+  // None of the three is left out.
+  claim add_noted_items(ids: analysis.schedule.shifts[shift].to_carry) called
+  claim add_noted_items(ids: analysis.schedule.shifts[shift].to_hold) called
+  claim add_noted_items(ids: analysis.schedule.shifts[shift].to_reopen) called
+
   network = analysis.network.value
   steps = analysis.schedule.shifts[shift]
   add_noted_items(
