@@ -9,9 +9,15 @@
    spades. Every valve is taken to hold, and to be open before the shutdown. There are no normally
    closed valves.
 3. **What stops a pump?** I count losing its supply or its way out, as well as being cut off or
-   worked on. A pump that's stopped in that way may still be under pressure.
+   worked on. A pump that's stopped in that way may still be under pressure. Any open route counts,
+   so with a recycle line back to a separator, closing the export stops no pump and gets no flag.
 4. **What is a pressure source?** Each `source`, and each `outlet` too, since a pipeline or a flare
    header can push back. A pump isn't one, so stopping it is left to the safety review.
+5. **Should a caution take away the all-clear?** It doesn't. With pump A in shift 1 and its standby in
+   shift 3, the header says `No flags` while A is unfinished, and only shift 3 has a caution. Nothing
+   is finished in a new plan, so otherwise no plan with both pumps in it could be clear.
+6. **Should `g` offer a job that's wholly inside a package's valves?** It only offers those that would
+   close one of the same valves by themselves. Any other can be nested with `n`.
 
 ## Rules that must always hold
 1. A package is shown as isolated only if every path from a pressure source to any of its jobs

@@ -33,6 +33,8 @@ To start from nothing, name a plan that doesn't exist. Changes are saved as you 
 
 At the end of a shift, each closed valve is in one of three lists. It's *carried over* if a later
 shift needs it, *kept closed* if it's waiting for a job to be marked finished, or else *reopened*.
+Flags take earlier shifts' work to have finished. Where an overrun would stop both pumps or take away
+a valve that's relied on, the shift starts with a caution that says what to finish first.
 
 ## The network
 
@@ -67,7 +69,10 @@ These hold for every network and plan. They don't say that the program can't cra
   a package further down the plan works on one of those valves, its own aren't listed either.
 - A shift is flagged for a duty pump and its standby exactly when its closures and work leave neither
   with an open route from a source to an outlet or a drain. The packages that the flag names are
-  enough to stop both. Earlier work is taken to have finished, with its valves reopened.
+  enough to stop both. Earlier work is taken to have finished, with its valves reopened. The cautions
+  for when it hasn't are only tested.
+- Given the valves that are closed, any other equipment that loses its supply or its way out counts
+  as cut off or stopped, and as cut off only if pressure can't reach it. Listing it is only tested.
 
 **The outline's marks.** The proof stops at their words. Drawing them on the right row is only tested.
 
@@ -80,8 +85,8 @@ a warning, and that each line ends up in the right place are only tested.
 
 - It gives the all-clear only if there's no such problem, and adds a warning for each that there is.
 - A package that's open to pressure never gets the green line that calls it isolated.
-- Each shift lists every valve that it counts as closed, to close or to check. A list at its end has
-  exactly the valves that were worked out for that heading. No list skips a tag.
+- Each shift lists every valve that it counts as closed, to close or to check. Each list at its end is
+  there, with exactly the valves that were worked out for that heading. No list skips a tag.
 
 **The network.** If a file is accepted, every item, pipe and standby pair in its lines is in the
 network. Cutting the text into lines, words and tags is only tested, and so is adding nothing else.
@@ -98,17 +103,20 @@ tested.
 - The plan's shifts and tags, and the network's rules in NOTES.md, as each file is loaded.
 - That nobody else has changed the plan's file, at each save. The check and the write share a lock,
   which a text editor doesn't take, so its save in that same instant could still be lost.
+- That neither file has changed behind the screen, every second and before `p` prints the draft.
 
 ## What's only tested
 
 - From a random network's text to its printed draft, against a slow model (src/crew.tests): that
   pressure never reaches a crew that follows the lists, even if work overruns; that work is isolated
   whenever valves can do it; the flags, and that they name each package that stops a pump by itself;
-  the cautions at a change of shift; and which equipment is cut off or stopped. These plants have
-  three pumps, and the plans up to four packages. test/large.py checks the flags of one large plan.
+  the cautions, and that heeding one leaves a pump running; and which equipment is cut off or
+  stopped. These plants have three pumps, and the plans up to four packages. test/large.py checks
+  the flags of one large plan.
 - On generated input: that every valve is reopened once all is finished, that the details on the
   screen match the draft, that any keys can be undone, and saves by three planners in turn.
-- By example: refusing a bad file, saving (also with a failing disk, and two planners at once), the
-  keys, the suggested groups, the totals and the screen's layout.
+- By example: refusing a bad file, saving (also with a failing disk, and two planners at once), a
+  file that changes behind the screen, the keys, the suggested groups, the totals and the layout.
 
 With 5,500 items and 2,000 jobs, an edit takes about a third of a second, and the draft four seconds.
+That's with the work spread over 28 shifts. With all of it in every shift, the draft takes 20.
