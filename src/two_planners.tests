@@ -90,3 +90,20 @@ test "a draft that the files no longer give is marked, and isn't printed" with s
     }
   })
 }
+
+test "a save doesn't clear the warning that the network has changed" with scenarios {
+  scenarios.run(main.main, autostart: false, () => {
+    write_file("platform.txt", platform_text)
+    planner = start_command("platform.txt plan.json", has_terminal: true)
+    expect becomes_true(1s, () => shows(planner, "Shift 1"))
+    write_file("platform.txt", "")
+    expect becomes_true(2s, () => shows(planner, "has changed"))
+
+    planner.type_text("s")
+    expect becomes_true(1s, () => read_file("plan.json") is not none)
+    _ = tasks.sleep(100ms)
+    expect shows(planner, "has changed")
+    planner.type_text("q")
+    expect planner.wait_for_exit(3s) == 0
+  })
+}
