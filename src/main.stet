@@ -57,17 +57,23 @@ fn check_files(files: Files, file: PlanFile) {
 }
 
 // The planner can go on working after a failure, and the save is tried again.
-fn save_or_check(files: Files, edit state: State) {
-  if state.file.holds(state.app.analysis.plan.value) {
-    if not ui.every("check", check_interval) { return }
-    state.file_problem = none
-    check_files(files, state.file) catch e { state.file_problem = "MAY BE OUT OF DATE: {e}" }
-  } else if ui.every("save", save_interval) {
-    state.file_problem = none
-    state.file.save(files.plan, state.app.analysis.plan) catch e {
-      state.file_problem = "NOT SAVED: {e}"
-    }
+fn save_and_check(files: Files, edit state: State) {
+  is_saved = state.file.holds(state.app.analysis.plan.value)
+  is_due = if is_saved {
+    ui.every("check", check_interval)
+  } else {
+    ui.every("save", save_interval)
   }
+
+  if not is_due { return }
+
+  state.file.save(files.plan, state.app.analysis.plan) catch e {
+    state.file_problem = "NOT SAVED: {e}"
+    return
+  }
+
+  state.file_problem = none
+  check_files(files, state.file) catch e { state.file_problem = "MAY BE OUT OF DATE: {e}" }
 }
 
 fn show_file_problem(state: State) {
@@ -85,7 +91,7 @@ fn run_on_screen(files: Files, edit state: State) -> ui.Ending {
   (ending, received) = terminal.full_screen(time_to_stop, screen => with ScreenIo = screen.io() {
     ui.run(edit state, (edit current, edit provider) => with ui.View = edit provider {
       view.show(edit current.app)
-      save_or_check(files, edit current)
+      save_and_check(files, edit current)
       show_file_problem(current)
     })
   })
