@@ -1,21 +1,9 @@
 # Notes
 
 ## Open questions for the owner
-1. **Does a job in a later shift already rely on its valves?** I took the safer reading, which is
-   yes. A valve that's needed in shifts 1 and 3 stays closed through shift 2, and what that stops is
-   shown and flagged. So a plan can't take out pump A, then B, then A again without a flag. A job
-   that isn't in a package relies on nothing.
-2. **Is one closed valve enough?** The spec says so, so there's no double block and bleed, and no
-   spades. Every valve is taken to hold, and to be open before the shutdown. There are no normally
-   closed valves.
 3. **What stops a pump?** I count losing its supply or its way out, as well as being cut off or
    worked on. A pump that's stopped in that way may still be under pressure. Any open route counts,
    so with a recycle line back to a separator, closing the export stops no pump and gets no flag.
-4. **What is a pressure source?** Each `source`, and each `outlet` too, since a pipeline or a flare
-   header can push back. A pump isn't one, so stopping it is left to the safety review.
-5. **Should a caution take away the all-clear?** It doesn't. With pump A in shift 1 and its standby in
-   shift 3, the header says `No flags` while A is unfinished, and only shift 3 has a caution. Nothing
-   is finished in a new plan, so otherwise no plan with both pumps in it could be clear.
 6. **Should `g` offer a job that's wholly inside a package's valves?** It only offers those that would
    close one of the same valves by themselves. Any other can be nested with `n`.
 
@@ -32,6 +20,12 @@
    else's changes.
 
 ## Other rules
+- Each `source` is a pressure source, and so is each `outlet`, since a pipeline or a flare header can
+  push back. A pump isn't one, so stopping it is left to the safety review.
+- One closed valve is enough, so there's no double block and bleed, and no spades. Every valve is
+  taken to hold, and to be open before the shutdown.
+- A job in a later shift already relies on its valves. One that's needed in shifts 1 and 3 stays
+  closed through shift 2, and what that stops is shown and flagged. An unplanned job relies on nothing.
 - A package is surrounded by the nearest valves. One with the package's work on both sides stays open.
 - Every job in a package relies on all of its valves, so none is reopened until all are finished.
 - A package does without any valve that's worked on in one of its shifts, and uses the next ones out.
@@ -41,6 +35,8 @@
   been reopened. There's a caution where both pumps would stop if the shift overlapped the one
   before, or if valves that any earlier shift kept closed were still closed. It says what to finish.
   Once those valves alone stop both pumps, it's only repeated in shifts that stop one of them.
+- A caution doesn't take away the all-clear. With pump A in shift 1 and its standby in shift 3, the
+  header says `No flags` while A is unfinished, and only shift 3 has a caution.
 - Equipment is listed as stopped if it loses a supply or a way out that it normally has, even if it
   only has one of them, as a turbine or a tank may.
 - A flag names each package that would stop one of the two pumps alone, or that has one of the
