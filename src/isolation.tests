@@ -1,11 +1,10 @@
-import ./plants { Sketch, Spot, ids_of, is_pressurized, platform, tags_of }
+import ./plants { Sketch, Spot, ids_of, is_pressurized, minimum_flow, platform, tags_of }
 
 fn isolate(network: Network, sites: [Id]) -> Isolation {
   surround(network, usable_valves(network, Set.of(sites)), sites)
 }
 
-fn valves_around(tags: Str) -> Text {
-  network = platform()
+fn valves_around(tags: Str, network: Network = platform()) -> Text {
   isolation = isolate(network, ids_of(network, tags))
   expect isolation.is_complete()
   tags_of(network, isolation.valves)
@@ -34,6 +33,18 @@ test "work with no valve between it and a source or an outlet can't be isolated"
 }
 
 test "a drain isn't a pressure source" { expect valves_around("HV-312A") == "HV-311A HV-312B" }
+
+test "a recycle line's valve is closed for work at either end" {
+  network = platform(minimum_flow)
+  expect valves_around("M-130", network) == "HV-130 XV-140"
+  expect valves_around("OIL-OUT", network) == "HV-123A HV-123B HV-130 FV-125"
+  expect valves_around("V-100", network) == "XV-100 XV-110 XV-200 XV-300 FV-125"
+}
+
+test "pressure comes back along a recycle line that has no valve" {
+  network = platform("recycle P-120A > WELLS")
+  expect tags_of(network, isolate(network, ids_of(network, "P-120A")).open_sources) == "WELLS"
+}
 
 test "work is isolated whenever valves can do it" (sketch: Sketch, first: Spot, second: Spot?) {
   network = sketch.network()

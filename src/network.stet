@@ -1,6 +1,6 @@
 // The plant: its items, the pipes between them, and which pumps stand by for which.
 //
-// A valve is an item like any other, so a job can be on one, and a pipe is just a pair of items.
+// A valve is an item like any other, so a job can be on one, and a pipe just joins two items.
 
 // An item's position in `Network.items`.
 pub type Id = Size
@@ -20,13 +20,16 @@ pub table Kind | has_pressure: Bool | is_exit: Bool | is_equipment: Bool {
 pub data Item { tag: Text, kind: Kind, description: Text = "" }
 pub data PumpPair { duty: Id, standby: Id }
 
+pub type PipeKind = flow | recycle
+pub data Pipe { from: Id, to: Id, kind: PipeKind = :flow }
+
 // Product flows one way along a pipe, but pressure goes either way.
 pub type Direction = downstream | upstream | either_way
 
 pub type Network {
   pub readonly items: List<Item> = [],
   // Each is written in the direction of flow.
-  pub readonly pipes: List<(Id, Id)> = [],
+  pub readonly pipes: List<Pipe> = [],
   pub readonly pump_pairs: List<PumpPair> = [],
   ids: Map<Text, Id> = Map(),
   links: Map<(Id, Direction), List<Id>> = Map(),
@@ -37,12 +40,16 @@ pub type Network {
   claim every tag, id in @ids { id < @items.size and @items[id].tag == tag }
   claim every id, item in @items { @ids.get(item.tag) == id }
 
-pub spec fn is_piped(pipes: [(Id, Id)], from: Id, to: Id, direction: Direction) -> Bool {
+pub spec fn is_piped(pipes: [Pipe], from: Id, to: Id, direction: Direction) -> Bool {
   match direction {
-    :downstream => pipes.has((from, to))
-    :upstream => pipes.has((to, from))
-    :either_way => pipes.has((from, to)) or pipes.has((to, from))
+    :downstream => has_any_pipe(pipes, from, to)
+    :upstream => has_any_pipe(pipes, to, from)
+    :either_way => has_any_pipe(pipes, from, to) or has_any_pipe(pipes, to, from)
   }
+}
+
+spec fn has_any_pipe(pipes: [Pipe], from: Id, to: Id) -> Bool {
+  pipes.has(Pipe { from, to, kind: :flow }) or pipes.has(Pipe { from, to, kind: :recycle })
 }
 
 spec fn is_linked(
@@ -66,10 +73,10 @@ pub fn Network.add(edit self, take item: Item) -> Bool {
   true
 }
 
-pub fn Network.connect(edit self, from: Id, to: Id) {
-  claim @pipes == old @pipes + [(from, to)]
+pub fn Network.connect(edit self, from: Id, to: Id, kind: PipeKind = :flow) {
+  claim @pipes == old @pipes + [Pipe { from, to, kind }]
 
-  @pipes.push((from, to))
+  @pipes.push(Pipe { from, to, kind })
   link(edit @links, from, to, :downstream)
   link(edit @links, to, from, :upstream)
   link(edit @links, from, to, :either_way)

@@ -1,6 +1,6 @@
 // Reads a network from text. README.md describes the format.
 import system
-import ./network { Id, Item, Kind, Network, PumpPair }
+import ./network { Id, Item, Kind, Network, Pipe, PipeKind, PumpPair }
 import ./reach
 import ./service
 
@@ -34,15 +34,16 @@ fn lines_of(text: Str) -> List<Line> {
   lines
 }
 
-fn Line.is_connection(self) -> Bool { @words[0] is "flow" | "standby" }
+fn Line.is_connection(self) -> Bool { @words[0] is "flow" | "recycle" | "standby" }
 
-// The tags between the arrows of a flow line.
+// The tags between the arrows of a flow or recycle line.
 fn Line.chain(self) -> List<Text> { @words[1..].join(" ").split('>').map(tag => copy tag.trim()) }
 
 // Whether the network has all that the line says.
 spec fn has_line(network: Network, line: Line) -> Bool {
   match line.words.first() {
-    some("flow") => has_chain(network, line.chain())
+    some("flow") => has_chain(network, line.chain(), :flow)
+    some("recycle") => has_chain(network, line.chain(), :recycle)
     some("standby") => has_pair(network, line.words)
     else => has_item(network.items, line.words)
   }
@@ -52,14 +53,14 @@ spec fn has_item(items: [Item], words: [Text]) -> Bool {
   words is [kind, tag, ..] and any item in items { item.tag == tag and item.kind.name == kind }
 }
 
-spec fn has_chain(network: Network, tags: [Text]) -> Bool {
-  every at in 1..tags.size { has_pipe(network, tags[at - 1], tags[at]) }
+spec fn has_chain(network: Network, tags: [Text], kind: PipeKind) -> Bool {
+  every at in 1..tags.size { has_pipe(network, tags[at - 1], tags[at], kind) }
 }
 
-spec fn has_pipe(network: Network, from_tag: Str, to_tag: Str) -> Bool {
+spec fn has_pipe(network: Network, from_tag: Str, to_tag: Str, kind: PipeKind) -> Bool {
   network.find(from_tag) is some(from)
     and network.find(to_tag) is some(to)
-    and network.pipes.has((from, to))
+    and network.pipes.has(Pipe { from, to, kind })
 }
 
 spec fn has_pair(network: Network, words: [Text]) -> Bool {
@@ -90,7 +91,11 @@ pub fn parse(text: Str) -> Network {
   for at, line in connections {
     invariant every done in connections[..at] { has_line(network, done) }
 
-    if line.words[0] == "flow" { connect(edit network, line) } else { pair(edit network, line) }
+    match line.words[0] {
+      "flow" => connect(edit network, line, :flow)
+      "recycle" => connect(edit network, line, :recycle)
+      else => pair(edit network, line)
+    }
   }
 
   check_valves(network, declarations)
@@ -107,7 +112,7 @@ fn declare(edit network: Network, line: Line) {
   keyword = line.words[0]
   kind = Kind.from_name(keyword) else {
     keywords = Kind.all.map(each => each.name).join(", ")
-    fail line.mistake("expected {keywords}, flow or standby, but found {keyword}")
+    fail line.mistake("expected {keywords}, flow, recycle or standby, but found {keyword}")
   }
 
   tag = line.words.get(1) else fail line.mistake("this {keyword} needs a tag")
@@ -117,13 +122,13 @@ fn declare(edit network: Network, line: Line) {
   }
 }
 
-fn connect(edit network: Network, line: Line) {
-  claim if succeeds { has_chain(network, line.chain()) }
+fn connect(edit network: Network, line: Line, kind: PipeKind) {
+  claim if succeeds { has_chain(network, line.chain(), kind) }
   claim (old network).pipes.is_prefix_of(network.pipes)
 
   tags = line.chain()
   if tags.size < 2 or tags.any(tag => tag.is_empty() or tag.contains(" ")) {
-    fail line.mistake("expected flow TAG > TAG > …")
+    fail line.mistake("expected {kind.name} TAG > TAG > …")
   }
 
   ids = tags.map(tag => look_up(network, tag, line))
@@ -132,7 +137,7 @@ fn connect(edit network: Network, line: Line) {
     invariant (old network).pipes.is_prefix_of(network.pipes)
 
     if ids[at - 1] == ids[at] { fail line.mistake("{tags[at]} can't flow into itself") }
-    network.connect(ids[at - 1], ids[at])
+    network.connect(ids[at - 1], ids[at], kind)
   }
 }
 

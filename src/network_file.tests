@@ -1,5 +1,6 @@
 import random
 import unicode
+import ./plants { platform_text }
 import ./random_plants { random_plant, text_of }
 
 const two_pumps = """
@@ -24,7 +25,8 @@ test "items, pipes and pump pairs are read, in any order" {
   network = parse(two_pumps)
   expect network.items[0] == Item { tag: "IN", kind: :source, description: "Well fluids #2" }
   expect network.items.map(item => item.kind) == [:source, :valve, :pump, :pump, :outlet]
-  expect network.pipes == [(0, 1), (1, 2), (2, 4), (0, 3), (3, 4)]
+  expect network.pipes
+    == [(0, 1), (1, 2), (2, 4), (0, 3), (3, 4)].map(((from, to)) => Pipe { from, to })
   expect network.pump_pairs == [PumpPair { duty: 2, standby: 3 }]
   expect network.find("B") == 3 and network.find("b") is none
 }
@@ -33,14 +35,16 @@ test "a file from Windows reads the same" {
   expect parse("\u{feff}" + two_pumps.replace("\n", "\r\n")).items == parse(two_pumps).items
 }
 
+const bypass = Pipe { from: 0, to: 4 }
+
 test "a carriage return alone ends a line, so a comment or a description can't swallow a pipe" {
   before = each("# The bypass", "flow B > SEA\ndrain SEA Overboard")
-  expect parse("{two_pumps}\n{before}\rflow IN > OUT").pipes.has((0, 4))
+  expect parse("{two_pumps}\n{before}\rflow IN > OUT").pipes.has(bypass)
   expect mistake_in("source S\r\ndrain D\rflow S > X") == "3: X isn't declared"
 }
 
 test "a line separator from a word processor ends a line too" {
-  expect parse("{two_pumps}\n# The bypass\u{2028}flow IN > OUT").pipes.has((0, 4))
+  expect parse("{two_pumps}\n# The bypass\u{2028}flow IN > OUT").pipes.has(bypass)
 }
 
 // Of Unicode's white space, only a tab and the spaces keep text on one line.
@@ -50,7 +54,7 @@ test "a pipe is read after any kind of line break, and after no other character"
     if not char.is_space() and code > 0xff { continue }
     is_break = char.is_space() and char != '\t' and unicode.category(char) != :space_separator
     for before in ["# The bypass", "flow B > SEA\ndrain SEA Overboard"] {
-      expect parse("{two_pumps}\n{before}{char}flow IN > OUT").pipes.has((0, 4)) == is_break
+      expect parse("{two_pumps}\n{before}{char}flow IN > OUT").pipes.has(bypass) == is_break
     }
   }
 }
@@ -73,7 +77,7 @@ fn facts(network: Network) -> Set<Text> {
   tags = network.items.map(item => item.tag)
   Set.of(
     network.items.map(item => "{item.tag} is a {item.kind.name}: {item.description}")
-      + network.pipes.map(((from, to)) => "{tags[from]} flows to {tags[to]}")
+      + network.pipes.map(pipe => "{pipe.kind.name} from {tags[pipe.from]} to {tags[pipe.to]}")
       + network.pump_pairs.map(pair => "{tags[pair.standby]} stands by for {tags[pair.duty]}")
   )
 }
@@ -98,6 +102,10 @@ test "a mistake is reported with its line" {
     ("flow A B > OUT", "expected flow TAG > TAG > …"),
     ("flow A > C", "C isn't declared"),
     ("flow A > A", "A can't flow into itself"),
+    ("recycle A", "expected recycle TAG > TAG > …"),
+    ("recycle A >", "expected recycle TAG > TAG > …"),
+    ("recycle A B > OUT", "expected recycle TAG > TAG > …"),
+    ("recycle A > A", "A can't flow into itself"),
     ("standby A B", "expected standby TAG for TAG"),
     ("standby A for A", "A can't be its own standby"),
     ("standby V1 for A", "V1 isn't a pump"),
@@ -105,16 +113,26 @@ test "a mistake is reported with its line" {
   expect mistake_in("{two_pumps}\n{line}") == "11: {reason}"
 }
 
+test "a recycle line to an item that isn't declared is refused" {
+  text = platform_text.utf8_lossy()
+  expect mistake_in("{text}recycle OIL-OUT > NOPE")
+    == "{text.lines().size + 1}: NOPE isn't declared"
+}
+
+test "a recycle line alone gives an item its pipes, and joins it to a source" {
+  expect mistake_in("{two_pumps}\nvalve V2\nequipment E\nrecycle A > V2 > E") == "no mistake"
+}
+
 test "an unknown keyword is refused" {
-  expect mistake_in("tank T").ends_with("equipment, pump, flow or standby, but found tank")
+  expect mistake_in("tank T").ends_with("equipment, pump, flow, recycle or standby, but found tank")
 }
 
 test "a tee at a valve is refused" {
-  expect mistake_in("{two_pumps}\nflow V1 > B")
+  expect mistake_in("{two_pumps}\n{each("flow", "recycle")} V1 > B")
     == "4: valve V1 has to join two items, but it joins 3"
 }
 
 test "no text makes the reader panic" (text: Text) {
   _ = mistake_in(text)
-  _ = mistake_in("{two_pumps}\n{each("flow", "standby", "pump")} {text}")
+  _ = mistake_in("{two_pumps}\n{each("flow", "recycle", "standby", "pump")} {text}")
 }

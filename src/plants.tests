@@ -1,11 +1,16 @@
 // Networks and plans for tests: the example platform, and small generated ones.
-import ./network { Id, Item, Kind, Network, PumpPair }
+import ./network { Id, Item, Kind, Network, Pipe, PumpPair }
 import ./network_file
 import ./plan { Job, Plan, Slot }
 
 pub const platform_text: [u8] = embed "../examples/platform.txt"
 
-pub fn platform() -> Network { network_file.parse(platform_text.utf8_lossy()) }
+pub fn platform(added_lines: Str = "") -> Network {
+  network_file.parse(platform_text.utf8_lossy() + added_lines)
+}
+
+// The oil pumps' minimum-flow line, back to the separator.
+pub const minimum_flow = "valve FV-125\nrecycle OIL-OUT > FV-125 > V-100"
 
 pub fn ids_of(network: Network, tags: Str) -> List<Id> {
   tags.words().map(tag => network.find(tag) else panic("there's no {tag}"))
@@ -56,7 +61,7 @@ pub fn Sketch.network(self) -> Network {
 pub fn is_joined(network: Network, from: Id, to: Id, blocked: [Id], follows_flow: Bool) -> Bool {
   var found: List<Id> = if blocked.has(from) { [] } else { [from] }
   for _ in network.items {
-    for (a, b) in network.pipes {
+    for Pipe { from: a, to: b, .. } in network.pipes {
       if found.has(a) and not blocked.has(b) { found.push_unique(b) }
       if not follows_flow and found.has(b) and not blocked.has(a) { found.push_unique(a) }
     }

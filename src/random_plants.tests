@@ -65,12 +65,12 @@ fn lay_pipe(edit network: Network, edit rng: Rng, from: Id, to: Id) {
 // comments and repeated lines.
 pub fn text_of(network: Network, edit rng: Rng) -> Text {
   var lines = network.items.map(item => "{item.kind.name} {item.tag}\t{item.description}")
-  for at, (from, to) in network.pipes {
-    if at == 0 or network.pipes[at - 1].1 != from or rng.below(8) == 0 {
-      lines.push("flow {network.items[from].tag}")
+  for at, pipe in network.pipes {
+    if at == 0 or network.pipes[at - 1].to != pipe.from or rng.below(8) == 0 {
+      lines.push("flow {network.items[pipe.from].tag}")
     }
 
-    lines[lines.size - 1] += "{[">", " > ", "\t>  "][rng.below(3)]}{network.items[to].tag}"
+    lines[lines.size - 1] += "{[">", " > ", "\t>  "][rng.below(3)]}{network.items[pipe.to].tag}"
   }
 
   for pair in network.pump_pairs {
