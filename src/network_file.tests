@@ -123,6 +123,13 @@ test "a recycle line alone gives an item its pipes, and joins it to a source" {
   expect mistake_in("{two_pumps}\nvalve V2\nequipment E\nrecycle A > V2 > E") == "no mistake"
 }
 
+test "a pump whose only way out or supply is a recycle line is refused" {
+  (inlet, outlet) = each(("flow", "recycle"), ("recycle", "flow"))
+  lines = "pump P-900\n{inlet} V-100 > P-900\n{outlet} P-900 > V-100"
+  expect mistake_in(platform_text.utf8_lossy() + lines)
+    .ends_with(": nothing flows from a source through P-900 to an outlet or a drain")
+}
+
 test "an unknown keyword is refused" {
   expect mistake_in("tank T").ends_with("equipment, pump, flow, recycle or standby, but found tank")
 }

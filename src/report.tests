@@ -1,17 +1,17 @@
-import ./plants { plan_of, platform }
+import ./plants { minimum_flow, plan_of, platform }
 
-fn written(outline: Str, add: fn(edit Page, Analysis)) -> Text {
+fn written(network: Network, outline: Str, add: fn(edit Page, Analysis)) -> Text {
   var page = Page.new()
-  add(edit page, Analysis.new(Frozen.of(platform()), Frozen.of(plan_of(outline))))
+  add(edit page, Analysis.new(Frozen.of(network), Frozen.of(plan_of(outline))))
   page.printed()
 }
 
-fn package_text(outline: Str) -> Text {
-  written(outline, (edit page, analysis) => add_package(edit page, analysis, 0))
+fn package_text(outline: Str, network: Network = platform()) -> Text {
+  written(network, outline, (edit page, analysis) => add_package(edit page, analysis, 0))
 }
 
-fn shift_text(outline: Str, shift: Size) -> Text {
-  written(outline, (edit page, analysis) => {
+fn shift_text(outline: Str, shift: Size, network: Network = platform()) -> Text {
+  written(network, outline, (edit page, analysis) => {
     add_shift_start(edit page, analysis, shift)
     add_shift_end(edit page, analysis, shift)
   })
@@ -94,4 +94,51 @@ test "a shift says so before it relies on a valve that's still being worked on" 
   expect shift_text("0 HV-122A; {shift} P-120A", shift)
     .starts_with("Finish WP1's work on HV-122A before relying on it.")
   expect not shift_text("0 HV-122A* F-120A; {shift} P-120A", shift).contains("relying")
+}
+
+test "closing the export stops both pumps, though they have a recycle line" {
+  expect package_text("0 M-130", platform(minimum_flow)) == """
+    Isolated once the valves below are closed.
+    BOTH PUMPS STOPPED in shift 1: P-120A and its standby P-120B, by WP1.
+    Jobs
+      [ ] M-130    Overhaul
+    Surrounding valves
+      HV-130   Meter inlet
+      XV-140   Oil export riser
+    Stopped, but still under pressure
+      F-120A   Strainer A
+      P-120A   Oil export pump A
+      E-120A   Oil cooler A
+      F-120B   Strainer B
+      P-120B   Oil export pump B
+      E-120B   Oil cooler B
+
+    """
+}
+
+test "a loop that's written as flow is a way out, even if it's written as recycle too" {
+  as_flow = minimum_flow.replace("recycle", "flow")
+  as_recycle = "recycle OIL-OUT > FV-125 > V-100"
+  lines = each(as_flow, "{as_flow}\n{as_recycle}", "{as_recycle}\n{as_flow}")
+  text = shift_text("0 M-130", 0, platform(lines))
+  expect not text.contains("BOTH PUMPS") and text.contains("No other equipment goes out of service")
+}
+
+test "a pump that's left with only its own recycle line is stopped" {
+  network = platform("valve FV-125A\nrecycle P-120A > FV-125A > V-100")
+  expect package_text("0 E-120A; 0 P-120B", network) == """
+    Isolated once the valves below are closed.
+    BOTH PUMPS STOPPED in shift 1: P-120A and its standby P-120B, by WP1, WP2.
+    Jobs
+      [ ] E-120A   Overhaul
+    Surrounding valves
+      HV-122A  Pump A discharge
+      HV-123A  Train A outlet
+    Stopped, but still under pressure
+      F-120A   Strainer A
+      P-120A   Oil export pump A
+
+    """
+  expect shift_text("0 E-120A; 1 P-120B", 1, network).starts_with("Finish shift 1 and reopen")
+  expect shift_text("0 E-120A; 2 P-120B", 2, network).starts_with("Finish WP1 and reopen")
 }
