@@ -358,6 +358,25 @@ test "only equipment that pressure can't reach is listed as cut off" (seed: u64)
   }
 }
 
+// The same plant, with every line written as flow.
+fn with_only_flow(plant: Network) -> Network {
+  var network = Network.new()
+  for item in plant.items { _ = network.add(item) }
+  for pipe in plant.pipes { network.connect(pipe.from, pipe.to, :flow) }
+  network
+}
+
+test "writing a line as recycle or as flow makes no difference to any package's valves" (
+  seed: u64,
+) {
+  shutdown = random_shutdown(seed)
+  as_flow = shutdown_of(shutdown.plant, shutdown.plan, with_only_flow(shutdown.plant))
+  for at in 0..shutdown.plan.packages.size {
+    expect as_flow.valves_of(at) == shutdown.valves_of(at)
+    expect as_flow.is_called_isolated(at) == shutdown.is_called_isolated(at)
+  }
+}
+
 // The tests above would pass on drafts that had nothing in them.
 test "random drafts have every kind of list and warning" {
   drafts = List.filled_by(100, seed => random_shutdown(u64(seed)).draft.join("\n"))

@@ -20,10 +20,11 @@ pub table Kind | has_pressure: Bool | is_exit: Bool | is_equipment: Bool {
 pub data Item { tag: Text, kind: Kind, description: Text = "" }
 pub data PumpPair { duty: Id, standby: Id }
 
+// A recycle line carries pressure like any other, but is never anything's supply or way out.
 pub type PipeKind = flow | recycle
 pub data Pipe { from: Id, to: Id, kind: PipeKind = :flow }
 
-// Product flows one way along a pipe, but pressure goes either way.
+// Product flows one way along a flow pipe, but pressure goes either way along any pipe.
 pub type Direction = downstream | upstream | either_way
 
 pub type Network {
@@ -42,8 +43,8 @@ pub type Network {
 
 pub spec fn is_piped(pipes: [Pipe], from: Id, to: Id, direction: Direction) -> Bool {
   match direction {
-    :downstream => has_any_pipe(pipes, from, to)
-    :upstream => has_any_pipe(pipes, to, from)
+    :downstream => pipes.has(Pipe { from, to, kind: :flow })
+    :upstream => pipes.has(Pipe { from: to, to: from, kind: :flow })
     :either_way => has_any_pipe(pipes, from, to) or has_any_pipe(pipes, to, from)
   }
 }

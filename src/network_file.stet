@@ -63,6 +63,17 @@ spec fn has_pipe(network: Network, from_tag: Str, to_tag: Str, kind: PipeKind) -
     and network.pipes.has(Pipe { from, to, kind })
 }
 
+// Whether the line is of the pipe's kind, and has its two ends in a row.
+spec fn lays(network: Network, line: Line, pipe: Pipe) -> Bool {
+  line.words.first() == pipe.kind.name and is_in_chain(network, line.chain(), pipe)
+}
+
+spec fn is_in_chain(network: Network, tags: [Text], pipe: Pipe) -> Bool {
+  any at in 1..tags.size {
+    network.find(tags[at - 1]) == pipe.from and network.find(tags[at]) == pipe.to
+  }
+}
+
 spec fn has_pair(network: Network, words: [Text]) -> Bool {
   words is [_, standby_tag, "for", duty_tag]
     and network.find(duty_tag) is some(duty)
@@ -74,6 +85,13 @@ pub fn parse(text: Str) -> Network {
   // No line is skipped. A missing pipe or pair would make a plan look safer than it is.
   claim if succeeds {
     every line in lines_of(text) { has_line(result, line) }
+  }
+
+  // No pipe is made up, or given the wrong kind. An extra way out would hide a stopped pump.
+  claim if succeeds {
+    every pipe in result.pipes {
+      any line in lines_of(text) { lays(result, line, pipe) }
+    }
   }
 
   lines = lines_of(text)
@@ -90,6 +108,9 @@ pub fn parse(text: Str) -> Network {
 
   for at, line in connections {
     invariant every done in connections[..at] { has_line(network, done) }
+    invariant every pipe in network.pipes {
+      any done in connections[..at] { lays(network, done, pipe) }
+    }
 
     match line.words[0] {
       "flow" => connect(edit network, line, :flow)
@@ -125,6 +146,10 @@ fn declare(edit network: Network, line: Line) {
 fn connect(edit network: Network, line: Line, kind: PipeKind) {
   claim if succeeds { has_chain(network, line.chain(), kind) }
   claim (old network).pipes.is_prefix_of(network.pipes)
+  claim every pipe in network.pipes {
+    (old network).pipes.has(pipe)
+      or (pipe.kind == kind and is_in_chain(network, line.chain(), pipe))
+  }
 
   tags = line.chain()
   if tags.size < 2 or tags.any(tag => tag.is_empty() or tag.contains(" ")) {

@@ -24,7 +24,12 @@ pub fn tags_of(network: Network, ids: [Id]) -> Text {
 // mostly valves. Any item may be piped to any other.
 pub type Spot = Int where 0 <= it < 10
 
-pub data Sketch { others: [Kind?; 6], pipes: List<(Spot, Spot)>, has_trains: Bool }
+pub data Sketch {
+  others: [Kind?; 6],
+  pipes: List<(Spot, Spot)>,
+  recycles: List<(Spot, Spot)>,
+  has_trains: Bool,
+}
 
 pub fn Sketch.network(self) -> Network {
   var network = Network.new(), kinds: List<Kind> = [:source, :outlet, :pump, :pump]
@@ -54,6 +59,7 @@ pub fn Sketch.network(self) -> Network {
     network.connect(from, to)
   }
 
+  for (from, to) in @recycles.first_items(2) { network.connect(from, to, :recycle) }
   network
 }
 
@@ -61,7 +67,8 @@ pub fn Sketch.network(self) -> Network {
 pub fn is_joined(network: Network, from: Id, to: Id, blocked: [Id], follows_flow: Bool) -> Bool {
   var found: List<Id> = if blocked.has(from) { [] } else { [from] }
   for _ in network.items {
-    for Pipe { from: a, to: b, .. } in network.pipes {
+    for Pipe { from: a, to: b, kind } in network.pipes {
+      if follows_flow and kind == :recycle { continue }
       if found.has(a) and not blocked.has(b) { found.push_unique(b) }
       if not follows_flow and found.has(b) and not blocked.has(a) { found.push_unique(a) }
     }

@@ -1,6 +1,6 @@
 // Random plants that the reader accepts, with their text and plans for them.
 import random { Rng }
-import ./network { Id, Item, Kind, Network, PumpPair }
+import ./network { Id, Item, Kind, Network, PipeKind, PumpPair }
 import ./plan { Plan }
 import ./plants { ids_of, plan_of }
 
@@ -21,8 +21,8 @@ const pump_count = 3
 
 const trains = ["IN H1", "H1 E1 A H2", "H1 B E2 H2", "H1 C SEA", "H2 OUT"]
 
-// There are three pump trains and up to three more lines, and each stretch of pipe has up to two
-// valves. Any pump may stand by for any others.
+// There are three pump trains, up to three more flow lines and a few recycle lines, and each
+// stretch of pipe has up to two valves. Any pump may stand by for any others.
 pub fn random_plant(edit rng: Rng) -> Network {
   var network = Network.new()
   for (tag, kind) in fixed_items {
@@ -31,14 +31,29 @@ pub fn random_plant(edit rng: Rng) -> Network {
 
   for train in trains {
     ids = ids_of(network, train)
-    for at in 1..ids.size { lay_pipe(edit network, edit rng, ids[at - 1], ids[at]) }
+    for at in 1..ids.size {
+      lay_pipe(edit network, edit rng, ids[at - 1], ids[at], :flow)
+    }
   }
 
-  for _ in 0..rng.below(4) {
+  for kind in List.filled(rng.below(4), PipeKind.flow)
+      + List.filled(rng.below(3), PipeKind.recycle) {
     from = rng.below(fixed_items.size)
     to = rng.below(fixed_items.size)
-    if from != to { lay_pipe(edit network, edit rng, from, to) }
+    if from != to { lay_pipe(edit network, edit rng, from, to, kind) }
   }
+
+  // A line that's laid at random is seldom a pump's last way out, as a minimum-flow line often is.
+  for from in ids_of(network, "A B H2") {
+    if rng.below(3) == 0 {
+      lay_pipe(edit network, edit rng, from, ids_of(network, "H1")[0], :recycle)
+    }
+  }
+
+  // One pipe is written as a recycle line too, in either direction.
+  pipe = network.pipes[rng.below(network.pipes.size)]
+  (from, to) = if rng.below(2) == 0 { (pipe.from, pipe.to) } else { (pipe.to, pipe.from) }
+  network.connect(from, to, :recycle)
 
   for duty in 0..pump_count {
     for standby in 0..pump_count {
@@ -49,16 +64,16 @@ pub fn random_plant(edit rng: Rng) -> Network {
   network
 }
 
-fn lay_pipe(edit network: Network, edit rng: Rng, from: Id, to: Id) {
+fn lay_pipe(edit network: Network, edit rng: Rng, from: Id, to: Id, kind: PipeKind) {
   var end = from
   for _ in 0..[0, 1, 1, 1, 1, 1, 1, 1, 2, 2][rng.below(10)] {
     valve = network.items.size
     _ = network.add(Item { tag: "V{valve}", kind: :valve })
-    network.connect(end, valve)
+    network.connect(end, valve, kind)
     end = valve
   }
 
-  network.connect(end, to)
+  network.connect(end, to, kind)
 }
 
 // Writes a network as a person might: in any order, with chains of any length, uneven spacing,
@@ -66,8 +81,10 @@ fn lay_pipe(edit network: Network, edit rng: Rng, from: Id, to: Id) {
 pub fn text_of(network: Network, edit rng: Rng) -> Text {
   var lines = network.items.map(item => "{item.kind.name} {item.tag}\t{item.description}")
   for at, pipe in network.pipes {
-    if at == 0 or network.pipes[at - 1].to != pipe.from or rng.below(8) == 0 {
-      lines.push("flow {network.items[pipe.from].tag}")
+    continues_line =
+      network.pipes.get(at - 1) is some(last) and last.to == pipe.from and last.kind == pipe.kind
+    if not continues_line or rng.below(8) == 0 {
+      lines.push("{pipe.kind.name} {network.items[pipe.from].tag}")
     }
 
     lines[lines.size - 1] += "{[">", " > ", "\t>  "][rng.below(3)]}{network.items[pipe.to].tag}"
@@ -77,7 +94,7 @@ pub fn text_of(network: Network, edit rng: Rng) -> Text {
     lines.push("standby {network.items[pair.standby].tag}  for {network.items[pair.duty].tag}")
   }
 
-  repeats = lines.filter(line => line.starts_with("flow") or line.starts_with("standby"))
+  repeats = lines.filter(line => line.cut(' ').0 is "flow" | "recycle" | "standby")
   lines += [repeats[rng.below(repeats.size)], "", "# flow IN > OUT", "#standby A for B"]
   rng.shuffle(edit lines)
   lines.map(line => " ".repeat(rng.below(2)) + line + ["\n", "\r\n", " \n"][rng.below(3)]).join("")
