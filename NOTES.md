@@ -1,9 +1,6 @@
 # Notes
 
 ## Open questions for the owner
-3. **What stops a pump?** I count losing its supply or its way out, as well as being cut off or
-   worked on. A pump that's stopped in that way may still be under pressure. Any open route counts,
-   so with a recycle line back to a separator, closing the export stops no pump and gets no flag.
 6. **Should `g` offer a job that's wholly inside a package's valves?** It only offers those that would
    close one of the same valves by themselves. Any other can be nested with `n`.
 
@@ -13,11 +10,14 @@
 2. A valve that's worked on in a shift never counts as closed in it. A later shift that closes it
    has a caution until that job is finished.
 3. No valve is listed for reopening while an unfinished job relies on it.
-4. Packages that together stop both a duty pump and its standby are flagged.
+4. Packages that together stop both a duty pump and its standby are flagged, even if either pump
+   still has a route through a recycle line.
 5. A crew that follows the lists has each of a package's valves closed in every shift of that
    package.
 6. Rearranging the outline never loses or duplicates a job, and a save never overwrites someone
    else's changes.
+7. Writing a line as `recycle` rather than `flow` never changes a package's valves, or whether it's
+   isolated.
 
 ## Other rules
 - Each `source` is a pressure source, and so is each `outlet`, since a pipeline or a flare header can
@@ -37,6 +37,8 @@
   Once those valves alone stop both pumps, it's only repeated in shifts that stop one of them.
 - A caution doesn't take away the all-clear. With pump A in shift 1 and its standby in shift 3, the
   header says `No flags` while A is unfinished, and only shift 3 has a caution.
+- A pump is stopped if it's cut off or worked on, or has no supply or no way out along `flow` lines.
+  It may still be under pressure.
 - Equipment is listed as stopped if it loses a supply or a way out that it normally has, even if it
   only has one of them, as a turbine or a tank may.
 - A flag names each package that would stop one of the two pumps alone, or that has one of the
@@ -44,7 +46,8 @@
 - The order of packages within a shift only numbers them. They all count as being open at once.
 - A new package starts in its job's shift, or in the last shift if the job was unplanned.
 - A network is refused if an item has no pipes or isn't joined to a pressure source, or if a pump has
-  no flow while every valve is open. A plan is refused if a job's tag isn't in the network.
+  no flow while every valve is open. A recycle line counts as a pipe there, but not as flow.
+- A plan is refused if a job's tag isn't in the network.
 - A line of the network ends at a line feed, a carriage return, both, or any other Unicode line break.
 - The plan is JSON, with shifts counted from 0. If it can't be saved, as when someone else has
   changed the file, the screen says so. On quitting, the plan is then printed, and the exit code is 1.

@@ -56,6 +56,17 @@ outlets have pressure, and a drain is open to the air. A valve joins exactly two
 as a junction. Write a line that flows both ways once in each direction. A job can be on any item,
 even a valve.
 
+**A loop that's written with `flow` alone can hide stopped pumps.** With the export shut, the oil would
+seem to get away round a minimum-flow line and through the separator's other outlets, so there would
+be no flag. Write the line that goes back with `recycle`:
+
+    valve FV-125
+    recycle OIL-OUT > FV-125 > V-100
+
+A recycle line carries pressure like any other pipe, so it counts for a package's valves and for
+what's cut off. But it's never anything's supply or way out. A pipe that's written both as `flow` and
+as `recycle`, in the same direction, counts as `flow`.
+
 ## What's proved
 
 These hold for every network and plan. They don't say that the program can't crash or hang.

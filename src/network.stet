@@ -78,10 +78,12 @@ pub fn Network.connect(edit self, from: Id, to: Id, kind: PipeKind = :flow) {
   claim @pipes == old @pipes + [Pipe { from, to, kind }]
 
   @pipes.push(Pipe { from, to, kind })
-  link(edit @links, from, to, :downstream)
-  link(edit @links, to, from, :upstream)
   link(edit @links, from, to, :either_way)
   link(edit @links, to, from, :either_way)
+  if kind == :flow {
+    link(edit @links, from, to, :downstream)
+    link(edit @links, to, from, :upstream)
+  }
 }
 
 fn link(edit links: Map<(Id, Direction), List<Id>>, from: Id, to: Id, direction: Direction) {
