@@ -1,6 +1,6 @@
 // A Session runs the view with no terminal.
 import ./plan { Job, Plan }
-import ./plants { plan_of, platform }
+import ./plants { plan_of, platform, tags_of }
 
 fn render(edit session: ui.Session, edit app: App) -> Text {
   session.render((edit provider) => with ui.View = edit provider { show(edit app) }).text()
@@ -176,6 +176,38 @@ test "g on a package pulls in the unplanned jobs that share its valves" {
   expect outline_after("0 E-120A K-210 F-120A; 0 P-120A", "jxjg")
     == "0-0 P-120A E-120A F-120A | K-210"
   expect screen_after("0 K-210; 0 P-120A", "jxjg").contains("No unplanned job shares")
+}
+
+// The keys jx leave the first package's jobs unplanned.
+const water_train = "0 V-305 K-210; 0 P-310A; 1 V-300 V-305 P-310A P-310B"
+
+fn valves_after(outline: Str, keys: Str, package: Size) -> Text {
+  analysis = after(outline, keys).0.analysis
+  tags_of(analysis.network.value, analysis.schedule.isolations[package].valves)
+}
+
+test "nesting offers a package that the job is inside before any other" {
+  screen = screen_after(water_train, "jx\x1b[Fkn")
+  offers = screen.lines().filter(line => line.contains("(shift") or line.contains("A new package"))
+  expect offers.size == 3
+  expect offers[0].contains("WP2") and offers[0].contains("no more closures")
+  expect offers[1].contains("WP1") and offers[1].contains("shares 1 of 3 valves")
+  expect offers[2].contains("A new package")
+  expect outline_after(water_train, "jx\x1b[Fkn\r")
+    == "0-0 P-310A; 1-1 V-300 V-305 P-310A P-310B V-305 | K-210"
+}
+
+test "g brings in a job that's inside the package, though it shares no valve" {
+  expect outline_after(water_train, "jxjjjjg")
+    == "0-0 P-310A; 1-1 V-300 V-305 P-310A P-310B V-305 | K-210"
+  expect valves_after(water_train, each("jx", "jxjjjjg"), 1) == "XV-300 HV-312A HV-312B"
+}
+
+test "g brings in a job on a valve that's left open, but no finished job" {
+  outline = "0 F-120A HV-122B K-210 F-120B*; 0 OIL-IN P-120A E-120A P-120B E-120B OIL-OUT"
+  expect outline_after(outline, "jxjg")
+    == "0-0 OIL-IN P-120A E-120A P-120B E-120B OIL-OUT F-120A HV-122B | K-210 F-120B*"
+  expect valves_after(outline, each("jx", "jxjg"), 0) == "XV-110 HV-130"
 }
 
 test "the draft and the help open and close" {
