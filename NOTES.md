@@ -1,9 +1,5 @@
 # Notes
 
-## Open questions for the owner
-6. **Should `g` offer a job that's wholly inside a package's valves?** It only offers those that would
-   close one of the same valves by themselves. Any other can be nested with `n`.
-
 ## Rules that must always hold
 1. A package is shown as isolated only if every path from a pressure source to any of its jobs
    crosses a closed valve, whichever way the pipes normally flow.
@@ -18,6 +14,7 @@
    else's changes.
 7. Writing a line as `recycle` rather than `flow` never changes a package's valves, or whether it's
    isolated.
+8. Bringing in a job that's inside a package never changes that package's valves.
 
 ## Other rules
 - Each `source` is a pressure source, and so is each `outlet`, since a pipeline or a flare header can
@@ -44,6 +41,10 @@
 - A flag names each package that would stop one of the two pumps alone, or that has one of the
   closures nearest to them. One package alone can be flagged. A flag doesn't prevent an edit or a print.
 - The order of packages within a shift only numbers them. They all count as being open at once.
+- `g` and the details leave out finished jobs and those that can't be isolated. On an unplanned job,
+  they take it as a package by itself, whatever else is in the plan.
+- `n` offers the packages that the job is inside in the outline's order, then those that share the most
+  valves, then a new package, and then the rest.
 - A new package starts in its job's shift, or in the last shift if the job was unplanned.
 - A network is refused if an item has no pipes or isn't joined to a pressure source, or if a pump has
   no flow while every valve is open. A recycle line counts as a pipe there, but not as flow.

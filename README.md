@@ -20,9 +20,9 @@ To start from nothing, name a plan that doesn't exist. Changes are saved as you 
 |-|-|
 | `↑` `↓`, `j` `k` | Select a row. Tab goes to the details, to scroll them |
 | `a` | Add a job |
-| `n` or `→` | Nest the job in a package. Those that share the most valves are offered first |
+| `n` or `→` | Nest the job in a package. Those that it's inside come first, then those that share the most valves |
 | `←` | Take the job out of its package |
-| `g` | Group the job or package with the unplanned jobs that share a valve |
+| `g` | Group the job or package with the unplanned jobs that are inside it or share a valve |
 | `J` `K` | Move the job or package down or up |
 | `<` `>` | Start the package a shift earlier or later |
 | `+` `-` | Make the package a shift longer or shorter. Use `+` when work overruns |
@@ -30,6 +30,9 @@ To start from nothing, name a plan that doesn't exist. Changes are saved as you 
 | `s`, `r`, `x`, `u` | Add a shift, rename, delete, undo |
 | `d` | Read the draft. There, `p` prints it and quits |
 | `?`, `q` | List the keys, quit |
+
+A job is *inside* an isolated package if its item can be reached from one of the package's jobs without
+touching a valve that the package closes. It can join that package with no more closures.
 
 At the end of a shift, each closed valve is in one of three lists. It's *carried over* if a later
 shift needs it, *kept closed* if it's waiting for a job to be marked finished, or else *reopened*.

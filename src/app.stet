@@ -81,13 +81,14 @@ pub fn App.apply(edit self, change: Edit) {
   if change is :delete { @notice = "Deleted. Press u to undo." }
 }
 
-// Groups the selected package or job with the unplanned jobs that share its valves.
+// Groups the selected package or job with the unplanned jobs that are inside or share its valves.
 pub fn App.group(edit self) {
+  network = @analysis.network.value
   plan = @analysis.plan.value
   companions: List<Size> = if @cursor().owner() is some(package) {
-    @analysis.grouping.companions(plan, @analysis.schedule.isolations[package])
+    @analysis.grouping.companions(network, plan, @analysis.schedule.isolations[package])
   } else if @cursor() is :job(slot) {
-    @analysis.grouping.companions(plan, @analysis.grouping.isolation_of(plan.job(slot)))
+    @analysis.grouping.companions(network, plan, @analysis.grouping.isolation_of(plan.job(slot)))
   } else {
     []
   }

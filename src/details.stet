@@ -52,7 +52,7 @@ fn add_job(edit page: Page, analysis: Analysis, slot: Slot) {
 }
 
 fn add_companions(edit page: Page, analysis: Analysis, isolation: Isolation, except: Size?) {
-  others = analysis.grouping.companions(analysis.plan.value, isolation).filter(at => at != except)
-  jobs = others.map(at => analysis.plan.unplanned[at])
-  report.add_jobs(edit page, "Unplanned jobs that share a valve", jobs)
+  companions = analysis.grouping.companions(analysis.network.value, analysis.plan.value, isolation)
+  jobs = companions.filter(at => at != except).map(at => analysis.plan.unplanned[at])
+  report.add_jobs(edit page, "Unplanned jobs that are inside or share a valve", jobs)
 }

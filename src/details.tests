@@ -41,3 +41,12 @@ test "an unplanned job says so if it couldn't be isolated" {
   analysis = Analysis.new(Frozen.of(platform()), Frozen.of(plan))
   expect words_of(describe(analysis, :job(Slot { package: none, at: 0 })), 1).starts_with(start)
 }
+
+test "an unplanned job lists one that's inside its valves, though the two share none" {
+  network = platform("valve HV-400\nequipment TANK\nflow V-200 > HV-400 > TANK")
+  var plan = plan_of("0 HV-400 TANK")
+  plan.dissolve_package(0)
+  analysis = Analysis.new(Frozen.of(network), Frozen.of(plan))
+  expect words_of(describe(analysis, :job(Slot { package: none, at: 0 })), 1)
+    .ends_with("Unplanned jobs that are inside or share a valve [ ] TANK Overhaul")
+}

@@ -8,6 +8,7 @@ import ./network { Id, Network }
 import ./page { Page }
 import ./plan { Job, Slot }
 import ./report
+import ./schedule { site_of }
 import ./styles
 
 const list_height = 10
@@ -17,7 +18,7 @@ const key_guide = [
   ("a", "Add a job."),
   ("n  →", "Nest the job in a package, or in a new one."),
   ("←", "Take the job out of its package."),
-  ("g", "Group with the unplanned jobs that share a valve."),
+  ("g", "Group with unplanned jobs inside it or sharing a valve."),
   ("J K", "Move the job or package down or up."),
   ("< >", "Start the package a shift earlier or later."),
   ("+ -", "Make the package a shift longer or shorter."),
@@ -126,10 +127,18 @@ fn nest(edit app: App) {
   })
 }
 
-data Destination { name: Text, benefit: Text = "", shared_valves: Size = 0, change: Edit }
+data Destination {
+  name: Text,
+  benefit: Text = "",
+  is_inside: Bool = false,
+  shared_valves: Size = 0,
+  change: Edit,
+}
 
-// The packages that share the most valves come first, then a new package, and then the rest.
+// The packages that the job is inside come first, then those that share the most valves, then a
+// new package, and then the rest.
 fn destinations(analysis: Analysis, slot: Slot) -> List<Destination> {
+  network = analysis.network.value
   plan = analysis.plan.value
   job = plan.job(slot)
   needed = analysis.grouping.isolation_of(job).valves.size
@@ -138,16 +147,24 @@ fn destinations(analysis: Analysis, slot: Slot) -> List<Destination> {
   ]
   for package, isolation in analysis.schedule.isolations {
     if package == slot.package { continue }
+    is_inside = isolation.inside(network).has(site_of(network, job))
     shared_valves = analysis.grouping.shared_valves(job, isolation)
     options.push(Destination {
       name: "{report.package_name(plan, package)} ({report.span(plan, package)})",
-      benefit: if shared_valves > 0 { "shares {shared_valves} of {needed} valves" } else { "" },
+      benefit: if is_inside {
+        "no more closures"
+      } else if shared_valves > 0 {
+        "shares {shared_valves} of {needed} valves"
+      } else {
+        ""
+      },
+      is_inside,
       shared_valves,
       change: :nest_in(package),
     })
   }
 
-  options.sorted_by(option => -option.shared_valves)
+  options.sorted_by(option => if option.is_inside { (0, 0) } else { (1, -option.shared_valves) })
 }
 
 fn help(edit app: App) {

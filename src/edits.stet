@@ -23,7 +23,7 @@ pub table Refusal | message: Str {
   blank_name      | "A job or a package needs a name."
   needs_job       | "Select a job first."
   needs_package   | "Select a package first."
-  no_companions   | "No unplanned job shares a valve with this package."
+  no_companions   | "No unplanned job shares a valve with this package, or is inside it."
   cannot_move     | "That can't move any further."
   too_short       | "A package takes at least one shift."
   shift_in_use    | "Only an empty shift can be deleted, and not the only one."

@@ -1,4 +1,4 @@
-// Finds which jobs would share valves, to help the planner group them.
+// Finds which jobs the same valves would serve, to help the planner group them.
 import ./isolation { Isolation, surround, usable_valves }
 import ./network { Network }
 import ./plan { Job, Plan }
@@ -37,14 +37,17 @@ pub fn Grouping.shared_valves(self, job: Job, other: Isolation) -> Size {
   @isolation_of(job).valves.count(id => other.valves.has(id))
 }
 
-// The positions of the unplanned jobs that share a valve with this isolation. Work that can't be
-// isolated has no companions and isn't one, since it would hold up the whole package.
-pub fn Grouping.companions(self, plan: Plan, other: Isolation) -> List<Size> {
+// The positions of the unplanned jobs that are inside this isolation or share a valve with it. Work
+// that can't be isolated has no companions and isn't one, since it would hold up the whole package.
+pub fn Grouping.companions(self, network: Network, plan: Plan, other: Isolation) -> List<Size> {
   if not other.is_complete() { return [] }
+  inside = other.inside(network)
   var found = List<Size>()
   for at, job in plan.unplanned {
     is_ready = not job.is_finished and @isolation_of(job).is_complete()
-    if is_ready and @shared_valves(job, other) > 0 { found.push(at) }
+    if is_ready and (inside.has(site_of(network, job)) or @shared_valves(job, other) > 0) {
+      found.push(at)
+    }
   }
 
   found

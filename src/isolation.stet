@@ -1,6 +1,6 @@
 // Finds the valves that surround some work, and whether they shut out all pressure.
 import ./network { Id, Network, is_piped }
-import ./reach { Reach, Route, spread }
+import ./reach { Reach, Route, has_open_route, spread }
 
 pub data Isolation {
   // The items that are being worked on.
@@ -14,6 +14,19 @@ pub data Isolation {
 }
 
 pub fn Isolation.is_complete(self) -> Bool { @open_sources.is_empty() }
+
+// Whether the work is isolated, and reaches the item without touching a valve that it closes.
+pub spec fn Isolation.surrounds(self, network: Network, id: Id) -> Bool {
+  @is_complete() and has_open_route(network, :either_way, Set.of(@valves), @sites, id)
+}
+
+// The items that could be worked on too with no more closures, even valves that are left open.
+pub fn Isolation.inside(self, network: Network) -> Set<Id> {
+  claim every id: Id { result.has(id) == @surrounds(network, id) }
+
+  if not @is_complete() { return Set() }
+  spread(network, :either_way, Set.of(@valves), @sites).items
+}
 
 // Whether every path between `site` and a pressure source crosses one of `valves`.
 pub spec fn shuts_out(network: Network, valves: [Id], site: Id) -> Bool {

@@ -46,6 +46,20 @@ test "pressure comes back along a recycle line that has no valve" {
   expect tags_of(network, isolate(network, ids_of(network, "P-120A")).open_sources) == "WELLS"
 }
 
+fn items_inside(tags: Str) -> Text {
+  network = platform()
+  tags_of(network, isolate(network, ids_of(network, tags)).inside(network).keys().sorted())
+}
+
+test "a valve that's left open is inside, and one that's closed isn't" {
+  expect items_inside("P-120A") == "F-120A P-120A"
+  expect items_inside("P-120A E-120A") == "F-120A P-120A HV-122A E-120A"
+}
+
+test "nothing is inside work that's empty or not isolated" {
+  expect items_inside(each("", "P-120A CH-100")) == ""
+}
+
 test "work is isolated whenever valves can do it" (sketch: Sketch, first: Spot, second: Spot?) {
   network = sketch.network()
   sites: List<Id> = [first, second else first]

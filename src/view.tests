@@ -157,10 +157,10 @@ test "a shift, a package and a job can be renamed, and keys typed there aren't c
   expect screen_after("0 V-100", "jr\x15\r").contains("needs a name")
 }
 
-test "nesting offers the package that shares the most valves first" {
+test "nesting offers the packages that save the most closures first" {
   outline = "0 F-120A; 0 K-210; 1 E-120A; 1 P-120A"
   screen = screen_after(outline, "jjn")
-  expect screen.contains("shares 2 of 2 valves") and screen.contains("shares 1 of 2 valves")
+  expect screen.contains("no more closures") and screen.contains("shares 1 of 2 valves")
   expect outline_after(outline, "jjn\r") == "0-0; 0-0 K-210; 1-1 E-120A; 1-1 P-120A F-120A |"
   expect outline_after(outline, "jjnj\r") == "0-0; 0-0 K-210; 1-1 E-120A F-120A; 1-1 P-120A |"
   expect outline_after(outline, "jjnjj\r") == "0-0; 0-0 K-210; 0-0 F-120A; 1-1 E-120A; 1-1 P-120A |"
@@ -214,6 +214,7 @@ test "the draft and the help open and close" {
   expect screen_after("0 V-100", "d").contains("FORMAL SAFETY REVIEW")
   expect screen_after("0 V-100", "d\x1b[F").contains("Reviewed by")
   expect screen_after("0 V-100", "?").contains("Add a shift after this one")
+  expect screen_after("0 V-100", "?").contains("inside it or sharing a valve.")
   expect screen_after("0 V-100", each("d\x1b", "?\x1b")) == screen_after("0 V-100", "")
 }
 
