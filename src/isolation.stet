@@ -1,6 +1,6 @@
 // Finds the valves that surround some work, and whether they shut out all pressure.
 import ./network { Id, Network, is_piped }
-import ./reach { Reach, Route, has_open_route, spread }
+import ./reach { Reach, Route, has_open_route, route_begins, route_grows, spread }
 
 pub data Isolation {
   // The items that are being worked on.
@@ -49,12 +49,38 @@ pub fn usable_valves(network: Network, worked_on: Set<Id>) -> Set<Id> {
   Set.of(network.ids_where(kind => kind == :valve).filter(id => not worked_on.has(id)))
 }
 
+// Whether the item can be reached from the work without touching a usable valve.
+spec fn is_near(network: Network, usable: Set<Id>, sites: [Id], id: Id) -> Bool {
+  has_open_route(network, :either_way, usable, sites, id)
+}
+
+// Whether it's a usable valve with the work on just one side.
+spec fn is_on_boundary(network: Network, usable: Set<Id>, sites: [Id], valve: Id) -> Bool {
+  usable.has(valve)
+    and (any side: Id {
+      is_piped(network.pipes, valve, side, :either_way) and is_near(network, usable, sites, side)
+    })
+    and (any side: Id {
+      is_piped(network.pipes, valve, side, :either_way)
+        and not is_near(network, usable, sites, side)
+    })
+}
+
 // Surrounds `sites` with the nearest of the `usable` valves, which shuts in as little as possible.
 pub fn surround(network: Network, usable: Set<Id>, sites: [Id]) -> Isolation {
   proved require every id in usable { network.is_valve(id) }
   proved require every site in sites { not usable.has(site) }
   claim result.sites == sites
   claim every id in result.valves { usable.has(id) }
+  claim every id: Id {
+    result.valves.has(id) == is_on_boundary(network, usable, sites, id)
+  }
+
+  claim every id: Id {
+    result.open_sources.has(id)
+      == (network.has_pressure(id) and is_near(network, usable, sites, id))
+  }
+
   claim if result.is_complete() {
     every site in sites { shuts_out(network, result.valves, site) }
   }
@@ -113,5 +139,138 @@ proof fn seal_holds(network: Network, reach: Reach, valves: [Id], route: Route) 
   require route.start() is some(start) and reach.touches(start)
   claim if every id in route.items { not valves.has(id) } {
     every at in 0..route.items.size { reach.touches(route.items[at]) }
+  }
+}
+
+// ## Changes that leave an isolation as it is
+
+spec fn Isolation.is_like(self, other: Isolation) -> Bool {
+  (every id: Id { @valves.has(id) == other.valves.has(id) })
+    and @is_complete() == other.is_complete()
+}
+
+// Writing a line as `recycle` rather than `flow` changes no valves, nor whether they're enough.
+pub proof fn pipe_kinds_make_no_difference(a: Network, b: Network, usable: Set<Id>, sites: [Id]) {
+  require a.items == b.items, a.pipes.size == b.pipes.size
+  require every at, pipe in a.pipes { b.pipes[at].from == pipe.from and b.pipes[at].to == pipe.to }
+  require every id in usable { a.is_valve(id) }
+  require every site in sites { not usable.has(site) }
+  claim surround(a, usable, sites).is_like(surround(b, usable, sites))
+
+  prove every from: Id, to: Id {
+    is_piped(a.pipes, from, to, :either_way) == is_piped(b.pipes, from, to, :either_way)
+  }
+
+  prove every route: Route {
+    route.follows(a, :either_way) == route.follows(b, :either_way)
+  }
+
+  prove every id: Id {
+    is_near(a, usable, sites, id) == is_near(b, usable, sites, id)
+  }
+
+  prove every id: Id {
+    is_on_boundary(a, usable, sites, id) == is_on_boundary(b, usable, sites, id)
+  }
+
+  prove every id: Id { a.has_pressure(id) == b.has_pressure(id) }
+
+  (in_a, in_b) = (surround(a, usable, sites).open_sources, surround(b, usable, sites).open_sources)
+  prove every id in in_a { in_b.has(id) }
+  prove every id in in_b { in_a.has(id) }
+}
+
+// Nor does one more job that's inside, even if it's on a valve, which then can't be used.
+pub proof fn inside_work_makes_no_difference(
+  network: Network,
+  usable: Set<Id>,
+  sites: [Id],
+  item: Id,
+  still_usable: Set<Id>,
+  more_sites: [Id],
+) {
+  require every id in usable { network.is_valve(id) }
+  require every site in sites { not usable.has(site) }
+  require every id: Id { still_usable.has(id) == (usable.has(id) and id != item) }
+  require every id: Id { more_sites.has(id) == (sites.has(id) or id == item) }
+  claim if surround(network, usable, sites).surrounds(network, item) {
+    surround(network, still_usable, more_sites).is_like(surround(network, usable, sites))
+  }
+
+  before = surround(network, usable, sites)
+  if not before.surrounds(network, item) { return }
+  stays_within(network, usable, sites, Set.of(before.valves), item)
+  adds_only_itself(network, usable, sites, item, still_usable, more_sites)
+  prove every id: Id {
+    is_on_boundary(network, still_usable, more_sites, id)
+      == is_on_boundary(network, usable, sites, id)
+  }
+}
+
+// Whether the item is near the work, or is a usable valve with the work on every side.
+spec fn is_within(network: Network, usable: Set<Id>, sites: [Id], id: Id) -> Bool {
+  is_near(network, usable, sites, id)
+    or (usable.has(id) and every side: Id {
+      if is_piped(network.pipes, id, side, :either_way) { is_near(network, usable, sites, side) }
+    })
+}
+
+// Only a usable valve ends what's near the work.
+proof fn near_spreads(network: Network, usable: Set<Id>, sites: [Id]) {
+  require every site in sites { not usable.has(site) }
+  claim every site in sites { is_near(network, usable, sites, site) } by {
+    route_begins(network, :either_way, usable, sites, site)
+  }
+
+  claim every from: Id, to: Id {
+    if is_near(network, usable, sites, from) and is_piped(network.pipes, from, to, :either_way) {
+      usable.has(to) or is_near(network, usable, sites, to)
+    }
+  } by {
+    route_grows(network, :either_way, usable, sites, from, to)
+  }
+}
+
+proof fn stays_within(network: Network, usable: Set<Id>, sites: [Id], closed: Set<Id>, item: Id) {
+  require every site in sites { not usable.has(site) }
+  require every id: Id { closed.has(id) == is_on_boundary(network, usable, sites, id) }
+  require has_open_route(network, :either_way, closed, sites, item)
+  claim is_within(network, usable, sites, item)
+
+  near_spreads(network, usable, sites)
+  prove every route: Route {
+    if route.joins(sites, item) and route.follows(network, :either_way) and route.avoids(closed) {
+      every at in 0..route.items.size { is_within(network, usable, sites, route.items[at]) }
+    }
+  }
+}
+
+proof fn adds_only_itself(
+  network: Network,
+  usable: Set<Id>,
+  sites: [Id],
+  item: Id,
+  still_usable: Set<Id>,
+  more_sites: [Id],
+) {
+  require every site in sites { not usable.has(site) }
+  require every id: Id { still_usable.has(id) == (usable.has(id) and id != item) }
+  require every id: Id { more_sites.has(id) == (sites.has(id) or id == item) }
+  require is_within(network, usable, sites, item)
+  claim every id: Id {
+    is_near(network, still_usable, more_sites, id)
+      == (is_near(network, usable, sites, id) or id == item)
+  }
+
+  near_spreads(network, usable, sites)
+  route_begins(network, :either_way, still_usable, more_sites, item)
+  prove every id: Id, route: Route {
+    if route.joins(more_sites, id)
+        and route.follows(network, :either_way)
+        and route.avoids(still_usable) {
+      every at in 0..route.items.size {
+        is_near(network, usable, sites, route.items[at]) or route.items[at] == item
+      }
+    }
   }
 }

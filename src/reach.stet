@@ -46,11 +46,17 @@ pub spec fn Reach.is_fenced(self, network: Network, direction: Direction) -> Boo
   }
 }
 
+// Whether a pipe leads to the item from one that was reached.
+pub spec fn Reach.leads_to(self, network: Network, direction: Direction, to: Id) -> Bool {
+  any from in @items { is_piped(network.pipes, from, to, direction) }
+}
+
 pub fn spread(network: Network, direction: Direction, blocked: Set<Id>, starts: [Id]) -> Reach {
   claim every start in starts { result.touches(start) }
   claim every id in result.stops { blocked.has(id) }
   claim every id in result.items { not blocked.has(id) }
   claim result.is_fenced(network, direction)
+  claim every id in result.stops { starts.has(id) or result.leads_to(network, direction, id) }
   claim every id: Id {
     result.items.has(id) == has_open_route(network, direction, blocked, starts, id)
   }
@@ -66,6 +72,7 @@ pub fn spread(network: Network, direction: Direction, blocked: Set<Id>, starts: 
     invariant every id: Id { reach.items.has(id) == queue.has(id) }
     invariant every start in starts { reach.touches(start) }
     invariant every id in reach.stops { blocked.has(id) }
+    invariant every id in reach.stops { starts.has(id) or reach.leads_to(network, direction, id) }
     invariant every id in reach.items { not blocked.has(id) }
     invariant every at in 0..done {
       every to: Id {
@@ -116,7 +123,7 @@ fn visit(edit reach: Reach, edit queue: List<Id>, blocked: Set<Id>, ids: [Id]) {
   }
 }
 
-proof fn route_begins(
+pub proof fn route_begins(
   network: Network,
   direction: Direction,
   blocked: Set<Id>,
@@ -130,7 +137,7 @@ proof fn route_begins(
   prove route.joins(starts, id) and route.follows(network, direction) and route.avoids(blocked)
 }
 
-proof fn route_grows(
+pub proof fn route_grows(
   network: Network,
   direction: Direction,
   blocked: Set<Id>,
