@@ -82,11 +82,20 @@ These hold for every network and plan. They don't say that the program can't cra
 - No shift lists any of a package's valves for reopening while the package has an unfinished job. If
   a package further down the plan works on one of those valves, its own aren't listed either.
 - A shift is flagged for a duty pump and its standby exactly when its closures and work leave neither
-  with an open route from a source to an outlet or a drain. The packages that the flag names are
-  enough to stop both. Earlier work is taken to have finished, with its valves reopened. The cautions
-  for when it hasn't are only tested.
+  with an open route along `flow` lines from a source to an outlet or a drain. The packages that the
+  flag names are enough to stop both. Earlier work is taken to have finished, with its valves
+  reopened. The cautions for when it hasn't are only tested.
 - Given the valves that are closed, any other equipment that loses its supply or its way out counts
   as cut off or stopped, and as cut off only if pressure can't reach it. Listing it is only tested.
+
+**Recycle lines and grouping.** The proof starts from some work and the valves that are free to close.
+That the same holds for a package in a whole plan is only tested.
+
+- Writing a line as `recycle` rather than `flow` changes neither the work's valves nor whether it's
+  isolated. Nor does adding a job that's inside it.
+- The jobs that are found for `g` are exactly the unfinished, unplanned ones that are inside the work
+  or share a valve with it, if both can be isolated. Working out each job's own valves, moving the
+  jobs, listing them and what `n` offers are only tested.
 
 **The outline's marks.** The proof stops at their words. Drawing them on the right row is only tested.
 
@@ -103,7 +112,8 @@ a warning, and that each line ends up in the right place are only tested.
   there, with exactly the valves that were worked out for that heading. No list skips a tag.
 
 **The network.** If a file is accepted, every item, pipe and standby pair in its lines is in the
-network. Cutting the text into lines, words and tags is only tested, and so is adding nothing else.
+network. Each pipe is of its line's kind, `flow` or `recycle`, and there are no others. Cutting the
+text into lines, words and tags is only tested, and so is adding no other item or pair.
 
 **Edits.** The proof starts from an edit and a row. Undo, and which key makes which edit, are only
 tested.
@@ -127,10 +137,12 @@ tested.
   the cautions, and that heeding one leaves a pump running; and which equipment is cut off or
   stopped. These plants have three pumps, and the plans up to four packages. test/large.py checks
   the flags of one large plan.
+- For random networks and plans, against a slow model (src/suggestions.tests): what `g` brings in, what
+  the details list, what `n` offers, and that nesting a job that's inside leaves the package's valves.
 - On generated input: that every valve is reopened once all is finished, that the details on the
   screen match the draft, that any keys can be undone, and saves by three planners in turn.
 - By example: refusing a bad file, saving (also with a failing disk, and two planners at once), a
-  file that changes behind the screen, the keys, the suggested groups, the totals and the layout.
+  file that changes behind the screen, the keys, the totals and the layout.
 
 With 5,500 items and 2,000 jobs, an edit takes about a third of a second, and the draft four seconds.
 That's with the work spread over 28 shifts. With all of it in every shift, the draft takes 20.
