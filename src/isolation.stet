@@ -90,6 +90,9 @@ pub fn surround(network: Network, usable: Set<Id>, sites: [Id]) -> Isolation {
   valves = reach.stops.keys().filter(id => not is_enclosed(network, reach.items, id)).sorted()
   open_sources = inside.filter(id => network.has_pressure(id))
 
+  // Without this step, the claim about open sources takes a long search.
+  prove every id: Id { inside.has(id) == is_near(network, usable, sites, id) }
+
   // A stop that's left open leads only back inside.
   prove every id in reach.stops { valves.has(id) or leads_only_into(network, reach.items, id) }
   prove if open_sources.is_empty() {

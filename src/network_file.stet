@@ -159,8 +159,6 @@ fn connect(edit network: Network, line: Line, kind: PipeKind) {
   ids = tags.map(tag => look_up(network, tag, line))
   prove every at, tag in tags { network.find(tag) == ids[at] }
   for at in 1..ids.size {
-    invariant (old network).pipes.is_prefix_of(network.pipes)
-
     if ids[at - 1] == ids[at] { fail line.mistake("{tags[at]} can't flow into itself") }
     network.connect(ids[at - 1], ids[at], kind)
   }

@@ -181,7 +181,6 @@ fn blame(network: Network, now: Flow, shares: [Share], pair: PumpPair) -> List<S
     any at in blamed { has_blocked(shares, at, id) }
   } by {
     if shares.first_where(share => share.alone.blocked.has(id)) is some(share) {
-      prove share.alone.blocked.has_any(causes)
       prove has_blocked(shares, share.package, id)
     }
   }
