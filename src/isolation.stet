@@ -86,12 +86,12 @@ pub fn surround(network: Network, usable: Set<Id>, sites: [Id]) -> Isolation {
   }
 
   reach = spread(network, :either_way, usable, sites)
-  inside = reach.items.keys().sorted()
+  near = reach.items.keys().sorted()
   valves = reach.stops.keys().filter(id => not is_enclosed(network, reach.items, id)).sorted()
-  open_sources = inside.filter(id => network.has_pressure(id))
+  open_sources = near.filter(id => network.has_pressure(id))
 
   // Without this step, the claim about open sources takes a long search.
-  prove every id: Id { inside.has(id) == is_near(network, usable, sites, id) }
+  prove every id: Id { near.has(id) == is_near(network, usable, sites, id) }
 
   // A stop that's left open leads only back inside.
   prove every id in reach.stops { valves.has(id) or leads_only_into(network, reach.items, id) }
@@ -107,24 +107,19 @@ pub fn surround(network: Network, usable: Set<Id>, sites: [Id]) -> Isolation {
     seal_holds(network, reach, valves, route)
   }
 
-  Isolation {
-    sites,
-    valves,
-    open_sources,
-    passed_valves: inside.filter(id => network.is_valve(id)),
-  }
+  Isolation { sites, valves, open_sources, passed_valves: near.filter(id => network.is_valve(id)) }
 }
 
 // A valve with the work on both sides can stay open. That's what grouping jobs saves.
-fn is_enclosed(network: Network, inside: Set<Id>, valve: Id) -> Bool {
-  claim result == leads_only_into(network, inside, valve)
+fn is_enclosed(network: Network, near: Set<Id>, valve: Id) -> Bool {
+  claim result == leads_only_into(network, near, valve)
 
-  network.neighbors(valve, :either_way).all(id => inside.has(id))
+  network.neighbors(valve, :either_way).all(id => near.has(id))
 }
 
-spec fn leads_only_into(network: Network, inside: Set<Id>, from: Id) -> Bool {
+spec fn leads_only_into(network: Network, near: Set<Id>, from: Id) -> Bool {
   every to: Id {
-    if is_piped(network.pipes, from, to, :either_way) { inside.has(to) }
+    if is_piped(network.pipes, from, to, :either_way) { near.has(to) }
   }
 }
 
