@@ -15,6 +15,12 @@
 7. Writing a line as `recycle` rather than `flow` never changes a package's valves, or whether it's
    isolated.
 8. Bringing in a job that's inside a package never changes that package's valves.
+9. A package in progress is marked isolated only if all of its valves are on record as closed, and
+   none is being worked on.
+10. Undo aside, no edit makes the plan forget a closed valve. It stays in the current shift's lists
+    until a handover reopens it or it's worked on.
+11. Until the first handover, a plan has no current shift and no record, and nothing under "Once
+    under way" applies to it. A file that names no current shift opens as not started.
 
 ## Other rules
 - Each `source` is a pressure source, and so is each `outlet`, since a pipeline or a flare header can
@@ -45,7 +51,8 @@
   they take it as a package by itself, whatever else is in the plan.
 - `n` offers the packages that the job is inside in the outline's order, then those that share the most
   valves, then a new package, and then the rest.
-- A new package starts in its job's shift, or in the last shift if the job was unplanned.
+- A new package starts in its job's shift, or in the last shift if the job was unplanned. Once under
+  way, it starts no earlier than the next shift, which is added if need be.
 - A network is refused if an item has no pipes or isn't joined to a pressure source, or if a pump has
   no flow while every valve is open. A recycle line counts as a pipe there, but not as flow.
 - A plan is refused if a job's tag isn't in the network.
@@ -55,3 +62,27 @@
 - If someone else changes the plan's file or the network's, the screen says so within a second or
   two, and `p` prints no draft and exits with 1. To see their changes, start the program again.
 - Undo goes back to the start of the session.
+
+## Once under way
+- A handover takes off the record the old shift's "reopen" list, and any valve that it worked on. A
+  package that overruns may need other valves in the new shift. If one of those is in that list, the
+  sheet has it both to reopen and to close, so the record never has a valve that was to be reopened.
+- `LATE` stays with a package that has overrun, whenever it has an unfinished job, even after `+`.
+- The current shift's "Closed" and "Close now" both count for its outages and flags, and go into its
+  end-of-shift lists. Neither has a valve that it works on.
+- Later shifts follow on from those two lists. A done package keeps no valve closed, but a package in
+  progress still does without a valve that was worked on in one of its past shifts.
+- A flag names a valve on record that no package needs, by the rule for naming a package.
+- While there are valves to close now, those on record are kept closed. A later shift has a caution
+  that names them, if both pumps would stop unless they're reopened.
+- A plan is refused if its record has a tag that isn't a valve. It's refused too if a done package has
+  an unfinished job, which only editing by hand can bring about, since that job's valves would be
+  listed for reopening.
+- Past shifts, done packages and their jobs can only be renamed. `J` and `K` pass over done packages,
+  and `a` on a past shift adds an unplanned job, as on any shift.
+- No work or shift can be put before the current shift, which can't be deleted.
+- A package in progress can't be deleted, moved to another shift or shortened into the past, and no
+  job can leave it. It can change places with another in progress that started in the same shift.
+- No edit or handover may start a package that's NOT ISOLATED, or make one in progress so. If a change
+  to the network has made it so, it's flagged, and edits and handovers go on.
+- A handover selects the new shift.
