@@ -75,6 +75,16 @@ test "a plan that can't be used is refused, and left alone" {
     (`{"packages": [{"name": "A", "first_shift": 0, "last_shift": 1}]}`, "among the plan's"),
     (`{"unplanned": [{"tag": "P-9", "title": "Paint"}]}`, "P-9, which isn't in the network"),
     (`{"unplanned": [{"tag": "V-100", "title": "Paint", "done": true}]}`, "isn't known"),
+    (`{"now": {"shift": 1}}`, "the current shift has to be among"),
+    (`{"now": {"shift": 0, "record": ["HV-9"]}}`, "HV-9, which isn't a valve"),
+    (`{"now": {"shift": 0, "record": ["V-100"]}}`, "V-100, which isn't a valve"),
+    (
+      """
+        \{"shifts": ["", ""], "now": \{"shift": 1}, "packages": [\{"name": "A", "first_shift": 0,
+          "last_shift": 0, "jobs": [\{"tag": "V-100", "title": "Paint"}]}]}
+        """,
+      "V-100 is unfinished, but its package's shifts are past",
+    ),
   )
   Fs.files["plan.json"] = copy contents.bytes
   expect main() == 1 and logged().contains(reason) and Fs.files["plan.json"] == contents

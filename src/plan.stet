@@ -1,14 +1,22 @@
 // The planner's outline: shifts, the work packages in them, and the jobs in those.
 //
-// It knows nothing of valves. Shifts, packages and jobs are all counted from 0.
+// It knows valves only by the tags on its record. Shifts, packages and jobs are all counted from 0.
 import json { Json }
 
 pub data Job { tag: Text, title: Text, is_finished: Bool = false }
 
-pub data Package { name: Text, first_shift: Size, last_shift: Size, jobs: List<Job> = [] }
+pub data Package {
+  name: Text,
+  first_shift: Size,
+  last_shift: Size,
+  // The shift that it was to end in, if it has overrun.
+  due_shift: Size? = none,
+  jobs: List<Job> = [],
+}
 
 pub fn Package.is_in(self, shift: Int) -> Bool { @first_shift <= shift <= @last_shift }
 pub fn Package.has_unfinished_job(self) -> Bool { @jobs.any(job => not job.is_finished) }
+pub fn Package.is_late(self) -> Bool { @due_shift is not none and @has_unfinished_job() }
 
 pub fn Package.overlaps(self, other: Package) -> Bool {
   @first_shift <= other.last_shift and other.first_shift <= @last_shift
@@ -17,12 +25,17 @@ pub fn Package.overlaps(self, other: Package) -> Bool {
 // Where a job is. It's unplanned if `package` is none.
 pub data Slot { package: Size?, at: Size }
 
+// The current shift, and the tags of the valves that are on record as closed.
+pub data Now { shift: Size, record: List<Text> = [] }
+
 pub type Plan {
   // Each shift's label, such as "Monday night", which may be empty.
   pub readonly shifts: List<Text> = [""],
   // These are kept in order of their first shifts.
   pub readonly packages: List<Package> = [],
   pub readonly unplanned: List<Job> = [],
+  // This is none until the first handover.
+  pub readonly now: Now? = none,
 }
   claim @shifts.size > 0, "a plan needs at least one shift"
   claim every package in @packages { package.first_shift <= package.last_shift < @shifts.size },
@@ -45,6 +58,67 @@ pub spec fn Plan.is_in_order(self) -> Bool {
   every a in 0..@packages.size, b in a..@packages.size {
     @packages[a].first_shift <= @packages[b].first_shift
   }
+}
+
+// ## Following the shutdown
+
+pub fn Plan.is_past(self, shift: Int) -> Bool { @now is some(now) and shift < now.shift }
+pub fn Plan.is_current(self, shift: Int) -> Bool { @now is some(now) and shift == now.shift }
+
+// The earliest shift that hasn't started. The plan may not have it yet.
+pub fn Plan.next_shift(self) -> Size {
+  if @now is some(now) { now.shift + 1 } else { 0 }
+}
+
+pub fn Plan.is_done(self, at: Size) -> Bool { @is_past(@packages[at].last_shift) }
+
+pub fn Plan.is_in_progress(self, at: Size) -> Bool {
+  @now is some(now) and @packages[at].is_in(now.shift)
+}
+
+// A done package keeps no valve closed, so this is what stops an unfinished job losing its valves.
+pub spec fn Plan.leaves_no_work_behind(self) -> Bool {
+  every package in @packages {
+    if @is_past(package.last_shift) {
+      every job in package.jobs { job.is_finished }
+    }
+  }
+}
+
+pub fn Plan.record(self) -> [Text] {
+  if @now is some(now) { now.record } else { [] }
+}
+
+pub fn Plan.put_on_record(edit self, tags: [Text]) {
+  claim every tag: Text {
+    @record().has(tag) == ((old self).record().has(tag) or tags.has(tag))
+  }
+
+  edit now = @now else panic("there's no record until the first handover")
+  now.record.extend(tags)
+}
+
+// Starts the next shift, with the `opened` valves off the record. Unfinished work runs on into it.
+pub fn Plan.start_next_shift(edit self, opened: [Text]) {
+  claim @is_current((old self).next_shift()), @leaves_no_work_behind()
+  claim every tag: Text {
+    @record().has(tag) == ((old self).record().has(tag) and not opened.has(tag))
+  }
+
+  claim has_same_jobs(self, old self)
+  claim if (old self).is_in_order() { @is_in_order() }
+
+  shift = @next_shift()
+  record = @record().filter(tag => not opened.has(tag))
+  @shifts.grow_to(shift + 1, "")
+  for edit package in @packages {
+    if package.last_shift < shift and package.has_unfinished_job() {
+      package.due_shift = package.due_shift else package.last_shift
+      package.last_shift = shift
+    }
+  }
+
+  @now = Now { shift, record }
 }
 
 // ## Jobs
@@ -126,7 +200,7 @@ pub fn Plan.rename_package(edit self, at: Size, name: Str) { @packages[at].name 
 
 // Adds shifts to the plan if it needs more.
 pub fn Plan.set_last_shift(edit self, at: Size, shift: Size) {
-  require shift >= @packages[at].first_shift
+  require shift >= @packages[at].first_shift, not @is_past(shift)
   claim has_same_jobs(self, old self)
   claim if (old self).is_in_order() { @is_in_order() }
 
@@ -137,6 +211,7 @@ pub fn Plan.set_last_shift(edit self, at: Size, shift: Size) {
 // Moves a package to another shift, keeping its length, and returns its new position. It goes to
 // the end of that shift that's nearer to where it was.
 pub fn Plan.start_package_in(edit self, at: Size, shift: Size) -> Size {
+  require not @is_past(shift)
   claim has_same_jobs(self, old self)
   claim if (old self).is_in_order() { @is_in_order() }
 
@@ -171,6 +246,7 @@ pub fn Plan.sort_packages(edit self) {
 
 // Later packages move along, and one that spans the new shift gets longer.
 pub fn Plan.insert_shift(edit self, at: Size) {
+  require at >= @next_shift()
   claim has_same_jobs(self, old self)
   claim if (old self).is_in_order() { @is_in_order() }
 
@@ -183,6 +259,7 @@ pub fn Plan.insert_shift(edit self, at: Size) {
 
 // Returns false, and changes nothing, if the shift has work in it or is the only one.
 pub fn Plan.remove_shift(edit self, at: Size) -> Bool {
+  require at >= @next_shift()
   claim has_same_jobs(self, old self)
   claim if (old self).is_in_order() { @is_in_order() }
 

@@ -10,6 +10,30 @@ UnknownTag is Shown {
   fn text(self) -> LogLine { "a job is on {@tag}, which isn't in the network" }
 }
 
+pub data NoCurrentShift {}
+
+NoCurrentShift is Shown {
+  fn text(self) -> LogLine {
+    "the current shift has to be among the plan's, which are counted from 0"
+  }
+}
+
+pub data NotAValve { tag: Text }
+
+NotAValve is Shown {
+  fn text(self) -> LogLine {
+    "the record of closed valves has {@tag}, which isn't a valve in the network"
+  }
+}
+
+pub data LeftUnfinished { tag: Text }
+
+LeftUnfinished is Shown {
+  fn text(self) -> LogLine {
+    "a job on {@tag} is unfinished, but its package's shifts are past"
+  }
+}
+
 pub data ChangedElsewhere {}
 
 ChangedElsewhere is Shown {
@@ -26,7 +50,9 @@ pub type PlanFile {
 }
 
 pub fn load(path: Path, network: Network) -> PlanFile {
-  claim if succeeds { result.saved.value.is_in_order() }
+  claim if succeeds {
+    result.saved.value.is_in_order() and result.saved.value.leaves_no_work_behind()
+  }
 
   contents = io.read(path) catch io.Error { reason: :missing, .. } {
     return PlanFile { saved: Frozen.of(Plan.new()), expected: [Frozen.of(none)] }
@@ -38,7 +64,21 @@ pub fn load(path: Path, network: Network) -> PlanFile {
   }
 
   plan.sort_packages()
+  check_progress(network, plan)
   PlanFile { saved: Frozen.of(plan), expected: [Frozen.of(some(contents))] }
+}
+
+fn check_progress(network: Network, plan: Plan) {
+  if plan.next_shift() > plan.shifts.size { fail NoCurrentShift {} }
+  for tag in plan.record() {
+    if not (network.find(tag) is some(id) and network.is_valve(id)) { fail NotAValve { tag } }
+  }
+
+  for at, package in plan.packages {
+    if plan.is_done(at) and package.jobs.first_where(job => not job.is_finished) is some(job) {
+      fail LeftUnfinished { tag: job.tag }
+    }
+  }
 }
 
 pub fn PlanFile.was_missing(self) -> Bool { @expected.any(contents => contents.value is none) }

@@ -1,5 +1,5 @@
 import system { FakeDisk }
-import ./plants { Few, plan_of, platform }
+import ./plants { Few, plan_of, platform, under_way }
 
 with Fs, Disk, FileInfo, FileControl = FakeDisk.new()
 
@@ -11,6 +11,20 @@ test "a plan reads back as it was saved" {
   plan.dissolve_package(2)
   file.save("plan.json", Frozen.of(plan))
   expect loaded() == plan and file.holds(plan)
+}
+
+test "the current shift, the record and what's late read back too" {
+  var file = load("plan.json", platform())
+  plan = under_way("0 P-120A; 0 K-210*", 1, "HV-121A HV-122A")
+  file.save("plan.json", Frozen.of(plan))
+  expect loaded() == plan and loaded().packages[0].is_late()
+}
+
+test "a plan that hasn't been started is written as it always was, and opens as not started" {
+  text = `{"shifts":[""],"packages":[{"name":"","first_shift":0,"last_shift":0,"jobs":[]}],"unplanned":[]}`
+  expect json.encode(plan_of("0")) == text
+  io.save("plan.json", text)
+  expect loaded().now is none
 }
 
 test "packages that were written out of order are sorted" {

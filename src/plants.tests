@@ -116,6 +116,14 @@ pub fn plan_of(outline: Str) -> Plan {
   plan
 }
 
+// A plan that has been handed over as far as `shift`, with these tags on record.
+pub fn under_way(outline: Str, shift: Size, record: Str = "") -> Plan {
+  var plan = plan_of(outline)
+  for _ in 0..=shift { plan.start_next_shift([]) }
+  plan.put_on_record(record.words().map(tag => copy tag))
+  plan
+}
+
 pub type Few = Int where 0 <= it < 3
 
 pub data SketchedPackage {
