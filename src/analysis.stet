@@ -103,7 +103,7 @@ pub proof fn isolated_means_safe(
   spec plan = analysis.plan.value
 
   require at < plan.packages.size, plan.packages[at].jobs.has(job), plan.packages[at].is_in(shift)
-  require not analysis.is_open(at), route.follows(network, :either_way)
+  require not plan.is_past(shift), not analysis.is_open(at), route.follows(network, :either_way)
   require route.start() is some(site) and network.find(job.tag) == site
   require route.end() is some(source) and network.has_pressure(source)
 
@@ -130,7 +130,7 @@ pub proof fn stopped_pumps_are_flagged(
   spec network = analysis.network.value
   spec plan = analysis.plan.value
 
-  require shift < plan.shifts.size, network.pump_pairs.has(pair)
+  require shift < plan.shifts.size, not plan.is_past(shift), network.pump_pairs.has(pair)
   require every id in blocked {
     any at, package in plan.packages {
       package.is_in(shift)

@@ -1,6 +1,7 @@
 // Turns a plan into an isolation for each package, and lists of valves for each shift.
 //
 // A valve stays closed from the first shift that needs it to the last, so it's closed only once.
+// Once the shutdown is under way, the lists start from the valves on record, and the past has none.
 import ./isolation { Isolation, shuts_out, surround, usable_valves }
 import ./network { Id, Network }
 import ./plan { Job, Package, Plan }
@@ -16,46 +17,74 @@ pub data Schedule {
 
 // The lists are in the network's order.
 pub data Steps {
-  to_close: List<Id>,
+  to_close: List<Id> = [],
 
   // How things stand during the shift.
-  closed: Set<Id>,
-  worked_on: Set<Id>,
+  closed: Set<Id> = Set(),
+  worked_on: Set<Id> = Set(),
   // The closed valves that only a later shift needs.
-  kept_for_later: Set<Id>,
+  kept_for_later: Set<Id> = Set(),
+  // The valves on record that no package needs.
+  unneeded: Set<Id> = Set(),
 
-  // At the end of the shift, a closed valve is needed later, or else is waiting for work to finish,
-  // or else is free.
-  to_carry: List<Id>,
-  to_hold: List<Id>,
-  to_reopen: List<Id>,
+  // At the end of the shift, a closed valve is needed later, or else is waiting for work to finish
+  // or for the current shift's other valves to be closed, or else is free.
+  to_carry: List<Id> = [],
+  to_hold: List<Id> = [],
+  to_reopen: List<Id> = [],
 }
 
-// Every job's tag has to be in the network.
+// Every job's tag has to be in the network, and so does every tag on record.
 pub fn draw_up(network: Network, plan: Plan) -> Schedule {
   claim result.isolations.size == plan.packages.size, result.shifts.size == plan.shifts.size
 
   // A package is isolated only if every path from a pressure source crosses one of its valves.
-  claim every at, package in plan.packages { protects(network, package, result.isolations[at]) }
+  claim every at, package in plan.packages {
+    plan.is_past(package.last_shift) or protects(network, package, result.isolations[at])
+  }
 
-  // Those valves are closed in each of its shifts, and nobody is working on them then.
+  // Those valves are closed in each of its shifts that isn't past, and nobody is working on them
+  // then.
   claim every shift, steps in result.shifts {
     every at, package in plan.packages {
-      if package.first_shift <= shift <= package.last_shift { steps.covers(result.isolations[at]) }
+      if package.first_shift <= shift <= package.last_shift and not plan.is_past(shift) {
+        steps.covers(result.isolations[at])
+      }
     }
   }
 
   claim every steps in result.shifts { steps.is_consistent() }
 
-  // Nothing else is closed or worked on, apart from valves that are kept for a later package.
+  // Nothing else is closed or worked on, apart from valves that are kept for a later package, and
+  // those on record in the current shift.
   claim every shift, steps in result.shifts {
     steps.is_needed(plan.packages, result.isolations, shift)
+      and every id in steps.unneeded { plan.is_current(shift) and is_on_record(network, plan, id) }
   }
 
-  // A valve counts as closed only if the crew was told to close it, or to leave it closed.
+  // A valve counts as closed only if the crew is told to close it, or was told to leave it closed.
+  // In the current shift, only the record can say that it's closed already.
   claim every shift, steps in result.shifts {
     every id in steps.closed {
-      steps.to_close.has(id) or (shift > 0 and result.shifts[shift - 1].to_carry.has(id))
+      steps.to_close.has(id)
+        or if plan.is_current(shift) {
+          is_on_record(network, plan, id)
+        } else {
+          shift > 0 and result.shifts[shift - 1].to_carry.has(id)
+        }
+    }
+  }
+
+  // The current shift forgets no valve on record, and reopens none while it has others to close.
+  claim every shift, steps in result.shifts {
+    if plan.is_current(shift) {
+      every id: Id {
+        if is_on_record(network, plan, id) {
+          steps.blocks(id)
+            and not steps.to_close.has(id)
+            and (steps.to_close.size == 0 or not steps.to_reopen.has(id))
+        }
+      }
     }
   }
 
@@ -78,15 +107,36 @@ pub fn draw_up(network: Network, plan: Plan) -> Schedule {
     }
   }
 
-  isolations = isolate_each(network, plan.packages)
+  isolations = isolate_each(network, plan)
   holds = find_holds(plan.packages, isolations)
+  worked_on_now =
+    gather(isolations.map(isolation => isolation.sites), at => plan.is_in_progress(at))
+  closed_now = valves_on_record(network, plan).difference(worked_on_now)
   var shifts = List<Steps>()
   for shift in 0..plan.shifts.size {
     carried_in = if shift > 0 { Set.of(shifts[shift - 1].to_carry) } else { Set<Id>() }
-    shifts.push(steps_for(plan.packages, isolations, holds, shift, carried_in))
+    shifts.push(
+      if plan.is_past(shift) {
+        Steps {}
+      } else {
+        steps_for(plan, isolations, holds, shift, closed_now, carried_in)
+      }
+    )
   }
 
   Schedule { isolations, shifts, holds }
+}
+
+pub spec fn is_on_record(network: Network, plan: Plan, id: Id) -> Bool {
+  id < network.items.size and plan.record().has(network.items[id].tag)
+}
+
+fn valves_on_record(network: Network, plan: Plan) -> Set<Id> {
+  claim every id: Id { result.has(id) == is_on_record(network, plan, id) }
+
+  Set.of(
+    plan.record().map(tag => network.find(tag) else panic("the record is checked as it's loaded"))
+  )
 }
 
 // The valves that the shifts before this one kept closed for unfinished work. No list reopens them
@@ -114,7 +164,7 @@ pub proof fn pressure_is_kept_out(
   route: Route,
 ) {
   require at < plan.packages.size, plan.packages[at].jobs.has(job), plan.packages[at].is_in(shift)
-  require route.follows(network, :either_way)
+  require not plan.is_past(shift), route.follows(network, :either_way)
   require route.start() is some(site) and network.find(job.tag) == site
   require route.end() is some(source) and network.has_pressure(source)
   claim if draw_up(network, plan) returns schedule {
@@ -165,7 +215,7 @@ pub spec fn Steps.is_needed(
   shift: Int,
 ) -> Bool {
   isolations.size == packages.size and every id: Id {
-    if @blocks(id) {
+    if @blocks(id) and not @unneeded.has(id) {
       any at in 0..packages.size { @blocks_for(packages[at], isolations[at], shift, id) }
     }
   }
@@ -201,18 +251,27 @@ pub fn site_of(network: Network, job: Job) -> Id {
 }
 
 // A package keeps the same valves from start to end, so it does without any valve that's worked on
-// in one of its shifts.
-fn isolate_each(network: Network, packages: [Package]) -> List<Isolation> {
+// in one of its shifts, even a past one. A done package has no valves or sites.
+fn isolate_each(network: Network, plan: Plan) -> List<Isolation> {
+  spec packages = plan.packages
+
   claim result.size == packages.size
-  claim every at, package in packages { protects(network, package, result[at]) }
+  claim every at, package in packages {
+    plan.is_past(package.last_shift) or protects(network, package, result[at])
+  }
+
   claim leave_valves_alone(packages, result)
 
-  sites = packages.map(package => package.jobs.map(job => site_of(network, job)))
+  sites = plan.packages.map(package => package.jobs.map(job => site_of(network, job)))
   var isolations = List<Isolation>()
-  for at, package in packages {
+  for at, package in plan.packages {
     invariant isolations.size == at
     invariant every a in 0..at {
-      isolations[a].sites == sites[a] and protects(network, packages[a], isolations[a])
+      if plan.is_past(packages[a].last_shift) {
+        isolations[a].sites.size == 0
+      } else {
+        isolations[a].sites == sites[a] and protects(network, packages[a], isolations[a])
+      }
     }
 
     invariant every a in 0..at, b in 0..packages.size {
@@ -221,7 +280,12 @@ fn isolate_each(network: Network, packages: [Package]) -> List<Isolation> {
       }
     }
 
-    worked_on = gather(sites, other => other == at or package.overlaps(packages[other]))
+    if plan.is_done(at) {
+      isolations.push(Isolation { sites: [], valves: [], open_sources: [], passed_valves: [] })
+      continue
+    }
+
+    worked_on = gather(sites, other => other == at or package.overlaps(plan.packages[other]))
     isolations.push(surround(network, usable_valves(network, worked_on), sites[at]))
   }
 
@@ -300,40 +364,65 @@ fn hold(edit holds: Map<Id, List<Size>>, valves: [Id], awaited: [Size]) {
   }
 }
 
+// `closed_now` has the valves on record that aren't being worked on. They stand in for what the
+// past shifts needed, and for what those carried over.
 fn steps_for(
-  packages: [Package],
+  plan: Plan,
   isolations: [Isolation],
   holds: Map<Id, List<Size>>,
   shift: Size,
+  closed_now: Set<Id>,
   carried_in: Set<Id>,
 ) -> Steps {
-  require isolations.size == packages.size
-  proved require leave_valves_alone(packages, isolations)
-  claim every at, package in packages {
+  require isolations.size == plan.packages.size
+  proved require leave_valves_alone(plan.packages, isolations)
+  claim every at, package in plan.packages {
     if package.is_in(shift) { result.covers(isolations[at]) }
   }
 
-  claim result.is_consistent(), result.is_needed(packages, isolations, shift)
-  claim every id in result.closed { result.to_close.has(id) or carried_in.has(id) }
-  claim every id in result.to_reopen { not holds.has(id) }
+  claim result.is_consistent(), result.is_needed(plan.packages, isolations, shift)
+  claim every id in result.unneeded { plan.is_current(shift) and closed_now.has(id) }
+  claim every id: Id {
+    result.to_close.has(id)
+      == (result.closed.has(id)
+        and not if plan.is_current(shift) { closed_now.has(id) } else { carried_in.has(id) })
+  }
 
+  claim every id in result.to_reopen { not holds.has(id) }
+  claim if plan.is_current(shift) {
+    every id in closed_now {
+      result.blocks(id) and (result.to_close.size == 0 or not result.to_reopen.has(id))
+    }
+  }
+
+  packages = plan.packages
   valves = isolations.map(isolation => isolation.valves)
-  needed_before = gather(valves, at => packages[at].first_shift < shift)
+  needed_before = gather(valves, at => packages[at].first_shift < shift).union(closed_now)
   needed_now = gather(valves, at => packages[at].is_in(shift))
   needed_later = gather(valves, at => packages[at].last_shift > shift)
   worked_on = gather(isolations.map(isolation => isolation.sites), at => packages[at].is_in(shift))
   prove every id in needed_now { not worked_on.has(id) }
 
-  closed = needed_before.intersection(needed_later).difference(worked_on).union(needed_now)
+  is_current = plan.is_current(shift)
+  kept = if is_current { closed_now } else { needed_before.intersection(needed_later) }
+  closed = kept.difference(worked_on).union(needed_now)
   in_order = closed.keys().sorted()
   prove every id: Id { in_order.has(id) == closed.has(id) }
+  to_close =
+    in_order.filter(id => not if is_current { closed_now.has(id) } else { carried_in.has(id) })
+
+  // Until the new valves are closed, those on record may be all that keeps the pressure out.
+  pinned = if is_current and not to_close.is_empty() { closed_now } else { Set<Id>() }
   Steps {
-    to_close: in_order.filter(id => not carried_in.has(id)),
+    to_close,
     closed,
     worked_on,
-    kept_for_later: closed.difference(needed_now),
+    kept_for_later: closed.difference(needed_now).intersection(needed_later),
+    unneeded: closed.difference(needed_now).difference(needed_later),
     to_carry: in_order.filter(id => needed_later.has(id)),
-    to_hold: in_order.filter(id => not needed_later.has(id) and holds.has(id)),
-    to_reopen: in_order.filter(id => not needed_later.has(id) and not holds.has(id)),
+    to_hold: in_order.filter(id => not needed_later.has(id) and (holds.has(id) or pinned.has(id))),
+    to_reopen: in_order.filter(
+      id => not needed_later.has(id) and not holds.has(id) and not pinned.has(id)
+    ),
   }
 }

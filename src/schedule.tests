@@ -1,11 +1,13 @@
 import ./plants {
-  Sketch, SketchedPackage, is_pressurized, plan_of, platform, sketched_plan, tags_of,
+  Sketch, SketchedPackage, is_pressurized, plan_of, platform, sketched_plan, tags_of, under_way,
 }
 
 // For each shift: "close | carry | hold | reopen".
-fn lists(outline: Str) -> List<Text> {
+fn lists(outline: Str) -> List<Text> { lists_of(plan_of(outline)) }
+
+fn lists_of(plan: Plan) -> List<Text> {
   network = platform()
-  draw_up(network, plan_of(outline)).shifts.map(steps => {
+  draw_up(network, plan).shifts.map(steps => {
     columns = [steps.to_close, steps.to_carry, steps.to_hold, steps.to_reopen]
     columns.map(ids => tags_of(network, ids)).join("|")
   })
@@ -46,6 +48,34 @@ test "a valve that's been worked on is closed again" {
 
 test "work on an unfinished job's valve keeps the valves beyond it closed" {
   expect lists("0 P-120A; 1 HV-122A*")[1] == "HV-123A||HV-121A HV-123A|"
+}
+
+test "the current shift has to close only what isn't on record, and past shifts have no lists" {
+  expect lists_of(under_way("0-1 P-120A", 1, "HV-121A")) == ["|||", "HV-122A||HV-121A HV-122A|"]
+}
+
+test "a done package keeps no valve closed" {
+  expect lists_of(under_way("0 P-120A*; 2 F-120A*", 1))
+    == ["|||", "|||", "HV-121A HV-122A|||HV-121A HV-122A"]
+}
+
+test "a valve on record is carried over to a package that needs it, or else reopened" {
+  expect lists_of(under_way("2 E-120A*", 0, "HV-121A HV-122A"))
+    == ["|HV-122A||HV-121A", "|HV-122A||", "HV-123A|||HV-122A HV-123A"]
+}
+
+test "no valve on record is reopened while there are others to close" {
+  expect lists_of(under_way("0 K-210*", 0, "HV-121A HV-210")) == ["XV-220||HV-121A HV-210|XV-220"]
+}
+
+test "a valve on record that's being worked on is in no list, until a package needs it again" {
+  expect lists_of(under_way("0 HV-122A*; 2 P-120A*", 0, "HV-121A HV-122A HV-123A"))
+    == ["|HV-121A||HV-123A", "|HV-121A||", "HV-122A|||HV-121A HV-122A"]
+}
+
+test "a package in progress keeps its valves once the work on one of them is done" {
+  expect lists_of(under_way("0-1 P-120A; 0 HV-122A*", 1, "HV-121A HV-123A"))[1]
+    == "||HV-121A HV-123A|"
 }
 
 // The crew does only what the lists say, and leaves open each valve that it works on. Work that
