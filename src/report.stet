@@ -160,7 +160,8 @@ fn add_noted_items(
 
 pub fn clash_warning(analysis: Analysis, shift: Size, clash: Clash) -> Text {
   pumps = pair_name(analysis.network.value, clash.pair)
-  "BOTH PUMPS STOPPED in shift {shift + 1}: {pumps}, by {codes(clash.packages)}."
+  names = clash.packages.map(package_code) + clash.valves.map(id => analysis.network.items[id].tag)
+  "BOTH PUMPS STOPPED in shift {shift + 1}: {pumps}, by {names.join(", ")}."
 }
 
 fn pair_name(network: Network, pair: PumpPair) -> Text {
@@ -249,9 +250,14 @@ fn add_pump_cautions(edit page: Page, analysis: Analysis, shift: Size) {
   }
 
   for overrun in flags.overruns {
+    if not overrun.valves.is_empty() {
+      pumps = pair_name(network, overrun.pair)
+      page.add("Reopen {tags(network, overrun.valves)} first, or {pumps} both stop.", :caution)
+    }
+
     is_said = flags.changeovers.has(overrun.pair)
       and overrun.packages.all(at => analysis.plan.packages[at].last_shift == shift - 1)
-    if is_said { continue }
+    if is_said or overrun.packages.is_empty() { continue }
     whose = if overrun.packages.size == 1 { "its" } else { "their" }
     work = "{codes(overrun.packages)} and reopen {whose} valves"
     page.add(pump_caution(network, overrun.pair, work), :caution)
@@ -294,7 +300,11 @@ pub fn add_shift_end(edit page: Page, analysis: Analysis, shift: Size) {
     "At the end, keep closed for unfinished work",
     steps.to_hold,
     :caution,
-    id => { "(waiting for {codes(analysis.schedule.holds[id])})" },
+    id => if analysis.schedule.holds.get(id) is some(awaited) {
+      "(waiting for {codes(awaited)})"
+    } else {
+      "(until the other valves are closed)"
+    },
   )
   add_items(edit page, network, "At the end, reopen", steps.to_reopen, :good)
 }

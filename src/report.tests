@@ -1,17 +1,21 @@
-import ./plants { minimum_flow, plan_of, platform }
+import ./plants { minimum_flow, plan_of, platform, under_way }
 
-fn written(network: Network, outline: Str, add: fn(edit Page, Analysis)) -> Text {
+fn written(network: Network, plan: Plan, add: fn(edit Page, Analysis)) -> Text {
   var page = Page.new()
-  add(edit page, Analysis.new(Frozen.of(network), Frozen.of(plan_of(outline))))
+  add(edit page, Analysis.new(Frozen.of(network), Frozen.of(plan)))
   page.printed()
 }
 
 fn package_text(outline: Str, network: Network = platform()) -> Text {
-  written(network, outline, (edit page, analysis) => add_package(edit page, analysis, 0))
+  written(network, plan_of(outline), (edit page, analysis) => add_package(edit page, analysis, 0))
 }
 
 fn shift_text(outline: Str, shift: Size, network: Network = platform()) -> Text {
-  written(network, outline, (edit page, analysis) => {
+  shift_text_of(plan_of(outline), shift, network)
+}
+
+fn shift_text_of(plan: Plan, shift: Size, network: Network = platform()) -> Text {
+  written(network, plan, (edit page, analysis) => {
     add_shift_start(edit page, analysis, shift)
     add_shift_end(edit page, analysis, shift)
   })
@@ -141,4 +145,21 @@ test "a pump that's left with only its own recycle line is stopped" {
     """
   expect shift_text("0 E-120A; 1 P-120B", 1, network).starts_with("Finish shift 1 and reopen")
   expect shift_text("0 E-120A; 2 P-120B", 2, network).starts_with("Finish WP1 and reopen")
+}
+
+test "a flag names a valve on record that no package needs" {
+  expect shift_text_of(under_way("0 P-120B", 0, "HV-121A"), 0)
+    .replace("\n", " ")
+    .contains("P-120A and its standby P-120B, by WP1, HV-121A.")
+}
+
+test "a valve on record says what it's waiting for, and a later shift says to reopen it" {
+  plan = under_way("0 K-210; 2 P-120B", 0, "HV-121A")
+  expect shift_text_of(plan, 0).contains("""
+    At the end, keep closed for unfinished work
+      HV-121A  Train A suction (until the other valves are closed)
+      HV-210   Compressor suction (waiting for WP1)
+    """)
+  expect shift_text_of(plan, 2)
+    .starts_with("Reopen HV-121A first, or P-120A and its standby P-120B both stop.\nClose at")
 }

@@ -41,6 +41,10 @@ pub fn Flow.stops_both(self, pair: PumpPair) -> Bool {
   not @runs(pair.duty) and not @runs(pair.standby)
 }
 
+pub fn Flow.stops_either(self, pair: PumpPair) -> Bool {
+  not @runs(pair.duty) or not @runs(pair.standby)
+}
+
 // Blocking more never starts anything.
 pub proof fn stays_stopped(network: Network, fewer: Set<Id>, more: Set<Id>, id: Id) {
   require every blocked in fewer { more.has(blocked) }

@@ -4,19 +4,24 @@ import ./plan { Plan }
 import ./schedule { Schedule, Steps }
 import ./service { Flow, can_run, flow }
 
-// `packages` are those that are to blame, in the plan's order.
-pub data Clash { pair: PumpPair, packages: List<Size> }
+// `packages` are those that are to blame, in the plan's order. So are `valves`, which are on record
+// though no package needs them.
+pub data Clash { pair: PumpPair, packages: List<Size>, valves: List<Id> }
 
 pub data Flags {
   clashes: List<Clash>,
   // These pairs have a pump to run in this shift and in the one before, but not if the two overlap.
   changeovers: List<PumpPair>,
-  // These pairs have a pump to run in this shift only if some earlier packages are finished first.
+  // These pairs have a pump to run in this shift only if some earlier packages are finished first,
+  // or valves on record reopened.
   overruns: List<Clash>,
 }
 
 // What one package closes or works on in a shift, and the flow if that were all.
 data Share { package: Size, alone: Flow }
+
+// A valve on record that no package needs, and the flow if nothing else were closed.
+data Leftover { valve: Id, alone: Flow }
 
 pub fn check_shift(network: Network, plan: Plan, schedule: Schedule, shift: Size) -> Flags {
   require shift < schedule.shifts.size
@@ -38,7 +43,13 @@ pub fn check_shift(network: Network, plan: Plan, schedule: Schedule, shift: Size
     shares_of(network, plan, schedule, shift)
   }
 
-  clashes = stopped.map(pair => Clash { pair, packages: blame(network, now, shares, pair) })
+  leftovers: List<Leftover> = if stopped.is_empty() {
+    []
+  } else {
+    leftovers_of(network, schedule.shifts[shift])
+  }
+
+  clashes = stopped.map(pair => blame(network, now, shares, leftovers, pair))
 
   // Without the lemma, this search takes minutes.
   prove every clash in clashes { names_enough(network, plan, schedule, shift, clash) } by {
@@ -56,7 +67,8 @@ pub fn check_shift(network: Network, plan: Plan, schedule: Schedule, shift: Size
   }
 }
 
-// Whether both pumps would stop for what the clash's packages close and work on, without the rest.
+// Whether both pumps would stop for the clash's valves and what its packages close and work on,
+// without the rest.
 pub spec fn names_enough(
   network: Network,
   plan: Plan,
@@ -66,7 +78,8 @@ pub spec fn names_enough(
 ) -> Bool {
   opaque
   every blocked: Set<Id> {
-    if every at in clash.packages { has_share(blocked, plan, schedule, shift, at) } {
+    if (every at in clash.packages { has_share(blocked, plan, schedule, shift, at) })
+        and (every id in clash.valves { blocked.has(id) }) {
       not can_run(network, blocked, clash.pair.duty)
         and not can_run(network, blocked, clash.pair.standby)
     }
@@ -105,16 +118,17 @@ spec fn are_shares_of(shares: [Share], plan: Plan, schedule: Schedule, shift: Si
   }
 }
 
-// Whether the shares of these packages are enough to stop both pumps.
-spec fn stop_both(network: Network, shares: [Share], packages: [Size], pair: PumpPair) -> Bool {
+// Whether the clash's valves and the shares of its packages are enough to stop both pumps.
+spec fn stop_both(network: Network, shares: [Share], clash: Clash) -> Bool {
   opaque
   every blocked: Set<Id> {
-    if every at in packages {
+    if (every id in clash.valves { blocked.has(id) }) and every at in clash.packages {
       every id: Id {
         if has_blocked(shares, at, id) { blocked.has(id) }
       }
     } {
-      not can_run(network, blocked, pair.duty) and not can_run(network, blocked, pair.standby)
+      not can_run(network, blocked, clash.pair.duty)
+        and not can_run(network, blocked, clash.pair.standby)
     }
   }
 }
@@ -128,7 +142,7 @@ proof fn shares_are_enough(
   clash: Clash,
 ) {
   require are_shares_of(shares, plan, schedule, shift)
-  require stop_both(network, shares, clash.packages, clash.pair)
+  require stop_both(network, shares, clash)
   claim names_enough(network, plan, schedule, shift, clash)
 }
 
@@ -160,25 +174,53 @@ fn shares_of(network: Network, plan: Plan, schedule: Schedule, shift: Size) -> L
   shares
 }
 
-// A package is to blame if it would stop one of the pumps by itself, or if it has one of the
-// nearest closures. The second covers packages that each close one of several ways to a pump.
-fn blame(network: Network, now: Flow, shares: [Share], pair: PumpPair) -> List<Size> {
-  proved require now.is_for(network), now.stops_both(pair)
-  proved require every id in now.blocked {
-    any share in shares { share.alone.blocked.has(id) }
+fn leftovers_of(network: Network, steps: Steps) -> List<Leftover> {
+  claim every id in steps.unneeded {
+    any leftover in result { leftover.valve == id }
   }
 
-  claim stop_both(network, shares, result, pair)
+  steps.unneeded.keys()
+    .sorted()
+    .map(valve => Leftover { valve, alone: flow(network, Set.of([valve])) })
+}
+
+// A package or a valve is to blame if it would stop one of the pumps by itself, or if it has one of
+// the nearest closures. The second covers those that each close one of several ways to a pump.
+fn blame(
+  network: Network,
+  now: Flow,
+  shares: [Share],
+  leftovers: [Leftover],
+  pair: PumpPair,
+) -> Clash {
+  proved require now.is_for(network), now.stops_both(pair)
+  proved require every id in now.blocked {
+    (any share in shares { share.alone.blocked.has(id) })
+      or any leftover in leftovers { leftover.valve == id }
+  }
+
+  claim result.pair == pair, stop_both(network, shares, result)
 
   causes = now.causes(network, pair.duty).union(now.causes(network, pair.standby))
   blamed = shares.filter_map(share => {
-    stops_one = not share.alone.runs(pair.duty) or not share.alone.runs(pair.standby)
-    if stops_one or share.alone.blocked.has_any(causes) { share.package } else { none }
+    if share.alone.stops_either(pair) or share.alone.blocked.has_any(causes) {
+      share.package
+    } else {
+      none
+    }
+  })
+
+  valves = leftovers.filter_map(leftover => {
+    if leftover.alone.stops_either(pair) or causes.has(leftover.valve) {
+      leftover.valve
+    } else {
+      none
+    }
   })
 
   prove every id in causes { now.blocked.has(id) }
   prove every id in causes {
-    any at in blamed { has_blocked(shares, at, id) }
+    valves.has(id) or any at in blamed { has_blocked(shares, at, id) }
   } by {
     if shares.first_where(share => share.alone.blocked.has(id)) is some(share) {
       prove has_blocked(shares, share.package, id)
@@ -191,7 +233,7 @@ fn blame(network: Network, now: Flow, shares: [Share], pair: PumpPair) -> List<S
     }
   }
 
-  blamed
+  Clash { pair, packages: blamed, valves }
 }
 
 fn changeovers(network: Network, previous: Steps, now: Flow) -> List<PumpPair> {
@@ -212,15 +254,22 @@ fn overruns(network: Network, schedule: Schedule, shift: Size, now: Flow) -> Lis
   before = flow(network, left_closed)
   overlap = flow(network, left_closed.union(now.blocked))
   at_risk = network.pump_pairs.filter(pair => {
-    stops_one = not now.runs(pair.duty) or not now.runs(pair.standby)
     overlap.stops_both(pair)
       and not now.stops_both(pair)
-      and (stops_one or not before.stops_both(pair))
+      and (now.stops_either(pair) or not before.stops_both(pair))
   })
 
   at_risk.map(pair => {
-    valves = [pair.duty, pair.standby].flat_map(pump => now.lost_routes(network, overlap, pump))
-    awaited = valves.filter(id => left_closed.has(id)).flat_map(id => schedule.holds[id])
-    Clash { pair, packages: Set.of(awaited).keys().sorted() }
+    lost = [pair.duty, pair.standby].flat_map(pump => now.lost_routes(network, overlap, pump))
+    in_the_way = Set.of(lost).intersection(left_closed).keys().sorted()
+    (held, valves) = (
+      in_the_way.filter(id => schedule.holds.has(id)),
+      in_the_way.filter(id => not schedule.holds.has(id)),
+    )
+    Clash {
+      pair,
+      packages: Set.of(held.flat_map(id => schedule.holds[id])).keys().sorted(),
+      valves,
+    }
   })
 }

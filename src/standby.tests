@@ -1,5 +1,7 @@
 import ./network_file
-import ./plants { Sketch, SketchedPackage, is_running, plan_of, platform, sketched_plan }
+import ./plants {
+  Sketch, SketchedPackage, is_running, plan_of, platform, sketched_plan, tags_of, under_way,
+}
 import ./schedule { draw_up, site_of }
 
 fn flags_in(network: Network, outline: Str, shift: Size) -> Flags {
@@ -46,8 +48,9 @@ test "a closure that's carried through a shift is put down to the package it's k
   expect clashes("0 P-120A; 1 P-120B; 2 F-120A", 1) == [("P-120A", [1, 2])]
 }
 
-test "packages are flagged that stop no pump alone" {
-  filters = network_file.parse("""
+// Either of two filters can supply both pumps.
+fn two_filters() -> Network {
+  network_file.parse("""
     source IN
     drain OUT
     equipment F1
@@ -63,8 +66,31 @@ test "packages are flagged that stop no pump alone" {
     flow IN > V3 > F2 > V4 > J > B > OUT
     standby B for A
     """)
-  expect clashes("0 F1", 0, filters).is_empty()
-  expect clashes("0 F1; 0 F2", 0, filters) == [("A", [0, 1])]
+}
+
+test "packages are flagged that stop no pump alone" {
+  expect clashes("0 F1", 0, two_filters()).is_empty()
+  expect clashes("0 F1; 0 F2", 0, two_filters()) == [("A", [0, 1])]
+}
+
+// The packages and the valves that are blamed for each clash.
+fn blamed(plan: Plan, shift: Size, network: Network = platform()) -> List<(List<Size>, Text)> {
+  check_shift(network, plan, draw_up(network, plan), shift).clashes
+    .map(clash => (clash.packages, tags_of(network, clash.valves)))
+}
+
+test "a valve on record that no package needs is blamed as a package would be" {
+  expect blamed(under_way("0 P-120B", 0, "HV-123A HV-210 HV-121A"), 0) == [([0], "HV-121A HV-123A")]
+  expect blamed(under_way("0 F1", 0, "V4"), 0, two_filters()) == [([0], "V4")]
+}
+
+test "a valve on record that a package needs is put down to the package" {
+  expect blamed(under_way("0 P-120B; 1 E-120A", 0, "HV-121A HV-122A"), 0) == [([0, 1], "HV-121A")]
+}
+
+test "a past shift has no flag, and a later one takes the valves on record to be reopened" {
+  expect blamed(under_way("0-1 P-120A; 0 P-120B*; 2 P-120B", 1, "HV-123A"), each(0, 1, 2))
+    .is_empty()
 }
 
 test "a change from one pump to the other is pointed out" {
