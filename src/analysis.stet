@@ -3,7 +3,7 @@ import ./grouping { Grouping }
 import ./network { Id, Network, PumpPair }
 import ./plan { Job, Plan }
 import ./reach { Route }
-import ./schedule { Schedule, draw_up, pressure_is_kept_out }
+import ./schedule { Schedule, draw_up, is_on_record, pressure_is_kept_out }
 import ./service { can_run, stays_stopped }
 import ./standby { Flags, blocked_in, check_shift, names_enough }
 
@@ -38,11 +38,12 @@ pub fn Analysis.new(take network: Frozen<Network>, take plan: Frozen<Plan>) -> A
   Analysis { network, plan, schedule, flags, grouping }
 }
 
-pub type Status = empty | isolated | not_isolated
+pub type Status = done | empty | isolated | close_valves | not_isolated
 
-// Whether the package has jobs, and a pressure source that no valve shuts out.
+// Whether the package isn't done, and has jobs and a pressure source that no valve shuts out.
 pub spec fn Analysis.is_open(self, package: Size) -> Bool {
   package < @plan.packages.size
+    and not @plan.value.is_done(package)
     and @plan.packages[package].jobs.size > 0
     and @schedule.isolations[package].open_sources.size > 0
 }
@@ -53,12 +54,35 @@ pub spec fn Analysis.is_all_clear(self) -> Bool {
     and every flags in @flags { flags.clashes.size == 0 }
 }
 
+// Whether all of the package's valves are on record as closed, and none is being worked on now.
+pub spec fn Analysis.has_valves_closed(self, package: Size) -> Bool {
+  package < @plan.packages.size and every id in @schedule.isolations[package].valves {
+    is_on_record(@network.value, @plan.value, id) and every shift, steps in @schedule.shifts {
+      if @plan.value.is_current(shift) { not steps.worked_on.has(id) }
+    }
+  }
+}
+
+// The valves that the current shift needs, and that aren't on record.
+pub fn Analysis.close_now(self) -> [Id] {
+  if @plan.now is some(now) { @schedule.shifts[now.shift].to_close } else { [] }
+}
+
 pub fn Analysis.status(self, package: Size) -> Status {
-  claim (result == :isolated) == (@plan.packages[package].jobs.size > 0 and not @is_open(package))
+  claim (result == :isolated)
+    == (@plan.packages[package].jobs.size > 0
+      and not @plan.value.is_done(package)
+      and not @is_open(package)
+      and if @plan.value.is_in_progress(package) { @has_valves_closed(package) })
   claim (result == :not_isolated) == @is_open(package)
 
+  isolation = @schedule.isolations[package]
+  if @plan.value.is_done(package) { return :done }
   if @plan.packages[package].jobs.is_empty() { return :empty }
-  if @schedule.isolations[package].is_complete() { :isolated } else { :not_isolated }
+  if not isolation.is_complete() { return :not_isolated }
+  is_waiting =
+    @plan.value.is_in_progress(package) and isolation.valves.any(id => @close_now().has(id))
+  if is_waiting { :close_valves } else { :isolated }
 }
 
 // The packages that can't be isolated.

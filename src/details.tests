@@ -1,6 +1,7 @@
 import random
 import ./draft
-import ./plants { plan_of, platform }
+import ./plan { Job }
+import ./plants { plan_of, platform, under_way }
 import ./random_plants { random_plan, random_plant }
 
 fn words_of(page: Page, first_line: Size) -> Text {
@@ -49,4 +50,21 @@ test "an unplanned job lists one that's inside its valves, though the two share 
   analysis = Analysis.new(Frozen.of(network), Frozen.of(plan))
   expect words_of(describe(analysis, :job(Slot { package: none, at: 0 })), 1)
     .ends_with("Unplanned jobs that are inside or share a valve [ ] TANK Overhaul")
+}
+
+test "what's done has no valves, flags or suggestions" {
+  var plan = under_way("0 V-100*; 0-1 XV-220", 1)
+  plan.insert_job(Slot { package: none, at: 0 }, Job { tag: "V-100", title: "Paint" })
+  analysis = Analysis.new(Frozen.of(platform()), Frozen.of(plan))
+  expect words_of(describe(analysis, :shift(0)), 1) == "This shift is done."
+  expect words_of(describe(analysis, :package(0)), 1)
+    == "This package is done. Jobs [x] V-100 Overhaul"
+}
+
+test "a package in progress says whether its valves are on record, and when it was to end" {
+  analysis =
+    Analysis.new(Frozen.of(platform()), Frozen.of(under_way("0 K-210", 2, "HV-210 XV-220")))
+  expect words_of(describe(analysis, :package(0)), 1).starts_with(
+    "Isolated. The valves below are on record as closed. LATE. It was to end in shift 1."
+  )
 }

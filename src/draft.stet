@@ -12,7 +12,9 @@ pub fn write(analysis: Analysis) -> Page {
   }
 
   claim add_problems called
-  claim every shift in 0..analysis.plan.shifts.size { add_shift(shift: shift) called }
+  claim every shift in 0..analysis.plan.shifts.size {
+    if not analysis.plan.value.is_past(shift) { add_shift(shift: shift) called }
+  }
 
   var page = Page.new()
   page.add("SHUTDOWN PLAN: DRAFT FOR FORMAL SAFETY REVIEW", :heading)
@@ -22,10 +24,12 @@ pub fn write(analysis: Analysis) -> Page {
       + "or electrical isolation. Each shift takes the earlier work to have finished on time."
   )
   page.add_gap()
-  page.add("{report.progress(analysis.plan.value)}. {report.savings(analysis)}.")
+  page.add("{report.progress(analysis.plan.value)}. {report.standing(analysis)}.")
   page.add_gap()
   add_problems(edit page, analysis)
-  for shift in 0..analysis.plan.shifts.size { add_shift(edit page, analysis, shift) }
+  for shift in 0..analysis.plan.shifts.size {
+    if not analysis.plan.value.is_past(shift) { add_shift(edit page, analysis, shift) }
+  }
 
   if not analysis.plan.unplanned.is_empty() {
     page.add_gap()
@@ -63,7 +67,7 @@ fn add_problems(edit page: Page, analysis: Analysis) {
   })
 }
 
-// A package is described in full in its first shift.
+// A package is described in full in its first shift that isn't past.
 fn add_shift(edit page: Page, analysis: Analysis, shift: Size) {
   claim report.add_shift_start(shift: shift) called, report.add_shift_end(shift: shift) called
 
@@ -75,10 +79,10 @@ fn add_shift(edit page: Page, analysis: Analysis, shift: Size) {
       if not package.is_in(shift) { continue }
       body.add_gap()
       title = "{report.package_name(plan, at)} ({report.span(plan, at)})"
-      body.section(title, (edit details) => if package.first_shift == shift {
+      body.section(title, (edit details) => if plan.shown_in(at) == shift {
         report.add_package(edit details, analysis, at)
       } else {
-        details.add("Continues, as described in shift {package.first_shift + 1}.")
+        details.add("Continues, as described in shift {plan.shown_in(at) + 1}.")
       })
     }
 

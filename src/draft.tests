@@ -1,4 +1,4 @@
-import ./plants { plan_of, platform }
+import ./plants { plan_of, platform, under_way }
 
 fn draft_of(outline: Str) -> Text {
   write(Analysis.new(Frozen.of(platform()), Frozen.of(plan_of(outline)))).printed()
@@ -79,4 +79,29 @@ test "unplanned jobs are listed as having no isolation" {
       [ ] P-120A   Overhaul
       [x] K-210    Overhaul
     """)
+}
+
+test "once under way, the draft begins with the current shift, and its packages in full" {
+  plan = under_way("0 P-310A*; 0-2 K-210", 1, "HV-210")
+  printed = write(Analysis.new(Frozen.of(platform()), Frozen.of(plan))).printed()
+  expect printed.cut_text("on time.\n\n").1 is some(body) and body.starts_with("""
+    1 of 2 jobs finished. Now in shift 2.
+
+    No package is open to pressure, and no pair of pumps is stopped.
+
+    == Shift 2 ==
+      NOW. This is the current shift.
+      Closed
+        HV-210   Compressor suction
+      Close now
+        XV-220   Gas export riser
+      Stopped, but still under pressure
+        V-200    Gas scrubber
+
+      WP2 K-210 (shifts 1-3)
+        CLOSE VALVES. Don't work until these are closed and on record: XV-220.
+        Jobs
+          [ ] K-210    Overhaul
+    """)
+  expect printed.contains("Continues, as described in shift 2.") and not printed.contains("WP1")
 }

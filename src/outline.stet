@@ -1,4 +1,5 @@
-// The plan as rows: each shift, the packages that start in it and their jobs, then unplanned jobs.
+// The plan as rows: each shift, the packages that are shown in it and their jobs, then unplanned
+// jobs.
 import ./plan { Plan, Slot }
 
 pub type Row = shift(Size) | package(Size) | job(Slot) | unplanned
@@ -17,7 +18,7 @@ pub fn rows(plan: Plan) -> List<Row> {
   for shift in 0..plan.shifts.size {
     found.push(:shift(shift))
     for package in 0..plan.packages.size {
-      if plan.packages[package].first_shift != shift { continue }
+      if plan.shown_in(package) != shift { continue }
       found.push(:package(package))
       for at in 0..plan.packages[package].jobs.size { found.push(:job(Slot { package, at })) }
     }

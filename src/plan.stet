@@ -76,6 +76,11 @@ pub fn Plan.is_in_progress(self, at: Size) -> Bool {
   @now is some(now) and @packages[at].is_in(now.shift)
 }
 
+// The shift that a package is shown under, which is the current one while it's in progress.
+pub fn Plan.shown_in(self, at: Size) -> Size {
+  if @now is some(now) and @is_in_progress(at) { now.shift } else { @packages[at].first_shift }
+}
+
 // A done package keeps no valve closed, so this is what stops an unfinished job losing its valves.
 pub spec fn Plan.leaves_no_work_behind(self) -> Bool {
   every package in @packages {

@@ -46,7 +46,9 @@ pub fn progress(plan: Plan) -> Text {
   "{finished.with_commas()} of {jobs.size.with_noun("job", "jobs")} finished"
 }
 
-pub fn savings(analysis: Analysis) -> Text {
+// The closures that grouping saves, or once under way, the current shift.
+pub fn standing(analysis: Analysis) -> Text {
+  if analysis.plan.now is some(now) { return "Now in shift {now.shift + 1}" }
   closures = analysis.closures().with_noun("closure", "closures")
   "{closures}, against {analysis.closures_apart().with_commas()} job by job"
 }
@@ -56,14 +58,29 @@ pub fn savings(analysis: Analysis) -> Text {
 pub fn add_package(edit page: Page, analysis: Analysis, package: Size) {
   // The line that calls it isolated is the only one with this tone.
   claim before Page.add(_, _, tone, _) {
-    if tone == :good { not analysis.is_open(package) }
+    if tone == :good {
+      not analysis.is_open(package)
+        and if analysis.plan.value.is_in_progress(package) { analysis.has_valves_closed(package) }
+    }
   }
 
+  plan = analysis.plan.value
   isolation = analysis.schedule.isolations[package]
   match analysis.status(package) {
+    :done => {
+      page.add("This package is done.", :muted)
+      return add_jobs(edit page, "Jobs", plan.packages[package].jobs)
+    }
     :empty => return page.add("It has no jobs yet.", :muted)
+    :close_valves => page.add(close_valves_warning(analysis, isolation), :caution)
+    :isolated if plan.is_in_progress(package) =>
+      page.add("Isolated. The valves below are on record as closed.", :good)
     :isolated => page.add("Isolated once the valves below are closed.", :good)
     :not_isolated => page.add(open_path_warning(analysis.network.value, isolation), :danger)
+  }
+
+  if plan.packages[package].is_late() and plan.packages[package].due_shift is some(due) {
+    page.add("LATE. It was to end in shift {due + 1}.", :caution)
   }
 
   for shift, flags in analysis.flags {
@@ -72,8 +89,13 @@ pub fn add_package(edit page: Page, analysis: Analysis, package: Size) {
     }
   }
 
-  add_jobs(edit page, "Jobs", analysis.plan.packages[package].jobs)
+  add_jobs(edit page, "Jobs", plan.packages[package].jobs)
   add_boundary(edit page, analysis.network.value, isolation)
+}
+
+fn close_valves_warning(analysis: Analysis, isolation: Isolation) -> Text {
+  open = tags(analysis.network.value, isolation.valves.filter(id => analysis.close_now().has(id)))
+  "CLOSE VALVES. Don't work until these are closed and on record: {open}."
 }
 
 pub fn open_path_warning(network: Network, isolation: Isolation) -> Text {
@@ -174,16 +196,23 @@ pub fn add_shift_start(edit page: Page, analysis: Analysis, shift: Size) {
     any add_items(_, _, title, ids, _) returned _ {
       ids.has(id)
         and title
-          == if analysis.schedule.shifts[shift].to_close.has(id) {
-            "Close at the start"
-          } else {
-            "Carried over, so check that they're closed"
+          == match (
+            analysis.plan.value.is_current(shift),
+            analysis.schedule.shifts[shift].to_close.has(id),
+          ) {
+            (true, true) => "Close now"
+            (true, false) => "Closed"
+            (false, true) => "Close at the start"
+            (false, false) => "Carried over, so check that they're closed"
           }
     }
   }
 
   network = analysis.network.value
   steps = analysis.schedule.shifts[shift]
+  is_current = analysis.plan.value.is_current(shift)
+  if analysis.plan.value.is_past(shift) { return page.add("This shift is done.", :muted) }
+  if is_current { page.add("NOW. This is the current shift.") }
   add_shift_warnings(edit page, analysis, shift)
   if steps.closed.is_empty() and steps.worked_on.is_empty() {
     idle = if analysis.schedule.left_closed(shift).is_empty() {
@@ -196,8 +225,14 @@ pub fn add_shift_start(edit page: Page, analysis: Analysis, shift: Size) {
   }
 
   already_closed = steps.closed.difference(Set.of(steps.to_close)).keys().sorted()
-  add_items(edit page, network, "Carried over, so check that they're closed", already_closed)
-  add_items(edit page, network, "Close at the start", steps.to_close)
+  if is_current {
+    add_items(edit page, network, "Closed", already_closed)
+    add_items(edit page, network, "Close now", steps.to_close, :caution)
+  } else {
+    add_items(edit page, network, "Carried over, so check that they're closed", already_closed)
+    add_items(edit page, network, "Close at the start", steps.to_close)
+  }
+
   add_outage(edit page, network, "Cut off in this shift", steps.closed, steps.worked_on)
 }
 

@@ -55,6 +55,12 @@ pub fn draw_up(network: Network, plan: Plan) -> Schedule {
 
   claim every steps in result.shifts { steps.is_consistent() }
 
+  claim every shift, steps in result.shifts {
+    if plan.is_past(shift) {
+      every id: Id { not steps.blocks(id) }
+    }
+  }
+
   // Nothing else is closed or worked on, apart from valves that are kept for a later package, and
   // those on record in the current shift.
   claim every shift, steps in result.shifts {

@@ -59,7 +59,7 @@ fn verdict(analysis: Analysis) -> Run {
 }
 
 fn header(analysis: Analysis) {
-  totals = " · {report.progress(analysis.plan.value)} · {report.savings(analysis)}"
+  totals = " · {report.progress(analysis.plan.value)} · {report.standing(analysis)}"
   ui.styled_text([run(" DRAFT ", :heading), verdict(analysis), run(totals)], wraps: false)
 }
 
@@ -101,14 +101,29 @@ spec fn says(marks: [Run], words: Str) -> Bool {
 fn shift_marks(analysis: Analysis, shift: Size) -> List<Run> {
   claim if analysis.flags[shift].clashes.size > 0 { says(result, " BOTH PUMPS") }
 
-  if not analysis.flags[shift].clashes.is_empty() { return [run(" BOTH PUMPS", :danger)] }
-  closed = analysis.schedule.shifts[shift].closed.size
-  if closed == 0 { [] } else { [run(" {closed} closed", :muted)] }
+  plan = analysis.plan.value
+  steps = analysis.schedule.shifts[shift]
+  var marks = List<Run>()
+  if plan.is_past(shift) { marks.push(run(" done", :muted)) }
+  if plan.is_current(shift) { marks.push(run(" NOW", :heading)) }
+  if not analysis.flags[shift].clashes.is_empty() {
+    marks.push(run(" BOTH PUMPS", :danger))
+  } else if plan.is_current(shift) and not steps.to_close.is_empty() {
+    marks.push(run(" {steps.to_close.size} to close", :caution))
+  } else if not steps.closed.is_empty() {
+    marks.push(run(" {steps.closed.size} closed", :muted))
+  }
+
+  marks
 }
 
 fn package_marks(analysis: Analysis, at: Size) -> List<Run> {
   claim if analysis.is_open(at) {
     says(result, " NOT ISOLATED") and not says(result, " isolated")
+  }
+
+  claim if analysis.plan.value.is_in_progress(at) and says(result, " isolated") {
+    analysis.has_valves_closed(at)
   }
 
   claim every flags in analysis.flags {
@@ -124,9 +139,12 @@ fn package_marks(analysis: Analysis, at: Size) -> List<Run> {
   }
 
   if analysis.is_flagged(at) { marks.push(run(" PUMPS", :danger)) }
+  if package.is_late() { marks.push(run(" LATE", :caution)) }
   marks.push(match analysis.status(at) {
+    :done => run(" done", :muted)
     :empty => run(" empty", :muted)
     :isolated => run(" isolated", :good)
+    :close_valves => run(" CLOSE VALVES", :caution)
     :not_isolated => run(" NOT ISOLATED", :danger)
   })
 

@@ -1,14 +1,16 @@
 // A Session runs the view with no terminal.
 import ./plan { Job, Plan }
-import ./plants { plan_of, platform, tags_of }
+import ./plants { plan_of, platform, tags_of, under_way }
 
 fn render(edit session: ui.Session, edit app: App) -> Text {
   session.render((edit provider) => with ui.View = edit provider { show(edit app) }).text()
 }
 
 // Returns the state and the screen after these keys are typed.
-fn after(outline: Str, keys: Str) -> (App, Text) {
-  var app = App.new(platform(), plan_of(outline)), session = ui.Session.new((100, 30))
+fn after(outline: Str, keys: Str) -> (App, Text) { after_from(plan_of(outline), keys) }
+
+fn after_from(plan: Plan, keys: Str) -> (App, Text) {
+  var app = App.new(platform(), plan), session = ui.Session.new((100, 30))
   session.send_keys(keys, uses_alt: false)
   screen = render(edit session, edit app)
   (app, screen)
@@ -49,6 +51,30 @@ test "the header counts open packages as well as stopped pumps" {
     ("0-1 P-120A P-120B; 1 XV-220", "3 flags"),
   )
   expect screen_after(outline, "").starts_with(" DRAFT {count} ·")
+}
+
+test "once under way, the outline has the packages in progress under the current shift" {
+  plan = under_way("0 P-120A; 0 XV-220*; 1 P-310A; 2 P-310A", 1, "HV-121A HV-122A HV-311A")
+  screen = after_from(plan, "").1
+  expect screen.starts_with(" DRAFT No flags · 1 of 4 jobs finished · Now in shift 2")
+  rows = screen.lines()
+    .map(line => row_with(line, ""))
+    .filter(row => row.contains("Shift") or row.contains("WP"))
+  expect rows == [
+    "Shift 1 done",
+    "WP2 XV-220 done",
+    "Shift 2 NOW 1 to close",
+    "WP1 P-120A 1-2 LATE isolated",
+    "WP3 P-310A CLOSE VALVES",
+    "Shift 3 2 closed",
+    "WP4 P-310A isolated",
+  ]
+}
+
+test "a flag hides neither the current shift nor a package that's open to pressure" {
+  screen = after_from(under_way("0 CH-100", 0), "").1
+  expect row_with(screen, "Shift 1") == "Shift 1 NOW BOTH PUMPS"
+  expect row_with(screen, "WP1") == "WP1 CH-100 PUMPS NOT ISOLATED"
 }
 
 test "a long name doesn't hide a warning" {
