@@ -55,8 +55,10 @@ pub fn App.open(edit self, dialog: Dialog) {
 
 // Fails if the dialog makes no sense for the selected row.
 fn App.prepare(edit self, dialog: Dialog) {
-  if dialog is :rename { @typed = edits.name_of(@analysis.plan.value, @cursor()) }
-  if dialog is :nest { _ = edits.slot_of(@cursor()) }
+  plan = @analysis.plan.value
+  if dialog is :job_site { edits.check_not_done(plan, @cursor().owner()) }
+  if dialog is :nest { edits.check_can_leave(plan, edits.slot_of(@cursor())) }
+  if dialog is :rename { @typed = edits.name_of(plan, @cursor()) }
 }
 
 pub fn App.close_dialog(edit self) { @dialog = none }

@@ -136,7 +136,7 @@ data Destination {
 }
 
 // The packages that the job is inside come first, then those that share the most valves, then a
-// new package, and then the rest.
+// new package, and then the rest. Done packages are left out.
 fn destinations(analysis: Analysis, slot: Slot) -> List<Destination> {
   network = analysis.network.value
   plan = analysis.plan.value
@@ -146,7 +146,7 @@ fn destinations(analysis: Analysis, slot: Slot) -> List<Destination> {
     Destination { name: "A new package", change: :nest_in_new_package },
   ]
   for package, isolation in analysis.schedule.isolations {
-    if package == slot.package { continue }
+    if package == slot.package or plan.is_done(package) { continue }
     is_inside = isolation.inside(network).has(site_of(network, job))
     shared_valves = analysis.grouping.shared_valves(job, isolation)
     options.push(Destination {

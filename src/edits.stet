@@ -19,15 +19,21 @@ pub type Edit =
   | nest_in_new_package
   | gather(unplanned: List<Size>)
 
-pub table Refusal | message: Str {
-  blank_name      | "A job or a package needs a name."
-  needs_job       | "Select a job first."
-  needs_package   | "Select a package first."
-  no_companions   | "No unplanned job shares a valve with this package, or is inside it."
-  cannot_move     | "That can't move any further."
-  too_short       | "A package takes at least one shift."
-  shift_in_use    | "Only an empty shift can be deleted, and not the only one."
-  needs_item      | "Select a job, a package or a shift first."
+pub table Refusal  | message: Str {
+  blank_name       | "A job or a package needs a name."
+  needs_job        | "Select a job first."
+  needs_package    | "Select a package first."
+  no_companions    | "No unplanned job shares a valve with this package, or is inside it."
+  cannot_move      | "That can't move any further."
+  too_short        | "A package takes at least one shift."
+  shift_in_use     | "Only an empty shift can be deleted, and not the only one."
+  needs_item       | "Select a job, a package or a shift first."
+  done             | "That's done, so it can only be renamed."
+  before_now       | "Nothing can be put before the current shift."
+  shift_is_current | "The current shift can't be deleted."
+  in_progress      | "A package in progress can't be deleted or moved to another shift."
+  ends_in_past     | "A package in progress can't be shortened into the past."
+  job_in_progress  | "No job can leave a package in progress."
 }
 
 // Whether the edit is one of those that may not add, remove or change a job.
@@ -55,6 +61,10 @@ pub fn apply(edit plan: Plan, row: Row, change: Edit) -> Row {
   claim if only_rearranges(change, row) { has_same_jobs(plan, old plan) }
   claim if (old plan).is_in_order() { plan.is_in_order() }
 
+  // No edit changes the current shift or the record, or puts an unfinished job in the past.
+  claim plan.now == (old plan).now
+  claim if (old plan).leaves_no_work_behind() { plan.leaves_no_work_behind() }
+
   // If the wrong job were marked finished, its valves could be listed for reopening.
   claim if succeeds and row is :job(slot) and change is :toggle_finished | :rename(_) {
     job = (old plan).job(slot)
@@ -67,6 +77,7 @@ pub fn apply(edit plan: Plan, row: Row, change: Edit) -> Row {
     replaces_job(old plan, plan, slot, changed)
   }
 
+  if change is not :rename(_) { check_not_done(plan, row.owner()) }
   match change {
     :move_up => if row is :job(slot) {
       move_job_up(edit plan, slot)
@@ -93,6 +104,7 @@ pub fn apply(edit plan: Plan, row: Row, change: Edit) -> Row {
     }
     :add_shift => {
       at = shift_of(plan, row) + 1
+      if at < plan.next_shift() { fail Refusal.before_now }
       plan.insert_shift(at)
       :shift(at)
     }
@@ -116,7 +128,31 @@ fn package_of(row: Row) -> Size { row.owner() else fail Refusal.needs_package }
 // Unplanned jobs come after the last shift.
 fn shift_of(plan: Plan, row: Row) -> Size {
   if row is :shift(shift) { return shift }
-  if row.owner() is some(at) { plan.packages[at].first_shift } else { plan.shifts.size - 1 }
+  if row.owner() is some(at) { plan.shown_in(at) } else { plan.shifts.size - 1 }
+}
+
+// ## What can't change once under way
+
+pub fn check_not_done(plan: Plan, package: Size?) {
+  if package is some(at) and plan.is_done(at) { fail Refusal.done }
+}
+
+pub fn check_can_leave(plan: Plan, slot: Slot) {
+  check_not_done(plan, slot.package)
+  if slot.package is some(at) and plan.is_in_progress(at) { fail Refusal.job_in_progress }
+}
+
+fn check_not_in_progress(plan: Plan, at: Size) {
+  if plan.is_in_progress(at) { fail Refusal.in_progress }
+}
+
+// A done package can lie between two that are in progress, though it's shown in an earlier shift.
+fn package_above(plan: Plan, at: Size) -> Size? {
+  plan.packages[..at].find_last_where(package => not plan.is_past(package.last_shift))
+}
+
+fn package_below(plan: Plan, at: Size) -> Size? {
+  at + 1 + try plan.packages[at + 1..].find_where(package => not plan.is_past(package.last_shift))
 }
 
 // ## Jobs
@@ -135,6 +171,8 @@ fn add_job(edit plan: Plan, row: Row, job: Job) -> Row {
 }
 
 fn move_job(edit plan: Plan, from: Slot, to: Slot) -> Row {
+  if to.package != from.package { check_can_leave(plan, from) }
+  check_not_done(plan, to.package)
   plan.move_job(from, to)
   :job(to)
 }
@@ -150,9 +188,8 @@ fn move_job_up(edit plan: Plan, slot: Slot) -> Row {
     return move_job(edit plan, slot, Slot { ..slot, at: slot.at - 1 })
   }
 
-  packages_above = slot.package else plan.packages.size
-  if packages_above == 0 { fail Refusal.cannot_move }
-  move_to_end(edit plan, slot, packages_above - 1)
+  above = package_above(plan, slot.package else plan.packages.size) else fail Refusal.cannot_move
+  move_to_end(edit plan, slot, above)
 }
 
 fn move_job_down(edit plan: Plan, slot: Slot) -> Row {
@@ -160,19 +197,21 @@ fn move_job_down(edit plan: Plan, slot: Slot) -> Row {
     return move_job(edit plan, slot, Slot { ..slot, at: slot.at + 1 })
   }
 
-  next = (slot.package else fail Refusal.cannot_move) + 1
-  move_job(edit plan, slot, Slot {
-    package: if next < plan.packages.size { next } else { none },
-    at: 0,
-  })
+  below = package_below(plan, slot.package else fail Refusal.cannot_move)
+  move_job(edit plan, slot, Slot { package: below, at: 0 })
 }
 
 // ## Packages
 
-// Makes a package of one job. It starts in the job's shift, or in the last if the job is unplanned.
+// Makes a package of one job. It starts in the job's shift, or in the last if the job is unplanned,
+// but never in one that has started.
 fn start_package(edit plan: Plan, slot: Slot) -> Size {
+  check_can_leave(plan, slot)
+  shift = max(shift_of(plan, :job(slot)), plan.next_shift())
+  if shift == plan.shifts.size { plan.insert_shift(shift) }
+
   // The new package comes after the job's own, so `slot` still finds the job.
-  package = plan.add_package("Around {plan.job(slot).tag}", shift_of(plan, :job(slot)))
+  package = plan.add_package("Around {plan.job(slot).tag}", shift)
   plan.move_job(slot, Slot { package, at: 0 })
   package
 }
@@ -206,21 +245,21 @@ fn pull_in(edit plan: Plan, package: Size, unplanned: [Size]) -> Row {
 
 // The first package of a shift goes to the end of the shift before.
 fn move_package_up(edit plan: Plan, at: Size) -> Row {
-  if at == 0 or not start_together(plan, at - 1, at) {
-    return :package(start_earlier(edit plan, at))
+  if package_above(plan, at) is some(above) and start_together(plan, above, at) {
+    plan.swap_packages(above, at)
+    return :package(above)
   }
 
-  plan.swap_packages(at - 1, at)
-  :package(at - 1)
+  :package(start_earlier(edit plan, at))
 }
 
 fn move_package_down(edit plan: Plan, at: Size) -> Row {
-  if at + 1 == plan.packages.size or not start_together(plan, at, at + 1) {
-    return :package(start_later(edit plan, at))
+  if package_below(plan, at) is some(below) and start_together(plan, at, below) {
+    plan.swap_packages(at, below)
+    return :package(below)
   }
 
-  plan.swap_packages(at, at + 1)
-  :package(at + 1)
+  :package(start_later(edit plan, at))
 }
 
 fn start_together(plan: Plan, a: Size, b: Size) -> Bool {
@@ -228,11 +267,13 @@ fn start_together(plan: Plan, a: Size, b: Size) -> Bool {
 }
 
 fn start_earlier(edit plan: Plan, at: Size) -> Size {
+  check_not_in_progress(plan, at)
   shift = Size.of(plan.packages[at].first_shift - 1) else fail Refusal.cannot_move
   plan.start_package_in(at, shift)
 }
 
 fn start_later(edit plan: Plan, at: Size) -> Size {
+  check_not_in_progress(plan, at)
   plan.start_package_in(at, plan.packages[at].first_shift + 1)
 }
 
@@ -240,6 +281,7 @@ fn change_length(edit plan: Plan, row: Row, shifts: Int) -> Row {
   at = package_of(row)
   last_shift = plan.packages[at].last_shift + shifts
   if last_shift < plan.packages[at].first_shift { fail Refusal.too_short }
+  if plan.is_past(last_shift) { fail Refusal.ends_in_past }
   plan.set_last_shift(at, last_shift)
   row
 }
@@ -270,15 +312,19 @@ fn rename(edit plan: Plan, row: Row, name: Str) -> Row {
 fn delete(edit plan: Plan, row: Row) -> Row {
   match row {
     :shift(shift) => {
+      if plan.is_past(shift) { fail Refusal.done }
+      if plan.is_current(shift) { fail Refusal.shift_is_current }
       if not plan.remove_shift(shift) { fail Refusal.shift_in_use }
       :shift(min(shift, plan.shifts.size - 1))
     }
     :package(at) => {
+      check_not_in_progress(plan, at)
       shift = plan.packages[at].first_shift
       plan.dissolve_package(at)
       :shift(shift)
     }
     :job(slot) => {
+      check_can_leave(plan, slot)
       _ = plan.remove_job(slot)
       if slot.at < plan.jobs_in(slot.package).size { return row }
       if slot.at > 0 { return :job(Slot { ..slot, at: slot.at - 1 }) }

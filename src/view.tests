@@ -1,5 +1,5 @@
 // A Session runs the view with no terminal.
-import ./plan { Job, Plan }
+import ./plan { Job, Plan, Slot }
 import ./plants { plan_of, platform, tags_of, under_way }
 
 fn render(edit session: ui.Session, edit app: App) -> Text {
@@ -99,8 +99,9 @@ test "the details follow the selection, which stops at each end" {
 fn plan_after(outline: Str, keys: Str) -> Plan { after(outline, keys).0.analysis.plan.value }
 
 // Each package's shifts and jobs, in the form that `plan_of` reads, and then the unplanned jobs.
-fn outline_after(outline: Str, keys: Str) -> Text {
-  plan = plan_after(outline, keys)
+fn outline_after(outline: Str, keys: Str) -> Text { outline_of(plan_after(outline, keys)) }
+
+fn outline_of(plan: Plan) -> Text {
   parts =
     plan.packages.map(package => "{package.first_shift}-{package.last_shift}{tags(package.jobs)}")
   "{parts.join("; ")} |{tags(plan.unplanned)}"
@@ -149,6 +150,67 @@ test "an edit that's refused says why, until the selection moves" {
   expect screen_after("0 V-100", keys).contains(reason)
   expect not screen_after("0 V-100", "{keys}j").contains(reason)
   expect plan_after("0 V-100", keys) == plan_of("0 V-100")
+}
+
+// Shift 2 is current. WP2 is done, WP1, WP3 and WP4 are in progress, and WP5 is to come.
+fn halfway() -> Plan {
+  var plan = under_way("0 P-120A; 0 V-200*; 0 K-210; 1 P-310A V-305; 2 E-120B", 1)
+  plan.insert_job(Slot { package: none, at: 0 }, Job { tag: "F-120A", title: "Clean" })
+  plan
+}
+
+// The keys that select the first of its rows that has this text.
+fn keys_to(text: Str) -> Text {
+  rows = after_from(halfway(), "").1.lines().filter_map(line => line.split_text("│").get(1))
+  "j".repeat(rows.find_where(row => row.contains(text)) else panic("no row has {text}"))
+}
+
+test "once under way, an edit to the past or to work in progress is refused, and says why" {
+  (row, keys, reason) = each(
+    ("Shift 1", "x", "only be renamed"),
+    ("Shift 1", "s", "before the current shift"),
+    ("Shift 2", "x", "current shift can't be deleted"),
+    ("WP2", "x a g s < > + - J K", "only be renamed"),
+    ("[x] V-200", "x a g s < > + - J K n _ \x1b[D", "only be renamed"),
+    ("WP1", "x < > K", "can't be deleted or moved"),
+    ("WP3", "J", "can't be deleted or moved"),
+    ("WP4", "x < > J K", "can't be deleted or moved"),
+    ("WP1", "-", "into the past"),
+    ("] P-310A", "x n K \x1b[D", "No job can leave"),
+    ("] V-305", "J", "No job can leave"),
+  )
+  for key in keys.split(' ') {
+    (app, screen) = after_from(halfway(), keys_to(row) + key.replace("_", " "))
+    expect screen.contains(reason) and app.dialog is none and app.analysis.plan.value == halfway()
+  }
+}
+
+test "once under way, the other edits are made, and pass over what's done" {
+  (row, keys, outline) = each(
+    ("WP1", "J", "0-1 K-210; 0-0 V-200*; 0-1 P-120A; 1-1 P-310A V-305; 2-2 E-120B | F-120A"),
+    ("WP3", "K", "0-1 K-210; 0-0 V-200*; 0-1 P-120A; 1-1 P-310A V-305; 2-2 E-120B | F-120A"),
+    ("WP1", "g++-", "0-2 P-120A F-120A; 0-0 V-200*; 0-1 K-210; 1-1 P-310A V-305; 2-2 E-120B |"),
+    ("WP1", "s", "0-1 P-120A; 0-0 V-200*; 0-1 K-210; 1-1 P-310A V-305; 3-3 E-120B | F-120A"),
+    ("] P-310A", "J ", "0-1 P-120A; 0-0 V-200*; 0-1 K-210; 1-1 V-305 P-310A*; 2-2 E-120B | F-120A"),
+    ("] E-120B", "K", "0-1 P-120A; 0-0 V-200*; 0-1 K-210; 1-1 P-310A V-305 E-120B; 2-2 | F-120A"),
+    ("WP5", "<", "0-1 P-120A; 0-0 V-200*; 0-1 K-210; 1-1 P-310A V-305; 1-1 E-120B | F-120A"),
+    ("WP5", "x", "0-1 P-120A; 0-0 V-200*; 0-1 K-210; 1-1 P-310A V-305 | F-120A E-120B"),
+  )
+  expect outline_of(after_from(halfway(), keys_to(row) + keys).0.analysis.plan.value) == outline
+}
+
+test "what's done can be renamed" {
+  plan = after_from(halfway(), "rMon\rjr!\rjr!\r").0.analysis.plan.value
+  expect plan.shifts[0] == "Mon" and plan.packages[1].name == "V-200!"
+  expect plan.packages[1].jobs == [Job { tag: "V-200", title: "Overhaul!", is_finished: true }]
+}
+
+test "a new package starts no earlier than the next shift, and < brings it into the current one" {
+  var plan = under_way("0 P-120A*", 1)
+  plan.insert_job(Slot { package: none, at: 0 }, Job { tag: "F-120A", title: "Clean" })
+  (keys, outline) = each(("n\r", "2-2"), ("g", "2-2"), ("g<", "1-1"))
+  expect outline_of(after_from(plan, "\x1b[F{keys}").0.analysis.plan.value)
+    == "0-0 P-120A*; {outline} F-120A |"
 }
 
 test "moving a package clears its flag, and undo brings it back" {
