@@ -1,6 +1,7 @@
 // The state of the interface. There are no ports here.
 import ./analysis { Analysis }
 import ./edits { Edit, only_rearranges }
+import ./handover
 import ./network { Id, Network }
 import ./outline { Row }
 import ./page { Page }
@@ -23,7 +24,14 @@ pub type App {
   pub wants_print: Bool = false,
 }
 
-pub type Dialog = job_site | job_title(site: Id) | rename | nest | help | draft(Frozen<Page>)
+pub type Dialog =
+  | job_site
+  | job_title(site: Id)
+  | rename
+  | nest
+  | help
+  | draft(Frozen<Page>)
+  | handover(Frozen<Page>)
 
 type Version { plan: Frozen<Plan>, cursor: Row }
 
@@ -75,11 +83,7 @@ pub fn App.apply(edit self, change: Edit) {
     return
   }
 
-  if plan != @analysis.plan.value {
-    @history.push(Version { plan: @analysis.plan, cursor: @cursor() })
-  }
-
-  @show(Version { plan: Frozen.of(plan), cursor })
+  @change_to(Analysis.new(@analysis.network, Frozen.of(plan)), cursor)
   if change is :delete { @notice = "Deleted. Press u to undo." }
 }
 
@@ -98,17 +102,53 @@ pub fn App.group(edit self) {
   @apply(:gather(companions))
 }
 
+pub fn App.close_valves(edit self) {
+  plan = handover.close_valves(@analysis.value) catch refusal {
+    @notice = refusal.message
+    return
+  }
+
+  @change_to(Analysis.new(@analysis.network, Frozen.of(plan)), @cursor())
+}
+
+pub fn App.open_handover(edit self) {
+  sheet = handover.sheet(@analysis.value) catch refusal {
+    @notice = refusal.message
+    return
+  }
+
+  @open(:handover(Frozen.of(sheet)))
+}
+
+pub fn App.hand_over(edit self) {
+  @close_dialog()
+  after = handover.hand_over(@analysis.value) catch refusal {
+    @notice = refusal.message
+    return
+  }
+
+  @change_to(after, :shift(@analysis.plan.value.next_shift()))
+}
+
 pub fn App.undo(edit self) {
   if @history.pop() is some(version) {
-    @show(version)
+    @show(Analysis.new(@analysis.network, version.plan), version.cursor)
   } else {
     @notice = "There's nothing to undo."
   }
 }
 
-fn App.show(edit self, version: Version) {
-  @analysis = Frozen.of(Analysis.new(@analysis.network, version.plan))
-  @rows = Frozen.of(outline.rows(version.plan.value))
-  @selected = @rows.value.find(version.cursor) else panic("an edit selects one of its plan's rows")
+fn App.change_to(edit self, take analysis: Analysis, cursor: Row) {
+  if analysis.plan.value != @analysis.plan.value {
+    @history.push(Version { plan: @analysis.plan, cursor: @cursor() })
+  }
+
+  @show(analysis, cursor)
+}
+
+fn App.show(edit self, take analysis: Analysis, cursor: Row) {
+  @rows = Frozen.of(outline.rows(analysis.plan.value))
+  @analysis = Frozen.of(analysis)
+  @selected = @rows.value.find(cursor) else panic("an edit selects one of its plan's rows")
   @notice.clear()
 }

@@ -26,6 +26,8 @@ const key_guide = [
   ("s", "Add a shift after this one."),
   ("r", "Rename."),
   ("x", "Delete. A package's jobs become unplanned."),
+  ("H", "Hand over to the next shift, or start the first."),
+  ("C", "Put this shift's valves on record, once they're closed."),
   ("u", "Undo."),
   ("d", "Read the draft. There, p prints it and quits."),
   ("q", "Quit. Changes are saved as you go."),
@@ -40,6 +42,7 @@ pub fn show(edit app: App) {
     :nest => nest(edit app)
     :help => help(edit app)
     :draft(page) => draft(edit app, page.value)
+    :handover(page) => handover(edit app, page.value)
   }
 }
 
@@ -182,6 +185,14 @@ fn draft(edit app: App, page: Page) {
       ui.quit()
     }
 
+    footer(edit app)
+  })
+}
+
+fn handover(edit app: App, page: Page) {
+  ui.dialog("handover", "Handover", width: :percent(100), height: :percent(100), () => {
+    styles.scrolling_page("lines", page)
+    if ui.is_pressed(:enter, help: "hand over") { app.hand_over() }
     footer(edit app)
   })
 }

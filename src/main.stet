@@ -78,8 +78,8 @@ fn save_and_check(files: Files, edit state: State) {
 
 fn show_file_problem(state: State) {
   problem = state.file_problem else return
-  if state.app.dialog is some(:draft(_)) {
-    // The draft covers the whole screen.
+  if state.app.dialog is some(:draft(_) | :handover(_)) {
+    // These cover the whole screen.
     ui.overlay(:bottom_left, () => ui.label(problem, style: styles.style(:danger)))
   } else {
     ui.label(problem, style: styles.style(:danger))

@@ -146,7 +146,7 @@ fn add_outage(edit page: Page, network: Network, title: Str, closed: Set<Id>, wo
   if outage == service.Outage {} { page.add("No other equipment goes out of service.", :muted) }
 }
 
-fn add_items(edit page: Page, network: Network, title: Str, ids: [Id], tone: Tone = :heading) {
+pub fn add_items(edit page: Page, network: Network, title: Str, ids: [Id], tone: Tone = :heading) {
   claim add_noted_items(title: title, ids: ids) called
 
   add_noted_items(edit page, network, title, ids, tone, _ => "")
@@ -236,7 +236,7 @@ pub fn add_shift_start(edit page: Page, analysis: Analysis, shift: Size) {
   add_outage(edit page, network, "Cut off in this shift", steps.closed, steps.worked_on)
 }
 
-fn add_shift_warnings(edit page: Page, analysis: Analysis, shift: Size) {
+pub fn add_shift_warnings(edit page: Page, analysis: Analysis, shift: Size) {
   for at in analysis.open_packages() {
     if analysis.plan.packages[at].is_in(shift) { add_open_package(edit page, analysis, at) }
   }

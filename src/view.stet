@@ -42,6 +42,8 @@ fn handle_keys(edit app: App) {
   if ui.is_pressed(:left) { app.apply(:unplan) }
   if ui.is_pressed(:char('s')) { app.apply(:add_shift) }
   if ui.is_pressed(:char('x')) or ui.is_pressed(:delete) { app.apply(:delete) }
+  if ui.is_pressed(:char('H')) { app.open_handover() }
+  if ui.is_pressed(:char('C')) { app.close_valves() }
   if ui.is_pressed(:char('u')) { app.undo() }
   if ui.is_pressed(:char('d'), help: "draft") {
     app.open(:draft(Frozen.of(draft.write(app.analysis.value))))

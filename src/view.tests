@@ -313,9 +313,14 @@ test "no key changes the plan while the draft is open" {
     == plan_of("0 P-120A* F-120A; 1 V-100")
 }
 
+test "only Enter changes the plan while the handover sheet is open" {
+  key = each(commands).replace("\r", "")
+  expect plan_after("0 P-120A; 1 V-100", "jjH{key}") == plan_of("0 P-120A; 1 V-100")
+}
+
 const commands = [
   "j", "jj", "jjj", "k", "J", "K", "<", ">", "+", "-", " ", "s", "x", "u", "g", "\x1b[D", "\x1b[F",
-  "n\r", "nj\r", "r!\r", "aHV-122A\rFix\r", "aP-310A\rFix\r",
+  "n\r", "nj\r", "r!\r", "aHV-122A\rFix\r", "aP-310A\rFix\r", "H\r", "C",
 ]
 
 fn job_tags(plan: Plan) -> List<Text> {

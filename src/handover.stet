@@ -1,0 +1,129 @@
+// Puts closed valves on record, and hands over from one shift to the next.
+import ./analysis { Analysis }
+import ./network { Id }
+import ./page { Page }
+import ./plan { Plan, has_same_jobs }
+import ./report
+import ./schedule { is_on_record }
+
+pub data Refusal { message: Text }
+
+// The plan with the current shift's "Close now" valves on record.
+pub fn close_valves(analysis: Analysis) -> Plan {
+  spec network = analysis.network.value
+
+  claim if succeeds {
+    every id in 0..network.items.size {
+      is_on_record(network, result, id)
+        == (is_on_record(network, analysis.plan.value, id) or analysis.close_now().has(id))
+    }
+  }
+
+  if analysis.plan.now is none {
+    fail Refusal { message: "The shutdown hasn't started. Press H to start it." }
+  }
+
+  if analysis.close_now().is_empty() {
+    fail Refusal { message: "There are no valves to close now." }
+  }
+
+  var plan = analysis.plan.value
+  plan.put_on_record(tags_of(analysis, analysis.close_now()))
+  plan
+}
+
+// How things will stand once the next shift has started.
+pub fn hand_over(analysis: Analysis) -> Analysis {
+  spec network = analysis.network.value
+  spec before = analysis.plan.value
+
+  claim if analysis.close_now().size > 0 { fails }
+  claim if succeeds {
+    has_same_jobs(result.plan.value, before)
+      and result.plan.value.leaves_no_work_behind()
+      and if before.is_in_order() { result.plan.value.is_in_order() }
+  }
+
+  // Nothing goes on record, and a valve comes off exactly if it's reopened or was worked on.
+  claim if succeeds {
+    every id in 0..network.items.size {
+      is_on_record(network, result.plan.value, id)
+        == (before.now is some(now)
+          and is_on_record(network, before, id)
+          and not analysis.schedule.shifts[now.shift].to_reopen.has(id)
+          and not analysis.schedule.shifts[now.shift].worked_on.has(id))
+    }
+  }
+
+  // The harm that must never happen: unfinished work losing a valve that it had closed.
+  claim if succeeds {
+    every at, package in before.packages {
+      if before.is_in_progress(at) and package.has_unfinished_job() {
+        every id in analysis.schedule.isolations[at].valves {
+          is_on_record(network, result.plan.value, id)
+        }
+      }
+    }
+  }
+
+  if not analysis.close_now().is_empty() {
+    fail Refusal { message: "There are valves to close first. Press C once they're closed." }
+  }
+
+  var plan = analysis.plan.value
+  opened: List<Id> = if plan.now is some(now) {
+    steps = analysis.schedule.shifts[now.shift]
+    steps.to_reopen + steps.worked_on.keys()
+  } else {
+    []
+  }
+
+  plan.start_next_shift(tags_of(analysis, opened))
+  Analysis.new(analysis.network, Frozen.of(plan))
+}
+
+fn tags_of(analysis: Analysis, ids: [Id]) -> List<Text> {
+  ids.map(id => analysis.network.items[id].tag)
+}
+
+// What a handover would do, for the planner to confirm.
+pub fn sheet(before: Analysis) -> Page {
+  after = hand_over(before)
+  network = before.network.value
+  plan = after.plan.value
+  shift = before.plan.value.next_shift()
+
+  var page = Page.new()
+  to_reopen = if before.plan.now is some(now) {
+    before.schedule.shifts[now.shift].to_reopen[..]
+  } else {
+    []
+  }
+
+  report.add_items(edit page, network, "Reopen", to_reopen, :good)
+  if to_reopen.is_empty() { page.add("Nothing to reopen.", :muted) }
+
+  var overruns = List<Size>()
+  for at, package in plan.packages {
+    if package.last_shift > before.plan.packages[at].last_shift { overruns.push(at) }
+  }
+
+  if overruns.is_empty() {
+    page.add("Nothing overruns.", :muted)
+  } else {
+    page.section("Overrunning", :caution, (edit list) => {
+      for at in overruns {
+        list.add("{report.package_name(plan, at)} ({report.span(plan, at)})")
+      }
+    })
+  }
+
+  page.add_gap()
+  page.section("== {report.shift_name(plan, shift)} ==", (edit body) => {
+    report.add_shift_warnings(edit body, after, shift)
+    report.add_items(edit body, network, "Close now", after.close_now(), :caution)
+    if after.close_now().is_empty() { body.add("Nothing to close.", :muted) }
+  })
+
+  page
+}

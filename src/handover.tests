@@ -1,0 +1,134 @@
+// Follows shutdowns on the example platform, by keys and by what the screen shows.
+import extra/term_ui as ui
+import ./app { App }
+import ./plants { plan_of, platform }
+import ./view
+
+data Planner { app: App, session: ui.Session, screen: Text = "" }
+
+fn planner_of(plan: Plan, added_lines: Str = "") -> Planner {
+  var planner = Planner {
+    app: App.new(platform(added_lines), plan),
+    session: ui.Session.new((180, 50)),
+  }
+
+  planner.press("")
+  planner
+}
+
+const start_shift = "H\r"
+
+fn Planner.press(edit self, keys: Str) {
+  @session.send_keys(keys, uses_alt: false)
+  @screen =
+    @session.render((edit provider) => with ui.View = edit provider { view.show(edit @app) }).text()
+}
+
+fn Planner.plan(self) -> Plan { @app.analysis.plan.value }
+
+// The words of each line between two borders. The outline or a sheet is 1, and the details are 3.
+fn Planner.column(self, at: Size) -> List<Text> {
+  @screen.lines()
+    .filter_map(line => line.split_text("│").get(at))
+    .map(cell => cell.words().list().join(" "))
+    .filter(words => not words.is_empty())
+}
+
+fn Planner.row(self, text: Str) -> Text {
+  @column(1).first_where(row => row.contains(text)) else ""
+}
+
+// Selects the first row that has this text, and then presses the keys.
+fn Planner.press_on(edit self, text: Str, keys: Str) {
+  at = @column(1).find_where(row => row.contains(text)) else panic("no row has {text}")
+  @press("\x1b[H{"j".repeat(at)}{keys}")
+}
+
+fn Planner.expect_refusal(edit self, row: Str, keys: Str, reason: Str) {
+  before = @plan()
+  @press_on(row, keys)
+  expect @screen.contains(reason) and @plan() == before and @app.dialog is none
+}
+
+// The valves below a heading in a shift's details.
+fn Planner.listed(edit self, shift: Int, heading: Str) -> Text {
+  @press_on("Shift {shift}", "")
+  lines = @column(3)
+  below = lines[(lines.find(heading) else return "") + 1..]
+  valves = below[
+    ..below.find_where(line => not line.starts_with("HV-") and not line.starts_with("FV-"))
+      else below.size
+  ]
+  valves.map(line => copy line.cut(' ').0).join(" ")
+}
+
+const held = "At the end, keep closed for unfinished work"
+
+test "an overrun is lengthened, marked late and flagged, and can be undone" {
+  var planner = planner_of(plan_of("0 P-120A; 1 P-120B"))
+  planner.press(start_shift)
+  expect planner.row("Shift 1") == "Shift 1 NOW 2 to close"
+  expect planner.listed(1, "Close now") == "HV-121A HV-122A" and planner.listed(1, "Closed") == ""
+  expect planner.row("WP1") == "WP1 P-120A CLOSE VALVES"
+  expect planner.screen.starts_with(" DRAFT No flags")
+  planner.expect_refusal("Shift 1", "H", "valves to close first")
+
+  planner.press("C")
+  expect planner.listed(1, "Closed") == "HV-121A HV-122A" and planner.listed(1, "Close now") == ""
+  expect planner.row("WP1") == "WP1 P-120A isolated"
+
+  (plan, screen) = (planner.plan(), planner.screen)
+  planner.press("H")
+  expect planner.column(1) == [
+    "Nothing to reopen.",
+    "Overrunning",
+    "WP1 P-120A (shifts 1-2)",
+    "== Shift 2 ==",
+    "BOTH PUMPS STOPPED in shift 2: P-120A and its standby P-120B, by WP1, WP2.",
+    "Close now",
+    "HV-121B Train B suction",
+    "HV-122B Pump B discharge",
+    "enter hand over escape back",
+  ]
+  planner.press("\x1b")
+  expect planner.plan() == plan and planner.screen == screen
+
+  planner.press(start_shift)
+  expect planner.column(1) == [
+    "Shift 1 done",
+    "Shift 2 NOW BOTH PUMPS",
+    "WP1 P-120A 1-2 PUMPS LATE isolated",
+    "[ ] P-120A Overhaul",
+    "WP2 P-120B PUMPS CLOSE VALVES",
+    "[ ] P-120B Overhaul",
+    "Unplanned",
+  ]
+  expect planner.screen.starts_with(" DRAFT 1 flag ·") and planner.app.cursor() == :shift(1)
+
+  planner.press("u")
+  expect planner.plan() == plan and planner.screen == screen
+}
+
+test "finished work has its valves reopened, and is then done" {
+  var planner = planner_of(plan_of("0 P-120A; 1 P-120B"))
+  planner.press_on("] P-120A", " {start_shift}CH")
+  expect planner.column(1)[..6] == [
+    "Reopen",
+    "HV-121A Train A suction",
+    "HV-122A Pump A discharge",
+    "Nothing overruns.",
+    "== Shift 2 ==",
+    "Close now",
+  ]
+
+  planner.press("\r")
+  expect planner.row("WP1") == "WP1 P-120A done" and planner.plan().record().is_empty()
+  planner.expect_refusal("] P-120A", " ", "That's done")
+}
+
+test "C is refused unless there's something to close" {
+  var planner = planner_of(plan_of("0 P-120A"))
+  planner.expect_refusal("Shift 1", "C", "hasn't started")
+  planner.press("{start_shift}C")
+  planner.expect_refusal("Shift 1", "C", "no valves to close")
+}
