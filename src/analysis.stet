@@ -97,6 +97,16 @@ pub fn Analysis.open_packages(self) -> List<Size> {
   open
 }
 
+pub spec fn Analysis.is_open_now(self, package: Size) -> Bool {
+  @is_open(package) and @plan.value.is_in_progress(package)
+}
+
+pub fn Analysis.open_in_progress(self) -> List<Size> {
+  claim every package: Size { result.has(package) == @is_open_now(package) }
+
+  @open_packages().filter(package => @plan.value.is_in_progress(package))
+}
+
 pub fn Analysis.problem_count(self) -> Int {
   claim (result == 0) == @is_all_clear()
 

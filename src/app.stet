@@ -83,7 +83,17 @@ pub fn App.apply(edit self, change: Edit) {
     return
   }
 
-  @change_to(Analysis.new(@analysis.network, Frozen.of(plan)), cursor)
+  after = Analysis.new(@analysis.network, Frozen.of(plan))
+  handover.check_isolation(
+    @analysis.value,
+    after,
+    at => edits.position_before(at, @cursor(), cursor),
+  ) catch refusal {
+    @notice = refusal.message
+    return
+  }
+
+  @change_to(after, cursor)
   if change is :delete { @notice = "Deleted. Press u to undo." }
 }
 

@@ -146,6 +146,13 @@ fn check_not_in_progress(plan: Plan, at: Size) {
   if plan.is_in_progress(at) { fail Refusal.in_progress }
 }
 
+// Where a package in progress was before an edit, given the rows that were selected before and
+// after. It only gets a new number by being the one that's moved, or by changing places with that.
+pub fn position_before(at: Size, row: Row, next_row: Row) -> Size {
+  (some(from), :package(to)) = (row.owner(), next_row) else return at
+  if at == to { from } else if at == from { to } else { at }
+}
+
 // A done package can lie between two that are in progress, though it's shown in an earlier shift.
 fn package_above(plan: Plan, at: Size) -> Size? {
   plan.packages[..at].find_last_where(package => not plan.is_past(package.last_shift))

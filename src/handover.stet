@@ -44,6 +44,12 @@ pub fn hand_over(analysis: Analysis) -> Analysis {
       and if before.is_in_order() { result.plan.value.is_in_order() }
   }
 
+  claim if succeeds {
+    every at in 0..before.packages.size {
+      if result.is_open_now(at) { analysis.is_open_now(at) }
+    }
+  }
+
   // Nothing goes on record, and a valve comes off exactly if it's reopened or was worked on.
   claim if succeeds {
     every id in 0..network.items.size {
@@ -79,7 +85,27 @@ pub fn hand_over(analysis: Analysis) -> Analysis {
   }
 
   plan.start_next_shift(tags_of(analysis, opened))
-  Analysis.new(analysis.network, Frozen.of(plan))
+  after = Analysis.new(analysis.network, Frozen.of(plan))
+  check_isolation(analysis, after, at => at)
+  after
+}
+
+// Fails if a change would start a package that's open to pressure, or open one that's in progress.
+// One that the network has opened already is let be, or no key would work. `position_before` says
+// where a package in progress was before the change.
+pub fn check_isolation(before: Analysis, after: Analysis, position_before: fn(Size) -> Size) {
+  claim succeeds == every at in 0..after.plan.packages.size {
+    if after.is_open_now(at) { before.is_open_now(position_before(at)) }
+  }
+
+  were_open = before.open_in_progress()
+  opened =
+    after.open_in_progress().map(at => position_before(at)).filter(at => not were_open.has(at))
+  if not opened.is_empty() {
+    fail Refusal {
+      message: "That would leave {report.codes(opened.sorted())} in progress and NOT ISOLATED.",
+    }
+  }
 }
 
 fn tags_of(analysis: Analysis, ids: [Id]) -> List<Text> {

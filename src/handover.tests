@@ -1,7 +1,7 @@
 // Follows shutdowns on the example platform, by keys and by what the screen shows.
 import extra/term_ui as ui
 import ./app { App }
-import ./plants { plan_of, platform }
+import ./plants { plan_of, platform, under_way }
 import ./view
 
 data Planner { app: App, session: ui.Session, screen: Text = "" }
@@ -131,4 +131,44 @@ test "C is refused unless there's something to close" {
   planner.expect_refusal("Shift 1", "C", "hasn't started")
   planner.press("{start_shift}C")
   planner.expect_refusal("Shift 1", "C", "no valves to close")
+}
+
+test "no handover or move starts a package that isn't isolated" {
+  var planner = planner_of(plan_of("0 M-130; 1 XV-140"))
+  expect planner.row("WP2").ends_with("NOT ISOLATED")
+  planner.press("{start_shift}C")
+
+  // WP1 would overrun, and lose the valve that WP2 works on.
+  planner.expect_refusal("Shift 1", "H", "would leave WP1, WP2 in progress and NOT ISOLATED")
+  planner.press_on("WP2", ">{start_shift}")
+  expect planner.row("Shift 2").contains("NOW")
+  planner.expect_refusal("WP2", "<", "WP2 in progress and NOT ISOLATED")
+}
+
+test "nor does the first handover, and a refusal uses the numbers on the screen" {
+  var planner = planner_of(plan_of("0 XV-220; 1 P-120A"))
+  planner.expect_refusal("Shift 1", "H", "would leave WP1 in progress")
+  planner.press_on("WP1", ">J{start_shift}")
+  expect planner.row("WP2") == "WP2 XV-220 NOT ISOLATED"
+  planner.expect_refusal("WP2", "<", "would leave WP2 in progress")
+}
+
+test "no edit opens a package in progress to pressure, even by way of a later shift" {
+  (row, keys) = each(
+    ("WP1", "aXV-220\rFix\r"),
+    ("WP2", "aXV-220\rFix\r"),
+    ("] XV-220", "K"),
+    ("WP3", "<"),
+    ("WP1", "+"),
+  )
+  var planner = planner_of(plan_of("0-1 K-210; 1 P-310A; 2 XV-220"))
+  planner.press("{start_shift}C")
+  planner.expect_refusal(row, keys, "would leave WP1 in progress and NOT ISOLATED")
+}
+
+test "a package that the network has opened is flagged, and doesn't stop the work" {
+  var planner = planner_of(under_way("0 P-120A; 0 K-210", 0), "flow WELLS > P-120A")
+  planner.press_on("WP1", "JC{start_shift}")
+  expect planner.row("WP2") == "WP2 P-120A 1-2 PUMPS LATE NOT ISOLATED"
+  planner.expect_refusal("WP1", "aXV-220\rFix\r", "would leave WP1 in progress")
 }

@@ -32,7 +32,7 @@ pub fn checkbox(job: Job) -> Str {
   if job.is_finished { "[x]" } else { "[ ]" }
 }
 
-fn codes(packages: [Size]) -> Text { packages.map(package_code).join(", ") }
+pub fn codes(packages: [Size]) -> Text { packages.map(package_code).join(", ") }
 fn tags(network: Network, ids: [Id]) -> Text { ids.map(id => network.items[id].tag).join(", ") }
 
 // Most tags fit in this, so that what follows them lines up.
