@@ -1,6 +1,7 @@
 // Follows shutdowns on the example platform, by keys and by what the screen shows.
 import extra/term_ui as ui
 import ./app { App }
+import ./plan { Job, Slot }
 import ./plants { plan_of, platform, under_way }
 import ./view
 
@@ -171,4 +172,77 @@ test "a package that the network has opened is flagged, and doesn't stop the wor
   planner.press_on("WP1", "JC{start_shift}")
   expect planner.row("WP2") == "WP2 P-120A 1-2 PUMPS LATE NOT ISOLATED"
   planner.expect_refusal("WP1", "aXV-220\rFix\r", "would leave WP1 in progress")
+}
+
+test "a valve that's been reopened is closed again for new work, and isn't carried over" {
+  var plan = plan_of("0 P-120A")
+  plan.insert_job(Slot { package: none, at: 0 }, Job { tag: "F-120A", title: "Clean" })
+  var planner = planner_of(plan)
+  planner.press("{start_shift}C")
+  planner.press_on("] P-120A", " {start_shift}")
+  planner.press_on("] F-120A", "n")
+  expect planner.screen.contains("A new package") and not planner.screen.contains("(shift")
+
+  planner.press("\r")
+  expect planner.plan().packages[1].first_shift == 2
+  expect planner.listed(3, "Close at the start") == "HV-121A HV-122A"
+  planner.press_on("Shift 2", "")
+  expect planner.column(3).has("Nothing is closed or worked on.")
+}
+
+test "deleting the package that valves were kept for leaves them closed, and in the flag" {
+  var planner = planner_of(plan_of("0 P-120A; 1 P-120B; 2 F-120A"))
+  planner.press("{start_shift}C")
+  planner.press_on("] P-120A", " H")
+  expect planner.column(1)[0] == "Nothing to reopen."
+  planner.press("\rC")
+  expect planner.column(3).any(line => line.ends_with("P-120B, by WP2, WP3."))
+
+  planner.press_on("WP3", "x")
+  expect planner.listed(2, "Closed") == "HV-121A HV-122A HV-121B HV-122B"
+  expect planner.listed(2, "At the end, reopen") == "HV-121A HV-122A"
+  expect planner.column(3).any(line => line.ends_with("P-120B, by WP2, HV-121A, HV-122A."))
+}
+
+test "an overrun does without a valve that the new shift works on" {
+  var planner = planner_of(plan_of("0 P-120A; 1 HV-122A"))
+  planner.press("{start_shift}C{start_shift}")
+  expect planner.listed(2, "Closed") == "HV-121A" and planner.listed(2, "Close now") == "HV-123A"
+  expect ["WP1", "WP2"].all(code => planner.row(code).ends_with(" CLOSE VALVES"))
+  planner.press("C")
+  expect ["WP1", "WP2"].all(code => planner.row(code).ends_with(" isolated"))
+
+  planner.press(start_shift)
+  expect planner.plan().record() == ["HV-121A", "HV-123A"]
+}
+
+test "a package in progress can gain jobs, and keeps its old valves until the new are closed" {
+  var planner = planner_of(plan_of("0 P-120A"))
+  planner.press("{start_shift}C")
+  for key in ["\x1b[D", "x"] { planner.expect_refusal("] P-120A", key, "No job can leave") }
+  for key in [">", "x"] {
+    planner.expect_refusal("WP1", key, "can't be deleted or moved")
+  }
+
+  planner.press_on("WP1", "aF-120A\rClean\r")
+  expect planner.row("WP1") == "WP1 P-120A isolated" and planner.row("Clean") == "[ ] F-120A Clean"
+
+  planner.press_on("WP1", "aE-120A\rClean\r")
+  expect planner.row("WP1") == "WP1 P-120A CLOSE VALVES"
+  expect planner.listed(1, "Close now") == "HV-123A"
+    and planner.listed(1, "Closed") == "HV-121A HV-122A"
+  expect planner.listed(1, held) == "HV-121A HV-122A HV-123A"
+  expect planner.listed(1, "At the end, reopen") == ""
+
+  planner.press("C")
+  expect planner.row("WP1") == "WP1 P-120A isolated"
+  expect planner.listed(1, "At the end, reopen") == "HV-122A"
+}
+
+test "a line that's added to the network has to be closed too" {
+  var planner = planner_of(plan_of("0 P-120A"))
+  planner.press("{start_shift}C")
+  planner = planner_of(planner.plan(), "valve FV-125A\nrecycle P-120A > FV-125A > V-100")
+  expect planner.row("WP1") == "WP1 P-120A CLOSE VALVES"
+  expect planner.listed(1, "Close now") == "FV-125A"
 }

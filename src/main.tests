@@ -3,7 +3,7 @@ import sockets { FakeSignals }
 import system { FakeDisk, FakeEnv, FakeLog, FakeStdin, FakeStdout }
 import unix { FakeTerminal }
 import ./plan { Plan }
-import ./plants { platform, platform_text }
+import ./plants { plan_of, platform, platform_text }
 
 const example_plan: [u8] = embed "../examples/plan.json"
 
@@ -128,4 +128,34 @@ test "p in the draft prints the plan as it was edited" {
   expect main() == 0 and Terminal.mode is :normal
   printed = draft.write(Analysis.new(Frozen.of(platform()), Frozen.of(saved_plan()))).printed()
   expect Stdout.out.ends_with(printed) and not printed.contains("BOTH PUMPS")
+}
+
+test "the current shift and the record are there at the next start" {
+  run_as_written()
+  Fs.files["plan.json"] = plan_file.encode(plan_of("0 P-120A; 1 P-120B")).into_bytes()
+  Stdin.after(1s, "H\rCjj H\rq")
+  expect main() == 0 and saved_plan().is_current(1)
+
+  Stdout.out.clear()
+  Env.arguments.push("--print")
+  expect main() == 0
+    and Stdout.out.utf8_lossy().cut_text("\n== ").1 is some(shifts)
+    and shifts.starts_with("""
+      Shift 2 ==
+        NOW. This is the current shift.
+        Close now
+          HV-121B  Train B suction
+          HV-122B  Pump B discharge
+        Cut off in this shift
+      """)
+}
+
+test "a plan is refused once a valve on its record is renamed" {
+  run_as_written()
+  Fs.files["plan.json"] = plan_file.encode(plan_of("0 P-120A")).into_bytes()
+  Stdin.after(1s, "H\rCq")
+  expect main() == 0
+
+  Fs.files["platform.txt"] = platform_text.replace("HV-121A", "HV-121C")
+  expect main() == 1 and logged().contains("HV-121A, which isn't a valve in the network")
 }

@@ -91,6 +91,24 @@ test "a draft that the files no longer give is marked, and isn't printed" with s
   })
 }
 
+test "of two planners who hand over at once, one is told, even behind the sheet" with scenarios {
+  scenarios.run(main.main, autostart: false, () => {
+    write_file("platform.txt", platform_text)
+    write_file("plan.json", finished_plan)
+    first = start_command("platform.txt plan.json", has_terminal: true)
+    second = start_command("platform.txt plan.json", has_terminal: true)
+    expect becomes_true(1s, () => shows(first, "Shift 1") and shows(second, "Shift 1"))
+
+    first.type_text("H")
+    second.type_text("H\rCq")
+    expect second.wait_for_exit(3s) == 0
+    saved = read_file("plan.json")
+    expect becomes_true(3s, () => shows(first, "Handover") and shows(first, "has changed"))
+    first.type_text("\rq")
+    expect first.wait_for_exit(3s) == 1 and read_file("plan.json") == saved
+  })
+}
+
 test "a save doesn't clear the warning that the network has changed" with scenarios {
   scenarios.run(main.main, autostart: false, () => {
     write_file("platform.txt", platform_text)
