@@ -1,12 +1,15 @@
 // Reads printed drafts as a crew would, and checks them against a slow model of the plant.
 //
 // The program gets the plant only as text, and the checks get its answers only as text.
-import random
+import random { Rng }
 import ./analysis { Analysis }
+import ./app { App }
 import ./draft
+import ./edits { Edit }
 import ./network { Id, Network, PumpPair }
 import ./network_file
-import ./plan { Package, Plan, Slot }
+import ./page { Page }
+import ./plan { Job, Package, Plan, Slot }
 import ./plants { ids_of, is_pressurized, is_running }
 import ./random_plants { random_plan, random_plant, text_of }
 
@@ -21,8 +24,10 @@ fn random_shutdown(seed: u64) -> Shutdown {
 
 fn shutdown_of(plant: Network, plan: Plan, as_read: Network) -> Shutdown {
   analysis = Analysis.new(Frozen.of(as_read), Frozen.of(plan))
-  Shutdown { plant, plan, draft: draft.write(analysis).printed().lines().map(line => copy line) }
+  Shutdown { plant, plan, draft: lines_of(draft.write(analysis)) }
 }
+
+fn lines_of(page: Page) -> List<Text> { page.printed().lines().map(line => copy line) }
 
 // ## Reading the draft
 
@@ -45,7 +50,7 @@ fn says(lines: [Text], start: Str) -> Bool { lines.any(line => line.starts_with(
 fn Shutdown.shift_text(self, shift: Int) -> List<Text> { below(@draft, "== Shift {shift + 1} ") }
 
 fn Shutdown.package_text(self, at: Int) -> List<Text> {
-  below(@shift_text(@plan.packages[at].first_shift), "WP{at + 1} ")
+  below(@shift_text(max(@plan.packages[at].first_shift, @plan.now?.shift else 0)), "WP{at + 1} ")
 }
 
 // The items that are listed below a heading, sorted.
@@ -61,7 +66,9 @@ fn Shutdown.is_called_isolated(self, at: Int) -> Bool { says(@package_text(at), 
 
 fn Shutdown.closed_in(self, shift: Int) -> List<Id> {
   text = @shift_text(shift)
-  (@listed(text, "Carried over") + @listed(text, "Close at the start")).sorted()
+  ["Carried over", "Close at the start", "Closed", "Close now"]
+    .flat_map(heading => @listed(text, heading))
+    .sorted()
 }
 
 // The valves that the shifts before this one said to keep closed.
@@ -180,28 +187,34 @@ test "each package is described with its jobs, and valves that isolate it if any
   }
 }
 
+fn Shutdown.expect_end_lists(self, shift: Int) {
+  text = @shift_text(shift)
+  closed = @closed_in(shift)
+  carried = @listed(text, "At the end, carry over")
+  held = @listed(text, "At the end, keep closed")
+  reopened = @listed(text, "At the end, reopen")
+  expect (carried + held + reopened).sorted() == closed
+  expect not closed.any(id => @sites_between(shift, shift).has(id))
+
+  var needed_later = List<Id>()
+  for at, package in @plan.packages {
+    valves = @valves_of(at)
+    if package.last_shift > shift { needed_later += valves }
+    if is_unfinished(package) { expect not valves.any(id => reopened.has(id)) }
+  }
+
+  expect carried == closed.filter(id => needed_later.has(id))
+}
+
 test "each closed valve is in one list at the end of its shift, and waits for its jobs" (
   seed: u64,
 ) {
   shutdown = random_shutdown(seed)
   for shift in 0..shutdown.plan.shifts.size {
-    text = shutdown.shift_text(shift)
-    closed = shutdown.closed_in(shift)
-    carried = shutdown.listed(text, "At the end, carry over")
-    held = shutdown.listed(text, "At the end, keep closed")
-    reopened = shutdown.listed(text, "At the end, reopen")
-    expect (carried + held + reopened).sorted() == closed
-    expect not closed.any(id => shutdown.sites_between(shift, shift).has(id))
-
-    var needed_later = List<Id>()
-    for at, package in shutdown.plan.packages {
-      valves = shutdown.valves_of(at)
-      if package.last_shift > shift { needed_later += valves }
-      if is_unfinished(package) { expect not valves.any(id => reopened.has(id)) }
+    shutdown.expect_end_lists(shift)
+    if shutdown.plan.planned_jobs().all(job => job.is_finished) {
+      expect not says(shutdown.shift_text(shift), "At the end, keep closed")
     }
-
-    expect carried == closed.filter(id => needed_later.has(id))
-    if shutdown.plan.planned_jobs().all(job => job.is_finished) { expect held.is_empty() }
   }
 }
 
@@ -394,6 +407,211 @@ test "random drafts have every kind of list and warning" {
     "Finish shift",
     "Earlier valves stay closed",
     "before relying",
+  ] {
+    expect drafts.count(text => text.contains(words)) >= 3
+  }
+}
+
+// ## Following a shutdown
+
+// `closed` is what the crew has really closed, by doing only what the draft and the sheets say.
+data Crew { app: App, shutdown: Shutdown, closed: List<Id> = [] }
+
+fn Crew.read_draft(edit self) {
+  @shutdown.plan = @app.analysis.plan.value
+  @shutdown.draft = lines_of(draft.write(@app.analysis.value))
+  if @shutdown.plan.now is some(now) {
+    @closed.retain(id => not @shutdown.sites_between(now.shift, now.shift).has(id))
+  }
+}
+
+fn Crew.close_valves(edit self) {
+  if @shutdown.plan.now is some(now) {
+    @closed += @shutdown.listed(@shutdown.shift_text(now.shift), "Close now")
+  }
+
+  @app.close_valves()
+  @read_draft()
+}
+
+fn Crew.hand_over(edit self) {
+  before = @shutdown
+  text = before.shift_text(before.plan.now?.shift else -1)
+  @app.open_handover()
+  some(:handover(page)) = copy @app.dialog else {
+    // Otherwise, some package would be in progress that no valves can isolate.
+    var forced = copy before
+    forced.plan.start_next_shift([])
+    expect says(text, "Close now") or forced.in_progress().any(package => forced.is_open(package))
+    return
+  }
+
+  sheet = lines_of(page.value)
+  reopened = before.listed(sheet, "Reopen")
+  expect reopened == before.listed(text, "At the end, reopen") and not says(text, "Close now")
+  @closed.retain(id => not reopened.has(id))
+  unfinished = before.in_progress().filter(is_unfinished)
+  expect before.is_safe(unfinished, @closed)
+
+  @app.hand_over()
+  @read_draft()
+  shift = (before.plan.now?.shift else -1) + 1
+  expect @shutdown.plan.now?.shift == shift
+  (promised, found) = (below(sheet, "== Shift {shift + 1} "), @shutdown.shift_text(shift))
+  expect before.listed(promised, "Close now") == before.listed(found, "Close now")
+  expect flags_in(promised) == flags_in(found)
+  for at, package in before.plan.packages {
+    overruns = package.last_shift == shift - 1 and is_unfinished(package)
+    expect says(below(sheet, "Overrunning"), "WP{at + 1} ") == overruns
+    expect @shutdown.plan.packages[at].last_shift
+      == if overruns { shift } else { package.last_shift }
+    if overruns { expect says(@shutdown.package_text(at), "LATE") }
+  }
+}
+
+// Any edit, on any row. It mustn't change what's done, or take anything from what's in progress.
+fn Crew.make_edit(edit self, edit rng: Rng) {
+  before = @shutdown
+  job = Job { tag: before.plant.items[rng.below(before.plant.items.size)].tag, title: "Fix" }
+  var changes: List<Edit> = [
+    :move_up,
+    :move_down,
+    :start_earlier,
+    :start_later,
+    :lengthen,
+    :shorten,
+    :unplan,
+    :add_shift,
+    :delete,
+    :nest_in_new_package,
+    :add_job(job),
+    :add_job(job),
+  ]
+  changes.grow_by(6, :toggle_finished)
+  if not before.plan.packages.is_empty() {
+    changes.push(:nest_in(rng.below(before.plan.packages.size)))
+  }
+
+  @app.select(rng.below(@app.rows.value.size))
+  if changes.get(rng.below(changes.size + 1)) is some(change) {
+    @app.apply(change)
+  } else {
+    @app.group()
+  }
+
+  @read_draft()
+
+  now = before.plan.now else return
+  expect @shutdown.plan.now == now
+  for at, package in @shutdown.plan.packages {
+    if package.last_shift < now.shift { expect before.plan.packages[at] == package }
+  }
+
+  for at, package in before.plan.packages {
+    if package.last_shift < now.shift { expect @shutdown.plan.packages[at] == package }
+  }
+
+  expect @shutdown.in_progress().size >= before.in_progress().size
+  for package in before.in_progress() {
+    expect @shutdown.in_progress().any(same => {
+      same.name == package.name
+        and same.first_shift == package.first_shift
+        and package.jobs.all(job_before => same.jobs.any(kept => kept.tag == job_before.tag))
+    })
+  }
+}
+
+fn Shutdown.in_progress(self) -> List<Package> {
+  now = @plan.now else return []
+  @plan.packages.filter(package => package.first_shift <= now.shift <= package.last_shift)
+}
+
+fn Crew.check_draft(self) {
+  shutdown = @shutdown
+  now = (shutdown.plan.now else return).shift
+  text = shutdown.shift_text(now)
+  expect shutdown.listed(text, "Closed") == @closed.sorted()
+  expect (shutdown.draft.first_where(line => line.starts_with("==")) else "").starts_with(
+    "== Shift {now + 1} "
+  )
+
+  var to_close = Set<Id>()
+  for at, package in shutdown.plan.packages {
+    if package.last_shift < now {
+      expect not is_unfinished(package)
+        and not shutdown.draft.any(line => line.contains("WP{at + 1} "))
+    } else if package.first_shift <= now and not package.jobs.is_empty() {
+      open = shutdown.valves_of(at).filter(id => not @closed.has(id))
+      to_close.extend(open)
+      expect not shutdown.is_open(package)
+      expect shutdown.is_called_isolated(at) == open.is_empty()
+      expect says(shutdown.package_text(at), "CLOSE VALVES") == not open.is_empty()
+      if open.is_empty() { expect shutdown.is_safe([package], @closed) }
+    }
+  }
+
+  expect shutdown.listed(text, "Close now") == to_close.keys().sorted()
+  if not to_close.is_empty() {
+    expect not shutdown.listed(text, "At the end, reopen").any(id => @closed.has(id))
+  }
+
+  for shift in now..shutdown.plan.shifts.size { shutdown.check_shift(shift, is_later: shift > now) }
+}
+
+fn Shutdown.check_shift(self, shift: Int, is_later: Bool) {
+  text = @shift_text(shift)
+  closed = @closed_in(shift)
+  sites = @sites_between(shift, shift)
+  @expect_end_lists(shift)
+  @expect_outage(text, closed, sites)
+  expect flags_in(text)
+    == @stopped_pairs([shift]).map(pair => "BOTH PUMPS STOPPED in shift {shift + 1}: {pair}")
+  if is_later {
+    expect @listed(text, "Carried over")
+      == @listed(@shift_text(shift - 1), "At the end, carry over").filter(id => not sites.has(id))
+  }
+}
+
+// Calls `check` after each step of a random shutdown.
+fn follow(seed: u64, check: fn(Crew)) {
+  shutdown = random_shutdown(seed)
+  var crew = Crew { app: App.new(shutdown.plant, shutdown.plan), shutdown }, rng = random.new(seed)
+  for _ in 0..30 {
+    match rng.below(5) {
+      0 => crew.hand_over()
+      1 => crew.close_valves()
+      else => crew.make_edit(edit rng)
+    }
+
+    check(crew)
+  }
+}
+
+test "whatever the planner does, the record is what the crew has closed, and it's kept safe" (
+  seed: u64,
+) {
+  set_time_limit(120s)
+  follow(seed, crew => crew.check_draft())
+}
+
+// The test above would pass if no shutdown ever got going.
+test "random shutdowns get under way, overrun and leave valves that nothing needs" {
+  set_time_limit(120s)
+  var drafts = List<Text>()
+  for seed in 0..30 {
+    follow(u64(seed), crew => {
+      crew.check_draft()
+      drafts.push(crew.shutdown.draft.join("\n"))
+    })
+  }
+
+  for words in [
+    "Now in shift 3",
+    "CLOSE VALVES",
+    "Isolated. ",
+    "LATE",
+    "until the other valves",
+    ", V",
   ] {
     expect drafts.count(text => text.contains(words)) >= 3
   }
