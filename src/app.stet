@@ -76,6 +76,8 @@ pub fn App.apply(edit self, change: Edit) {
     has_same_jobs(@analysis.plan.value, (old @analysis).plan.value)
   }
 
+  claim @analysis.plan.now == (old @analysis).plan.now
+
   @close_dialog()
   var plan = @analysis.plan.value
   cursor = edits.apply(edit plan, @cursor(), change) catch refusal {

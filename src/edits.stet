@@ -178,6 +178,8 @@ fn add_job(edit plan: Plan, row: Row, job: Job) -> Row {
 }
 
 fn move_job(edit plan: Plan, from: Slot, to: Slot) -> Row {
+  claim if (old plan).leaves_no_work_behind() { plan.leaves_no_work_behind() }
+
   if to.package != from.package { check_can_leave(plan, from) }
   check_not_done(plan, to.package)
   plan.move_job(from, to)
@@ -191,6 +193,8 @@ fn move_to_end(edit plan: Plan, from: Slot, package: Size?) -> Row {
 
 // The first job of a list goes to the end of the one above.
 fn move_job_up(edit plan: Plan, slot: Slot) -> Row {
+  claim if (old plan).leaves_no_work_behind() { plan.leaves_no_work_behind() }
+
   if slot.at > 0 {
     return move_job(edit plan, slot, Slot { ..slot, at: slot.at - 1 })
   }
@@ -200,6 +204,8 @@ fn move_job_up(edit plan: Plan, slot: Slot) -> Row {
 }
 
 fn move_job_down(edit plan: Plan, slot: Slot) -> Row {
+  claim if (old plan).leaves_no_work_behind() { plan.leaves_no_work_behind() }
+
   if slot.at + 1 < plan.jobs_in(slot.package).size {
     return move_job(edit plan, slot, Slot { ..slot, at: slot.at + 1 })
   }
@@ -213,6 +219,9 @@ fn move_job_down(edit plan: Plan, slot: Slot) -> Row {
 // Makes a package of one job. It starts in the job's shift, or in the last if the job is unplanned,
 // but never in one that has started.
 fn start_package(edit plan: Plan, slot: Slot) -> Size {
+  claim if (old plan).leaves_no_work_behind() { plan.leaves_no_work_behind() }
+  claim if succeeds { not plan.is_done(result) }
+
   check_can_leave(plan, slot)
   shift = max(shift_of(plan, :job(slot)), plan.next_shift())
   if shift == plan.shifts.size { plan.insert_shift(shift) }
@@ -241,6 +250,9 @@ fn gather(edit plan: Plan, row: Row, unplanned: [Size]) -> Row {
 fn pull_in(edit plan: Plan, package: Size, unplanned: [Size]) -> Row {
   claim has_same_jobs(plan, old plan)
   claim if (old plan).is_in_order() { plan.is_in_order() }
+  claim if (old plan).leaves_no_work_behind() and not (old plan).is_done(package) {
+    plan.leaves_no_work_behind()
+  }
 
   end = plan.packages[package].jobs.size
   for at in reverse unplanned {
@@ -252,6 +264,8 @@ fn pull_in(edit plan: Plan, package: Size, unplanned: [Size]) -> Row {
 
 // The first package of a shift goes to the end of the shift before.
 fn move_package_up(edit plan: Plan, at: Size) -> Row {
+  claim if (old plan).leaves_no_work_behind() { plan.leaves_no_work_behind() }
+
   if package_above(plan, at) is some(above) and start_together(plan, above, at) {
     plan.swap_packages(above, at)
     return :package(above)
@@ -261,6 +275,8 @@ fn move_package_up(edit plan: Plan, at: Size) -> Row {
 }
 
 fn move_package_down(edit plan: Plan, at: Size) -> Row {
+  claim if (old plan).leaves_no_work_behind() { plan.leaves_no_work_behind() }
+
   if package_below(plan, at) is some(below) and start_together(plan, at, below) {
     plan.swap_packages(at, below)
     return :package(below)
@@ -305,6 +321,8 @@ pub fn name_of(plan: Plan, row: Row) -> Text {
 }
 
 fn rename(edit plan: Plan, row: Row, name: Str) -> Row {
+  claim if (old plan).leaves_no_work_behind() { plan.leaves_no_work_behind() }
+
   match row {
     :shift(shift) => plan.label_shift(shift, name)
     _ if name.is_empty() => fail Refusal.blank_name
@@ -317,6 +335,8 @@ fn rename(edit plan: Plan, row: Row, name: Str) -> Row {
 }
 
 fn delete(edit plan: Plan, row: Row) -> Row {
+  claim if (old plan).leaves_no_work_behind() { plan.leaves_no_work_behind() }
+
   match row {
     :shift(shift) => {
       if plan.is_past(shift) { fail Refusal.done }

@@ -19,6 +19,12 @@ pub fn close_valves(analysis: Analysis) -> Plan {
     }
   }
 
+  claim if succeeds {
+    result.packages == analysis.plan.packages
+      and result.unplanned == analysis.plan.unplanned
+      and result.next_shift() == analysis.plan.value.next_shift()
+  }
+
   if analysis.plan.now is none {
     fail Refusal { message: "The shutdown hasn't started. Press H to start it." }
   }
@@ -74,6 +80,18 @@ pub fn hand_over(analysis: Analysis) -> Analysis {
 
   if not analysis.close_now().is_empty() {
     fail Refusal { message: "There are valves to close first. Press C once they're closed." }
+  }
+
+  prove every at, package in before.packages {
+    if before.now is some(now) and package.is_in(now.shift) {
+      every id in analysis.schedule.isolations[at].valves {
+        analysis.schedule.shifts[now.shift].closed.has(id)
+          and is_on_record(network, before, id)
+          and not analysis.schedule.shifts[now.shift].worked_on.has(id)
+          and (not package.has_unfinished_job()
+            or not analysis.schedule.shifts[now.shift].to_reopen.has(id))
+      }
+    }
   }
 
   var plan = analysis.plan.value

@@ -143,6 +143,11 @@ pub fn Plan.insert_job(edit self, slot: Slot, take job: Job) {
 
   claim if (old self).is_in_order() { @is_in_order() }
 
+  claim if (old self).leaves_no_work_behind()
+      and ((old job).is_finished or not (slot.package is some(at) and (old self).is_done(at))) {
+    @leaves_no_work_behind()
+  }
+
   if slot.package is some(at) {
     @packages[at].jobs.insert(slot.at, job)
   } else {
@@ -156,6 +161,7 @@ pub fn Plan.remove_job(edit self, slot: Slot) -> Job {
   }
 
   claim if (old self).is_in_order() { @is_in_order() }
+  claim if (old self).leaves_no_work_behind() { @leaves_no_work_behind() }
 
   if slot.package is some(at) {
     @packages[at].jobs.remove(slot.at)
@@ -186,6 +192,7 @@ pub fn Plan.add_package(edit self, name: Str, shift: Size) -> Size {
   require shift < @shifts.size
   claim has_same_jobs(self, old self)
   claim if (old self).is_in_order() { @is_in_order() }
+  claim if (old self).leaves_no_work_behind() { @leaves_no_work_behind() }
 
   at = @packages.count(package => package.first_shift <= shift)
   @packages.insert(at, Package { name, first_shift: shift, last_shift: shift })
@@ -196,6 +203,7 @@ pub fn Plan.add_package(edit self, name: Str, shift: Size) -> Size {
 pub fn Plan.dissolve_package(edit self, at: Size) {
   claim has_same_jobs(self, old self)
   claim if (old self).is_in_order() { @is_in_order() }
+  claim if (old self).leaves_no_work_behind() { @leaves_no_work_behind() }
 
   package = @packages.remove(at)
   @unplanned.append(package.jobs)
@@ -208,6 +216,7 @@ pub fn Plan.set_last_shift(edit self, at: Size, shift: Size) {
   require shift >= @packages[at].first_shift, not @is_past(shift)
   claim has_same_jobs(self, old self)
   claim if (old self).is_in_order() { @is_in_order() }
+  claim if (old self).leaves_no_work_behind() { @leaves_no_work_behind() }
 
   @shifts.grow_to(shift + 1, "")
   @packages[at].last_shift = shift
@@ -219,6 +228,7 @@ pub fn Plan.start_package_in(edit self, at: Size, shift: Size) -> Size {
   require not @is_past(shift)
   claim has_same_jobs(self, old self)
   claim if (old self).is_in_order() { @is_in_order() }
+  claim if (old self).leaves_no_work_behind() { @leaves_no_work_behind() }
 
   var package = @packages.remove(at)
   is_later = shift > package.first_shift
@@ -236,6 +246,7 @@ pub fn Plan.swap_packages(edit self, a: Size, b: Size) {
   require @packages[a].first_shift == @packages[b].first_shift
   claim has_same_jobs(self, old self)
   claim if (old self).is_in_order() { @is_in_order() }
+  claim if (old self).leaves_no_work_behind() { @leaves_no_work_behind() }
 
   @packages.swap(a, b)
 }
@@ -254,6 +265,7 @@ pub fn Plan.insert_shift(edit self, at: Size) {
   require at >= @next_shift()
   claim has_same_jobs(self, old self)
   claim if (old self).is_in_order() { @is_in_order() }
+  claim if (old self).leaves_no_work_behind() { @leaves_no_work_behind() }
 
   @shifts.insert(at, "")
   for edit package in @packages {
@@ -267,6 +279,7 @@ pub fn Plan.remove_shift(edit self, at: Size) -> Bool {
   require at >= @next_shift()
   claim has_same_jobs(self, old self)
   claim if (old self).is_in_order() { @is_in_order() }
+  claim if (old self).leaves_no_work_behind() { @leaves_no_work_behind() }
 
   if @shifts.size == 1 or @packages.any(package => package.is_in(at)) { return false }
   _ = @shifts.remove(at)

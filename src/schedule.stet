@@ -120,7 +120,14 @@ pub fn draw_up(network: Network, plan: Plan) -> Schedule {
   closed_now = valves_on_record(network, plan).difference(worked_on_now)
   var shifts = List<Steps>()
   for shift in 0..plan.shifts.size {
-    carried_in = if shift > 0 { Set.of(shifts[shift - 1].to_carry) } else { Set<Id>() }
+    carried_in = if plan.is_current(shift) {
+      copy closed_now
+    } else if shift > 0 {
+      Set.of(shifts[shift - 1].to_carry)
+    } else {
+      Set<Id>()
+    }
+
     shifts.push(
       if plan.is_past(shift) {
         Steps {}
@@ -300,6 +307,10 @@ fn isolate_each(network: Network, plan: Plan) -> List<Isolation> {
 
 // Merges the lists whose positions are wanted.
 fn gather(lists: [List<Id>], is_wanted: fn(Size) -> Bool) -> Set<Id> {
+  claim every id: Id {
+    result.has(id) == any at in 0..lists.size { is_wanted(at) and lists[at].has(id) }
+  }
+
   var ids = Set<Id>()
   for at, list in lists {
     invariant every id: Id {
@@ -371,7 +382,7 @@ fn hold(edit holds: Map<Id, List<Size>>, valves: [Id], awaited: [Size]) {
 }
 
 // `closed_now` has the valves on record that aren't being worked on. They stand in for what the
-// past shifts needed, and for what those carried over.
+// past shifts needed, and they're what is carried into the current shift.
 fn steps_for(
   plan: Plan,
   isolations: [Isolation],
@@ -387,16 +398,14 @@ fn steps_for(
   }
 
   claim result.is_consistent(), result.is_needed(plan.packages, isolations, shift)
-  claim every id in result.unneeded { plan.is_current(shift) and closed_now.has(id) }
+  claim every id in result.unneeded { plan.is_current(shift) and carried_in.has(id) }
   claim every id: Id {
-    result.to_close.has(id)
-      == (result.closed.has(id)
-        and not if plan.is_current(shift) { closed_now.has(id) } else { carried_in.has(id) })
+    result.to_close.has(id) == (result.closed.has(id) and not carried_in.has(id))
   }
 
   claim every id in result.to_reopen { not holds.has(id) }
   claim if plan.is_current(shift) {
-    every id in closed_now {
+    every id in carried_in {
       result.blocks(id) and (result.to_close.size == 0 or not result.to_reopen.has(id))
     }
   }
@@ -410,21 +419,33 @@ fn steps_for(
   prove every id in needed_now { not worked_on.has(id) }
 
   is_current = plan.is_current(shift)
-  kept = if is_current { closed_now } else { needed_before.intersection(needed_later) }
+  kept = if is_current { carried_in } else { needed_before.intersection(needed_later) }
   closed = kept.difference(worked_on).union(needed_now)
   in_order = closed.keys().sorted()
   prove every id: Id { in_order.has(id) == closed.has(id) }
-  to_close =
-    in_order.filter(id => not if is_current { closed_now.has(id) } else { carried_in.has(id) })
+  to_close = in_order.filter(id => not carried_in.has(id))
+  only_kept = kept.difference(worked_on).difference(needed_now)
+  unneeded = only_kept.difference(needed_later)
+  kept_for_later = only_kept.intersection(needed_later)
+  prove every id in unneeded { is_current and carried_in.has(id) }
+  prove every id in closed {
+    needed_now.has(id) or kept_for_later.has(id) or unneeded.has(id)
+  }
+
+  prove every id in kept_for_later {
+    any at in 0..packages.size {
+      packages[at].first_shift > shift and isolations[at].valves.has(id)
+    }
+  }
 
   // Until the new valves are closed, those on record may be all that keeps the pressure out.
-  pinned = if is_current and not to_close.is_empty() { closed_now } else { Set<Id>() }
+  pinned = if is_current and not to_close.is_empty() { carried_in } else { Set<Id>() }
   Steps {
     to_close,
     closed,
     worked_on,
-    kept_for_later: closed.difference(needed_now).intersection(needed_later),
-    unneeded: closed.difference(needed_now).difference(needed_later),
+    kept_for_later,
+    unneeded,
     to_carry: in_order.filter(id => needed_later.has(id)),
     to_hold: in_order.filter(id => not needed_later.has(id) and (holds.has(id) or pinned.has(id))),
     to_reopen: in_order.filter(

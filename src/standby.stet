@@ -36,28 +36,8 @@ pub fn check_shift(network: Network, plan: Plan, schedule: Schedule, shift: Size
   claim every clash in result.clashes { names_enough(network, plan, schedule, shift, clash) }
 
   now = flow(network, blocked_in(schedule.shifts[shift]))
-  stopped = network.pump_pairs.filter(pair => now.stops_both(pair))
-  shares: List<Share> = if stopped.is_empty() {
-    []
-  } else {
-    shares_of(network, plan, schedule, shift)
-  }
-
-  leftovers: List<Leftover> = if stopped.is_empty() {
-    []
-  } else {
-    leftovers_of(network, schedule.shifts[shift])
-  }
-
-  clashes = stopped.map(pair => blame(network, now, shares, leftovers, pair))
-
-  // Without the lemma, this search takes minutes.
-  prove every clash in clashes { names_enough(network, plan, schedule, shift, clash) } by {
-    shares_are_enough(network, plan, schedule, shift, shares, clash)
-  }
-
   Flags {
-    clashes,
+    clashes: find_clashes(network, plan, schedule, shift, now),
     changeovers: if shift == 0 {
       []
     } else {
@@ -65,6 +45,44 @@ pub fn check_shift(network: Network, plan: Plan, schedule: Schedule, shift: Size
     },
     overruns: overruns(network, schedule, shift, now),
   }
+}
+
+fn find_clashes(
+  network: Network,
+  plan: Plan,
+  schedule: Schedule,
+  shift: Size,
+  now: Flow,
+) -> List<Clash> {
+  require shift < schedule.shifts.size
+  proved require schedule.shifts[shift].is_needed(plan.packages, schedule.isolations, shift)
+  proved require now.is_for(network), every id in now.blocked { schedule.shifts[shift].blocks(id) }
+  claim every pair: PumpPair {
+    result.any(clash => clash.pair == pair)
+      == (network.pump_pairs.has(pair) and now.stops_both(pair))
+  }
+
+  claim every clash in result { names_enough(network, plan, schedule, shift, clash) }
+
+  stopped = network.pump_pairs.filter(pair => now.stops_both(pair))
+  if stopped.is_empty() { return [] }
+
+  shares = shares_of(network, plan, schedule, shift)
+  leftovers = leftovers_of(network, schedule.shifts[shift])
+  prove every id in now.blocked {
+    (any share in shares { share.alone.blocked.has(id) })
+      or any leftover in leftovers { leftover.valve == id }
+  }
+
+  clashes = stopped.map(pair => blame(network, now, shares, leftovers, pair))
+
+  // Without the lemma, this search takes minutes.
+  prove every clash in clashes { stop_both(network, shares, clash) }
+  prove every clash in clashes { names_enough(network, plan, schedule, shift, clash) } by {
+    shares_are_enough(network, plan, schedule, shift, shares, clash)
+  }
+
+  clashes
 }
 
 // Whether both pumps would stop for the clash's valves and what its packages close and work on,
