@@ -33,3 +33,23 @@ assert expected and flagged == expected, flagged ^ expected
 assert f"{UNITS * 4:,} closures, against {UNITS * 8:,} job by job" in draft, draft[:600]
 assert draft.count("Isolated once") == len(packages)
 assert "At the end, reopen" not in draft
+
+# Halfway through, with every valve of the first half's packages still on record.
+NOW = SHIFTS // 2
+done = [package for package in packages if package["last_shift"] < NOW]
+for package in done:
+    for job in package["jobs"]:
+        job["is_finished"] = True
+record = [kind + package["name"] for package in done for kind in "SD"]
+with open("plan.json", "w") as file:
+    json.dump({"shifts": [""] * SHIFTS, "packages": packages, "now": {"shift": NOW, "record": record}}, file)
+
+draft = subprocess.run(command, check=True, capture_output=True, encoding="utf-8").stdout
+current = draft.split("\n== ")[1]
+assert current.startswith(f"Shift {NOW + 1} =="), current[:600]
+closed = current.split("\n  Closed\n")[1].split("\n  Close now\n")[0]
+assert sorted(closed.split()) == sorted(record)
+flagged = {line.split(": ")[1].split(" and ")[0] for line in current.splitlines() if "BOTH PUMPS" in line}
+assert flagged == {f"P{unit}A" for unit in range(UNITS) if max(unit % SHIFTS, unit * 3 % SHIFTS) <= NOW}
+assert current.count("CLOSE VALVES") == sum(package["first_shift"] == NOW for package in packages)
+assert "At the end, reopen" not in draft
