@@ -1,5 +1,10 @@
 # Notes
 
+## Open question
+- How should a mistake in the record be put right after a restart, such as a `C` that was pressed too
+  soon? Undo only reaches the start of the session, and no edit may forget a closed valve, so for now
+  the tag has to be taken out of the plan's file by hand.
+
 ## Rules that must always hold
 1. A package is shown as isolated only if every path from a pressure source to any of its jobs
    crosses a closed valve, whichever way the pipes normally flow.

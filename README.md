@@ -3,6 +3,7 @@
 A full-screen planning outline for offshore maintenance. You nest jobs into work packages and order
 them across shifts. It finds the valves around each package, the equipment that goes out of service
 with it and the closures that carry over, and prints a draft for the crew's formal safety review.
+Once work begins, it follows the shutdown from shift to shift, with a record of what's really closed.
 The draft isn't a permit, and it's only as right as the network that you give it.
 
 ## Running it
@@ -25,8 +26,10 @@ To start from nothing, name a plan that doesn't exist. Changes are saved as you 
 | `g` | Group the job or package with the unplanned jobs that are inside it or share a valve |
 | `J` `K` | Move the job or package down or up |
 | `<` `>` | Start the package a shift earlier or later |
-| `+` `-` | Make the package a shift longer or shorter. Use `+` when work overruns |
+| `+` `-` | Make the package a shift longer or shorter. Use `+` when you expect work to overrun |
 | Space | Mark the job finished or unfinished |
+| `H` | Hand over to the next shift, or start the first. Enter confirms the sheet, and Escape changes nothing |
+| `C` | Put the current shift's "Close now" valves on record, once they're closed |
 | `s`, `r`, `x`, `u` | Add a shift, rename, delete, undo |
 | `d` | Read the draft. There, `p` prints it and quits |
 | `?`, `q` | List the keys, quit |
@@ -38,6 +41,31 @@ At the end of a shift, each closed valve is in one of three lists. It's *carried
 shift needs it, *kept closed* if it's waiting for a job to be marked finished, or else *reopened*.
 Flags take earlier shifts' work to have finished. Where an overrun would stop both pumps or take away
 a valve that's relied on, the shift starts with a caution that says what to finish first.
+
+## Following the shutdown
+
+Carry on from the example above, with "Oil pump B" on Tuesday.
+
+1. Press `H`. The handover sheet says that shift 1 has to close HV-121A and HV-122A. Press Enter.
+   Shift 1 is marked `NOW`, and "Oil pump A" is marked `CLOSE VALVES`.
+2. When the crew has closed them, press `C`. They move from "Close now" to "Closed", which is the
+   *record*, and the package is `isolated`. Until then, `H` is refused.
+3. Mark both of its jobs finished with Space, and press `H`. The sheet says to reopen HV-121A, and
+   what shift 2 has to close. HV-122A stays closed for the cooler. Press Enter, and then `C`. Shift 1
+   and its package are `done`, and the draft now begins with shift 2.
+4. Leave the cooler's job unfinished, and press `H` again. The sheet has that package overrunning, and
+   flags both oil pumps, since pump B is due out too. Enter would lengthen the cooler's package and
+   mark it `LATE`. Press Escape instead, move "Oil pump B" on with `>`, and then hand over.
+
+A package is *in progress* if the current shift is one of its own, and *done* if its last shift is
+past. What's past or done can only be renamed. A package in progress can gain jobs, but can't lose
+one, or be moved or deleted. If it then needs other valves, it's marked `CLOSE VALVES` again, and no
+valve on record is reopened until they're closed. A new package starts no earlier than the next shift,
+and `<` brings it into the current one. No edit or handover may start a package that's `NOT ISOLATED`,
+or make one in progress so.
+
+`H` and `C` are saved and undone like any edit. The record is kept by tag, under `now` in the plan's
+file, so if you rename a closed valve in the network, rename it there too.
 
 ## The network
 
@@ -76,17 +104,29 @@ These hold for every network and plan. They don't say that the program can't cra
 
 **Valves and pumps.** The results behind the screen and the draft are those of the plan they show.
 
-- If a package counts as isolated, then in each of its shifts, every path from a source or an outlet
-  to any of its jobs crosses a valve that's closed and that no job of that shift is on.
-- A valve counts as closed only if that shift lists it for closing, or the one before carries it over.
+- If a package counts as isolated, then in each of its shifts that isn't past, every path from a source
+  or an outlet to any of its jobs crosses a valve that's closed and that no job of that shift is on.
+- A valve counts as closed only if that shift lists it for closing, or the one before carries it over,
+  or, in the current shift, it's on record.
 - No shift lists any of a package's valves for reopening while the package has an unfinished job. If
   a package further down the plan works on one of those valves, its own aren't listed either.
 - A shift is flagged for a duty pump and its standby exactly when its closures and work leave neither
-  with an open route along `flow` lines from a source to an outlet or a drain. The packages that the
-  flag names are enough to stop both. Earlier work is taken to have finished, with its valves
-  reopened. The cautions for when it hasn't are only tested.
+  with an open route along `flow` lines from a source to an outlet or a drain. The packages and
+  valves that the flag names are enough to stop both. Earlier work is taken to have finished, with its
+  valves reopened. The cautions for when it hasn't are only tested.
 - Given the valves that are closed, any other equipment that loses its supply or its way out counts
   as cut off or stopped, and as cut off only if pressure can't reach it. Listing it is only tested.
+
+**The record.** Undo, which key does what, and the words of the handover sheet are only tested.
+
+- A package in progress gets the mark `isolated`, or the green line, only if all of its valves are on
+  record and none is being worked on.
+- The current shift counts each valve on record as closed, unless it works on it. While it has others
+  to close, it lists none on record for reopening, and can't be handed over.
+- `C` adds exactly the "Close now" valves to the record. A handover takes off exactly those that the
+  old shift reopens or works on, and none that an unfinished package in progress had. No other edit
+  changes the record or the current shift.
+- No edit or handover leaves an unfinished job in a done package, and no such plan is loaded.
 
 **Recycle lines and grouping.** The proof starts from some work and the valves that are free to close.
 That the same holds for a package in a whole plan is only tested.
@@ -108,8 +148,9 @@ a warning, and that each line ends up in the right place are only tested.
 
 - It gives the all-clear only if there's no such problem, and adds a warning for each that there is.
 - A package that's open to pressure never gets the green line that calls it isolated.
-- Each shift lists every valve that it counts as closed, to close or to check. Each list at its end is
-  there, with exactly the valves that were worked out for that heading. No list skips a tag.
+- Each shift that isn't past lists every valve that it counts as closed, as closed already or to
+  close. Each list at its end is there, with exactly the valves that were worked out for that heading.
+  No list skips a tag.
 
 **The network.** If a file is accepted, every item, pipe and standby pair in its lines is in the
 network. Each pipe is of its line's kind, `flow` or `recycle`, and there are no others. Cutting the
@@ -124,7 +165,9 @@ tested.
 
 ## What's checked as it runs
 
-- The plan's shifts and tags, and the network's rules in NOTES.md, as each file is loaded.
+- The plan's shifts, tags and record, and the network's rules in NOTES.md, as each file is loaded.
+- That no package is started while it's open to pressure, and none in progress is opened to it, at each
+  edit and handover.
 - That nobody else has changed the plan's file, at each save. The check and the write share a lock,
   which a text editor doesn't take, so its save in that same instant could still be lost.
 - That neither file has changed behind the screen, every second and before `p` prints the draft.
@@ -136,13 +179,19 @@ tested.
   whenever valves can do it; the flags, and that they name each package that stops a pump by itself;
   the cautions, and that heeding one leaves a pump running; and which equipment is cut off or
   stopped. These plants have three pumps, and the plans up to four packages. test/large.py checks
-  the flags of one large plan.
+  the flags of one large plan, before it starts and halfway through.
+- Random edits and handovers on those plans, against the same model: that "Closed" is what the crew has
+  really closed; the sheet; what overruns; each shift's lists, flags and outages; and that no edit
+  changes what's done, or takes work out of progress.
 - For random networks and plans, against a slow model (src/suggestions.tests): what `g` brings in, what
   the details list, what `n` offers, and that nesting a job that's inside leaves the package's valves.
 - On generated input: that every valve is reopened once all is finished, that the details on the
   screen match the draft, that any keys can be undone, and saves by three planners in turn.
-- By example: refusing a bad file, saving (also with a failing disk, and two planners at once), a
-  file that changes behind the screen, the keys, the totals and the layout.
+- By example: which valves a flag names, the words of each refusal, that a plan that hasn't been
+  started is saved as it always was, refusing a bad file, saving (also with a failing disk, and two
+  planners at once), a file that changes behind the screen, the keys, the totals and the layout.
 
-With 5,500 items and 2,000 jobs, an edit takes about a third of a second, and the draft four seconds.
-That's with the work spread over 28 shifts. With all of it in every shift, the draft takes 20.
+With 5,500 items and 2,000 jobs, an edit takes about a third of a second, and the draft four
+seconds. That's with the work spread over 28 shifts. With all of it in every shift, the draft takes
+20. Halfway through, with 1,000 valves on record that no package needs and a flag to explain, an
+edit takes 1.5 seconds.

@@ -1,4 +1,5 @@
 // Follows shutdowns on the example platform, by keys and by what the screen shows.
+import json
 import extra/term_ui as ui
 import ./app { App }
 import ./plan { Job, Slot }
@@ -245,4 +246,22 @@ test "a line that's added to the network has to be closed too" {
   planner = planner_of(planner.plan(), "valve FV-125A\nrecycle P-120A > FV-125A > V-100")
   expect planner.row("WP1") == "WP1 P-120A CLOSE VALVES"
   expect planner.listed(1, "Close now") == "FV-125A"
+}
+
+const example_plan: [u8] = embed "../examples/plan.json"
+
+test "the README's handovers go as it says" {
+  var planner = planner_of(json.decode_saved<Plan>(example_plan))
+  planner.press_on("Oil pump B", ">>g{start_shift}C")
+  expect planner.listed(1, "Closed") == "HV-121A HV-122A"
+  planner.press_on("] P-120A", " j H")
+  expect planner.column(1)[..3] == ["Reopen", "HV-121A Train A suction", "Nothing overruns."]
+
+  planner.press("\rCH")
+  expect planner.screen.contains("WP2 Oil cooler A (shifts 2-3)")
+    and planner.screen.contains("BOTH PUMPS")
+  planner.press("\x1b")
+  planner.press_on("Oil pump B", ">{start_shift}")
+  expect planner.row("Oil cooler A").ends_with("2-3 LATE isolated")
+  expect planner.screen.starts_with(" DRAFT No flags")
 }
