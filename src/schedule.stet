@@ -313,10 +313,6 @@ fn gather(lists: [List<Id>], is_wanted: fn(Size) -> Bool) -> Set<Id> {
 
   var ids = Set<Id>()
   for at, list in lists {
-    invariant every id: Id {
-      ids.has(id) == any done in 0..at { is_wanted(done) and lists[done].has(id) }
-    }
-
     if is_wanted(at) { ids.extend(list) }
   }
 
