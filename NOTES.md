@@ -1,9 +1,9 @@
 # Notes
 
 ## Open question
-- How should a mistake in the record be put right after a restart, such as a `C` that was pressed too
-  soon? Undo only reaches the start of the session, and no edit may forget a closed valve, so for now
-  the tag has to be taken out of the plan's file by hand.
+- Should a hand-back reopen a valve that's all that shuts in a job of a package that's waiting for
+  `C`? The plan can't tell whether that job has begun, so rule 3 keeps the valve closed, and the sheet
+  says so. Pressing `C` before `O` frees it.
 
 ## Rules that must always hold
 1. A package is shown as isolated only if every path from a pressure source to any of its jobs
@@ -23,9 +23,12 @@
 9. A package in progress is marked isolated only if all of its valves are on record as closed, and
    none is being worked on.
 10. Undo aside, no edit makes the plan forget a closed valve. It stays in the current shift's lists
-    until a handover reopens it or it's worked on.
+    until a handover or a hand-back reopens it, or it's worked on.
 11. Until the first handover, a plan has no current shift and no record, and nothing under "Once
     under way" applies to it. A file that names no current shift opens as not started.
+12. A package that's been handed back has no unfinished job.
+13. Nothing under "Handing back" applies to a plan in which nothing has been handed back, and such a
+    plan is saved with no trace of it.
 
 ## Other rules
 - Each `source` is a pressure source, and so is each `outlet`, since a pipeline or a flare header can
@@ -78,8 +81,8 @@
 - Later shifts follow on from those two lists. A done package keeps no valve closed, but a package in
   progress still does without a valve that was worked on in one of its past shifts.
 - A flag names a valve on record that no package needs, by the rule for naming a package.
-- While there are valves to close now, those on record are kept closed. A later shift has a caution
-  that names them, if both pumps would stop unless they're reopened.
+- While there are valves to close now, the shift's lists keep those on record closed. A later shift has
+  a caution that names them, if both pumps would stop unless they're reopened.
 - A plan is refused if its record has a tag that isn't a valve. It's refused too if a done package has
   an unfinished job, which only editing by hand can bring about, since that job's valves would be
   listed for reopening.
@@ -91,3 +94,15 @@
 - No edit or handover may start a package that's NOT ISOLATED, or make one in progress so. If a change
   to the network has made it so, it's flagged, and edits and handovers go on.
 - A handover selects the new shift.
+
+## Handing back
+- The valves to reopen for a package are its own, and any others on record inside it, such as one that
+  it needed before it gained a job. Other valves that nothing needs wait for the handover.
+- One of those stays closed if another package in progress or to come needs it, even a finished one.
+  That goes by the plan as it will be, with the package ending in the current shift.
+- One also stays closed if it borders a job in progress that the record shuts in, and that the
+  hand-back would open to pressure. It then waits for the end of the shift.
+- A valve that the package worked on comes off the record, and isn't listed for reopening. Every other
+  package in that shift still does without it, even one that's brought in afterwards.
+- The package is then shown under its first shift, like any done package, and the selection follows it.
+- A plan is refused if a package was handed back in a shift that isn't its last, or hasn't started.
