@@ -76,7 +76,7 @@ fn add_shift(edit page: Page, analysis: Analysis, shift: Size) {
   page.section("== {report.shift_name(plan, shift)} ==", (edit body) => {
     report.add_shift_start(edit body, analysis, shift)
     for at, package in plan.packages {
-      if not package.is_in(shift) { continue }
+      if not package.is_in(shift) or plan.is_done(at) { continue }
       body.add_gap()
       title = "{report.package_name(plan, at)} ({report.span(plan, at)})"
       body.section(title, (edit details) => if plan.shown_in(at) == shift {

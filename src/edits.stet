@@ -155,11 +155,11 @@ pub fn position_before(at: Size, row: Row, next_row: Row) -> Size {
 
 // A done package can lie between two that are in progress, though it's shown in an earlier shift.
 fn package_above(plan: Plan, at: Size) -> Size? {
-  plan.packages[..at].find_last_where(package => not plan.is_past(package.last_shift))
+  plan.packages[..at].find_last_where(package => not plan.is_done_with(package))
 }
 
 fn package_below(plan: Plan, at: Size) -> Size? {
-  at + 1 + try plan.packages[at + 1..].find_where(package => not plan.is_past(package.last_shift))
+  at + 1 + try plan.packages[at + 1..].find_where(package => not plan.is_done_with(package))
 }
 
 // ## Jobs

@@ -85,6 +85,24 @@ test "a plan that can't be used is refused, and left alone" {
         """,
       "V-100 is unfinished, but its package's shifts are past",
     ),
+    (
+      """
+        \{"now": \{"shift": 0}, "packages": [\{"name": "A", "first_shift": 0, "last_shift": 0,
+          "handed_back_in": 0, "jobs": [\{"tag": "V-100", "title": "Paint"}]}]}
+        """,
+      "V-100 is unfinished, but its package has been handed back",
+    ),
+    (
+      `{"packages": [{"name": "A", "first_shift": 0, "last_shift": 0, "handed_back_in": 0}]}`,
+      "handed back in its last shift, once that has started",
+    ),
+    (
+      """
+        \{"shifts": ["", ""], "now": \{"shift": 0}, "packages": [\{"name": "A", "first_shift": 0,
+          "last_shift": 1, "handed_back_in": 0}]}
+        """,
+      "handed back in its last shift, once that has started",
+    ),
   )
   Fs.files["plan.json"] = copy contents.bytes
   expect main() == 1 and logged().contains(reason) and Fs.files["plan.json"] == contents

@@ -11,6 +11,8 @@ pub data Package {
   last_shift: Size,
   // The shift that it was to end in, if it has overrun.
   due_shift: Size? = none,
+  // Its last shift, if it was handed back without waiting for a handover.
+  handed_back_in: Size? = none,
   jobs: List<Job> = [],
 }
 
@@ -70,10 +72,14 @@ pub fn Plan.next_shift(self) -> Size {
   if @now is some(now) { now.shift + 1 } else { 0 }
 }
 
-pub fn Plan.is_done(self, at: Size) -> Bool { @is_past(@packages[at].last_shift) }
+pub fn Plan.is_done_with(self, package: Package) -> Bool {
+  package.handed_back_in is not none or @is_past(package.last_shift)
+}
+
+pub fn Plan.is_done(self, at: Size) -> Bool { @is_done_with(@packages[at]) }
 
 pub fn Plan.is_in_progress(self, at: Size) -> Bool {
-  @now is some(now) and @packages[at].is_in(now.shift)
+  @now is some(now) and @packages[at].is_in(now.shift) and not @is_done(at)
 }
 
 // The shift that a package is shown under, which is the current one while it's in progress.
@@ -84,7 +90,7 @@ pub fn Plan.shown_in(self, at: Size) -> Size {
 // A done package keeps no valve closed, so this is what stops an unfinished job losing its valves.
 pub spec fn Plan.leaves_no_work_behind(self) -> Bool {
   every package in @packages {
-    if @is_past(package.last_shift) {
+    if @is_done_with(package) {
       every job in package.jobs { job.is_finished }
     }
   }
@@ -124,6 +130,15 @@ pub fn Plan.start_next_shift(edit self, opened: [Text]) {
   }
 
   @now = Now { shift, record }
+}
+
+// Ends a package in the current shift, and makes it done.
+pub fn Plan.hand_back(edit self, at: Size) {
+  require @is_in_progress(at), not @packages[at].has_unfinished_job()
+
+  shift = @next_shift() - 1
+  @packages[at].last_shift = shift
+  @packages[at].handed_back_in = shift
 }
 
 // ## Jobs

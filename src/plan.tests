@@ -56,3 +56,13 @@ test "only a package that ends with an unfinished job is lengthened, and is late
   plan.change_job(Slot { package: 0, at: 1 }, (edit job) => job.is_finished = true)
   expect not plan.packages[0].is_late() and plan.is_in_progress(0)
 }
+
+test "a package that's handed back ends in the current shift, and is done from then on" {
+  var plan = under_way("0-3 A*; 1 B*", 1)
+  plan.hand_back(0)
+  expect plan.packages[0].last_shift == 1 and plan.is_current(1) and plan.shifts.size == 4
+  expect plan.is_done(0) and not plan.is_in_progress(0) and plan.is_in_progress(1)
+
+  plan.start_next_shift([])
+  expect plan.is_done(0) and plan.packages[0].last_shift == 1
+}

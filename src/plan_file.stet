@@ -26,11 +26,23 @@ NotAValve is Shown {
   }
 }
 
-pub data LeftUnfinished { tag: Text }
+pub data LeftUnfinished { tag: Text, is_handed_back: Bool }
 
 LeftUnfinished is Shown {
   fn text(self) -> LogLine {
+    if @is_handed_back {
+      return "a job on {@tag} is unfinished, but its package has been handed back"
+    }
+
     "a job on {@tag} is unfinished, but its package's shifts are past"
+  }
+}
+
+pub data BadHandBack {}
+
+BadHandBack is Shown {
+  fn text(self) -> LogLine {
+    "a package can only be handed back in its last shift, once that has started"
   }
 }
 
@@ -75,8 +87,13 @@ fn check_progress(network: Network, plan: Plan) {
   }
 
   for at, package in plan.packages {
+    if package.handed_back_in is some(shift)
+        and (shift != package.last_shift or shift >= plan.next_shift()) {
+      fail BadHandBack {}
+    }
+
     if plan.is_done(at) and package.jobs.first_where(job => not job.is_finished) is some(job) {
-      fail LeftUnfinished { tag: job.tag }
+      fail LeftUnfinished { tag: job.tag, is_handed_back: package.handed_back_in is not none }
     }
   }
 }

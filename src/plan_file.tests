@@ -27,6 +27,16 @@ test "a plan that hasn't been started is written as it always was, and opens as 
   expect loaded().now is none
 }
 
+test "one that's under way is too, until a package is handed back, which then reads back" {
+  var plan = under_way("0", 0, "HV-121A"), file = load("plan.json", platform())
+  expect json.encode(plan)
+    == `{"shifts":[""],"packages":[{"name":"","first_shift":0,"last_shift":0,"jobs":[]}],"unplanned":[],"now":{"shift":0,"record":["HV-121A"]}}`
+
+  plan.hand_back(0)
+  file.save("plan.json", Frozen.of(plan))
+  expect loaded() == plan and loaded().is_done(0)
+}
+
 test "packages that were written out of order are sorted" {
   io.save(
     "plan.json",

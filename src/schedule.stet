@@ -40,7 +40,7 @@ pub fn draw_up(network: Network, plan: Plan) -> Schedule {
 
   // A package is isolated only if every path from a pressure source crosses one of its valves.
   claim every at, package in plan.packages {
-    plan.is_past(package.last_shift) or protects(network, package, result.isolations[at])
+    plan.is_done_with(package) or protects(network, package, result.isolations[at])
   }
 
   // Those valves are closed in each of its shifts that isn't past, and nobody is working on them
@@ -270,7 +270,7 @@ fn isolate_each(network: Network, plan: Plan) -> List<Isolation> {
 
   claim result.size == packages.size
   claim every at, package in packages {
-    plan.is_past(package.last_shift) or protects(network, package, result[at])
+    plan.is_done_with(package) or protects(network, package, result[at])
   }
 
   claim leave_valves_alone(packages, result)
@@ -280,7 +280,7 @@ fn isolate_each(network: Network, plan: Plan) -> List<Isolation> {
   for at, package in plan.packages {
     invariant isolations.size == at
     invariant every a in 0..at {
-      if plan.is_past(packages[a].last_shift) {
+      if plan.is_done(a) {
         isolations[a].sites.size == 0
       } else {
         isolations[a].sites == sites[a] and protects(network, packages[a], isolations[a])

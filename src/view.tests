@@ -199,6 +199,19 @@ test "once under way, the other edits are made, and pass over what's done" {
   expect outline_of(after_from(halfway(), keys_to(row) + keys).0.analysis.plan.value) == outline
 }
 
+test "a package that's been handed back is passed over, and left out of the lists and the draft" {
+  var plan = under_way("0 P-120A; 0-1 P-120B*; 0 K-210; 1 V-200", 0)
+  plan.hand_back(1)
+  screen = after_from(plan, "").1
+  expect screen.starts_with(" DRAFT No flags") and row_with(screen, "WP2") == "WP2 P-120B done"
+  expect row_with(screen, "Shift 1") == "Shift 1 NOW 4 to close"
+
+  (app, _) = after_from(plan, "jJ")
+  expect outline_of(app.analysis.plan.value) == "0-0 K-210; 0-0 P-120B*; 0-0 P-120A; 1-1 V-200 |"
+  expect after_from(app.analysis.plan.value, "jjjjjK").0.analysis.plan.value == plan
+  expect not draft.write(app.analysis.value).printed().contains("WP2")
+}
+
 test "what's done can be renamed" {
   plan = after_from(halfway(), "rMon\rjr!\rjr!\r").0.analysis.plan.value
   expect plan.shifts[0] == "Mon" and plan.packages[1].name == "V-200!"
