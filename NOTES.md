@@ -101,7 +101,8 @@
 - One of those stays closed if another package in progress or to come needs it, even a finished one.
   That goes by the plan as it will be, with the package ending in the current shift.
 - One also stays closed if it borders a job in progress that the record shuts in, and that the
-  hand-back would open to pressure. It then waits for the end of the shift.
+  hand-back would open to pressure, whether or not work on another valve on record has begun. It then
+  waits for the end of the shift.
 - A valve that the package worked on comes off the record, and isn't listed for reopening. Every other
   package in that shift still does without it, even one that's brought in afterwards.
 - The package is then shown under its first shift, like any done package, and the selection follows it.

@@ -126,7 +126,7 @@ pub fn check_isolation(before: Analysis, after: Analysis, position_before: fn(Si
   }
 }
 
-fn tags_of(analysis: Analysis, ids: [Id]) -> List<Text> {
+pub fn tags_of(analysis: Analysis, ids: [Id]) -> List<Text> {
   ids.map(id => analysis.network.items[id].tag)
 }
 

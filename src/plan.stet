@@ -109,6 +109,11 @@ pub fn Plan.put_on_record(edit self, tags: [Text]) {
   now.record.extend(tags)
 }
 
+pub fn Plan.take_off_record(edit self, tags: [Text]) {
+  edit now = @now else panic("there's no record until the first handover")
+  now.record.retain(tag => not tags.has(tag))
+}
+
 // Starts the next shift, with the `opened` valves off the record. Unfinished work runs on into it.
 pub fn Plan.start_next_shift(edit self, opened: [Text]) {
   claim @is_current((old self).next_shift()), @leaves_no_work_behind()

@@ -144,7 +144,7 @@ pub spec fn is_on_record(network: Network, plan: Plan, id: Id) -> Bool {
   id < network.items.size and plan.record().has(network.items[id].tag)
 }
 
-fn valves_on_record(network: Network, plan: Plan) -> Set<Id> {
+pub fn valves_on_record(network: Network, plan: Plan) -> Set<Id> {
   claim every id: Id { result.has(id) == is_on_record(network, plan, id) }
 
   Set.of(

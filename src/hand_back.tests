@@ -1,0 +1,94 @@
+// Which valves a hand-back reopens, on the example platform. handover.tests has the keys.
+import ./plan { Plan }
+import ./plants { platform, under_way }
+
+fn analysis_of(plan: Plan, added_lines: Str = "") -> Analysis {
+  Analysis.new(Frozen.of(platform(added_lines)), Frozen.of(plan))
+}
+
+// Hands back the first package in the first shift, and returns the tags that are reopened, kept
+// closed and left on record.
+fn outcome(outline: Str, record: Str) -> (Text, Text, Text) {
+  before = analysis_of(under_way(outline, 0, record))
+  HandBack { after, to_reopen, to_keep } = hand_back(before, 0)
+  (
+    tags_of(before, to_reopen).join(" "),
+    tags_of(before, to_keep).join(" "),
+    after.plan.value.record().join(" "),
+  )
+}
+
+test "its own valves are reopened, and one that nothing needs elsewhere is left" {
+  expect outcome("0 P-120A*", "HV-122A HV-210 HV-121A") == ("HV-121A HV-122A", "", "HV-210")
+}
+
+test "so is a valve inside it, which it needed before it gained a job" {
+  expect outcome("0 P-120A* E-120A*", "HV-121A HV-122A HV-123A")
+    == ("HV-121A HV-122A HV-123A", "", "")
+}
+
+test "a valve stays closed for another package, now or later, finished or not" {
+  other = "{each("0", "1", "3")} E-120A{each("", "*")}"
+  last = each("", " HV-123A")
+  expect outcome("0-1 P-120A*; {other}", "HV-121A HV-122A{last}")
+    == ("HV-121A", "HV-122A", "HV-122A{last}")
+}
+
+test "a later package's needs are those that it has once this one has ended" {
+  // While the two overlap, the second does without HV-122A and uses HV-123A.
+  expect outcome("0-1 HV-122A*; 1 P-120A", "HV-121A HV-123A") == ("HV-123A", "HV-121A", "HV-121A")
+}
+
+test "a valve that it worked on comes off the record, and no package in that shift uses it" {
+  expect outcome("0 HV-122A*", "HV-121A HV-122A HV-123A") == ("HV-121A HV-123A", "", "")
+
+  before = analysis_of(under_way("0 HV-122A*; 0 P-120A", 0, "HV-121A HV-122A HV-123A"))
+  after = hand_back(before, 0).after
+  expect tags_of(after, after.schedule.isolations[1].valves) == ["HV-121A", "HV-123A"]
+  expect after.plan.value.record() == ["HV-121A", "HV-123A"] and after.status(1) == :isolated
+}
+
+test "a valve that another package is working on isn't listed" {
+  expect outcome("0 P-120A*; 0 HV-122A", "HV-121A HV-122A HV-123A")
+    == ("", "HV-121A HV-123A", "HV-121A HV-122A HV-123A")
+}
+
+test "a package that's waiting for new valves keeps the old ones that shut its work in" {
+  // The second package was on F-120A alone. It now needs XV-110, HV-121B and HV-122A.
+  outline = "0 P-120A*; 0 F-120A OIL-IN"
+  expect outcome(outline, "HV-121A HV-122A") == ("", "HV-121A HV-122A", "HV-121A HV-122A")
+  expect outcome(outline, "HV-121A HV-122A XV-110 HV-121B")
+    == ("HV-121A", "HV-122A", "HV-122A XV-110 HV-121B")
+}
+
+test "it keeps them even if it has gained a job on its other valve, which may not have begun" {
+  expect outcome("0 P-120A*; 0 E-120A HV-123A P-120A OIL-IN", "HV-121A HV-122A HV-123A")
+    == ("", "HV-121A HV-122A", "HV-121A HV-122A HV-123A")
+}
+
+test "it keeps only those around that work, and none if the work stays shut in without them" {
+  expect outcome("0 V-300* K-210*; 0 P-310A", "HV-210 XV-220 XV-300 HV-301")
+    == ("HV-210 XV-220 XV-300", "HV-301", "HV-301")
+  expect outcome("0 P-310A*; 0 P-310B; 0 V-300", "XV-300 HV-301 HV-311A HV-312A")
+    == ("HV-311A HV-312A", "", "XV-300 HV-301")
+}
+
+test "only a finished package that's in progress and isolated is handed back" {
+  (outline, added_lines, reason) = each(
+    ("0 P-120A*", "", "is done, so it can only be renamed."),
+    ("2 P-120A*", "", "isn't in progress, so it can't be handed back."),
+    ("1", "", "has no jobs, so it can't be handed back."),
+    ("1 P-120A*", "flow WELLS > P-120A", "is NOT ISOLATED, so it can't be handed back."),
+    ("1 E-120A*", "", "has valves to close first. Press C once they're closed."),
+    ("1 P-120A* F-120A", "", "has a job to finish first."),
+  )
+  before = analysis_of(under_way(outline, 1, "HV-121A HV-122A"), added_lines)
+  message = {
+    _ = hand_back(before, 0)
+    ""
+  } catch refusal {
+    refusal.message
+  }
+
+  expect message == "WP1 {reason}"
+}
