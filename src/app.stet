@@ -1,6 +1,7 @@
 // The state of the interface. There are no ports here.
 import ./analysis { Analysis }
 import ./edits { Edit, only_rearranges }
+import ./hand_back
 import ./handover
 import ./network { Id, Network }
 import ./outline { Row }
@@ -32,6 +33,7 @@ pub type Dialog =
   | help
   | draft(Frozen<Page>)
   | handover(Frozen<Page>)
+  | hand_back(package: Size, sheet: Frozen<Page>)
 
 type Version { plan: Frozen<Plan>, cursor: Row }
 
@@ -140,6 +142,30 @@ pub fn App.hand_over(edit self) {
   }
 
   @change_to(after, :shift(@analysis.plan.value.next_shift()))
+}
+
+pub fn App.open_hand_back(edit self) {
+  package = edits.package_of(@cursor()) catch refusal {
+    @notice = refusal.message
+    return
+  }
+
+  sheet = hand_back.sheet(@analysis.value, package) catch refusal {
+    @notice = refusal.message
+    return
+  }
+
+  @open(:hand_back(package, Frozen.of(sheet)))
+}
+
+pub fn App.hand_back(edit self, package: Size) {
+  @close_dialog()
+  outcome = hand_back.hand_back(@analysis.value, package) catch refusal {
+    @notice = refusal.message
+    return
+  }
+
+  @change_to(outcome.after, @cursor())
 }
 
 pub fn App.undo(edit self) {

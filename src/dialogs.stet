@@ -28,6 +28,7 @@ const key_guide = [
   ("x", "Delete. A package's jobs become unplanned."),
   ("H", "Hand over to the next shift, or start the first."),
   ("C", "Put this shift's valves on record, once they're closed."),
+  ("O", "Hand a finished package back, and reopen its valves."),
   ("u", "Undo."),
   ("d", "Read the draft. There, p prints it and quits."),
   ("q", "Quit. Changes are saved as you go."),
@@ -43,6 +44,7 @@ pub fn show(edit app: App) {
     :help => help(edit app)
     :draft(page) => draft(edit app, page.value)
     :handover(page) => handover(edit app, page.value)
+    :hand_back(package, page) => hand_back(edit app, package, page.value)
   }
 }
 
@@ -193,6 +195,14 @@ fn handover(edit app: App, page: Page) {
   ui.dialog("handover", "Handover", width: :percent(100), height: :percent(100), () => {
     styles.scrolling_page("lines", page)
     if ui.is_pressed(:enter, help: "hand over") { app.hand_over() }
+    footer(edit app)
+  })
+}
+
+fn hand_back(edit app: App, package: Size, page: Page) {
+  ui.dialog("hand back", "Hand back", width: :percent(100), height: :percent(100), () => {
+    styles.scrolling_page("lines", page)
+    if ui.is_pressed(:enter, help: "hand back") { app.hand_back(package) }
     footer(edit app)
   })
 }

@@ -123,7 +123,7 @@ pub fn slot_of(row: Row) -> Slot {
 }
 
 // A job stands for its package.
-fn package_of(row: Row) -> Size { row.owner() else fail Refusal.needs_package }
+pub fn package_of(row: Row) -> Size { row.owner() else fail Refusal.needs_package }
 
 // Unplanned jobs come after the last shift.
 fn shift_of(plan: Plan, row: Row) -> Size {

@@ -2,6 +2,7 @@
 import ./analysis { Analysis }
 import ./handover { Refusal, tags_of }
 import ./network { Id, Network }
+import ./page { Page }
 import ./reach { spread }
 import ./report
 import ./schedule { draw_up, valves_on_record }
@@ -62,4 +63,16 @@ fn safe_to_open(network: Network, closed: Set<Id>, wanted: Set<Id>, sites: Set<I
   if_opened = spread(network, :either_way, closed.difference(wanted), sources).items
   at_risk = sites.intersection(if_opened).difference(under_pressure)
   wanted.difference(spread(network, :either_way, closed, at_risk.keys()).stops)
+}
+
+// What handing the package back would do, for the planner to confirm.
+pub fn sheet(before: Analysis, at: Size) -> Page {
+  HandBack { after, to_reopen, to_keep } = hand_back(before, at)
+  var page = Page.new()
+  page.add(report.package_name(before.plan.value, at), :heading)
+  page.add_gap()
+  report.add_items(edit page, before.network.value, "Reopen", to_reopen, :good)
+  if to_reopen.is_empty() { page.add("Nothing to reopen.", :muted) }
+  report.add_kept_valves(edit page, after, to_keep)
+  page
 }

@@ -78,7 +78,7 @@ fn save_and_check(files: Files, edit state: State) {
 
 fn show_file_problem(state: State) {
   problem = state.file_problem else return
-  if state.app.dialog is some(:draft(_) | :handover(_)) {
+  if state.app.dialog is some(:draft(_) | :handover(_) | :hand_back(_, _)) {
     // These cover the whole screen.
     ui.overlay(:bottom_left, () => ui.label(problem, style: styles.style(:danger)))
   } else {

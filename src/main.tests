@@ -168,6 +168,18 @@ test "the current shift and the record are there at the next start" {
       """)
 }
 
+test "a hand-back is there at the next start, and the draft leaves that package out" {
+  run_as_written()
+  Fs.files["plan.json"] = plan_file.encode(plan_of("0 P-120A; 1 P-120B")).into_bytes()
+  Stdin.after(1s, "H\rCH\rjj O\rq")
+  expect main() == 0 and saved_plan().is_done(0) and saved_plan().record().is_empty()
+
+  Stdout.out.clear()
+  Env.arguments.push("--print")
+  expect main() == 0 and Stdout.out.contains("no pair of pumps is stopped")
+  expect Stdout.out.contains("WP2") and not Stdout.out.contains("WP1")
+}
+
 test "a plan is refused once a valve on its record is renamed" {
   run_as_written()
   Fs.files["plan.json"] = plan_file.encode(plan_of("0 P-120A")).into_bytes()

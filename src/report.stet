@@ -327,7 +327,7 @@ pub fn add_shift_end(edit page: Page, analysis: Analysis, shift: Size) {
     "At the end, carry over closed",
     steps.to_carry,
     :heading,
-    id => { "(for {codes(later_users(analysis, id, shift))})" },
+    id => { "(for {codes(users_from(analysis, id, shift + 1))})" },
   )
   add_noted_items(
     edit page,
@@ -344,10 +344,19 @@ pub fn add_shift_end(edit page: Page, analysis: Analysis, shift: Size) {
   add_items(edit page, network, "At the end, reopen", steps.to_reopen, :good)
 }
 
-fn later_users(analysis: Analysis, valve: Id, shift: Size) -> List<Size> {
+// Adds the valves that a hand-back leaves closed. `analysis` is of the plan after it.
+pub fn add_kept_valves(edit page: Page, analysis: Analysis, valves: [Id]) {
+  add_noted_items(edit page, analysis.network.value, "Keep closed", valves, :caution, id => {
+    users = users_from(analysis, id, 0)
+    if users.is_empty() { "(until other work is isolated)" } else { "(for {codes(users)})" }
+  })
+}
+
+// The packages that need the valve, and end in this shift or later.
+fn users_from(analysis: Analysis, valve: Id, shift: Size) -> List<Size> {
   var users = List<Size>()
   for at, package in analysis.plan.packages {
-    if package.last_shift > shift and analysis.schedule.isolations[at].valves.has(valve) {
+    if package.last_shift >= shift and analysis.schedule.isolations[at].valves.has(valve) {
       users.push(at)
     }
   }

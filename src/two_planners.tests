@@ -4,7 +4,7 @@ import extra/tui
 import server/scenarios { HostProcess, becomes_true, read_file, start_command, write_file }
 import ./main
 import ./plan_file
-import ./plants { plan_of, platform_text }
+import ./plants { plan_of, platform_text, under_way }
 
 fn shows(program: HostProcess, text: Str) -> Bool {
   var pane = tui.Pane.new(80, 24, 0)
@@ -104,6 +104,24 @@ test "of two planners who hand over at once, one is told, even behind the sheet"
     expect second.wait_for_exit(3s) == 0
     saved = read_file("plan.json")
     expect becomes_true(3s, () => shows(first, "Handover") and shows(first, "has changed"))
+    first.type_text("\rq")
+    expect first.wait_for_exit(3s) == 1 and read_file("plan.json") == saved
+  })
+}
+
+test "a planner who's handing back is told that another has unticked the job" with scenarios {
+  scenarios.run(main.main, autostart: false, () => {
+    write_file("platform.txt", platform_text)
+    write_file("plan.json", plan_file.encode(under_way("0 P-120A*", 0, "HV-121A HV-122A")))
+    first = start_command("platform.txt plan.json", has_terminal: true)
+    second = start_command("platform.txt plan.json", has_terminal: true)
+    expect becomes_true(1s, () => shows(first, "Shift 1") and shows(second, "Shift 1"))
+
+    first.type_text("jO")
+    second.type_text("jj q")
+    expect second.wait_for_exit(3s) == 0
+    saved = read_file("plan.json")
+    expect becomes_true(3s, () => shows(first, "Hand back") and shows(first, "has changed"))
     first.type_text("\rq")
     expect first.wait_for_exit(3s) == 1 and read_file("plan.json") == saved
   })

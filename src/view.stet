@@ -44,6 +44,7 @@ fn handle_keys(edit app: App) {
   if ui.is_pressed(:char('x')) or ui.is_pressed(:delete) { app.apply(:delete) }
   if ui.is_pressed(:char('H')) { app.open_handover() }
   if ui.is_pressed(:char('C')) { app.close_valves() }
+  if ui.is_pressed(:char('O')) { app.open_hand_back() }
   if ui.is_pressed(:char('u')) { app.undo() }
   if ui.is_pressed(:char('d'), help: "draft") {
     app.open(:draft(Frozen.of(draft.write(app.analysis.value))))

@@ -316,6 +316,7 @@ test "the draft and the help open and close" {
   expect screen_after("0 V-100", "d\x1b[F").contains("Reviewed by")
   expect screen_after("0 V-100", "?").contains("Add a shift after this one")
   expect screen_after("0 V-100", "?").contains("inside it or sharing a valve.")
+  expect screen_after("0 V-100", "?").contains("O         Hand a finished package back")
   expect screen_after("0 V-100", each("d\x1b", "?\x1b")) == screen_after("0 V-100", "")
 }
 
@@ -331,9 +332,15 @@ test "only Enter changes the plan while the handover sheet is open" {
   expect plan_after("0 P-120A; 1 V-100", "jjH{key}") == plan_of("0 P-120A; 1 V-100")
 }
 
+test "or while the hand-back sheet is" {
+  key = each(commands).replace("\r", "")
+  plan = under_way("0 P-120A*; 1 V-100", 0, "HV-121A HV-122A")
+  expect after_from(plan, "jO{key}").0.analysis.plan.value == plan
+}
+
 const commands = [
   "j", "jj", "jjj", "k", "J", "K", "<", ">", "+", "-", " ", "s", "x", "u", "g", "\x1b[D", "\x1b[F",
-  "n\r", "nj\r", "r!\r", "aHV-122A\rFix\r", "aP-310A\rFix\r", "H\r", "C",
+  "n\r", "nj\r", "r!\r", "aHV-122A\rFix\r", "aP-310A\rFix\r", "H\r", "C", "O\r",
 ]
 
 fn job_tags(plan: Plan) -> List<Text> {
