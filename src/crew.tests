@@ -8,9 +8,10 @@ import ./draft
 import ./edits { Edit }
 import ./network { Id, Network, PumpPair }
 import ./network_file
+import ./outline { Row }
 import ./page { Page }
 import ./plan { Job, Package, Plan, Slot }
-import ./plants { ids_of, is_pressurized, is_running }
+import ./plants { ids_of, is_joined, is_pressurized, is_running }
 import ./random_plants { random_plan, random_plant, text_of }
 
 data Shutdown { plant: Network, plan: Plan, draft: List<Text> }
@@ -92,6 +93,18 @@ fn Shutdown.sites_of(self, package: Package) -> List<Id> {
   package.jobs.flat_map(job => ids_of(@plant, job.tag))
 }
 
+fn Shutdown.is_done(self, package: Package) -> Bool {
+  package.handed_back_in is not none or package.last_shift < (@plan.now?.shift else 0)
+}
+
+// The work that's going on in a shift, or is to come in it.
+fn Shutdown.sites_in(self, shift: Int) -> List<Id> {
+  @plan.packages
+    .filter(package => package.first_shift <= shift <= package.last_shift and not @is_done(package))
+    .flat_map(package => @sites_of(package))
+}
+
+// This takes in work that's done.
 fn Shutdown.sites_between(self, first_shift: Int, last_shift: Int) -> List<Id> {
   @plan.packages
     .filter(package => package.first_shift <= last_shift and package.last_shift >= first_shift)
@@ -123,9 +136,7 @@ fn Shutdown.stopped_pairs(self, shifts: [Int]) -> List<Text> {
     .sorted()
 }
 
-fn Shutdown.blocked_in(self, shift: Int) -> List<Id> {
-  @closed_in(shift) + @sites_between(shift, shift)
-}
+fn Shutdown.blocked_in(self, shift: Int) -> List<Id> { @closed_in(shift) + @sites_in(shift) }
 
 fn Shutdown.pumps_running(self, pair: PumpPair, blocked: [Id]) -> Int {
   [pair.duty, pair.standby].count(pump => is_running(@plant, pump, blocked))
@@ -194,7 +205,7 @@ fn Shutdown.expect_end_lists(self, shift: Int) {
   held = @listed(text, "At the end, keep closed")
   reopened = @listed(text, "At the end, reopen")
   expect (carried + held + reopened).sorted() == closed
-  expect not closed.any(id => @sites_between(shift, shift).has(id))
+  expect not closed.any(id => @sites_in(shift).has(id))
 
   var needed_later = List<Id>()
   for at, package in @plan.packages {
@@ -274,8 +285,7 @@ test "there's a caution wherever an overrun would stop both pumps, or open a job
 
     for at, package in shutdown.plan.packages {
       if package.last_shift >= shift or not is_unfinished(package) { continue }
-      for valve in shutdown.valves_of(at)
-          .filter(id => shutdown.sites_between(shift, shift).has(id)) {
+      for valve in shutdown.valves_of(at).filter(id => shutdown.sites_in(shift).has(id)) {
         warning = "before working on {shutdown.plant.items[valve].tag},"
         expect text.any(line => line.contains(warning) and line.contains("WP{at + 1}"))
       }
@@ -358,7 +368,7 @@ fn Shutdown.expect_outage(self, text: [Text], closed: [Id], sites: [Id]) {
 test "only equipment that pressure can't reach is listed as cut off" (seed: u64) {
   shutdown = random_shutdown(seed)
   for shift in 0..shutdown.plan.shifts.size {
-    sites = shutdown.sites_between(shift, shift)
+    sites = shutdown.sites_in(shift)
     shutdown.expect_outage(shutdown.shift_text(shift), shutdown.closed_in(shift), sites)
   }
 
@@ -415,13 +425,14 @@ test "random drafts have every kind of list and warning" {
 // ## Following a shutdown
 
 // `closed` is what the crew has really closed, by doing only what the draft and the sheets say.
-data Crew { app: App, shutdown: Shutdown, closed: List<Id> = [] }
+// `sheets` are those of its hand-backs.
+data Crew { app: App, shutdown: Shutdown, closed: List<Id> = [], sheets: List<Text> = [] }
 
 fn Crew.read_draft(edit self) {
   @shutdown.plan = @app.analysis.plan.value
   @shutdown.draft = lines_of(draft.write(@app.analysis.value))
   if @shutdown.plan.now is some(now) {
-    @closed.retain(id => not @shutdown.sites_between(now.shift, now.shift).has(id))
+    @closed.retain(id => not @shutdown.sites_in(now.shift).has(id))
   }
 }
 
@@ -469,6 +480,85 @@ fn Crew.hand_over(edit self) {
   }
 }
 
+// Tries to hand back any package. Few would be ready by chance, so it often finishes the jobs
+// first.
+fn Crew.hand_back(edit self, edit rng: Rng) {
+  if @shutdown.plan.packages.is_empty() { return }
+  at = rng.below(@shutdown.plan.packages.size)
+  for index, job in copy @shutdown.plan.packages[at].jobs {
+    if job.is_finished or rng.below(4) == 0 { continue }
+    @select(:job(Slot { package: at, at: index }))
+    @app.apply(:toggle_finished)
+  }
+
+  @read_draft()
+  before = @shutdown
+  package = before.plan.packages[at]
+  is_ready = before.in_progress().has(package)
+    and before.is_called_isolated(at)
+    and not is_unfinished(package)
+  @select(:package(at))
+  @app.open_hand_back()
+  some(:hand_back(_, page)) = copy @app.dialog else {
+    expect not is_ready and not @app.notice.is_empty() and @app.analysis.plan.value == before.plan
+    return
+  }
+
+  expect is_ready
+  @app.hand_back(at)
+  @read_draft()
+  shift = @shutdown.plan.now?.shift else panic("it hasn't started")
+  ended = Package { ..package, last_shift: shift, handed_back_in: shift }
+  expect before.plan.is_current(shift)
+  for other, was in before.plan.packages {
+    expect @shutdown.plan.packages[other] == if other == at { ended } else { was }
+  }
+
+  sheet = lines_of(page.value)
+  @sheets.push(sheet.join("\n"))
+  @reopen_for(before, at, sheet)
+}
+
+fn Crew.select(edit self, row: Row) {
+  @app.select(@app.rows.value.find(row) else panic("there's no such row"))
+}
+
+// Follows a hand-back's sheet. The draft has been read again since `before`.
+fn Crew.reopen_for(edit self, before: Shutdown, at: Size, sheet: [Text]) {
+  (plant, valves) = (before.plant, before.valves_of(at))
+  own_sites = before.sites_of(before.plan.packages[at])
+  its_valves = @closed.sorted().filter(id => {
+    valves.has(id) or own_sites.any(site => is_joined(plant, site, id, valves, follows_flow: false))
+  })
+
+  reopened = before.listed(sheet, "Reopen")
+  expect (reopened + before.listed(sheet, "Keep closed")).sorted() == its_valves
+
+  var needed = List<Id>()
+  for other in 0..before.plan.packages.size { needed += @shutdown.valves_of(other) }
+  expect not reopened.any(id => needed.has(id))
+
+  // Work may not have begun on a valve that's on record, so the crew is safe either way.
+  sites = @shutdown.in_progress().flat_map(package => before.sites_of(package))
+  on_record = ids_of(plant, before.plan.record().join(" ")).filter(id => not own_sites.has(id))
+  expect not lets_pressure_in(plant, sites, @closed, reopened)
+  expect not lets_pressure_in(plant, sites, on_record, reopened)
+
+  // Nothing else is a reason to keep a valve closed.
+  free = its_valves.filter(id => not needed.has(id))
+  if not lets_pressure_in(plant, sites, @closed, free)
+      and not lets_pressure_in(plant, sites, on_record, free) {
+    expect reopened == free
+  }
+
+  @closed.retain(id => not reopened.has(id))
+}
+
+fn lets_pressure_in(plant: Network, sites: [Id], closed: [Id], opened: [Id]) -> Bool {
+  left = closed.filter(id => not opened.has(id))
+  sites.any(site => is_pressurized(plant, site, left) and not is_pressurized(plant, site, closed))
+}
+
 // Any edit, on any row. It mustn't change what's done, or take anything from what's in progress.
 fn Crew.make_edit(edit self, edit rng: Rng) {
   before = @shutdown
@@ -504,11 +594,11 @@ fn Crew.make_edit(edit self, edit rng: Rng) {
   now = before.plan.now else return
   expect @shutdown.plan.now == now
   for at, package in @shutdown.plan.packages {
-    if package.last_shift < now.shift { expect before.plan.packages[at] == package }
+    if @shutdown.is_done(package) { expect before.plan.packages[at] == package }
   }
 
   for at, package in before.plan.packages {
-    if package.last_shift < now.shift { expect @shutdown.plan.packages[at] == package }
+    if before.is_done(package) { expect @shutdown.plan.packages[at] == package }
   }
 
   expect @shutdown.in_progress().size >= before.in_progress().size
@@ -523,7 +613,7 @@ fn Crew.make_edit(edit self, edit rng: Rng) {
 
 fn Shutdown.in_progress(self) -> List<Package> {
   now = @plan.now else return []
-  @plan.packages.filter(package => package.first_shift <= now.shift <= package.last_shift)
+  @plan.packages.filter(package => package.first_shift <= now.shift and not @is_done(package))
 }
 
 fn Crew.check_draft(self) {
@@ -537,7 +627,7 @@ fn Crew.check_draft(self) {
 
   var to_close = Set<Id>()
   for at, package in shutdown.plan.packages {
-    if package.last_shift < now {
+    if shutdown.is_done(package) {
       expect not is_unfinished(package)
         and not shutdown.draft.any(line => line.contains("WP{at + 1} "))
     } else if package.first_shift <= now and not package.jobs.is_empty() {
@@ -561,7 +651,7 @@ fn Crew.check_draft(self) {
 fn Shutdown.check_shift(self, shift: Int, is_later: Bool) {
   text = @shift_text(shift)
   closed = @closed_in(shift)
-  sites = @sites_between(shift, shift)
+  sites = @sites_in(shift)
   @expect_end_lists(shift)
   @expect_outage(text, closed, sites)
   expect flags_in(text)
@@ -576,10 +666,11 @@ fn Shutdown.check_shift(self, shift: Int, is_later: Bool) {
 fn follow(seed: u64, check: fn(Crew)) {
   shutdown = random_shutdown(seed)
   var crew = Crew { app: App.new(shutdown.plant, shutdown.plan), shutdown }, rng = random.new(seed)
-  for _ in 0..30 {
-    match rng.below(5) {
+  for _ in 0..36 {
+    match rng.below(6) {
       0 => crew.hand_over()
       1 => crew.close_valves()
+      2 => crew.hand_back(edit rng)
       else => crew.make_edit(edit rng)
     }
 
@@ -595,13 +686,14 @@ test "whatever the planner does, the record is what the crew has closed, and it'
 }
 
 // The test above would pass if no shutdown ever got going.
-test "random shutdowns get under way, overrun and leave valves that nothing needs" {
+test "random shutdowns get under way, overrun, hand back and leave valves that nothing needs" {
   set_time_limit(120s)
-  var drafts = List<Text>()
+  var drafts = List<Text>(), sheets = Set<Text>()
   for seed in 0..30 {
     follow(u64(seed), crew => {
       crew.check_draft()
       drafts.push(crew.shutdown.draft.join("\n"))
+      sheets.extend(crew.sheets)
     })
   }
 
@@ -615,4 +707,6 @@ test "random shutdowns get under way, overrun and leave valves that nothing need
   ] {
     expect drafts.count(text => text.contains(words)) >= 3
   }
+
+  for words in ["Reopen", "Keep closed"] { expect sheets.count(text => text.contains(words)) >= 3 }
 }
