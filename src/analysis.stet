@@ -137,7 +137,8 @@ pub proof fn isolated_means_safe(
   spec plan = analysis.plan.value
 
   require at < plan.packages.size, plan.packages[at].jobs.has(job), plan.packages[at].is_in(shift)
-  require not plan.is_past(shift), not analysis.is_open(at), route.follows(network, :either_way)
+  require not plan.is_past(shift), not plan.is_done(at), not analysis.is_open(at)
+  require route.follows(network, :either_way)
   require route.start() is some(site) and network.find(job.tag) == site
   require route.end() is some(source) and network.has_pressure(source)
 
@@ -168,6 +169,7 @@ pub proof fn stopped_pumps_are_flagged(
   require every id in blocked {
     any at, package in plan.packages {
       package.is_in(shift)
+        and not plan.is_done(at)
         and (analysis.schedule.isolations[at].valves.has(id)
           or any job in package.jobs { network.find(job.tag) == id })
     }

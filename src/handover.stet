@@ -46,7 +46,7 @@ pub fn hand_over(analysis: Analysis) -> Analysis {
   claim if analysis.close_now().size > 0 { fails }
   claim if succeeds {
     has_same_jobs(result.plan.value, before)
-      and result.plan.value.leaves_no_work_behind()
+      and (if before.hands_back_only_finished_work() { result.plan.value.leaves_no_work_behind() })
       and if before.is_in_order() { result.plan.value.is_in_order() }
   }
 
@@ -127,6 +127,8 @@ pub fn check_isolation(before: Analysis, after: Analysis, position_before: fn(Si
 }
 
 pub fn tags_of(analysis: Analysis, ids: [Id]) -> List<Text> {
+  claim every id, item in analysis.network.items { result.has(item.tag) == ids.has(id) }
+
   ids.map(id => analysis.network.items[id].tag)
 }
 

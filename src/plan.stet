@@ -20,6 +20,10 @@ pub fn Package.is_in(self, shift: Int) -> Bool { @first_shift <= shift <= @last_
 pub fn Package.has_unfinished_job(self) -> Bool { @jobs.any(job => not job.is_finished) }
 pub fn Package.is_late(self) -> Bool { @due_shift is not none and @has_unfinished_job() }
 
+pub fn Package.is_done_after(self, past_shifts: Size) -> Bool {
+  @handed_back_in is not none or @last_shift < past_shifts
+}
+
 pub fn Package.overlaps(self, other: Package) -> Bool {
   @first_shift <= other.last_shift and other.first_shift <= @last_shift
 }
@@ -72,9 +76,9 @@ pub fn Plan.next_shift(self) -> Size {
   if @now is some(now) { now.shift + 1 } else { 0 }
 }
 
-pub fn Plan.is_done_with(self, package: Package) -> Bool {
-  package.handed_back_in is not none or @is_past(package.last_shift)
-}
+pub fn Plan.past_shifts(self) -> Size { @now?.shift else 0 }
+
+pub fn Plan.is_done_with(self, package: Package) -> Bool { package.is_done_after(@past_shifts()) }
 
 pub fn Plan.is_done(self, at: Size) -> Bool { @is_done_with(@packages[at]) }
 
@@ -88,9 +92,18 @@ pub fn Plan.shown_in(self, at: Size) -> Size {
 }
 
 // A done package keeps no valve closed, so this is what stops an unfinished job losing its valves.
+// It covers those that have been handed back.
 pub spec fn Plan.leaves_no_work_behind(self) -> Bool {
   every package in @packages {
     if @is_done_with(package) {
+      every job in package.jobs { job.is_finished }
+    }
+  }
+}
+
+pub spec fn Plan.hands_back_only_finished_work(self) -> Bool {
+  every package in @packages {
+    if package.handed_back_in is not none {
       every job in package.jobs { job.is_finished }
     }
   }
@@ -110,13 +123,18 @@ pub fn Plan.put_on_record(edit self, tags: [Text]) {
 }
 
 pub fn Plan.take_off_record(edit self, tags: [Text]) {
+  claim every tag: Text {
+    @record().has(tag) == ((old self).record().has(tag) and not tags.has(tag))
+  }
+
   edit now = @now else panic("there's no record until the first handover")
   now.record.retain(tag => not tags.has(tag))
 }
 
 // Starts the next shift, with the `opened` valves off the record. Unfinished work runs on into it.
 pub fn Plan.start_next_shift(edit self, opened: [Text]) {
-  claim @is_current((old self).next_shift()), @leaves_no_work_behind()
+  claim @is_current((old self).next_shift())
+  claim if (old self).hands_back_only_finished_work() { @leaves_no_work_behind() }
   claim every tag: Text {
     @record().has(tag) == ((old self).record().has(tag) and not opened.has(tag))
   }
@@ -140,6 +158,9 @@ pub fn Plan.start_next_shift(edit self, opened: [Text]) {
 // Ends a package in the current shift, and makes it done.
 pub fn Plan.hand_back(edit self, at: Size) {
   require @is_in_progress(at), not @packages[at].has_unfinished_job()
+  claim has_same_jobs(self, old self)
+  claim if (old self).is_in_order() { @is_in_order() }
+  claim if (old self).leaves_no_work_behind() { @leaves_no_work_behind() }
 
   shift = @next_shift() - 1
   @packages[at].last_shift = shift

@@ -184,7 +184,9 @@ pub proof fn only_stops_matter(
   starts: [Id],
   end: Id,
 ) {
-  require (direction, back) is (:downstream, :upstream) | (:upstream, :downstream)
+  require (direction, back) is (:downstream, :upstream)
+    | (:upstream, :downstream)
+    | (:either_way, :either_way)
   require reach.is_fenced(network, back), reach.touches(end)
   require every id in reach.items { not blocked.has(id) }
   require every id in reach.stops { others.has(id) }

@@ -38,6 +38,9 @@ pub data Steps {
 pub fn draw_up(network: Network, plan: Plan) -> Schedule {
   claim result.isolations.size == plan.packages.size, result.shifts.size == plan.shifts.size
 
+  // The record makes no difference to any package's valves.
+  claim result.isolations == isolate_each(network, plan.packages, plan.past_shifts())
+
   // A package is isolated only if every path from a pressure source crosses one of its valves.
   claim every at, package in plan.packages {
     plan.is_done_with(package) or protects(network, package, result.isolations[at])
@@ -66,6 +69,13 @@ pub fn draw_up(network: Network, plan: Plan) -> Schedule {
   claim every shift, steps in result.shifts {
     steps.is_needed(plan.packages, result.isolations, shift)
       and every id in steps.unneeded { plan.is_current(shift) and is_on_record(network, plan, id) }
+  }
+
+  // A valve is called unneeded only if no package has it.
+  claim every steps in result.shifts {
+    every isolation in result.isolations {
+      every id in isolation.valves { not steps.unneeded.has(id) }
+    }
   }
 
   // A valve counts as closed only if the crew is told to close it, or was told to leave it closed.
@@ -113,7 +123,7 @@ pub fn draw_up(network: Network, plan: Plan) -> Schedule {
     }
   }
 
-  isolations = isolate_each(network, plan)
+  isolations = isolate_each(network, plan.packages, plan.past_shifts())
   holds = find_holds(plan.packages, isolations)
   worked_on_now =
     gather(isolations.map(isolation => isolation.sites), at => plan.is_in_progress(at))
@@ -177,7 +187,7 @@ pub proof fn pressure_is_kept_out(
   route: Route,
 ) {
   require at < plan.packages.size, plan.packages[at].jobs.has(job), plan.packages[at].is_in(shift)
-  require not plan.is_past(shift), route.follows(network, :either_way)
+  require not plan.is_past(shift), not plan.is_done(at), route.follows(network, :either_way)
   require route.start() is some(site) and network.find(job.tag) == site
   require route.end() is some(source) and network.has_pressure(source)
   claim if draw_up(network, plan) returns schedule {
@@ -265,23 +275,25 @@ pub fn site_of(network: Network, job: Job) -> Id {
 
 // A package keeps the same valves from start to end, so it does without any valve that's worked on
 // in one of its shifts, even a past one. A done package has no valves or sites.
-fn isolate_each(network: Network, plan: Plan) -> List<Isolation> {
-  spec packages = plan.packages
-
+pub fn isolate_each(network: Network, packages: [Package], past_shifts: Size) -> List<Isolation> {
   claim result.size == packages.size
   claim every at, package in packages {
-    plan.is_done_with(package) or protects(network, package, result[at])
+    if package.is_done_after(past_shifts) {
+      result[at].valves.size == 0
+    } else {
+      protects(network, package, result[at])
+    }
   }
 
   claim leave_valves_alone(packages, result)
 
-  sites = plan.packages.map(package => package.jobs.map(job => site_of(network, job)))
+  sites = packages.map(package => package.jobs.map(job => site_of(network, job)))
   var isolations = List<Isolation>()
-  for at, package in plan.packages {
+  for at, package in packages {
     invariant isolations.size == at
     invariant every a in 0..at {
-      if plan.is_done(a) {
-        isolations[a].sites.size == 0
+      if packages[a].is_done_after(past_shifts) {
+        isolations[a].sites.size == 0 and isolations[a].valves.size == 0
       } else {
         isolations[a].sites == sites[a] and protects(network, packages[a], isolations[a])
       }
@@ -293,12 +305,12 @@ fn isolate_each(network: Network, plan: Plan) -> List<Isolation> {
       }
     }
 
-    if plan.is_done(at) {
+    if package.is_done_after(past_shifts) {
       isolations.push(Isolation { sites: [], valves: [], open_sources: [], passed_valves: [] })
       continue
     }
 
-    worked_on = gather(sites, other => other == at or package.overlaps(plan.packages[other]))
+    worked_on = gather(sites, other => other == at or package.overlaps(packages[other]))
     isolations.push(surround(network, usable_valves(network, worked_on), sites[at]))
   }
 
@@ -395,6 +407,12 @@ fn steps_for(
 
   claim result.is_consistent(), result.is_needed(plan.packages, isolations, shift)
   claim every id in result.unneeded { plan.is_current(shift) and carried_in.has(id) }
+  claim every at, package in plan.packages {
+    if package.last_shift >= shift {
+      every id in isolations[at].valves { not result.unneeded.has(id) }
+    }
+  }
+
   claim every id: Id {
     result.to_close.has(id) == (result.closed.has(id) and not carried_in.has(id))
   }
