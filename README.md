@@ -30,6 +30,7 @@ To start from nothing, name a plan that doesn't exist. Changes are saved as you 
 | Space | Mark the job finished or unfinished |
 | `H` | Hand over to the next shift, or start the first. Enter confirms the sheet, and Escape changes nothing |
 | `C` | Put the current shift's "Close now" valves on record, once they're closed |
+| `O` | Hand a finished package back without waiting for the handover. Enter confirms the valves to reopen |
 | `s`, `r`, `x`, `u` | Add a shift, rename, delete, undo |
 | `d` | Read the draft. There, `p` prints it and quits |
 | `?`, `q` | List the keys, quit |
@@ -56,16 +57,26 @@ Carry on from the example above, with "Oil pump B" on Tuesday.
 4. Leave the cooler's job unfinished, and press `H` again. The sheet has that package overrunning, and
    flags both oil pumps, since pump B is due out too. Enter would lengthen the cooler's package and
    mark it `LATE`. Press Escape instead, move "Oil pump B" on with `>`, and then hand over.
+5. When the cooler's job is finished, mark it so and press `O`, to *hand it back* at once. The sheet
+   says to reopen HV-122A and HV-123A. Press Enter. They come off the record, the package is `done`,
+   and it's still shift 3. Now `<` brings "Oil pump B" into this shift with no flag.
 
 A package is *in progress* if the current shift is one of its own, and *done* if its last shift is
-past. What's past or done can only be renamed. A package in progress can gain jobs, but can't lose
-one, or be moved or deleted. If it then needs other valves, it's marked `CLOSE VALVES` again, and no
-valve on record is reopened until they're closed. A new package starts no earlier than the next shift,
-and `<` brings it into the current one. No edit or handover may start a package that's `NOT ISOLATED`,
-or make one in progress so.
+past or it's been handed back. What's past or done can only be renamed. A package in progress can gain
+jobs, but can't lose one, or be moved or deleted. If it then needs other valves, it's marked
+`CLOSE VALVES` again, and the shift's lists reopen no valve on record until they're closed. A new
+package starts no earlier than the next shift, and `<` brings it into the current one. No edit or
+handover may start a package that's `NOT ISOLATED`, or make one in progress so.
 
-`H` and `C` are saved and undone like any edit. The record is kept by tag, under `now` in the plan's
-file, so if you rename a closed valve in the network, rename it there too.
+To be handed back, a package has to be in progress and `isolated`, with all of its jobs finished. It
+ends in the current shift, even if it was planned for longer. Others may still be waiting for `C`.
+The sheet has a valve under "Keep closed" if another package needs it, now or later, or if it's keeping
+pressure from work that's waiting for its own valves. For the latter, close those and press `C` first.
+
+`H`, `C` and `O` are saved and undone like any edit. The record is kept by tag, under `now` in the
+plan's file, so if you rename a closed valve in the network, rename it there too. Undo only goes back
+to the start of the session. If `C` was pressed by mistake and the program has been restarted since,
+quit and take the valve's tag out of that record by hand.
 
 ## The network
 
@@ -106,6 +117,7 @@ These hold for every network and plan. They don't say that the program can't cra
 
 - If a package counts as isolated, then in each of its shifts that isn't past, every path from a source
   or an outlet to any of its jobs crosses a valve that's closed and that no job of that shift is on.
+  Here and below, a shift's work leaves out packages that have been handed back.
 - A valve counts as closed only if that shift lists it for closing, or the one before carries it over,
   or, in the current shift, it's on record.
 - No shift lists any of a package's valves for reopening while the package has an unfinished job. If
@@ -117,16 +129,23 @@ These hold for every network and plan. They don't say that the program can't cra
 - Given the valves that are closed, any other equipment that loses its supply or its way out counts
   as cut off or stopped, and as cut off only if pressure can't reach it. Listing it is only tested.
 
-**The record.** Undo, which key does what, and the words of the handover sheet are only tested.
+**The record.** Undo, which key does what, and the words of the sheets are only tested.
 
 - A package in progress gets the mark `isolated`, or the green line, only if all of its valves are on
   record and none is being worked on.
 - The current shift counts each valve on record as closed, unless it works on it. While it has others
   to close, it lists none on record for reopening, and can't be handed over.
 - `C` adds exactly the "Close now" valves to the record. A handover takes off exactly those that the
-  old shift reopens or works on, and none that an unfinished package in progress had. No other edit
-  changes the record or the current shift.
-- No edit or handover leaves an unfinished job in a done package, and no such plan is loaded.
+  old shift reopens or works on, and none that an unfinished package in progress had. A hand-back takes
+  off exactly those that it reopens or the package worked on. No other edit changes the record, and
+  only a handover changes the current shift.
+- No edit, handover or hand-back leaves an unfinished job in a done package, such as one that's been
+  handed back, and no such plan is loaded.
+- A package can be handed back exactly when it's in progress, isolated and finished. It then ends in
+  the current shift, and no other package's shifts or jobs change.
+- A hand-back reopens no valve that any remaining package has. If the valves on record that aren't being
+  worked on kept pressure from another package's job in progress, those that stay closed still do. That
+  it reopens all the rest of the package's valves is only tested.
 
 **Recycle lines and grouping.** The proof starts from some work and the valves that are free to close.
 That the same holds for a package in a whole plan is only tested.
@@ -179,19 +198,19 @@ tested.
   whenever valves can do it; the flags, and that they name each package that stops a pump by itself;
   the cautions, and that heeding one leaves a pump running; and which equipment is cut off or
   stopped. These plants have three pumps, and the plans up to four packages. test/large.py checks
-  the flags of one large plan, before it starts and halfway through.
-- Random edits and handovers on those plans, against the same model: that "Closed" is what the crew has
-  really closed; the sheet; what overruns; each shift's lists, flags and outages; and that no edit
+  the flags of one large plan, before it starts and halfway through, and a hand-back in it.
+- Random edits, handovers and hand-backs on those plans, against the same model: that "Closed" is what
+  the crew has really closed; the sheets; what overruns; each shift's lists, flags and outages; and that no edit
   changes what's done, or takes work out of progress.
 - For random networks and plans, against a slow model (src/suggestions.tests): what `g` brings in, what
   the details list, what `n` offers, and that nesting a job that's inside leaves the package's valves.
 - On generated input: that every valve is reopened once all is finished, that the details on the
   screen match the draft, that any keys can be undone, and saves by three planners in turn.
-- By example: which valves a flag names, the words of each refusal, that a plan that hasn't been
-  started is saved as it always was, refusing a bad file, saving (also with a failing disk, and two
+- By example: which valves a flag names, the words of each refusal, that a plan with nothing
+  handed back is saved as it always was, refusing a bad file, saving (also with a failing disk, and two
   planners at once), a file that changes behind the screen, the keys, the totals and the layout.
 
 With 5,500 items and 2,000 jobs, an edit takes about a third of a second, and the draft four
 seconds. That's with the work spread over 28 shifts. With all of it in every shift, the draft takes
 20. Halfway through, with 1,000 valves on record that no package needs and a flag to explain, an
-edit takes 1.5 seconds.
+edit takes 1.5 seconds, and so do `O` and the Enter after it.

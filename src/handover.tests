@@ -385,4 +385,12 @@ test "the README's handovers go as it says" {
   planner.press_on("Oil pump B", ">{start_shift}")
   expect planner.row("Oil cooler A").ends_with("2-3 LATE isolated")
   expect planner.screen.starts_with(" DRAFT No flags")
+
+  planner.press_on("] E-120A", " O")
+  expect planner.column(1)[1..4] == ["Reopen", "HV-122A Pump A discharge", "HV-123A Train A outlet"]
+  planner.press("\r")
+  expect planner.row("Oil cooler A").ends_with("done") and planner.row("Shift 3").contains("NOW")
+  planner.press_on("Oil pump B", "<")
+  expect planner.row("Oil pump B").ends_with("CLOSE VALVES")
+  expect planner.screen.starts_with(" DRAFT No flags")
 }

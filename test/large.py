@@ -1,7 +1,9 @@
 #!/usr/bin/env python3
-"""Prints the draft of a large plan with the built program, $PROGRAM, and checks its flags."""
+"""Prints the draft of a large plan with the built program, $PROGRAM, checks its flags, and hands back."""
 import json
 import os
+import pty
+import signal
 import subprocess
 
 UNITS = 500  # Each has a pair of pumps, in 11 items and with 4 jobs.
@@ -53,3 +55,30 @@ flagged = {line.split(": ")[1].split(" and ")[0] for line in current.splitlines(
 assert flagged == {f"P{unit}A" for unit in range(UNITS) if max(unit % SHIFTS, unit * 3 % SHIFTS) <= NOW}
 assert current.count("CLOSE VALVES") == sum(package["first_shift"] == NOW for package in packages)
 assert "At the end, reopen" not in draft
+
+# The first package has overrun and is finished, and is handed back while the others wait for C.
+packages[0]["last_shift"] = NOW
+keys = b"j" * (NOW + 1 + sum(1 + len(package["jobs"]) for package in done[1:])) + b"O\rq"
+with open("plan.json", "w") as file:
+    json.dump({"shifts": [""] * SHIFTS, "packages": packages, "now": {"shift": NOW, "record": record}}, file)
+
+signal.alarm(120)
+child, terminal = pty.fork()
+if child == 0:
+    os.execv(command[0], command[:-1])
+
+output = b""
+while b"Shift 1" not in output:
+    output += os.read(terminal, 4096)
+os.write(terminal, keys)
+try:
+    while os.read(terminal, 4096):
+        pass
+except OSError:  # This is how Linux says that the program has closed the terminal.
+    pass
+assert os.waitstatus_to_exitcode(os.waitpid(child, 0)[1]) == 0
+
+with open("plan.json") as file:
+    saved = json.load(file)
+assert [package["name"] for package in saved["packages"] if "handed_back_in" in package] == ["0A"]
+assert saved["now"] == {"shift": NOW, "record": [tag for tag in record if tag not in ("S0A", "D0A")]}
