@@ -157,7 +157,8 @@ pub fn Plan.start_next_shift(edit self, opened: [Text]) {
 
 // Ends a package in the current shift, and makes it done.
 pub fn Plan.hand_back(edit self, at: Size) {
-  require @is_in_progress(at), not @packages[at].has_unfinished_job()
+  require @is_in_progress(at)
+  proved require not @packages[at].has_unfinished_job()
   claim has_same_jobs(self, old self)
   claim if (old self).is_in_order() { @is_in_order() }
   claim if (old self).leaves_no_work_behind() { @leaves_no_work_behind() }
