@@ -114,6 +114,10 @@ as `recycle`, in the same direction, counts as `flow`.
 
 These hold for every network and plan. They don't say that the program can't crash or hang.
 
+Here and in the draft, a package is *open to pressure* if no usable valves could isolate it. One that's
+only waiting for its valves to be closed doesn't count. So `No flags` and the draft's all-clear can be
+shown while a package is marked `CLOSE VALVES`, and while a shift has a caution.
+
 **Valves and pumps.** The results behind the screen and the draft are those of the plan they show.
 
 - If a package counts as isolated, then in each of its shifts that isn't past, every path from a source
@@ -126,7 +130,8 @@ These hold for every network and plan. They don't say that the program can't cra
 - A shift is flagged for a duty pump and its standby exactly when its closures and work leave neither
   with an open route along `flow` lines from a source to an outlet or a drain. The packages and
   valves that the flag names are enough to stop both. Earlier work is taken to have finished, with its
-  valves reopened. The cautions for when it hasn't are only tested.
+  valves reopened, and any valve that it worked on left open. The cautions for when it hasn't finished
+  are only tested.
 - Given the valves that are closed, any other equipment that loses its supply or its way out counts
   as cut off or stopped, and as cut off only if pressure can't reach it. Listing it is only tested.
 
@@ -135,18 +140,22 @@ These hold for every network and plan. They don't say that the program can't cra
 - A package in progress gets the mark `isolated`, or the green line, only if all of its valves are on
   record and none is being worked on.
 - The current shift counts each valve on record as closed, unless it works on it. While it has others
-  to close, it lists none on record for reopening, and can't be handed over.
+  to close, it can't be handed over, and its own lists reopen no valve on record. A hand-back still can.
 - `C` adds exactly the "Close now" valves to the record. A handover takes off exactly those that the
-  old shift reopens or works on, and none that an unfinished package in progress had. A hand-back takes
-  off exactly those that it reopens or the package worked on. No other edit changes the record, and
-  only a handover changes the current shift.
+  old shift reopens or works on. A hand-back takes off exactly those that it reopens or the package
+  worked on. No other edit changes the record, and only a handover changes the current shift.
+- At a handover, an unfinished package in progress keeps all of its valves on record. If it needs
+  others in the new shift, those may have been listed for reopening.
 - No edit, handover or hand-back leaves an unfinished job in a done package, such as one that's been
   handed back, and no such plan is loaded.
 - A package can be handed back exactly when it's in progress, isolated and finished. It then ends in
   the current shift, and no other package's shifts or jobs change.
-- A hand-back reopens no valve that any remaining package has. If the valves on record that aren't being
-  worked on kept pressure from another package's job in progress, those that stay closed still do. That
-  it reopens all the rest of the package's valves is only tested.
+- A hand-back reopens none of the "Surrounding valves" of any remaining package. That it reopens the
+  rest of its own is only tested.
+- A hand-back lets no pressure reach another package's job in progress that the record was shutting in.
+  This is proved only if the valves that shut it in aren't themselves being worked on, and finding
+  those valves is only tested. **If one of them has a job in this shift, even one that hasn't begun,
+  the rule can fail,** as REVIEWS.md shows. Then close the "Close now" valves and press `C` before `O`.
 
 **Recycle lines and grouping.** The proof starts from some work and the valves that are free to close.
 That the same holds for a package in a whole plan is only tested.
@@ -170,7 +179,7 @@ a warning, and that each line ends up in the right place are only tested.
 - A package that's open to pressure never gets the green line that calls it isolated.
 - Each shift that isn't past lists every valve that it counts as closed, as closed already or to
   close. Each list at its end is there, with exactly the valves that were worked out for that heading.
-  No list skips a tag.
+  No list of valves skips a tag.
 
 **The network.** If a file is accepted, every item, pipe and standby pair in its lines is in the
 network. Each pipe is of its line's kind, `flow` or `recycle`, and there are no others. Cutting the
