@@ -74,3 +74,82 @@ Each of these follows NOTES.md or README.md, but could hurt a user.
 - 5,500 items and 2,000 jobs. With the work spread over 28 shifts, an edit takes under a second. With
   all of it in every shift, under way, and all 500 pairs flagged, the draft took 43 seconds and an
   edit over 30. That isn't counted as a bug, since no real plan would be like it.
+
+## 2027-01-08, a second review of the same program
+
+This looked where the first didn't, and found two bugs. Neither lets pressure reach work. The first
+review's bug hasn't been fixed, and is worse than both. Cases are on the same terms as above.
+
+### Bug 1: the draft closes a valve a shift early, and stops both pumps for nothing
+
+Print this plan, in which shift 3 has no work:
+
+    {"shifts": ["", "", "", ""], "packages": [
+      {"name": "Degasser", "first_shift": 0, "last_shift": 0, "jobs": [{"tag": "V-305", "title": "Work"}]},
+      {"name": "Outlet", "first_shift": 1, "last_shift": 1, "jobs": [{"tag": "HV-301", "title": "Work"}]},
+      {"name": "Inlet", "first_shift": 3, "last_shift": 3, "jobs": [{"tag": "XV-300", "title": "Work"}]}]}
+
+HV-301 is closed in shift 1, worked on in shift 2, and not needed again until shift 4.
+
+**The right answer** is to close HV-301 in shift 4, with nothing to close and no flag in shift 3.
+NOTES.md has a valve *stay* closed between two shifts that need it, which saves a closure. This one
+has been worked on, so it isn't closed any more, and closing it early saves nothing.
+
+**The program** has HV-301 under "Close at the start" in shift 3, with "BOTH PUMPS STOPPED in shift 3:
+P-310A and its standby P-310B, by WP3". It then contradicts that draft. Hand over, press `C`, finish
+WP1 and hand over, all as planned, and shift 3 has no valve and no flag. So a crew that follows the
+reviewed draft loses both water pumps for a shift, with a valve closed that isn't on record.
+
+Of 17,799 random plans that were followed on time, 234 had a valve in the first draft that the shift
+didn't have when it came. In 19 of those, that changed the flags.
+
+### Bug 2 (minor): Escape is lost while the program is busy, so a sheet can be confirmed by mistake
+
+Take a plan like that of test/large.py, with one more package that shuts the main inlet for all 28
+shifts. `H` takes about a second there. Type `H`, Escape, `r`, `Mon` and Enter, a key every 0.3 seconds.
+
+**The right answer** is that shift 1 is renamed and the shutdown hasn't started, since "Escape changes
+nothing". That's what happens with 1.5 seconds between keys.
+
+**The program** leaves the sheet open, and the Enter hands over. That's saved, and nothing is renamed.
+
+A small plan does the same if Escape and the next key arrive together, as they may over a slow link.
+Have finished, isolated packages on P-120A and K-210 in the current shift. Press `O` on WP1, and send
+Escape, `j`, `j`, `O` and Enter at once. WP1 is handed back in place of WP2, so the wrong valves come
+off the record. It takes typing ahead of the screen, and `u` puts it right if it's noticed.
+
+### For the owner to decide
+
+Each of these follows NOTES.md or README.md, but could hurt a user.
+
+1. **A valve next to an opened pump can be listed for reopening.** WP1 is on P-120A. Hand over, press
+   `C`, add a job on E-120A to WP1, press `C`, and then `H`. The sheet says to reopen HV-122A, with both
+   jobs unfinished and no caution. No source can reach the pump, but whatever is trapped in the cooler
+   can. The draft says that it doesn't cover trapped pressure, and the sheet doesn't.
+2. **A missing `standby` line gives the all-clear.** Cut the last line off the example network, and
+   put P-310A and P-310B in one shift. The draft says "no pair of pumps is stopped". It never lists
+   the pairs that it checked, so the safety review can't see that one is missing.
+3. **So does a loop that's written with `flow`,** as README.md warns. Add `valve FV-125` and
+   `flow OIL-OUT > FV-125 > V-100`, and plan a job on M-130. Nothing points out the loop.
+4. **A job that's added by mistake to a package in progress can't be taken out after a restart.** Add
+   one on P-120B to a package on P-120A, quit and start again. `x` is refused, and so is `H` until pump
+   B's valves are closed too. README.md says how to mend a mistaken `C` by hand, but not this.
+5. **Closing the terminal while it says `NOT SAVED` loses all since the last save,** even `H` and `C`.
+   The plan is only printed, to the terminal that has gone. Someone else's adding a blank line to the
+   plan's file is enough to stop every later save.
+
+### What else was tried, with no bug found
+
+- In those 17,799 plans, on the example and on random networks with drains, dead ends and recycle
+  lines, bug 1 aside: no shift needed a valve that the first draft left out, and the record ended
+  empty. These were followed by editing the plan's file and printing it.
+- A plan reached through a dangling link or a hard link, or in a missing folder. One that's deleted,
+  created, moved or relinked while in use, and a network that's deleted. The file's mode is kept.
+- The arguments in other orders, swapped or `-`, a full disk for the draft, no terminal, a plan with a
+  byte order mark, and networks in UTF-16 and Latin-1.
+- Escape sequences, line breaks, wide letters and right-to-left marks in names. Pasting several lines,
+  editing with the focus in the details, and Ctrl-Z straight after an edit.
+- Ctrl-C, SIGTERM and a closed terminal, with edits queued on a large plan. If the queue takes over
+  five seconds, a signal loses the edits that were typed ahead and not yet drawn.
+- 5,500 items and 2,000 jobs, with the units on a long header, with every job unplanned, and with the
+  whole plant shut for 28 shifts. The draft took under 4 seconds, and an edit under 1.5.
