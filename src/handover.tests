@@ -369,6 +369,27 @@ test "the sheet says which valves stay closed, and why" {
   expect planner.listed(1, "At the end, reopen") == "HV-121A"
 }
 
+// The valves below a heading on the open sheet.
+fn Planner.on_sheet(self, heading: Str) -> Text {
+  lines = @column(1)
+  below = lines[(lines.find(heading) else return "") + 1..]
+  end = below.find_where(line => not line.starts_with("HV-") and not line.starts_with("XV-"))
+  below[..end else below.size].map(line => copy line.cut(' ').0).join(" ")
+}
+
+test "a valve stays closed for work that has begun on one valve on record, and not on another" {
+  var planner = planner_of(plan_of("0 P-120A; 0 OIL-OUT M-130; 1 HV-123A"))
+  planner.press("{start_shift}C")
+  planner.press_on("WP1", "aHV-122A\rFix\r+{each("aHV-121A\rFix\r", "")}")
+  planner.press_on("] OIL-OUT", " j O")
+  expect planner.on_sheet("Reopen") == "XV-140"
+  expect planner.on_sheet("Keep closed") == "HV-123A HV-123B"
+  expect planner.row("HV-123B") == "HV-123B Train B outlet (for WP1, WP3)"
+
+  planner.press("\r")
+  expect planner.plan().record() == ["HV-121A", "HV-122A", "HV-123A", "HV-123B"]
+}
+
 const example_plan: [u8] = embed "../examples/plan.json"
 
 test "the README's handovers go as it says" {
