@@ -11,7 +11,7 @@ import ./network_file
 import ./outline { Row }
 import ./page { Page }
 import ./plan { Job, Package, Plan, Slot }
-import ./plants { ids_of, is_joined, is_pressurized, is_running }
+import ./plants { ids_of, is_joined, is_pressurized, is_running, may_let_pressure_in }
 import ./random_plants { random_plan, random_plant, text_of }
 
 data Shutdown { plant: Network, plan: Plan, draft: List<Text> }
@@ -538,25 +538,16 @@ fn Crew.reopen_for(edit self, before: Shutdown, at: Size, sheet: [Text]) {
   for other in 0..before.plan.packages.size { needed += @shutdown.valves_of(other) }
   expect not reopened.any(id => needed.has(id))
 
-  // Work may not have begun on a valve that's on record, so the crew is safe either way.
+  // Work may not have begun on a valve that's on record, so the crew is safe whichever has.
   sites = @shutdown.in_progress().flat_map(package => before.sites_of(package))
   on_record = ids_of(plant, before.plan.record().join(" ")).filter(id => not own_sites.has(id))
-  expect not lets_pressure_in(plant, sites, @closed, reopened)
-  expect not lets_pressure_in(plant, sites, on_record, reopened)
+  expect not may_let_pressure_in(plant, sites, on_record, reopened)
 
   // Nothing else is a reason to keep a valve closed.
   free = its_valves.filter(id => not needed.has(id))
-  if not lets_pressure_in(plant, sites, @closed, free)
-      and not lets_pressure_in(plant, sites, on_record, free) {
-    expect reopened == free
-  }
+  if not may_let_pressure_in(plant, sites, on_record, free) { expect reopened == free }
 
   @closed.retain(id => not reopened.has(id))
-}
-
-fn lets_pressure_in(plant: Network, sites: [Id], closed: [Id], opened: [Id]) -> Bool {
-  left = closed.filter(id => not opened.has(id))
-  sites.any(site => is_pressurized(plant, site, left) and not is_pressurized(plant, site, closed))
 }
 
 // Any edit, on any row. It mustn't change what's done, or take anything from what's in progress.

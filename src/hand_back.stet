@@ -57,13 +57,14 @@ pub fn hand_back(before: Analysis, at: Size) -> HandBack {
     }
   }
 
-  // ... or letting pressure reach a job in progress that the record was keeping it from.
+  // ... or letting pressure reach a job in progress that was shut in, whichever jobs on valves have
+  // begun. The package's own have, since they're finished.
   claim if succeeds {
-    every other, package in old_plan.packages {
-      every job in package.jobs {
-        if other != at and old_plan.is_in_progress(other) and plant.find(job.tag) is some(site) {
-          stays_shut_in(plant, closed_now(before), result.to_reopen, site)
-        }
+    every holding: Set<Id>, site: Id {
+      if may_be_holding(plant, old_plan, holding)
+          and (every id in before.schedule.isolations[at].sites { not holding.has(id) })
+          and has_job_in_progress(plant, result.after.plan.value, site) {
+        stays_shut_in(plant, holding, result.to_reopen, site)
       }
     }
   }
@@ -133,6 +134,21 @@ fn check_is_ready(analysis: Analysis, at: Size) {
   }
 
   fail Refusal { message: "{report.package_code(at)} {reason}" }
+}
+
+spec fn has_job_in_progress(network: Network, plan: Plan, id: Id) -> Bool {
+  any at, package in plan.packages {
+    plan.is_in_progress(at) and any job in package.jobs { network.find(job.tag) == id }
+  }
+}
+
+// Whether these could be the valves that really hold. They're those on record, apart from any whose
+// jobs have begun, and the plan can't tell which have.
+spec fn may_be_holding(network: Network, plan: Plan, holding: Set<Id>) -> Bool {
+  every id: Id {
+    holding.has(id) == is_on_record(network, plan, id)
+      or (not holding.has(id) and has_job_in_progress(network, plan, id))
+  }
 }
 
 // If the closed valves keep pressure from the site, whether every path still crosses one that isn't

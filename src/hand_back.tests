@@ -1,6 +1,8 @@
 // Which valves a hand-back reopens, on the example platform. handover.tests has the keys.
+import random
 import ./plan { Plan }
-import ./plants { platform, under_way }
+import ./plants { may_let_pressure_in, platform, under_way }
+import ./random_plants { random_plant }
 
 fn analysis_of(plan: Plan, added_lines: Str = "") -> Analysis {
   Analysis.new(Frozen.of(platform(added_lines)), Frozen.of(plan))
@@ -91,4 +93,32 @@ test "only a finished package that's in progress and isolated is handed back" {
   }
 
   expect message == "WP1 {reason}"
+}
+
+// The second package has jobs on a few of the valves on record. It does without those that the
+// third works on, so it has no need of them, though they may be all that shuts it in.
+test "whichever jobs on valves have begun, pressure is kept out, and nothing else keeps a valve" (
+  seed: u64,
+) {
+  set_time_limit(120s)
+  var rng = random.new(seed)
+  network = random_plant(edit rng)
+  valves = network.ids_where(kind => kind == :valve)
+  for own in "A B C H1 H2 E1 E2".words() {
+    for _ in 0..10 {
+      record = valves.filter(_ => rng.below(10) > 0)
+      sites = record.filter(_ => rng.below(4) == 0).first_items(4) + [rng.below(network.items.size)]
+      later = valves.filter(_ => rng.below(4) > 0)
+      outline = "0 {own}*; 0-1 {plants.tags_of(network, sites)}; 1 {plants.tags_of(network, later)}"
+      plan = under_way(outline, 0, plants.tags_of(network, record))
+      before = Analysis.new(Frozen.of(network), Frozen.of(plan))
+      if before.status(0) != :isolated { continue }
+
+      HandBack { after, to_reopen, to_keep } = hand_back(before, 0)
+      expect not may_let_pressure_in(network, sites, record, to_reopen)
+      needed = after.schedule.isolations.flat_map(isolation => isolation.valves)
+      free = (to_reopen + to_keep).filter(id => not needed.has(id)).sorted()
+      if not may_let_pressure_in(network, sites, record, free) { expect to_reopen == free }
+    }
+  }
 }

@@ -82,6 +82,22 @@ pub fn is_pressurized(network: Network, id: Id, closed: [Id]) -> Bool {
   sources.any(source => is_joined(network, source, id, closed, follows_flow: false))
 }
 
+// Whether opening some valves lets pressure reach a site that was shut in. This tries every choice
+// of which jobs on valves on record have begun.
+pub fn may_let_pressure_in(network: Network, sites: [Id], on_record: [Id], opened: [Id]) -> Bool {
+  var choices: List<List<Id>> = [copy on_record]
+  for valve in on_record.filter(id => sites.has(id)) {
+    choices += choices.map(closed => closed.filter(id => id != valve))
+  }
+
+  choices.any(closed => {
+    left = closed.filter(id => not opened.has(id))
+    sites.any(site => {
+      is_pressurized(network, site, left) and not is_pressurized(network, site, closed)
+    })
+  })
+}
+
 pub fn is_supplied(network: Network, id: Id, blocked: [Id]) -> Bool {
   sources = network.ids_where(kind => kind == :source)
   sources.any(source => is_joined(network, source, id, blocked, follows_flow: true))
