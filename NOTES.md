@@ -29,6 +29,8 @@
 12. A package that's been handed back has no unfinished job.
 13. Nothing under "Handing back" applies to a plan in which nothing has been handed back, and such a
     plan is saved with no trace of it.
+14. A hand-back never lets pressure reach a job in progress that was shut in, whichever jobs on valves
+    have begun.
 
 ## Other rules
 - Each `source` is a pressure source, and so is each `outlet`, since a pipeline or a flare header can
@@ -101,8 +103,8 @@
 - One of those stays closed if another package in progress or to come needs it, even a finished one.
   That goes by the plan as it will be, with the package ending in the current shift.
 - One also stays closed if it borders a job in progress that the record shuts in, and that the
-  hand-back would open to pressure, whether or not work on another valve on record has begun. It then
-  waits for the end of the shift.
+  hand-back would open to pressure, for any choice of which jobs on valves on record have begun. It
+  then waits for the end of the shift.
 - A valve that the package worked on comes off the record, and isn't listed for reopening. Every other
   package in that shift still does without it, even one that's brought in afterwards.
 - The package is then shown under its first shift, like any done package, and the selection follows it.

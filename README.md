@@ -152,10 +152,8 @@ shown while a package is marked `CLOSE VALVES`, and while a shift has a caution.
   the current shift, and no other package's shifts or jobs change.
 - A hand-back reopens none of the "Surrounding valves" of any remaining package. That it reopens the
   rest of its own is only tested.
-- A hand-back lets no pressure reach another package's job in progress that the record was shutting in.
-  This is proved only if the valves that shut it in aren't themselves being worked on, and finding
-  those valves is only tested. **If one of them has a job in this shift, even one that hasn't begun,
-  the rule can fail,** as REVIEWS.md shows. Then close the "Close now" valves and press `C` before `O`.
+- A hand-back lets no pressure reach another package's job in progress that the record was shutting in,
+  whichever jobs on valves have begun. A valve that the package itself worked on is taken to be open.
 
 **Recycle lines and grouping.** The proof starts from some work and the valves that are free to close.
 That the same holds for a package in a whole plan is only tested.
@@ -212,6 +210,8 @@ tested.
 - Random edits, handovers and hand-backs on those plans, against the same model: that "Closed" is what
   the crew has really closed; the sheets; what overruns; each shift's lists, flags and outages; and that no edit
   changes what's done, or takes work out of progress.
+- For random hand-backs, with every choice of which jobs on valves have begun (src/hand_back.tests):
+  that all the valves that no package needs are reopened, if no choice makes that unsafe.
 - For random networks and plans, against a slow model (src/suggestions.tests): what `g` brings in, what
   the details list, what `n` offers, and that nesting a job that's inside leaves the package's valves.
 - On generated input: that every valve is reopened once all is finished, that the details on the

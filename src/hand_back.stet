@@ -1,10 +1,10 @@
 // Hands a finished package back to production, without waiting for the handover.
 import ./analysis { Analysis }
 import ./handover { Refusal, tags_of }
-import ./network { Id, Network }
+import ./network { Id, Network, is_piped }
 import ./page { Page }
 import ./plan { Package, Plan }
-import ./reach { Route, has_open_route, only_stops_matter, spread }
+import ./reach { Reach, Route, has_open_route, only_stops_matter, route_grows, spread }
 import ./report
 import ./schedule { draw_up, is_on_record, isolate_each, valves_on_record }
 
@@ -80,8 +80,26 @@ pub fn hand_back(before: Analysis, at: Size) -> HandBack {
   plan.hand_back(at)
   plan.take_off_record(tags_of(before, own.sites))
 
-  to_reopen = free_valves(network, plan, closed, valves)
+  to_reopen = free_valves(network, plan, valves)
+  prove every holding: Set<Id> {
+    if may_be_holding(plant, old_plan, holding)
+        and (every id in own.sites { not holding.has(id) }) {
+      may_be_holding(plant, plan, holding)
+    }
+  } by {
+    prove every id: Id {
+      if has_job_in_progress(plant, old_plan, id) {
+        own.sites.has(id) or has_job_in_progress(plant, plan, id)
+      }
+    }
+  }
+
+  spec handed_back = plan
   plan.take_off_record(tags_of(before, to_reopen))
+  prove every id: Id {
+    has_job_in_progress(plant, plan, id) == has_job_in_progress(plant, handed_back, id)
+  }
+
   HandBack {
     after: Analysis.new(before.network, Frozen.of(plan)),
     to_reopen,
@@ -98,26 +116,33 @@ fn closed_now(analysis: Analysis) -> Set<Id> {
 
 // Those of `valves` that nothing relies on. `plan` has the package handed back already, since a
 // later one that no longer overlaps it may need other valves than it did.
-fn free_valves(network: Network, plan: Plan, closed: Set<Id>, valves: [Id]) -> List<Id> {
+fn free_valves(network: Network, plan: Plan, valves: [Id]) -> List<Id> {
   claim every isolation in isolate_each(network, plan.packages, plan.past_shifts()) {
     every id in isolation.valves { not result.has(id) }
   }
 
-  claim every at, package in plan.packages {
-    every job in package.jobs {
-      if plan.is_in_progress(at) and network.find(job.tag) is some(site) {
-        stays_shut_in(network, closed, result, site)
-      }
+  claim every holding: Set<Id>, site: Id {
+    if may_be_holding(network, plan, holding) and has_job_in_progress(network, plan, site) {
+      stays_shut_in(network, holding, result, site)
     }
   }
 
   steps = draw_up(network, plan).shifts[plan.past_shifts()]
+  on_record = valves_on_record(network, plan)
+  closed = on_record.difference(steps.worked_on)
   unneeded = valves.filter(id => steps.unneeded.has(id))
 
-  // A valve on record that other work is on may have been opened, or that work may not have begun.
-  safe_if_begun = safe_to_open(network, closed, unneeded, steps.worked_on)
-  free = safe_to_open(network, valves_on_record(network, plan), safe_if_begun, steps.worked_on)
-  prove every site in steps.worked_on { stays_shut_in(network, closed, free, site) }
+  // Work that has begun on a valve joins the spaces on either side, and they're kept shut as one.
+  safe_if_all_begun = safe_to_open(network, closed, unneeded, steps.worked_on)
+  free = safe_whichever_have_begun(network, on_record, safe_if_all_begun, steps.worked_on)
+  prove every id: Id {
+    if has_job_in_progress(network, plan, id) { steps.worked_on.has(id) }
+  }
+
+  prove every holding: Set<Id> {
+    if may_be_holding(network, plan, holding) { is_choice(on_record, steps.worked_on, holding) }
+  }
+
   free
 }
 
@@ -201,4 +226,264 @@ pub fn sheet(before: Analysis, at: Size) -> Page {
   if to_reopen.is_empty() { page.add("Nothing to reopen.", :muted) }
   report.add_kept_valves(edit page, after, to_keep)
   page
+}
+
+// ## Jobs on valves that may or may not have begun
+
+// A valve on record that's among `sites` may have been opened for its job. There are too many
+// choices to try, but one for each site is enough. Pressure that gets in reaches some job first, so
+// it doesn't come by way of a job on one of that job's nearest valves.
+fn safe_whichever_have_begun(
+  network: Network,
+  on_record: Set<Id>,
+  wanted: [Id],
+  sites: Set<Id>,
+) -> List<Id> {
+  proved require every id in wanted { not sites.has(id) }
+  claim every id in result { wanted.has(id) }
+  claim every holding: Set<Id>, site: Id {
+    if is_choice(on_record, sites, holding) and sites.has(site) {
+      stays_shut_in(network, holding, result, site)
+    }
+  }
+
+  // The other sites have pressure anyway, or can't get any.
+  sources = network.pressure_sources()
+  still_closed = on_record.difference(sites).difference(Set.of(wanted))
+  at_least = spread(network, :either_way, on_record, sources).items
+  at_most = spread(network, :either_way, still_closed, sources).items
+  in_doubt = sites.intersection(at_most).difference(at_least).keys()
+
+  var safe = copy wanted
+  for at, site in in_doubt {
+    invariant every id in safe { wanted.has(id) }
+    invariant every done in 0..at {
+      is_never_first(network, on_record, sites, safe, in_doubt[done])
+    }
+
+    safe_here = safe_for_site(network, on_record, wanted, sites, site)
+    spec earlier = safe
+    safe.retain(id => safe_here.has(id))
+    proof fewer_is_safer(network, on_record, sites, safe_here, safe, site)
+    prove every done in 0..at {
+      is_never_first(network, on_record, sites, safe, in_doubt[done])
+    } by {
+      fewer_is_safer(network, on_record, sites, earlier, safe, in_doubt[done])
+    }
+  }
+
+  prove every site in sites { is_never_first(network, on_record, sites, safe, site) } by {
+    if not in_doubt.has(site) { unfold is_never_first(network, on_record, sites, safe, site) }
+  }
+
+  prove every holding: Set<Id>, site: Id, route: Route {
+    if is_choice(on_record, sites, holding)
+        and sites.has(site)
+        and not has_pressure_at(network, holding, site)
+        and route.joins(sources, site)
+        and route.follows(network, :either_way) {
+      any id in route.items { holding.has(id) and not safe.has(id) }
+    }
+  } by {
+    none_is_reached(network, on_record, sites, safe, holding, site, route)
+  }
+
+  safe
+}
+
+// Takes the jobs on the site's nearest valves not to have begun, and all the others to have.
+fn safe_for_site(
+  network: Network,
+  on_record: Set<Id>,
+  wanted: [Id],
+  sites: Set<Id>,
+  site: Id,
+) -> List<Id> {
+  claim is_never_first(network, on_record, sites, result, site)
+
+  others = on_record.difference(Set.of([site]))
+  around = spread(network, :either_way, others, [site])
+  closed = on_record.difference(sites).union(around.stops)
+  safe = safe_to_open(network, closed, wanted, Set.of([site]))
+  proof only_stops_matter(
+    network,
+    :either_way,
+    :either_way,
+    around,
+    others,
+    closed,
+    network.pressure_sources(),
+    site,
+  )
+  prove every holding: Set<Id>, route: Route {
+    if leads_to_shut_in(network, on_record, sites, holding, route, site) {
+      is_cut_short(network, sites, safe, holding, route, site)
+    }
+  } by {
+    prove every id in holding { others.has(id) }
+    prove not has_pressure_at(network, others, site)
+    prove any id in route.items { closed.has(id) and not safe.has(id) }
+    edge_has_no_pressure(network, around, others, holding, site)
+  }
+
+  safe
+}
+
+// Whether `holding` is what's on record, less some of the sites.
+spec fn is_choice(on_record: Set<Id>, sites: Set<Id>, holding: Set<Id>) -> Bool {
+  every id: Id {
+    holding.has(id) == on_record.has(id) or (sites.has(id) and not holding.has(id))
+  }
+}
+
+spec fn has_pressure_at(network: Network, holding: Set<Id>, id: Id) -> Bool {
+  has_open_route(network, :either_way, holding, network.pressure_sources(), id)
+}
+
+// Whether the route leads from a pressure source to a site that this choice of valves shuts in.
+spec fn leads_to_shut_in(
+  network: Network,
+  on_record: Set<Id>,
+  sites: Set<Id>,
+  holding: Set<Id>,
+  route: Route,
+  site: Id,
+) -> Bool {
+  is_choice(on_record, sites, holding)
+    and not holding.has(site)
+    and not has_pressure_at(network, holding, site)
+    and route.joins(network.pressure_sources(), site)
+    and route.follows(network, :either_way)
+}
+
+// Whether the route crosses a valve that still holds, or another site that's shut in.
+spec fn is_cut_short(
+  network: Network,
+  sites: Set<Id>,
+  opened: [Id],
+  holding: Set<Id>,
+  route: Route,
+  site: Id,
+) -> Bool {
+  any id in route.items {
+    (holding.has(id) and not opened.has(id))
+      or (id != site and sites.has(id) and not has_pressure_at(network, holding, id))
+  }
+}
+
+// Whether the site can't be the first that pressure newly reaches, whichever valves hold.
+spec fn is_never_first(
+  network: Network,
+  on_record: Set<Id>,
+  sites: Set<Id>,
+  opened: [Id],
+  site: Id,
+) -> Bool {
+  opaque
+  every holding: Set<Id>, route: Route {
+    if leads_to_shut_in(network, on_record, sites, holding, route, site) {
+      is_cut_short(network, sites, opened, holding, route, site)
+    }
+  }
+}
+
+proof fn fewer_is_safer(
+  network: Network,
+  on_record: Set<Id>,
+  sites: Set<Id>,
+  opened: [Id],
+  fewer: [Id],
+  site: Id,
+) {
+  require is_never_first(network, on_record, sites, opened, site)
+  require every id in fewer { opened.has(id) }
+  claim is_never_first(network, on_record, sites, fewer, site)
+}
+
+// If a site has no pressure, nor has any valve at the edge of the space around it.
+proof fn edge_has_no_pressure(
+  network: Network,
+  around: Reach,
+  edge: Set<Id>,
+  holding: Set<Id>,
+  site: Id,
+) {
+  require every id in holding { edge.has(id) }
+  require every id in around.items { has_open_route(network, :either_way, edge, [site], id) }
+  require every id in around.stops { around.leads_to(network, :either_way, id) }
+  require not has_pressure_at(network, holding, site)
+  claim every id in around.stops { not has_pressure_at(network, holding, id) }
+
+  prove every id in around.items, route: Route {
+    if route.joins([site], id) and route.follows(network, :either_way) and route.avoids(edge) {
+      not has_pressure_at(network, holding, id)
+    }
+  } by {
+    pressure_goes_back(network, holding, route)
+  }
+
+  prove every from in around.items, to: Id {
+    if is_piped(network.pipes, from, to, :either_way) { not has_pressure_at(network, holding, to) }
+  } by {
+    prove not has_pressure_at(network, holding, from) and not holding.has(from)
+    if has_pressure_at(network, holding, to) {
+      route_grows(network, :either_way, holding, network.pressure_sources(), to, from)
+    }
+  }
+}
+
+proof fn pressure_goes_back(network: Network, holding: Set<Id>, route: Route) {
+  require route.items.size > 0, route.follows(network, :either_way), route.avoids(holding)
+  decreases route.items.size
+  claim if has_pressure_at(network, holding, route.items[route.items.size - 1]) {
+    has_pressure_at(network, holding, route.items[0])
+  }
+
+  if route.items.size == 1 { return }
+  pressure_goes_back(network, holding, Route { items: route.items[1..] })
+  if has_pressure_at(network, holding, route.items[1]) {
+    route_grows(
+      network,
+      :either_way,
+      holding,
+      network.pressure_sources(),
+      route.items[1],
+      route.items[0],
+    )
+  }
+}
+
+// If no site can be the first that pressure newly reaches, it reaches none.
+proof fn none_is_reached(
+  network: Network,
+  on_record: Set<Id>,
+  sites: Set<Id>,
+  opened: [Id],
+  holding: Set<Id>,
+  site: Id,
+  route: Route,
+) {
+  require every each in sites { is_never_first(network, on_record, sites, opened, each) }
+  require every id in opened { not sites.has(id) }
+  require is_choice(on_record, sites, holding)
+  require sites.has(site), not has_pressure_at(network, holding, site)
+  require route.joins(network.pressure_sources(), site), route.follows(network, :either_way)
+  decreases route.items.size
+  claim any id in route.items { holding.has(id) and not opened.has(id) }
+
+  if holding.has(site) { return }
+  prove is_cut_short(network, sites, opened, holding, route, site) by {
+    unfold is_never_first(network, on_record, sites, opened, site)
+    prove leads_to_shut_in(network, on_record, sites, holding, route, site)
+  }
+
+  prove every at in 0..route.items.size - 1 {
+    if sites.has(route.items[at]) and not has_pressure_at(network, holding, route.items[at]) {
+      any id in route.items { holding.has(id) and not opened.has(id) }
+    }
+  } by {
+    start = Route { items: route.items[..at + 1] }
+    none_is_reached(network, on_record, sites, opened, holding, route.items[at], start)
+    prove every id in start.items { route.items.has(id) }
+  }
 }

@@ -250,7 +250,7 @@ spec fn Steps.is_consistent(self) -> Bool {
   every id: Id {
     @closed.has(id) == (@to_carry.has(id) or @to_hold.has(id) or @to_reopen.has(id))
       and not (@to_reopen.has(id) and (@to_carry.has(id) or @to_hold.has(id)))
-      and not (@closed.has(id) and @worked_on.has(id))
+      and not ((@closed.has(id) or @unneeded.has(id)) and @worked_on.has(id))
   }
 }
 
