@@ -1,10 +1,5 @@
 # Notes
 
-## Open question
-- Should a hand-back reopen a valve that's all that shuts in a job of a package that's waiting for
-  `C`? The plan can't tell whether that job has begun, so rule 3 keeps the valve closed, and the sheet
-  says so. Pressing `C` before `O` frees it.
-
 ## Rules that must always hold
 1. A package is shown as isolated only if every path from a pressure source to any of its jobs
    crosses a closed valve, whichever way the pipes normally flow.
@@ -104,7 +99,7 @@
   That goes by the plan as it will be, with the package ending in the current shift.
 - One also stays closed if it borders a job in progress that the record shuts in, and that the
   hand-back would open to pressure, for any choice of which jobs on valves on record have begun. It
-  then waits for the end of the shift.
+  then waits for the handover, even after `C`.
 - A valve that the package worked on comes off the record, and isn't listed for reopening. Every other
   package in that shift still does without it, even one that's brought in afterwards.
 - The package is then shown under its first shift, like any done package, and the selection follows it.

@@ -71,8 +71,8 @@ handover may start a package that's `NOT ISOLATED`, or make one in progress so.
 To be handed back, a package has to be in progress and `isolated`, with all of its jobs finished. It
 ends in the current shift, even if it was planned for longer. Others may still be waiting for `C`.
 The sheet has a valve under "Keep closed" if another package needs it, now or later, or if it's keeping
-pressure from work that's still marked `CLOSE VALVES`. To have that one reopened too, wait until `C`
-has been pressed.
+pressure from work that's still marked `CLOSE VALVES`. That one says "(until the handover)", and stays
+closed even after `C`. To have it reopened with the rest, press `C` before `O`.
 
 `H`, `C` and `O` are saved and undone like any edit. The record is kept by tag, under `now` in the
 plan's file, so if you rename a closed valve in the network, rename it there too. Undo only goes back

@@ -361,7 +361,7 @@ test "the sheet says which valves stay closed, and why" {
   expect planner.column(1)[1..5] == [
     "Nothing to reopen.",
     "Keep closed",
-    "HV-121A Train A suction (until other work is isolated)",
+    "HV-121A Train A suction (until the handover)",
     "HV-122A Pump A discharge (for WP2)",
   ]
 
@@ -384,6 +384,7 @@ test "a valve stays closed for work that has begun on one valve on record, and n
   planner.press_on("] OIL-OUT", " j O")
   expect planner.on_sheet("Reopen") == "XV-140"
   expect planner.on_sheet("Keep closed") == "HV-123A HV-123B"
+  expect planner.row("HV-123A") == "HV-123A Train A outlet (until the handover)"
   expect planner.row("HV-123B") == "HV-123B Train B outlet (for WP1, WP3)"
 
   planner.press("\r")

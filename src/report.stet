@@ -348,7 +348,7 @@ pub fn add_shift_end(edit page: Page, analysis: Analysis, shift: Size) {
 pub fn add_kept_valves(edit page: Page, analysis: Analysis, valves: [Id]) {
   add_noted_items(edit page, analysis.network.value, "Keep closed", valves, :caution, id => {
     users = users_from(analysis, id, 0)
-    if users.is_empty() { "(until other work is isolated)" } else { "(for {codes(users)})" }
+    if users.is_empty() { "(until the handover)" } else { "(for {codes(users)})" }
   })
 }
 
