@@ -391,6 +391,40 @@ test "a valve stays closed for work that has begun on one valve on record, and n
   expect planner.plan().record() == ["HV-121A", "HV-122A", "HV-123A", "HV-123B"]
 }
 
+const worked_on = "Worked on, and taken to be open"
+
+test "a closed valve that's then worked on is on the sheet that ends its package" {
+  var planner = planner_of(plan_of("0 P-120A; 1 P-120B"))
+  planner.press("{start_shift}C")
+  planner.press_on("WP1", "aHV-122A\rFix\rC k ")
+  key = each("O", "H")
+  planner.press(key)
+  expect planner.on_sheet("Reopen") == "HV-121A HV-123A"
+  expect planner.on_sheet(worked_on) == "HV-122A"
+  expect planner.on_sheet("Close now") == if key == "H" { "HV-121B HV-122B" } else { "" }
+
+  planner.press("\r")
+  expect planner.plan().record().is_empty()
+  planner.press("CH")
+  expect planner.screen.contains("hand over") and not planner.screen.contains("Worked on")
+}
+
+test "a handover leaves it out while its package overruns, or if it's to be closed now" {
+  var planner = planner_of(plan_of("0 HV-123A; 1 E-120A"))
+  planner.press("{start_shift}CH")
+  expect planner.column(1).has("WP1 HV-123A (shifts 1-2)")
+  expect not planner.screen.contains("Worked on")
+
+  planner.press("\x1b")
+  planner.press_on("] HV-123A", " H")
+  expect planner.on_sheet("Reopen") == "HV-123B HV-130"
+  expect planner.on_sheet("Close now") == "HV-123A" and not planner.screen.contains("Worked on")
+
+  planner.press("\x1b")
+  planner.press("O")
+  expect planner.on_sheet(worked_on) == "HV-123A"
+}
+
 const example_plan: [u8] = embed "../examples/plan.json"
 
 test "the README's handovers go as it says" {
