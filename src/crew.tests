@@ -56,7 +56,11 @@ fn Shutdown.package_text(self, at: Int) -> List<Text> {
 
 // The items that are listed below a heading, sorted.
 fn Shutdown.listed(self, lines: [Text], heading: Str) -> List<Id> {
-  ids_of(@plant, below(lines, heading).map(line => copy line.cut(' ').0).join(" ")).sorted()
+  @as_listed(lines, heading).sorted()
+}
+
+fn Shutdown.as_listed(self, lines: [Text], heading: Str) -> List<Id> {
+  ids_of(@plant, below(lines, heading).map(line => copy line.cut(' ').0).join(" "))
 }
 
 fn Shutdown.valves_of(self, at: Int) -> List<Id> {
@@ -425,15 +429,35 @@ test "random drafts have every kind of list and warning" {
 // ## Following a shutdown
 
 // `closed` is what the crew has really closed, by doing only what the draft and the sheets say.
-// `sheets` are those of its hand-backs.
-data Crew { app: App, shutdown: Shutdown, closed: List<Id> = [], sheets: List<Text> = [] }
+// `in_doubt` has the valves that it closed and then worked on, until a sheet says how to leave
+// them. `sheets` are those of its hand-backs.
+data Crew {
+  app: App,
+  shutdown: Shutdown,
+  closed: List<Id> = [],
+  in_doubt: List<Id> = [],
+  sheets: List<Text> = [],
+}
 
 fn Crew.read_draft(edit self) {
   @shutdown.plan = @app.analysis.plan.value
   @shutdown.draft = lines_of(draft.write(@app.analysis.value))
   if @shutdown.plan.now is some(now) {
-    @closed.retain(id => not @shutdown.sites_in(now.shift).has(id))
+    sites = @shutdown.sites_in(now.shift)
+    @in_doubt += @closed.filter(id => sites.has(id))
+    @closed.retain(id => not sites.has(id))
   }
+}
+
+// A sheet accounts for each valve that the packages it ends have a job on.
+fn Crew.check_worked_on(edit self, sheet: [Text], ended: [Package], to_close: [Id]) {
+  heading = "Worked on, and taken to be open"
+  sites = ended.flat_map(package => @shutdown.sites_of(package))
+  valves = @shutdown.plant.ids_where(kind => kind == :valve)
+  listed = @shutdown.as_listed(sheet, heading)
+  expect listed == valves.filter(id => sites.has(id) and not to_close.has(id))
+  expect says(sheet, heading) == not listed.is_empty()
+  @in_doubt.retain(id => not listed.has(id) and not to_close.has(id))
 }
 
 fn Crew.close_valves(edit self) {
@@ -471,6 +495,9 @@ fn Crew.hand_over(edit self) {
   (promised, found) = (below(sheet, "== Shift {shift + 1} "), @shutdown.shift_text(shift))
   expect before.listed(promised, "Close now") == before.listed(found, "Close now")
   expect flags_in(promised) == flags_in(found)
+  ended = before.in_progress()
+    .filter(package => package.last_shift < shift and not is_unfinished(package))
+  @check_worked_on(sheet, ended, before.listed(promised, "Close now"))
   for at, package in before.plan.packages {
     overruns = package.last_shift == shift - 1 and is_unfinished(package)
     expect says(below(sheet, "Overrunning"), "WP{at + 1} ") == overruns
@@ -516,6 +543,7 @@ fn Crew.hand_back(edit self, edit rng: Rng) {
 
   sheet = lines_of(page.value)
   @sheets.push(sheet.join("\n"))
+  @check_worked_on(sheet, [package], [])
   @reopen_for(before, at, sheet)
 }
 
@@ -612,6 +640,9 @@ fn Crew.check_draft(self) {
   now = (shutdown.plan.now else return).shift
   text = shutdown.shift_text(now)
   expect shutdown.listed(text, "Closed") == @closed.sorted()
+
+  // No valve that may still be closed is forgotten.
+  expect @in_doubt.all(id => shutdown.sites_in(now).has(id))
   expect (shutdown.draft.first_where(line => line.starts_with("==")) else "").starts_with(
     "== Shift {now + 1} "
   )
@@ -699,5 +730,7 @@ test "random shutdowns get under way, overrun, hand back and leave valves that n
     expect drafts.count(text => text.contains(words)) >= 3
   }
 
-  for words in ["Reopen", "Keep closed"] { expect sheets.count(text => text.contains(words)) >= 3 }
+  for words in ["Reopen", "Keep closed", "Worked on"] {
+    expect sheets.count(text => text.contains(words)) >= 3
+  }
 }
