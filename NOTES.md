@@ -91,6 +91,8 @@
 - No edit or handover may start a package that's NOT ISOLATED, or make one in progress so. If a change
   to the network has made it so, it's flagged, and edits and handovers go on.
 - A handover selects the new shift.
+- A sheet's "Worked on" list has each valve once, in the network's order, whether or not it was on
+  record. A handover's only covers the packages that become done at it. An empty list isn't shown.
 
 ## Handing back
 - The valves to reopen for a package are its own, and any others on record inside it, such as one that

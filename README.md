@@ -74,6 +74,11 @@ The sheet has a valve under "Keep closed" if another package needs it, now or la
 pressure from work that's still marked `CLOSE VALVES`. That one says "(until the handover)", and stays
 closed even after `C`. To have it reopened with the rest, press `C` before `O`.
 
+Nothing tells the program how a valve was left after a job on it, so it's taken to be open, even if it
+was on record as closed. The sheet that ends its package, a hand-back's or a handover's, lists it under
+"Worked on, and taken to be open", unless the handover has it under "Close now". **Have the crew check
+each of these valves.** One that's been left closed could stop both pumps with no flag.
+
 `H`, `C` and `O` are saved and undone like any edit. The record is kept by tag, under `now` in the
 plan's file, so if you rename a closed valve in the network, rename it there too. Undo only goes back
 to the start of the session. If `C` was pressed by mistake and the program has been restarted since,
@@ -208,7 +213,8 @@ tested.
   stopped. These plants have three pumps, and the plans up to four packages. test/large.py checks
   the flags of one large plan, before it starts and halfway through, and a hand-back in it.
 - Random edits, handovers and hand-backs on those plans, against the same model: that "Closed" is what
-  the crew has really closed; the sheets; what overruns; each shift's lists, flags and outages; and that no edit
+  the crew has really closed; the sheets, and that no valve leaves the record without one naming it by
+  the end of its package; what overruns; each shift's lists, flags and outages; and that no edit
   changes what's done, or takes work out of progress.
 - For random hand-backs, with every choice of which jobs on valves have begun (src/hand_back.tests):
   that all the valves that no package needs are reopened, if no choice makes that unsafe.

@@ -225,6 +225,8 @@ pub fn sheet(before: Analysis, at: Size) -> Page {
   report.add_items(edit page, before.network.value, "Reopen", to_reopen, :good)
   if to_reopen.is_empty() { page.add("Nothing to reopen.", :muted) }
   report.add_kept_valves(edit page, after, to_keep)
+  sites = Set.of(before.schedule.isolations[at].sites)
+  report.add_worked_valves(edit page, before.network.value, sites)
   page
 }
 

@@ -149,6 +149,14 @@ pub fn sheet(before: Analysis) -> Page {
   report.add_items(edit page, network, "Reopen", to_reopen, :good)
   if to_reopen.is_empty() { page.add("Nothing to reopen.", :muted) }
 
+  // A package that was done already has no sites.
+  var sites = Set<Id>()
+  for at, isolation in before.schedule.isolations {
+    if plan.is_done(at) { sites.extend(isolation.sites) }
+  }
+
+  report.add_worked_valves(edit page, network, sites.difference(Set.of(after.close_now())))
+
   var overruns = List<Size>()
   for at, package in plan.packages {
     if package.last_shift > before.plan.packages[at].last_shift { overruns.push(at) }

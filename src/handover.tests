@@ -425,6 +425,18 @@ test "a handover leaves it out while its package overruns, or if it's to be clos
   expect planner.on_sheet(worked_on) == "HV-123A"
 }
 
+test "each valve that's been worked on comes once, in the network's order, and on one sheet" {
+  var planner = planner_of(plan_of("0 HV-122A* P-120A* HV-121A* HV-122A*; 0 HV-312A* HV-311A*"))
+  planner.press("{start_shift}CH")
+  expect planner.on_sheet(worked_on) == "HV-121A HV-122A HV-311A HV-312A"
+
+  planner.press("\x1b")
+  planner.press_on("WP1", "O")
+  expect planner.on_sheet(worked_on) == "HV-121A HV-122A"
+  planner.press("\rH")
+  expect planner.on_sheet(worked_on) == "HV-311A HV-312A"
+}
+
 const example_plan: [u8] = embed "../examples/plan.json"
 
 test "the README's handovers go as it says" {

@@ -352,6 +352,12 @@ pub fn add_kept_valves(edit page: Page, analysis: Analysis, valves: [Id]) {
   })
 }
 
+// Adds the valves among the sites of work that's ending. Nothing says how they were left.
+pub fn add_worked_valves(edit page: Page, network: Network, sites: Set<Id>) {
+  valves = sites.keys().filter(id => network.is_valve(id)).sorted()
+  add_items(edit page, network, "Worked on, and taken to be open", valves, :caution)
+}
+
 // The packages that need the valve, and end in this shift or later.
 fn users_from(analysis: Analysis, valve: Id, shift: Size) -> List<Size> {
   var users = List<Size>()
