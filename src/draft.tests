@@ -67,6 +67,40 @@ test "one problem of either kind is enough to lose the all-clear" {
   expect not draft_of(outline).contains("No package is open")
 }
 
+test "a valve that's been worked on isn't closed again until a shift needs it" {
+  printed = draft_of("0 V-305; 1 HV-301; 3 XV-300")
+  expect printed.contains("""
+    == Shift 3 ==
+      Nothing is worked on. Earlier valves stay closed until their work is finished.
+
+    == Shift 4 ==
+    """)
+  expect printed.cut_text("== Shift 4").1 is some(last)
+    and not last.contains("Carried over")
+    and last.contains("""
+      Close at the start
+          XV-100   Separator inlet
+          XV-110   Separator oil outlet
+          XV-200   Separator gas outlet
+          HV-301   Hydrocyclone outlet
+      """)
+
+  (top, _) = printed.cut_text("== Shift 1")
+  flags = top.lines().filter_map(line => line.strip_prefix("  BOTH PUMPS STOPPED in "))
+  expect flags.map(flag => flag.cut_text(" and ").0)
+    == ["shift 1: P-310A", "shift 2: P-310A", "shift 4: P-120A", "shift 4: P-310A"]
+}
+
+test "any other valve is carried over through an idle shift" {
+  printed = draft_of("0 P-120A; 2 F-120A")
+  expect printed.contains(all_clear) and printed.contains("""
+    == Shift 2 ==
+      Carried over, so check that they're closed
+        HV-121A  Train A suction
+        HV-122A  Pump A discharge
+    """)
+}
+
 test "unplanned jobs are listed as having no isolation" {
   var plan = plan_of("0 P-120A K-210*")
   plan.dissolve_package(0)
