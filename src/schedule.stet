@@ -71,6 +71,16 @@ pub fn draw_up(network: Network, plan: Plan) -> Schedule {
       and every id in steps.unneeded { plan.is_current(shift) and is_on_record(network, plan, id) }
   }
 
+  // The crew is told to close a valve only in a shift whose own work needs it.
+  claim every shift, steps in result.shifts {
+    every id in steps.to_close { is_needed_in(plan.packages, result.isolations, shift, id) }
+  }
+
+  // A valve that's carried over stays closed, even through an idle shift, until it's worked on.
+  claim every shift in 1..result.shifts.size {
+    every id in result.shifts[shift - 1].to_carry { result.shifts[shift].blocks(id) }
+  }
+
   // A valve is called unneeded only if no package has it.
   claim every steps in result.shifts {
     every isolation in result.isolations {
@@ -242,6 +252,11 @@ pub spec fn Steps.is_needed(
       any at in 0..packages.size { @blocks_for(packages[at], isolations[at], shift, id) }
     }
   }
+}
+
+spec fn is_needed_in(packages: [Package], isolations: [Isolation], shift: Int, valve: Id) -> Bool {
+  isolations.size == packages.size
+    and any at, package in packages { package.is_in(shift) and isolations[at].valves.has(valve) }
 }
 
 // Each closed valve is listed at the shift's end, either to stay closed or to reopen, and none is

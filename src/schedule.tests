@@ -1,5 +1,7 @@
+import random
 import ./plants {
-  Sketch, SketchedPackage, is_pressurized, plan_of, platform, sketched_plan, tags_of, under_way,
+  Sketch, SketchedPackage, ids_of, is_pressurized, plan_of, platform, sketched_plan, tags_of,
+  under_way,
 }
 
 // For each shift: "close | carry | hold | reopen".
@@ -116,6 +118,33 @@ test "when all is finished, every valve is reopened" (
   }
 
   expect closed.is_empty()
+}
+
+// The work is on and around one pump, so that packages often work on each other's valves.
+test "a shutdown that goes to plan has the lists of its first draft" (seed: u64) {
+  var rng = random.new(seed), parts = List<Text>()
+  network = platform()
+  train = ids_of(network, "HV-121A P-120A HV-122A E-120A HV-123A")
+  for _ in 0..5 {
+    first_shift = rng.below(7)
+    tag = network.items[train[rng.below(train.size)]].tag
+    parts.push("{first_shift}-{first_shift + rng.below(2)} {tag}*")
+  }
+
+  var plan = plan_of(parts.join(";")), opened = List<Id>()
+  drafted = lists_of(plan)
+  for shift in 0..plan.shifts.size {
+    plan.start_next_shift(opened.map(id => network.items[id].tag))
+    expect lists_of(plan)[shift + 1..] == drafted[shift + 1..]
+    expect lists_of(plan)[shift].cut('|').0 == drafted[shift].cut('|').0
+
+    plan.put_on_record(
+      draw_up(network, plan).shifts[shift].to_close.map(id => network.items[id].tag)
+    )
+    steps = draw_up(network, plan).shifts[shift]
+    expect lists_of(plan)[shift].cut('|').1 == drafted[shift].cut('|').1
+    opened = steps.to_reopen + steps.worked_on.keys()
+  }
 }
 
 fn any_is_open(plan: Plan, schedule: Schedule, shift: Int) -> Bool {
