@@ -34,6 +34,7 @@
   taken to hold, and to be open before the shutdown.
 - A job in a later shift already relies on its valves. One that's needed in shifts 1 and 3 stays
   closed through shift 2, and what that stops is shown and flagged. An unplanned job relies on nothing.
+- A valve that's been worked on is next closed in the first shift that needs it, and no earlier.
 - A package is surrounded by the nearest valves. One with the package's work on both sides stays open.
 - Every job in a package relies on all of its valves, so none is reopened until all are finished.
 - A package does without any valve that's worked on in one of its shifts, and uses the next ones out.

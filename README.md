@@ -130,6 +130,8 @@ shown while a package is marked `CLOSE VALVES`, and while a shift has a caution.
   Here and below, a shift's work leaves out packages that have been handed back.
 - A valve counts as closed only if that shift lists it for closing, or the one before carries it over,
   or, in the current shift, it's on record.
+- A shift lists a valve for closing only if one of its own packages needs it. One that's carried over
+  counts as closed in the next shift, unless that shift works on it.
 - No shift lists any of a package's valves for reopening while the package has an unfinished job. If
   a package further down the plan works on one of those valves, its own aren't listed either.
 - A shift is flagged for a duty pump and its standby exactly when its closures and work leave neither
@@ -220,7 +222,8 @@ tested.
   that all the valves that no package needs are reopened, if no choice makes that unsafe.
 - For random networks and plans, against a slow model (src/suggestions.tests): what `g` brings in, what
   the details list, what `n` offers, and that nesting a job that's inside leaves the package's valves.
-- On generated input: that every valve is reopened once all is finished, that the details on the
+- On generated input: that every valve is reopened once all is finished, that a shutdown that goes to
+  plan has the lists of its first draft, that the details on the
   screen match the draft, that any keys can be undone, and saves by three planners in turn.
 - By example: which valves a flag names, the words of each refusal, that a plan with nothing
   handed back is saved as it always was, refusing a bad file, saving (also with a failing disk, and two

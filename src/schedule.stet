@@ -1,6 +1,7 @@
 // Turns a plan into an isolation for each package, and lists of valves for each shift.
 //
-// A valve stays closed from the first shift that needs it to the last, so it's closed only once.
+// A valve stays closed from the first shift that needs it to the last, so it's closed only once,
+// unless it's worked on in between.
 // Once the shutdown is under way, the lists start from the valves on record, and the past has none.
 import ./isolation { Isolation, shuts_out, surround, usable_valves }
 import ./network { Id, Network }
@@ -140,6 +141,13 @@ pub fn draw_up(network: Network, plan: Plan) -> Schedule {
   closed_now = valves_on_record(network, plan).difference(worked_on_now)
   var shifts = List<Steps>()
   for shift in 0..plan.shifts.size {
+    invariant shifts.size == shift
+    invariant if shift > 0 {
+      every id in shifts[shift - 1].to_carry {
+        is_needed_after(plan.packages, isolations, shift - 1, id)
+      }
+    }
+
     carried_in = if plan.is_current(shift) {
       copy closed_now
     } else if shift > 0 {
@@ -152,7 +160,7 @@ pub fn draw_up(network: Network, plan: Plan) -> Schedule {
       if plan.is_past(shift) {
         Steps {}
       } else {
-        steps_for(plan, isolations, holds, shift, closed_now, carried_in)
+        steps_for(plan, isolations, holds, shift, carried_in)
       }
     )
   }
@@ -257,6 +265,17 @@ pub spec fn Steps.is_needed(
 spec fn is_needed_in(packages: [Package], isolations: [Isolation], shift: Int, valve: Id) -> Bool {
   isolations.size == packages.size
     and any at, package in packages { package.is_in(shift) and isolations[at].valves.has(valve) }
+}
+
+spec fn is_needed_after(
+  packages: [Package],
+  isolations: [Isolation],
+  shift: Int,
+  valve: Id,
+) -> Bool {
+  isolations.size == packages.size and any at, package in packages {
+    package.last_shift > shift and isolations[at].valves.has(valve)
+  }
 }
 
 // Each closed valve is listed at the shift's end, either to stay closed or to reopen, and none is
@@ -404,18 +423,23 @@ fn hold(edit holds: Map<Id, List<Size>>, valves: [Id], awaited: [Size]) {
   }
 }
 
-// `closed_now` has the valves on record that aren't being worked on. They stand in for what the
-// past shifts needed, and they're what is carried into the current shift.
+// `carried_in` has the valves that are closed as the shift starts. For the current shift, they're
+// those on record that aren't being worked on.
 fn steps_for(
   plan: Plan,
   isolations: [Isolation],
   holds: Map<Id, List<Size>>,
   shift: Size,
-  closed_now: Set<Id>,
   carried_in: Set<Id>,
 ) -> Steps {
   require isolations.size == plan.packages.size
   proved require leave_valves_alone(plan.packages, isolations)
+  proved require plan.is_current(shift)
+    or every id in carried_in { is_needed_after(plan.packages, isolations, shift - 1, id) }
+
+  claim every id in result.to_carry { is_needed_after(plan.packages, isolations, shift, id) }
+  claim every id in result.to_close { is_needed_in(plan.packages, isolations, shift, id) }
+  claim every id in carried_in { result.blocks(id) }
   claim every at, package in plan.packages {
     if package.is_in(shift) { result.covers(isolations[at]) }
   }
@@ -434,26 +458,36 @@ fn steps_for(
 
   claim every id in result.to_reopen { not holds.has(id) }
   claim if plan.is_current(shift) {
-    every id in carried_in {
-      result.blocks(id) and (result.to_close.size == 0 or not result.to_reopen.has(id))
-    }
+    every id in carried_in { result.to_close.size == 0 or not result.to_reopen.has(id) }
   }
 
   packages = plan.packages
   valves = isolations.map(isolation => isolation.valves)
-  needed_before = gather(valves, at => packages[at].first_shift < shift).union(closed_now)
   needed_now = gather(valves, at => packages[at].is_in(shift))
   needed_later = gather(valves, at => packages[at].last_shift > shift)
   worked_on = gather(isolations.map(isolation => isolation.sites), at => packages[at].is_in(shift))
   prove every id in needed_now { not worked_on.has(id) }
+  prove every id in needed_now { is_needed_in(packages, isolations, shift, id) }
+  prove every id in needed_later { is_needed_after(packages, isolations, shift, id) }
+  prove every id: Id {
+    if is_needed_after(packages, isolations, shift - 1, id) {
+      needed_now.has(id) or needed_later.has(id)
+    }
+  } by {
+    prove every at, package in packages {
+      if package.last_shift >= shift and isolations[at].valves.has(id) {
+        valves[at].has(id) and (package.is_in(shift) or package.last_shift > shift)
+      }
+    }
+  }
 
   is_current = plan.is_current(shift)
-  kept = if is_current { carried_in } else { needed_before.intersection(needed_later) }
-  closed = kept.difference(worked_on).union(needed_now)
+  kept = carried_in.difference(worked_on)
+  closed = kept.union(needed_now)
   in_order = closed.keys().sorted()
   prove every id: Id { in_order.has(id) == closed.has(id) }
   to_close = in_order.filter(id => not carried_in.has(id))
-  only_kept = kept.difference(worked_on).difference(needed_now)
+  only_kept = kept.difference(needed_now)
   unneeded = only_kept.difference(needed_later)
   kept_for_later = only_kept.intersection(needed_later)
   prove every id in unneeded { is_current and carried_in.has(id) }
