@@ -248,6 +248,47 @@ test "a line that's added to the network has to be closed too" {
   expect planner.listed(1, "Close now") == "FV-125A"
 }
 
+const scroll_bar = "┃"
+
+// What the draft says between its totals and its first shift.
+fn Planner.top_of_draft(edit self) -> List<Text> {
+  @press("d")
+  lines =
+    @column(1).map(line => copy line.trim_suffix(scroll_bar).trim()).filter(line => line != "")
+  @press("\x1b")
+  totals = lines.find_where(line => line.contains("Now in shift")) else panic("it has no totals")
+  copy lines[totals + 1..lines.find("== Shift 1 ==") else panic("it has no shift")]
+}
+
+const waiting = "CLOSE VALVES. Don't work until these are closed and on record:"
+
+test "the draft gives no all-clear until the valves are closed, though that isn't a flag" {
+  var planner = planner_of(plan_of("0 P-120A"))
+  planner.press(start_shift)
+  expect planner.top_of_draft() == ["Needs attention", "WP1 {waiting} HV-121A, HV-122A."]
+  expect planner.screen.starts_with(" DRAFT No flags")
+
+  planner.press("C")
+  expect planner.top_of_draft()
+    == ["No package is open to pressure, and no pair of pumps is stopped."]
+}
+
+test "it names each package that's waiting, along with any flags" {
+  var planner = planner_of(plan_of("0 P-120A; 0 P-120B"))
+  flag = "BOTH PUMPS STOPPED in shift 1: P-120A and its standby P-120B, by WP1, WP2."
+  planner.press(start_shift)
+  expect planner.top_of_draft() == [
+    "Needs attention",
+    "WP1 {waiting} HV-121A, HV-122A.",
+    "WP2 {waiting} HV-121B, HV-122B.",
+    flag,
+  ]
+  expect planner.screen.starts_with(" DRAFT 1 flag ·")
+
+  planner.press("C")
+  expect planner.top_of_draft() == ["Needs attention", flag]
+}
+
 // ## Handing back
 
 const hand_back_keys = "O\r"

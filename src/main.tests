@@ -3,7 +3,7 @@ import sockets { FakeSignals }
 import system { FakeDisk, FakeEnv, FakeLog, FakeStdin, FakeStdout }
 import unix { FakeTerminal }
 import ./plan { Plan }
-import ./plants { plan_of, platform, platform_text }
+import ./plants { plan_of, platform, platform_text, under_way }
 
 const example_plan: [u8] = embed "../examples/plan.json"
 
@@ -178,6 +178,17 @@ test "a hand-back is there at the next start, and the draft leaves that package 
   Env.arguments.push("--print")
   expect main() == 0 and Stdout.out.contains("no pair of pumps is stopped")
   expect Stdout.out.contains("WP2") and not Stdout.out.contains("WP1")
+}
+
+test "--print gives no all-clear while there are valves to close" {
+  Fs.files["plan.json"] = plan_file.encode(under_way("0 P-120A", 0)).into_bytes()
+  Env.arguments.push("--print")
+  expect main() == 0 and not Stdout.out.contains("No package is open")
+  expect Stdout.out.contains("""
+    Needs attention
+      WP1 CLOSE VALVES. Don't work until these are closed and on record: HV-121A,
+          HV-122A.
+    """)
 }
 
 test "a plan is refused once a valve on its record is renamed" {
