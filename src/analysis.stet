@@ -49,7 +49,7 @@ pub spec fn Analysis.is_open(self, package: Size) -> Bool {
 }
 
 // Whether no package is open to pressure, and no shift stops both pumps of a pair.
-pub spec fn Analysis.is_all_clear(self) -> Bool {
+pub spec fn Analysis.has_no_flags(self) -> Bool {
   (every package in 0..@plan.packages.size { not @is_open(package) })
     and every flags in @flags { flags.clashes.size == 0 }
 }
@@ -61,6 +61,19 @@ pub spec fn Analysis.has_valves_closed(self, package: Size) -> Bool {
       if @plan.value.is_current(shift) { not steps.worked_on.has(id) }
     }
   }
+}
+
+// Whether the package is in progress and could be isolated, but isn't yet.
+pub spec fn Analysis.is_waiting(self, package: Size) -> Bool {
+  package < @plan.packages.size
+    and @plan.value.is_in_progress(package)
+    and @plan.packages[package].jobs.size > 0
+    and not @is_open(package)
+    and not @has_valves_closed(package)
+}
+
+pub spec fn Analysis.is_all_clear(self) -> Bool {
+  @has_no_flags() and every package in 0..@plan.packages.size { not @is_waiting(package) }
 }
 
 // The valves that the current shift needs, and that aren't on record.
@@ -75,6 +88,7 @@ pub fn Analysis.status(self, package: Size) -> Status {
       and not @is_open(package)
       and if @plan.value.is_in_progress(package) { @has_valves_closed(package) })
   claim (result == :not_isolated) == @is_open(package)
+  claim (result == :close_valves) == @is_waiting(package)
 
   isolation = @schedule.isolations[package]
   if @plan.value.is_done(package) { return :done }
@@ -108,7 +122,7 @@ pub fn Analysis.open_in_progress(self) -> List<Size> {
 }
 
 pub fn Analysis.problem_count(self) -> Int {
-  claim (result == 0) == @is_all_clear()
+  claim (result == 0) == @has_no_flags()
 
   @open_packages().size + @flags.sum(flags => flags.clashes.size)
 }

@@ -63,6 +63,11 @@ fn Shutdown.as_listed(self, lines: [Text], heading: Str) -> List<Id> {
   ids_of(@plant, below(lines, heading).map(line => copy line.cut(' ').0).join(" "))
 }
 
+// The tags after a sentence's colon.
+fn Shutdown.valves_named(self, sentence: Str) -> List<Id> {
+  ids_of(@plant, (sentence.cut(':').1 else "").replace(",", ""))
+}
+
 fn Shutdown.valves_of(self, at: Int) -> List<Id> {
   @listed(@package_text(at), "Surrounding valves")
 }
@@ -647,6 +652,7 @@ fn Crew.check_draft(self) {
     "== Shift {now + 1} "
   )
 
+  top = below(shutdown.draft, "Needs attention").join(" ")
   var to_close = Set<Id>()
   for at, package in shutdown.plan.packages {
     if shutdown.is_done(package) {
@@ -659,10 +665,19 @@ fn Crew.check_draft(self) {
       expect shutdown.is_called_isolated(at) == open.is_empty()
       expect says(shutdown.package_text(at), "CLOSE VALVES") == not open.is_empty()
       if open.is_empty() { expect shutdown.is_safe([package], @closed) }
+
+      warning = top.cut_text("WP{at + 1} CLOSE VALVES. ").1
+      expect warning.map(rest => shutdown.valves_named(rest.cut('.').0))
+        == if open.is_empty() { none } else { open }
     }
   }
 
   expect shutdown.listed(text, "Close now") == to_close.keys().sorted()
+  expect says(shutdown.draft, "No package is open")
+    == (to_close.is_empty() and not shutdown.draft.any(line => {
+      line.contains("BOTH PUMPS") or line.contains("NOT ISOLATED")
+    }))
+
   if not to_close.is_empty() {
     expect not shutdown.listed(text, "At the end, reopen").any(id => @closed.has(id))
   }

@@ -54,7 +54,7 @@ fn handle_keys(edit app: App) {
 }
 
 fn verdict(analysis: Analysis) -> Run {
-  claim (result.text == "No flags") == analysis.is_all_clear()
+  claim (result.text == "No flags") == analysis.has_no_flags()
 
   problems = analysis.problem_count()
   if problems == 0 { return run("No flags", :good) }
