@@ -26,6 +26,7 @@
     plan is saved with no trace of it.
 14. A hand-back never lets pressure reach a job in progress that was shut in, whichever jobs on valves
     have begun.
+15. The draft never gives the all-clear while a package is marked `CLOSE VALVES`.
 
 ## Other rules
 - Each `source` is a pressure source, and so is each `outlet`, since a pipeline or a flare header can

@@ -48,7 +48,8 @@ a valve that's relied on, the shift starts with a caution that says what to fini
 Carry on from the example above, with "Oil pump B" on Tuesday.
 
 1. Press `H`. The handover sheet says that shift 1 has to close HV-121A and HV-122A. Press Enter.
-   Shift 1 is marked `NOW`, and "Oil pump A" is marked `CLOSE VALVES`.
+   Shift 1 is marked `NOW`, and "Oil pump A" is marked `CLOSE VALVES`. That isn't a flag, but the
+   draft has the package and those valves under "Needs attention", in place of its all-clear.
 2. When the crew has closed them, press `C`. They move from "Close now" to "Closed", which is the
    *record*, and the package is `isolated`. Until then, `H` is refused.
 3. Mark both of its jobs finished with Space, and press `H`. The sheet says to reopen HV-121A, and
@@ -120,8 +121,8 @@ as `recycle`, in the same direction, counts as `flow`.
 These hold for every network and plan. They don't say that the program can't crash or hang.
 
 Here and in the draft, a package is *open to pressure* if no usable valves could isolate it. One that's
-only waiting for its valves to be closed doesn't count. So `No flags` and the draft's all-clear can be
-shown while a package is marked `CLOSE VALVES`, and while a shift has a caution.
+only waiting for its valves to be closed doesn't count, so the header can say `No flags` while a package
+is marked `CLOSE VALVES`. Both that and the draft's all-clear can be shown while a shift has a caution.
 
 **Valves and pumps.** The results behind the screen and the draft are those of the plan they show.
 
@@ -180,7 +181,8 @@ That the same holds for a package in a whole plan is only tested.
 **The draft.** The proof stops where a line is added to the page. Wrapping, printing, the wording of
 a warning, and that each line ends up in the right place are only tested.
 
-- It gives the all-clear only if there's no such problem, and adds a warning for each that there is.
+- It gives the all-clear only if there's no such problem, and no package in progress is waiting for a
+  valve to be put on record. It adds a warning for each problem, and each package that's waiting.
 - A package that's open to pressure never gets the green line that calls it isolated.
 - Each shift that isn't past lists every valve that it counts as closed, as closed already or to
   close. Each list at its end is there, with exactly the valves that were worked out for that heading.

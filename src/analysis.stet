@@ -111,6 +111,18 @@ pub fn Analysis.open_packages(self) -> List<Size> {
   open
 }
 
+// The packages that are marked CLOSE VALVES.
+pub fn Analysis.waiting_packages(self) -> List<Size> {
+  claim every package: Size { result.has(package) == @is_waiting(package) }
+
+  var waiting = List<Size>()
+  for package in 0..@plan.packages.size {
+    if @status(package) == :close_valves { waiting.push(package) }
+  }
+
+  waiting
+}
+
 pub spec fn Analysis.is_open_now(self, package: Size) -> Bool {
   @is_open(package) and @plan.value.is_in_progress(package)
 }

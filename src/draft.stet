@@ -46,18 +46,25 @@ fn add_problems(edit page: Page, analysis: Analysis) {
     if analysis.is_open(package) { report.add_open_package(package: package) called }
   }
 
+  claim every package: Size {
+    if analysis.is_waiting(package) { report.add_waiting_package(package: package) called }
+  }
+
   claim every shift, flags in analysis.flags {
     every clash in flags.clashes {
       Page.add(text: report.clash_warning(analysis, shift, clash)) called
     }
   }
 
-  if analysis.problem_count() == 0 { return page.add(all_clear, :good) }
+  waiting = analysis.waiting_packages()
+  if analysis.problem_count() == 0 and waiting.is_empty() { return page.add(all_clear, :good) }
 
   page.section("Needs attention", :danger, (edit list) => {
     for package in analysis.open_packages() {
       report.add_open_package(edit list, analysis, package)
     }
+
+    for package in waiting { report.add_waiting_package(edit list, analysis, package) }
 
     for shift, flags in analysis.flags {
       for clash in flags.clashes {

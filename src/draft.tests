@@ -121,7 +121,8 @@ test "once under way, the draft begins with the current shift, and its packages 
   expect printed.cut_text("on time.\n\n").1 is some(body) and body.starts_with("""
     1 of 2 jobs finished. Now in shift 2.
 
-    No package is open to pressure, and no pair of pumps is stopped.
+    Needs attention
+      WP2 CLOSE VALVES. Don't work until these are closed and on record: XV-220.
 
     == Shift 2 ==
       NOW. This is the current shift.

@@ -176,7 +176,8 @@ test "a hand-back is there at the next start, and the draft leaves that package 
 
   Stdout.out.clear()
   Env.arguments.push("--print")
-  expect main() == 0 and Stdout.out.contains("no pair of pumps is stopped")
+  expect main() == 0 and Stdout.out.contains("Needs attention\n  WP2 CLOSE VALVES.")
+  expect not Stdout.out.contains("BOTH PUMPS") and not Stdout.out.contains("NOT ISOLATED")
   expect Stdout.out.contains("WP2") and not Stdout.out.contains("WP1")
 }
 

@@ -112,6 +112,13 @@ pub fn add_open_package(edit page: Page, analysis: Analysis, package: Size) {
   page.add(warning, :danger, lead: "{package_code(package)} ")
 }
 
+pub fn add_waiting_package(edit page: Page, analysis: Analysis, package: Size) {
+  claim Page.add(text: close_valves_warning(analysis, analysis.schedule.isolations[package])) called
+
+  warning = close_valves_warning(analysis, analysis.schedule.isolations[package])
+  page.add(warning, :caution, lead: "{package_code(package)} ")
+}
+
 pub fn add_jobs(edit page: Page, title: Str, jobs: [Job]) {
   if jobs.is_empty() { return }
   page.section(title, (edit list) => {

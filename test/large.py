@@ -53,7 +53,8 @@ closed = current.split("\n  Closed\n")[1].split("\n  Close now\n")[0]
 assert sorted(closed.split()) == sorted(record)
 flagged = {line.split(": ")[1].split(" and ")[0] for line in current.splitlines() if "BOTH PUMPS" in line}
 assert flagged == {f"P{unit}A" for unit in range(UNITS) if max(unit % SHIFTS, unit * 3 % SHIFTS) <= NOW}
-assert current.count("CLOSE VALVES") == sum(package["first_shift"] == NOW for package in packages)
+waiting = sum(package["first_shift"] == NOW for package in packages)
+assert current.count("CLOSE VALVES") == draft.split("\n== ")[0].count("CLOSE VALVES") == waiting
 assert "At the end, reopen" not in draft
 
 # The first package has overrun and is finished, and is handed back while the others wait for C.
