@@ -181,6 +181,45 @@ test "a hand-back is there at the next start, and the draft leaves that package 
   expect Stdout.out.contains("WP2") and not Stdout.out.contains("WP1")
 }
 
+// Runs the program on this plan, and returns the one that it saves. The keys of each burst arrive
+// together.
+fn after_typing(plan: Plan, bursts: [Text]) -> Plan {
+  run_as_written()
+  Fs.files["plan.json"] = plan_file.encode(plan).into_bytes()
+  for at, keys in bursts + ["\x03"] { Stdin.after(1s * (at + 1), keys) }
+  expect main() == 130
+  saved_plan()
+}
+
+fn two_finished() -> Plan {
+  under_way("0 P-120A*; 0 K-210*", 0, "HV-121A HV-122A HV-210 XV-220")
+}
+
+test "Escape closes a hand-back's sheet when the next keys arrive with it" {
+  plan = after_typing(two_finished(), ["jO", "\x1bjjO\r"])
+  expect plan.is_in_progress(0) and plan.is_done(1) and plan.record() == ["HV-121A", "HV-122A"]
+}
+
+test "and a handover's" {
+  plan = after_typing(plan_of("0 P-120A"), ["H", "\x1brMon\r"])
+  expect plan.shifts == ["Mon"] and plan.now is none
+}
+
+test "even if the next key is O, with which a terminal's own codes begin" {
+  plan = after_typing(two_finished(), ["jH", "\x1bO\r"])
+  expect plan.is_current(0) and plan.is_done(0) and plan.is_in_progress(1)
+}
+
+test "the arrows move the selection, and scroll a sheet without closing it" {
+  (up, down) = each(("\x1b[A", "\x1b[B"), ("\x1bOA", "\x1bOB"))
+  plan = after_typing(two_finished(), ["{down.repeat(4)}{up}", "O", "{down}{down}{up}", "\r"])
+  expect plan.is_in_progress(0) and plan.is_done(1)
+
+  Stdout.out.clear()
+  _ = after_typing(two_finished(), ["d", down.repeat(100)])
+  expect Stdout.out.contains("Reviewed by")
+}
+
 test "--print gives no all-clear while there are valves to close" {
   Fs.files["plan.json"] = plan_file.encode(under_way("0 P-120A", 0)).into_bytes()
   Env.arguments.push("--print")
