@@ -2,7 +2,7 @@
 import sockets { FakeSignals }
 import system { FakeDisk, FakeEnv, FakeLog, FakeStdin, FakeStdout }
 import unix { FakeTerminal }
-import ./plan { Plan }
+import ./plan { Job, Plan, Slot }
 import ./plants { plan_of, platform, platform_text, under_way }
 
 const example_plan: [u8] = embed "../examples/plan.json"
@@ -208,6 +208,28 @@ test "and a handover's" {
 test "even if the next key is O, with which a terminal's own codes begin" {
   plan = after_typing(two_finished(), ["jH", "\x1bO\r"])
   expect plan.is_current(0) and plan.is_done(0) and plan.is_in_progress(1)
+}
+
+// Pressing s and Enter afterwards shows in the plan which row is selected, or which dialog is open.
+test "Escape closes any dialog, and whichever key arrives with it then acts as if none had opened" {
+  set_time_limit(120s)
+  var plan = under_way("0 P-120A*; 1 K-210", 0, "HV-121A HV-122A")
+  plan.insert_job(Slot { package: none, at: 0 }, Job { tag: "F-120A", title: "Clean" })
+  (row, opening) = each(
+    ("jj", "H"),
+    ("jj", "O"),
+    ("jj", "d"),
+    ("jj", "?"),
+    ("jj", "r"),
+    ("jj", "a"),
+    ("jj", "a\r"),
+    ("jjjjj", "n"),
+    ("jj", ""),
+  )
+  letters = "?angr <>KJ+-sxHCOudjkpP[]_^X\r\t\x1b".char_list().map(key => "{key}")
+  key = each(letters + ["\x1b[B", "\x1bOB", "\x1b[3~"])
+  expect after_typing(plan, [row, opening, "\x1b{key}\r", "s\r"])
+    == after_typing(plan, [row, key, "\r", "s\r"])
 }
 
 test "the arrows move the selection, and scroll a sheet without closing it" {
