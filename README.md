@@ -35,6 +35,17 @@ To start from nothing, name a plan that doesn't exist. Changes are saved as you 
 | `d` | Read the draft. There, `p` prints it and quits |
 | `?`, `q` | List the keys, quit |
 
+Escape closes any sheet or dialog, however soon the next key follows, and that key then acts as usual.
+The limit is that a terminal's own key codes begin with Escape too. Escape, `O` and Enter works, but
+Escape, `O` and a printable character are read as one code if they arrive together:
+
+- If it's a key's code, it acts as that key and **the sheet stays open.** So `C` makes `→`, and `H`
+  makes Home. The others are `A`, `B`, `D`, `F`, `M`, `P` to `S`, `a` to `d` and `~`.
+- Otherwise the sheet closes, and the `O` and that character are lost.
+
+Escape can also be lost before `[`, `]`, `P` or `_` and another character, but none of those four is a
+command. Alt and a letter is read as Escape and that letter.
+
 A job is *inside* an isolated package if its item can be reached from one of the package's jobs without
 touching a valve that the package closes. It can join that package with no more closures.
 
@@ -229,7 +240,7 @@ tested.
   screen match the draft, that any keys can be undone, and saves by three planners in turn.
 - By example: which valves a flag names, the words of each refusal, that a plan with nothing
   handed back is saved as it always was, refusing a bad file, saving (also with a failing disk, and two
-  planners at once), a file that changes behind the screen, the keys, the totals and the layout.
+  planners at once), a file that changes behind the screen, the keys (also straight after Escape), the totals and the layout.
 
 With 5,500 items and 2,000 jobs, an edit takes about a third of a second, and the draft four
 seconds. That's with the work spread over 28 shifts. With all of it in every shift, the draft takes

@@ -50,6 +50,15 @@ pub fn show(edit app: App) {
 
 fn footer(edit app: App) {
   if ui.is_pressed(:escape, help: "back") { app.close_dialog() }
+
+  // Escape, O and one more key make a code that may mean nothing. An Enter that's typed ahead
+  // mustn't then confirm this dialog.
+  ui.on_event(event => {
+    is_escape = event is :unknown(code) and code.starts_with("\x1bO")
+    if is_escape { app.close_dialog() }
+    is_escape
+  })
+
   ui.key_help()
 }
 

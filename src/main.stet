@@ -88,8 +88,10 @@ fn show_file_problem(state: State) {
 
 // Takes over the terminal, runs the view until it ends, and then puts the terminal back.
 fn run_on_screen(files: Files, edit state: State) -> ui.Ending {
+  // No command uses Alt, and with it an Escape would be lost to a key that followed at once.
+  options = ui.Options { uses_alt: false }
   (ending, received) = terminal.full_screen(time_to_stop, screen => with ScreenIo = screen.io() {
-    ui.run(edit state, (edit current, edit provider) => with ui.View = edit provider {
+    ui.run(edit state, options, (edit current, edit provider) => with ui.View = edit provider {
       view.show(edit current.app)
       save_and_check(files, edit current)
       show_file_problem(current)

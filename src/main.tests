@@ -210,6 +210,11 @@ test "even if the next key is O, with which a terminal's own codes begin" {
   expect plan.is_current(0) and plan.is_done(0) and plan.is_in_progress(1)
 }
 
+test "Escape, O and a third key still close the sheet, if they make no key's code" {
+  keys = "\x1bO{each("j", "k", "u", "q", " ", "O")}\r"
+  expect after_typing(two_finished(), ["jH", keys]) == two_finished()
+}
+
 // Pressing s and Enter afterwards shows in the plan which row is selected, or which dialog is open.
 test "Escape closes any dialog, and whichever key arrives with it then acts as if none had opened" {
   set_time_limit(120s)

@@ -22,8 +22,20 @@ pub fn show(edit app: App) {
 
   ui.label(app.notice, style: styles.style(:caution))
   ui.key_help()
+  handle_joined_escape(edit app)
   handle_keys(edit app)
   dialogs.show(edit app)
+}
+
+// A terminal's key codes begin with Escape and O or [. If no code follows, the two keys arrive as
+// one, with Alt.
+fn handle_joined_escape(edit app: App) {
+  ui.intercept_keys(event => {
+    :key(:char(key), :alt) = event else return false
+    app.close_dialog()
+    if key == 'O' { app.open_hand_back() }
+    true
+  })
 }
 
 fn handle_keys(edit app: App) {
