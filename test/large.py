@@ -58,8 +58,11 @@ assert current.count("CLOSE VALVES") == draft.split("\n== ")[0].count("CLOSE VAL
 assert "At the end, reopen" not in draft
 
 # The first package has overrun and is finished, and is handed back while the others wait for C.
+# Hundreds of valves on record have jobs that may have begun, and an Escape is typed ahead.
 packages[0]["last_shift"] = NOW
-keys = b"j" * (NOW + 1 + sum(1 + len(package["jobs"]) for package in done[1:])) + b"O\rq"
+jobs = [{"tag": tag, "title": "Repack"} for tag in record if tag[0] == "S" and tag not in ("S0A", "S0B")]
+packages.append({"name": "Valves", "first_shift": NOW, "last_shift": NOW, "jobs": jobs})
+keys = b"j" * (NOW + 1 + sum(1 + len(package["jobs"]) for package in done[1:])) + b"?\x1bO\rq"
 with open("plan.json", "w") as file:
     json.dump({"shifts": [""] * SHIFTS, "packages": packages, "now": {"shift": NOW, "record": record}}, file)
 
