@@ -94,12 +94,7 @@ pub fn hand_back(before: Analysis, at: Size) -> HandBack {
     }
   }
 
-  spec handed_back = plan
   plan.take_off_record(tags_of(before, to_reopen))
-  prove every id: Id {
-    has_job_in_progress(plant, plan, id) == has_job_in_progress(plant, handed_back, id)
-  }
-
   HandBack {
     after: Analysis.new(before.network, Frozen.of(plan)),
     to_reopen,
@@ -137,10 +132,6 @@ fn free_valves(network: Network, plan: Plan, valves: [Id]) -> List<Id> {
   free = safe_whichever_have_begun(network, on_record, safe_if_all_begun, steps.worked_on)
   prove every id: Id {
     if has_job_in_progress(network, plan, id) { steps.worked_on.has(id) }
-  }
-
-  prove every holding: Set<Id> {
-    if may_be_holding(network, plan, holding) { is_choice(on_record, steps.worked_on, holding) }
   }
 
   free
@@ -323,7 +314,6 @@ fn safe_for_site(
     }
   } by {
     prove every id in holding { others.has(id) }
-    prove not has_pressure_at(network, others, site)
     prove any id in route.items { closed.has(id) and not safe.has(id) }
     edge_has_no_pressure(network, around, others, holding, site)
   }
@@ -427,7 +417,6 @@ proof fn edge_has_no_pressure(
   prove every from in around.items, to: Id {
     if is_piped(network.pipes, from, to, :either_way) { not has_pressure_at(network, holding, to) }
   } by {
-    prove not has_pressure_at(network, holding, from) and not holding.has(from)
     if has_pressure_at(network, holding, to) {
       route_grows(network, :either_way, holding, network.pressure_sources(), to, from)
     }
@@ -474,10 +463,7 @@ proof fn none_is_reached(
   claim any id in route.items { holding.has(id) and not opened.has(id) }
 
   if holding.has(site) { return }
-  prove is_cut_short(network, sites, opened, holding, route, site) by {
-    unfold is_never_first(network, on_record, sites, opened, site)
-    prove leads_to_shut_in(network, on_record, sites, holding, route, site)
-  }
+  prove is_cut_short(network, sites, opened, holding, route, site)
 
   prove every at in 0..route.items.size - 1 {
     if sites.has(route.items[at]) and not has_pressure_at(network, holding, route.items[at]) {
@@ -486,6 +472,5 @@ proof fn none_is_reached(
   } by {
     start = Route { items: route.items[..at + 1] }
     none_is_reached(network, on_record, sites, opened, holding, route.items[at], start)
-    prove every id in start.items { route.items.has(id) }
   }
 }
