@@ -236,11 +236,12 @@ tested.
 - For random networks and plans, against a slow model (src/suggestions.tests): what `g` brings in, what
   the details list, what `n` offers, and that nesting a job that's inside leaves the package's valves.
 - On generated input: that every valve is reopened once all is finished, that a shutdown that goes to
-  plan has the lists of its first draft, that the details on the
-  screen match the draft, that any keys can be undone, and saves by three planners in turn.
-- By example: which valves a flag names, the words of each refusal, that a plan with nothing
-  handed back is saved as it always was, refusing a bad file, saving (also with a failing disk, and two
-  planners at once), a file that changes behind the screen, the keys (also straight after Escape), the totals and the layout.
+  plan has the lists of its first draft, that the details on the screen match the draft, that any keys
+  can be undone, and saves by three planners in turn.
+- By example: which valves a flag names, the words of each refusal, that a plan with nothing handed
+  back is saved as it always was, refusing a bad file, saving (also with a failing disk, and two
+  planners at once), a file that changes behind the screen, the keys (also straight after Escape), the
+  totals and the layout.
 
 With 5,500 items and 2,000 jobs, an edit takes about a third of a second, and the draft four
 seconds. That's with the work spread over 28 shifts. With all of it in every shift, the draft takes
