@@ -2,7 +2,6 @@
 //
 // The program gets the plant only as text, and the checks get its answers only as text.
 import random { Rng }
-import ./analysis { Analysis }
 import ./app { App }
 import ./draft
 import ./edits { Edit }
@@ -11,7 +10,7 @@ import ./network_file
 import ./outline { Row }
 import ./page { Page }
 import ./plan { Job, Package, Plan, Slot }
-import ./plants { ids_of, is_joined, is_pressurized, is_running, may_let_pressure_in }
+import ./plants { analysis_of, ids_of, is_joined, is_pressurized, is_running, may_let_pressure_in }
 import ./random_plants { random_plan, random_plant, text_of }
 
 data Shutdown { plant: Network, plan: Plan, draft: List<Text> }
@@ -24,7 +23,7 @@ fn random_shutdown(seed: u64) -> Shutdown {
 }
 
 fn shutdown_of(plant: Network, plan: Plan, as_read: Network) -> Shutdown {
-  analysis = Analysis.new(Frozen.of(as_read), Frozen.of(plan))
+  analysis = analysis_of(plan, as_read)
   Shutdown { plant, plan, draft: lines_of(draft.write(analysis)) }
 }
 

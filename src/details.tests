@@ -1,7 +1,7 @@
 import random
 import ./draft
 import ./plan { Job }
-import ./plants { plan_of, platform, under_way }
+import ./plants { analysis_of, plan_of, platform, under_way }
 import ./random_plants { random_plan, random_plant }
 
 fn words_of(page: Page, first_line: Size) -> Text {
@@ -15,7 +15,7 @@ test "the details of a shift, a package or its job are what the draft says of it
   var rng = random.new(seed)
   network = random_plant(edit rng)
   plan = random_plan(network, edit rng)
-  analysis = Analysis.new(Frozen.of(network), Frozen.of(plan))
+  analysis = analysis_of(plan, network)
   whole = words_of(draft.write(analysis), 0)
   for at, package in plan.packages {
     expect whole.contains(words_of(describe(analysis, :package(at)), 0))
@@ -39,7 +39,7 @@ test "an unplanned job says so if it couldn't be isolated" {
   (tag, start) = each(("P-120A", "Unplanned. By itself"), ("CH-100", "NOT ISOLATED."))
   var plan = plan_of("0 {tag}")
   plan.dissolve_package(0)
-  analysis = Analysis.new(Frozen.of(platform()), Frozen.of(plan))
+  analysis = analysis_of(plan)
   expect words_of(describe(analysis, :job(Slot { package: none, at: 0 })), 1).starts_with(start)
 }
 
@@ -47,7 +47,7 @@ test "an unplanned job lists one that's inside its valves, though the two share 
   network = platform("valve HV-400\nequipment TANK\nflow V-200 > HV-400 > TANK")
   var plan = plan_of("0 HV-400 TANK")
   plan.dissolve_package(0)
-  analysis = Analysis.new(Frozen.of(network), Frozen.of(plan))
+  analysis = analysis_of(plan, network)
   expect words_of(describe(analysis, :job(Slot { package: none, at: 0 })), 1)
     .ends_with("Unplanned jobs that are inside or share a valve [ ] TANK Overhaul")
 }
@@ -55,15 +55,14 @@ test "an unplanned job lists one that's inside its valves, though the two share 
 test "what's done has no valves, flags or suggestions" {
   var plan = under_way("0 V-100*; 0-1 XV-220", 1)
   plan.insert_job(Slot { package: none, at: 0 }, Job { tag: "V-100", title: "Paint" })
-  analysis = Analysis.new(Frozen.of(platform()), Frozen.of(plan))
+  analysis = analysis_of(plan)
   expect words_of(describe(analysis, :shift(0)), 1) == "This shift is done."
   expect words_of(describe(analysis, :package(0)), 1)
     == "This package is done. Jobs [x] V-100 Overhaul"
 }
 
 test "a package in progress says whether its valves are on record, and when it was to end" {
-  analysis =
-    Analysis.new(Frozen.of(platform()), Frozen.of(under_way("0 K-210", 2, "HV-210 XV-220")))
+  analysis = analysis_of(under_way("0 K-210", 2, "HV-210 XV-220"))
   expect words_of(describe(analysis, :package(0)), 1).starts_with(
     "Isolated. The valves below are on record as closed. LATE. It was to end in shift 1."
   )

@@ -1,8 +1,6 @@
-import ./plants { plan_of, platform, under_way }
+import ./plants { analysis_of, plan_of, under_way }
 
-fn draft_of(outline: Str) -> Text {
-  write(Analysis.new(Frozen.of(platform()), Frozen.of(plan_of(outline)))).printed()
-}
+fn draft_of(outline: Str) -> Text { write(analysis_of(plan_of(outline))).printed() }
 
 test "the draft has the totals, each shift in turn, and a line to sign" {
   (_, body) = draft_of("0-1 K-210*").cut_text("on time.\n\n")
@@ -104,7 +102,7 @@ test "any other valve is carried over through an idle shift" {
 test "unplanned jobs are listed as having no isolation" {
   var plan = plan_of("0 P-120A K-210*")
   plan.dissolve_package(0)
-  printed = write(Analysis.new(Frozen.of(platform()), Frozen.of(plan))).printed()
+  printed = write(analysis_of(plan)).printed()
   expect printed.contains("""
     == Shift 1 ==
       Nothing is closed or worked on.
@@ -117,7 +115,7 @@ test "unplanned jobs are listed as having no isolation" {
 
 test "once under way, the draft begins with the current shift, and its packages in full" {
   plan = under_way("0 P-310A*; 0-2 K-210", 1, "HV-210")
-  printed = write(Analysis.new(Frozen.of(platform()), Frozen.of(plan))).printed()
+  printed = write(analysis_of(plan)).printed()
   expect printed.cut_text("on time.\n\n").1 is some(body) and body.starts_with("""
     1 of 2 jobs finished. Now in shift 2.
 

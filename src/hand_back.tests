@@ -1,12 +1,7 @@
 // Which valves a hand-back reopens, on the example platform. handover.tests has the keys.
 import random
-import ./plan { Plan }
-import ./plants { may_let_pressure_in, platform, under_way }
+import ./plants { analysis_of, may_let_pressure_in, platform, under_way }
 import ./random_plants { random_plant }
-
-fn analysis_of(plan: Plan, added_lines: Str = "") -> Analysis {
-  Analysis.new(Frozen.of(platform(added_lines)), Frozen.of(plan))
-}
 
 // Hands back the first package in the first shift, and returns the tags that are reopened, kept
 // closed and left on record.
@@ -84,7 +79,7 @@ test "only a finished package that's in progress and isolated is handed back" {
     ("1 E-120A*", "", "has valves to close first. Press C once they're closed."),
     ("1 P-120A* F-120A", "", "has a job to finish first."),
   )
-  before = analysis_of(under_way(outline, 1, "HV-121A HV-122A"), added_lines)
+  before = analysis_of(under_way(outline, 1, "HV-121A HV-122A"), platform(added_lines))
   message = {
     _ = hand_back(before, 0)
     ""
@@ -111,7 +106,7 @@ test "whichever jobs on valves have begun, pressure is kept out, and nothing els
       later = valves.filter(_ => rng.below(4) > 0)
       outline = "0 {own}*; 0-1 {plants.tags_of(network, sites)}; 1 {plants.tags_of(network, later)}"
       plan = under_way(outline, 0, plants.tags_of(network, record))
-      before = Analysis.new(Frozen.of(network), Frozen.of(plan))
+      before = analysis_of(plan, network)
       if before.status(0) != :isolated { continue }
 
       HandBack { after, to_reopen, to_keep } = hand_back(before, 0)

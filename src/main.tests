@@ -3,7 +3,7 @@ import sockets { FakeSignals }
 import system { FakeDisk, FakeEnv, FakeLog, FakeStdin, FakeStdout }
 import unix { FakeTerminal }
 import ./plan { Job, Plan, Slot }
-import ./plants { plan_of, platform, platform_text, under_way }
+import ./plants { analysis_of, plan_of, platform, platform_text, under_way }
 
 const example_plan: [u8] = embed "../examples/plan.json"
 
@@ -144,7 +144,7 @@ test "p in the draft prints the plan as it was edited" {
   run_as_written()
   Stdin.after(1s, "j>dp")
   expect main() == 0 and Terminal.mode is :normal
-  printed = draft.write(Analysis.new(Frozen.of(platform()), Frozen.of(saved_plan()))).printed()
+  printed = draft.write(analysis_of(saved_plan())).printed()
   expect Stdout.out.ends_with(printed) and not printed.contains("BOTH PUMPS")
 }
 

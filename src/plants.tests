@@ -1,4 +1,5 @@
 // Networks and plans for tests: the example platform, and small generated ones.
+import ./analysis { Analysis }
 import ./network { Id, Item, Kind, Network, Pipe, PumpPair }
 import ./network_file
 import ./plan { Job, Plan, Slot }
@@ -138,6 +139,10 @@ pub fn under_way(outline: Str, shift: Size, record: Str = "") -> Plan {
   for _ in 0..=shift { plan.start_next_shift([]) }
   plan.put_on_record(record.words().map(tag => copy tag))
   plan
+}
+
+pub fn analysis_of(plan: Plan, network: Network = platform()) -> Analysis {
+  Analysis.new(Frozen.of(network), Frozen.of(plan))
 }
 
 pub type Few = Int where 0 <= it < 3

@@ -1,8 +1,8 @@
-import ./plants { minimum_flow, plan_of, platform, under_way }
+import ./plants { analysis_of, minimum_flow, plan_of, platform, under_way }
 
 fn written(network: Network, plan: Plan, add: fn(edit Page, Analysis)) -> Text {
   var page = Page.new()
-  add(edit page, Analysis.new(Frozen.of(network), Frozen.of(plan)))
+  add(edit page, analysis_of(plan, network))
   page.printed()
 }
 
