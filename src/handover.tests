@@ -1,68 +1,8 @@
 // Follows shutdowns on the example platform, by keys and by what the screen shows.
 import json
-import extra/term_ui as ui
-import ./app { App }
-import ./plan { Job, Slot }
-import ./plants { plan_of, platform, under_way }
-import ./view
-
-data Planner { app: App, session: ui.Session, screen: Text = "" }
-
-fn planner_of(plan: Plan, added_lines: Str = "") -> Planner {
-  var planner = Planner {
-    app: App.new(platform(added_lines), plan),
-    session: ui.Session.new((180, 50)),
-  }
-
-  planner.press("")
-  planner
-}
-
-const start_shift = "H\r"
-
-fn Planner.press(edit self, keys: Str) {
-  @session.send_keys(keys, uses_alt: false)
-  @screen =
-    @session.render((edit provider) => with ui.View = edit provider { view.show(edit @app) }).text()
-}
-
-fn Planner.plan(self) -> Plan { @app.analysis.plan.value }
-
-// The words of each line between two borders. The outline or a sheet is 1, and the details are 3.
-fn Planner.column(self, at: Size) -> List<Text> {
-  @screen.lines()
-    .filter_map(line => line.split_text("│").get(at))
-    .map(cell => cell.words().list().join(" "))
-    .filter(words => not words.is_empty())
-}
-
-fn Planner.row(self, text: Str) -> Text {
-  @column(1).first_where(row => row.contains(text)) else ""
-}
-
-// Selects the first row that has this text, and then presses the keys.
-fn Planner.press_on(edit self, text: Str, keys: Str) {
-  at = @column(1).find_where(row => row.contains(text)) else panic("no row has {text}")
-  @press("\x1b[H{"j".repeat(at)}{keys}")
-}
-
-fn Planner.expect_refusal(edit self, row: Str, keys: Str, reason: Str) {
-  before = @plan()
-  @press_on(row, keys)
-  expect @screen.contains(reason) and @plan() == before and @app.dialog is none
-}
-
-// The valves below a heading in a shift's details.
-fn Planner.listed(edit self, shift: Int, heading: Str) -> Text {
-  @press_on("Shift {shift}", "")
-  lines = @column(3)
-  below = lines[(lines.find(heading) else return "") + 1..]
-  valves = below[
-    ..below.find_where(line => not line.starts_with("HV-") and not line.starts_with("FV-"))
-      else below.size
-  ]
-  valves.map(line => copy line.cut(' ').0).join(" ")
-}
+import ./plan { Job, Plan, Slot }
+import ./planner { Planner, planner_of, start_shift }
+import ./plants { plan_of, under_way }
 
 const held = "At the end, keep closed for unfinished work"
 
@@ -81,7 +21,7 @@ test "an overrun is lengthened, marked late and flagged, and can be undone" {
 
   (plan, screen) = (planner.plan(), planner.screen)
   planner.press("H")
-  expect planner.column(1) == [
+  expect planner.rows() == [
     "Nothing to reopen.",
     "Overrunning",
     "WP1 P-120A (shifts 1-2)",
@@ -96,7 +36,7 @@ test "an overrun is lengthened, marked late and flagged, and can be undone" {
   expect planner.plan() == plan and planner.screen == screen
 
   planner.press(start_shift)
-  expect planner.column(1) == [
+  expect planner.rows() == [
     "Shift 1 done",
     "Shift 2 NOW BOTH PUMPS",
     "WP1 P-120A 1-2 PUMPS LATE isolated",
@@ -114,7 +54,7 @@ test "an overrun is lengthened, marked late and flagged, and can be undone" {
 test "finished work has its valves reopened, and is then done" {
   var planner = planner_of(plan_of("0 P-120A; 1 P-120B"))
   planner.press_on("] P-120A", " {start_shift}CH")
-  expect planner.column(1)[..6] == [
+  expect planner.rows()[..6] == [
     "Reopen",
     "HV-121A Train A suction",
     "HV-122A Pump A discharge",
@@ -188,21 +128,21 @@ test "a valve that's been reopened is closed again for new work, and isn't carri
   expect planner.plan().packages[1].first_shift == 2
   expect planner.listed(3, "Close at the start") == "HV-121A HV-122A"
   planner.press_on("Shift 2", "")
-  expect planner.column(3).has("Nothing is closed or worked on.")
+  expect planner.details().has("Nothing is closed or worked on.")
 }
 
 test "deleting the package that valves were kept for leaves them closed, and in the flag" {
   var planner = planner_of(plan_of("0 P-120A; 1 P-120B; 2 F-120A"))
   planner.press("{start_shift}C")
   planner.press_on("] P-120A", " H")
-  expect planner.column(1)[0] == "Nothing to reopen."
+  expect planner.rows()[0] == "Nothing to reopen."
   planner.press("\rC")
-  expect planner.column(3).any(line => line.ends_with("P-120B, by WP2, WP3."))
+  expect planner.details().any(line => line.ends_with("P-120B, by WP2, WP3."))
 
   planner.press_on("WP3", "x")
   expect planner.listed(2, "Closed") == "HV-121A HV-122A HV-121B HV-122B"
   expect planner.listed(2, "At the end, reopen") == "HV-121A HV-122A"
-  expect planner.column(3).any(line => line.ends_with("P-120B, by WP2, HV-121A, HV-122A."))
+  expect planner.details().any(line => line.ends_with("P-120B, by WP2, HV-121A, HV-122A."))
 }
 
 test "an overrun does without a valve that the new shift works on" {
@@ -253,8 +193,7 @@ const scroll_bar = "┃"
 // What the draft says between its totals and its first shift.
 fn Planner.top_of_draft(edit self) -> List<Text> {
   @press("d")
-  lines =
-    @column(1).map(line => copy line.trim_suffix(scroll_bar).trim()).filter(line => line != "")
+  lines = @rows().map(line => copy line.trim_suffix(scroll_bar).trim()).filter(line => line != "")
   @press("\x1b")
   totals = lines.find_where(line => line.contains("Now in shift")) else panic("it has no totals")
   copy lines[totals + 1..lines.find("== Shift 1 ==") else panic("it has no shift")]
@@ -299,7 +238,7 @@ test "a finished package is handed back within its shift, and that can be undone
   planner.press_on("] P-120A", " k")
   (plan, screen) = (planner.plan(), planner.screen)
   planner.press("O")
-  expect planner.column(1) == [
+  expect planner.rows() == [
     "WP1 P-120A",
     "Reopen",
     "HV-121A Train A suction",
@@ -313,7 +252,7 @@ test "a finished package is handed back within its shift, and that can be undone
   planner.press_on("WP1", hand_back_keys)
   expect planner.row("WP1") == "WP1 P-120A done" and planner.row("Shift 1") == "Shift 1 NOW"
   planner.press_on("Shift 1", "")
-  expect planner.column(3)
+  expect planner.details()
     == ["Shift 1", "NOW. This is the current shift.", "Nothing is closed or worked on."]
 
   planner.press("u")
@@ -337,8 +276,7 @@ test "handing back an overrun clears the flag, while the standby is still waitin
   planner.press("{start_shift}C{start_shift}")
   expect planner.row("Shift 2") == "Shift 2 NOW BOTH PUMPS"
   planner.press_on("] P-120A", " kO")
-  expect planner.column(1)[1..4]
-    == ["Reopen", "HV-121A Train A suction", "HV-122A Pump A discharge"]
+  expect planner.rows()[1..4] == ["Reopen", "HV-121A Train A suction", "HV-122A Pump A discharge"]
 
   planner.press("\r")
   expect planner.app.cursor() == :package(0)
@@ -357,13 +295,12 @@ test "a long package ends as it's handed back, and can then only be renamed" {
   var planner = planner_of(plan)
   planner.press("{start_shift}C")
   planner.press_on("] K-210", " O")
-  expect planner.column(1)[1..4]
-    == ["Reopen", "HV-210 Compressor suction", "XV-220 Gas export riser"]
+  expect planner.rows()[1..4] == ["Reopen", "HV-210 Compressor suction", "XV-220 Gas export riser"]
 
   planner.press("\r")
   for shift in 1..=3 {
     planner.press_on("Shift {shift}", "")
-    expect planner.column(3).has("Nothing is closed or worked on.")
+    expect planner.details().has("Nothing is closed or worked on.")
   }
 
   for row in ["WP1", "] K-210"] {
@@ -378,7 +315,7 @@ test "a long package ends as it's handed back, and can then only be renamed" {
   expect planner.screen.contains("A new package") and not planner.screen.contains("(shift")
   planner.press("\x1b")
   planner.press("H")
-  expect planner.column(1)[..2] == ["Nothing to reopen.", "Nothing overruns."]
+  expect planner.rows()[..2] == ["Nothing to reopen.", "Nothing overruns."]
 }
 
 test "O is refused until the package is in progress, isolated and finished" {
@@ -399,7 +336,7 @@ test "the sheet says which valves stay closed, and why" {
   planner.press("{start_shift}C")
   planner.press_on("WP2", "aOIL-IN\rInspect\r")
   planner.press_on("WP1", "O")
-  expect planner.column(1)[1..5] == [
+  expect planner.rows()[1..5] == [
     "Nothing to reopen.",
     "Keep closed",
     "HV-121A Train A suction (until the handover)",
@@ -408,14 +345,6 @@ test "the sheet says which valves stay closed, and why" {
 
   planner.press("\rC")
   expect planner.listed(1, "At the end, reopen") == "HV-121A"
-}
-
-// The valves below a heading on the open sheet.
-fn Planner.on_sheet(self, heading: Str) -> Text {
-  lines = @column(1)
-  below = lines[(lines.find(heading) else return "") + 1..]
-  end = below.find_where(line => not line.starts_with("HV-") and not line.starts_with("XV-"))
-  below[..end else below.size].map(line => copy line.cut(' ').0).join(" ")
 }
 
 test "a valve stays closed for work that has begun on one valve on record, and not on another" {
@@ -453,7 +382,7 @@ test "a closed valve that's then worked on is on the sheet that ends its package
 test "a handover leaves it out while its package overruns, or if it's to be closed now" {
   var planner = planner_of(plan_of("0 HV-123A; 1 E-120A"))
   planner.press("{start_shift}CH")
-  expect planner.column(1).has("WP1 HV-123A (shifts 1-2)")
+  expect planner.rows().has("WP1 HV-123A (shifts 1-2)")
   expect not planner.screen.contains("Worked on")
 
   planner.press("\x1b")
@@ -485,7 +414,7 @@ test "the README's handovers go as it says" {
   planner.press_on("Oil pump B", ">>g{start_shift}C")
   expect planner.listed(1, "Closed") == "HV-121A HV-122A"
   planner.press_on("] P-120A", " j H")
-  expect planner.column(1)[..3] == ["Reopen", "HV-121A Train A suction", "Nothing overruns."]
+  expect planner.rows()[..3] == ["Reopen", "HV-121A Train A suction", "Nothing overruns."]
 
   planner.press("\rCH")
   expect planner.screen.contains("WP2 Oil cooler A (shifts 2-3)")
@@ -496,7 +425,7 @@ test "the README's handovers go as it says" {
   expect planner.screen.starts_with(" DRAFT No flags")
 
   planner.press_on("] E-120A", " O")
-  expect planner.column(1)[1..4] == ["Reopen", "HV-122A Pump A discharge", "HV-123A Train A outlet"]
+  expect planner.rows()[1..4] == ["Reopen", "HV-122A Pump A discharge", "HV-123A Train A outlet"]
   planner.press("\r")
   expect planner.row("Oil cooler A").ends_with("done") and planner.row("Shift 3").contains("NOW")
   planner.press_on("Oil pump B", "<")

@@ -1,16 +1,15 @@
 // Checks what g, n and the details suggest for random plans, against a slow model.
 import random
-import extra/term_ui as ui
 import ./app { App }
 import ./details
 import ./isolation { Isolation }
 import ./network { Network }
 import ./outline { Row }
 import ./plan { Job, Slot }
+import ./planner { Planner }
 import ./plants { is_joined, is_pressurized, plan_of }
 import ./random_plants { random_plan, random_plant }
 import ./schedule { draw_up, site_of }
-import ./view
 
 const backlog_size = 6
 
@@ -93,16 +92,12 @@ test "g brings in the jobs that are inside or share a valve, and the details lis
   }
 }
 
-// The words of each of the choices that n shows.
-fn offers(take app: App) -> List<Text> {
-  var session = ui.Session.new((72, 16))
-  session.send_keys("n")
-  screen = session.render((edit provider) => with ui.View = edit provider { view.show(edit app) })
-  screen.text()
-    .split_text("│")
-    .list()
-    .filter(cell => cell.contains("(shift") or cell.contains("A new package"))
-    .map(cell => "{cell.trim().cut(' ').0} {cell.cut(')').1 else ""}".words().list().join(" "))
+// The first word of each choice that n shows, and then its benefit.
+fn brief_offers(take app: App) -> List<Text> {
+  Planner.new(app, (72, 16))
+    .after("n")
+    .offers()
+    .map(offer => "{offer.cut(' ').0}{offer.cut(')').1 else ""}")
 }
 
 test "n offers the packages that a job is inside first, and then those that share most" (
@@ -128,7 +123,7 @@ test "n offers the packages that a job is inside first, and then those that shar
       }
     }
 
-    expect offers(on_row(app, row)) == inside + sharing.sorted().map(offer => offer.1) + rest
+    expect brief_offers(on_row(app, row)) == inside + sharing.sorted().map(offer => offer.1) + rest
   }
 }
 

@@ -1,46 +1,32 @@
-// A Session runs the view with no terminal.
+// What the outline shows, and what each key does to the plan.
 import ./plan { Job, Plan, Slot }
-import ./plants { plan_of, platform, tags_of, under_way }
+import ./planner { Planner, planner_of }
+import ./plants { plan_of, tags_of, under_way }
 
-fn render(edit session: ui.Session, edit app: App) -> Text {
-  session.render((edit provider) => with ui.View = edit provider { show(edit app) }).text()
-}
+// Names are cut short on a screen of this size.
+fn opened(plan: Plan) -> Planner { planner_of(plan, size: (100, 30)) }
 
-// Returns the state and the screen after these keys are typed.
-fn after(outline: Str, keys: Str) -> (App, Text) { after_from(plan_of(outline), keys) }
-
-fn after_from(plan: Plan, keys: Str) -> (App, Text) {
-  var app = App.new(platform(), plan), session = ui.Session.new((100, 30))
-  session.send_keys(keys, uses_alt: false)
-  screen = render(edit session, edit app)
-  (app, screen)
-}
-
-fn screen_after(outline: Str, keys: Str) -> Text { after(outline, keys).1 }
-
-// The words of the outline's row that has this text.
-fn row_with(screen: Str, text: Str) -> Text {
-  rows = screen.lines().filter_map(line => line.split_text("│").get(1))
-  (rows.first_where(row => row.contains(text)) else "").words().list().join(" ")
-}
+fn after(outline: Str, keys: Str) -> Planner { opened(plan_of(outline)).after(keys) }
+fn screen_after(outline: Str, keys: Str) -> Text { after(outline, keys).screen }
+fn plan_after(outline: Str, keys: Str) -> Plan { after(outline, keys).plan() }
 
 test "the outline marks each package and shift" {
-  screen = screen_after("0 P-120A; 0 P-120B*; 0-1 CH-100; 1", "")
-  expect screen.contains("flags · 1 of 3 jobs finished")
-  expect row_with(screen, "Shift 1") == "Shift 1 BOTH PUMPS"
-  expect row_with(screen, "WP1") == "WP1 P-120A PUMPS isolated"
-  expect row_with(screen, "WP3") == "WP3 CH-100 1-2 PUMPS NOT ISOLATED"
-  expect row_with(screen, "WP4") == "WP4 empty"
-  expect row_with(screen, "[x]") == "[x] P-120B Overhaul"
+  planner = opened(plan_of("0 P-120A; 0 P-120B*; 0-1 CH-100; 1"))
+  expect planner.screen.contains("flags · 1 of 3 jobs finished")
+  expect planner.row("Shift 1") == "Shift 1 BOTH PUMPS"
+  expect planner.row("WP1") == "WP1 P-120A PUMPS isolated"
+  expect planner.row("WP3") == "WP3 CH-100 1-2 PUMPS NOT ISOLATED"
+  expect planner.row("WP4") == "WP4 empty"
+  expect planner.row("[x]") == "[x] P-120B Overhaul"
 }
 
 test "a long package is marked for pumps that it stops in any of its shifts" {
   shift = each(0, 1, 2)
-  screen = screen_after("0-2 P-120A; {shift} P-120B; 2 K-210", "")
-  expect row_with(screen, "WP1") == "WP1 P-120A 1-3 PUMPS isolated"
-  expect row_with(screen, "WP2") == "WP2 P-120B PUMPS isolated"
-  expect row_with(screen, "WP3") == "WP3 K-210 isolated"
-  expect row_with(screen, "BOTH PUMPS") == "Shift {shift + 1} BOTH PUMPS"
+  planner = opened(plan_of("0-2 P-120A; {shift} P-120B; 2 K-210"))
+  expect planner.row("WP1") == "WP1 P-120A 1-3 PUMPS isolated"
+  expect planner.row("WP2") == "WP2 P-120B PUMPS isolated"
+  expect planner.row("WP3") == "WP3 K-210 isolated"
+  expect planner.row("BOTH PUMPS") == "Shift {shift + 1} BOTH PUMPS"
 }
 
 test "the header counts open packages as well as stopped pumps" {
@@ -55,11 +41,9 @@ test "the header counts open packages as well as stopped pumps" {
 
 test "once under way, the outline has the packages in progress under the current shift" {
   plan = under_way("0 P-120A; 0 XV-220*; 1 P-310A; 2 P-310A", 1, "HV-121A HV-122A HV-311A")
-  screen = after_from(plan, "").1
-  expect screen.starts_with(" DRAFT No flags · 1 of 4 jobs finished · Now in shift 2")
-  rows = screen.lines()
-    .map(line => row_with(line, ""))
-    .filter(row => row.contains("Shift") or row.contains("WP"))
+  planner = opened(plan)
+  expect planner.screen.starts_with(" DRAFT No flags · 1 of 4 jobs finished · Now in shift 2")
+  rows = planner.rows().filter(row => row.contains("Shift") or row.contains("WP"))
   expect rows == [
     "Shift 1 done",
     "WP2 XV-220 done",
@@ -72,21 +56,19 @@ test "once under way, the outline has the packages in progress under the current
 }
 
 test "a flag hides neither the current shift nor a package that's open to pressure" {
-  screen = after_from(under_way("0 CH-100", 0), "").1
-  expect row_with(screen, "Shift 1") == "Shift 1 NOW BOTH PUMPS"
-  expect row_with(screen, "WP1") == "WP1 CH-100 PUMPS NOT ISOLATED"
+  planner = opened(under_way("0 CH-100", 0))
+  expect planner.row("Shift 1") == "Shift 1 NOW BOTH PUMPS"
+  expect planner.row("WP1") == "WP1 CH-100 PUMPS NOT ISOLATED"
 }
 
 test "a long name doesn't hide a warning" {
-  expect row_with(screen_after("0 {"XV-220 ".repeat(12)}", ""), "WP1").ends_with("NOT ISOLATED")
+  expect opened(plan_of("0 {"XV-220 ".repeat(12)}")).row("WP1").ends_with("NOT ISOLATED")
 }
 
 test "a control character in a name never reaches the screen" {
-  var plan = plan_of("0 V-100"), session = ui.Session.new((100, 30))
+  var plan = plan_of("0 V-100")
   plan.rename_package(0, "a\x1b[2Jb")
-  var app = App.new(platform(), plan)
-  session.send_keys(each("j", "jr", "d"))
-  expect not render(edit session, edit app).contains("\x1b")
+  expect not opened(plan).after(each("j", "jr", "d")).screen.contains("\x1b")
 }
 
 test "the details follow the selection, which stops at each end" {
@@ -95,8 +77,6 @@ test "the details follow the selection, which stops at each end" {
   expect screen_after("0 P-120A", "\x1b[B\x1b[B").contains("Part of WP1")
   expect screen_after("0 P-120A", "jjjjj").contains("No valve is closed for a job")
 }
-
-fn plan_after(outline: Str, keys: Str) -> Plan { after(outline, keys).0.analysis.plan.value }
 
 // Each package's shifts and jobs, in the form that `plan_of` reads, and then the unplanned jobs.
 fn outline_after(outline: Str, keys: Str) -> Text { outline_of(plan_after(outline, keys)) }
@@ -159,12 +139,6 @@ fn halfway() -> Plan {
   plan
 }
 
-// The keys that select the first of its rows that has this text.
-fn keys_to(text: Str) -> Text {
-  rows = after_from(halfway(), "").1.lines().filter_map(line => line.split_text("│").get(1))
-  "j".repeat(rows.find_where(row => row.contains(text)) else panic("no row has {text}"))
-}
-
 test "once under way, an edit to the past or to work in progress is refused, and says why" {
   (row, keys, reason) = each(
     ("Shift 1", "x", "only be renamed"),
@@ -180,8 +154,8 @@ test "once under way, an edit to the past or to work in progress is refused, and
     ("] V-305", "J", "No job can leave"),
   )
   for key in keys.split(' ') {
-    (app, screen) = after_from(halfway(), keys_to(row) + key.replace("_", " "))
-    expect screen.contains(reason) and app.dialog is none and app.analysis.plan.value == halfway()
+    var planner = opened(halfway())
+    planner.expect_refusal(row, key.replace("_", " "), reason)
   }
 }
 
@@ -196,24 +170,26 @@ test "once under way, the other edits are made, and pass over what's done" {
     ("WP5", "<", "0-1 P-120A; 0-0 V-200*; 0-1 K-210; 1-1 P-310A V-305; 1-1 E-120B | F-120A"),
     ("WP5", "x", "0-1 P-120A; 0-0 V-200*; 0-1 K-210; 1-1 P-310A V-305 | F-120A E-120B"),
   )
-  expect outline_of(after_from(halfway(), keys_to(row) + keys).0.analysis.plan.value) == outline
+  var planner = opened(halfway())
+  planner.press_on(row, keys)
+  expect outline_of(planner.plan()) == outline
 }
 
 test "a package that's been handed back is passed over, and left out of the lists and the draft" {
   var plan = under_way("0 P-120A; 0-1 P-120B*; 0 K-210; 1 V-200", 0)
   plan.hand_back(1)
-  screen = after_from(plan, "").1
-  expect screen.starts_with(" DRAFT No flags") and row_with(screen, "WP2") == "WP2 P-120B done"
-  expect row_with(screen, "Shift 1") == "Shift 1 NOW 4 to close"
+  planner = opened(plan)
+  expect planner.screen.starts_with(" DRAFT No flags") and planner.row("WP2") == "WP2 P-120B done"
+  expect planner.row("Shift 1") == "Shift 1 NOW 4 to close"
 
-  (app, _) = after_from(plan, "jJ")
-  expect outline_of(app.analysis.plan.value) == "0-0 K-210; 0-0 P-120B*; 0-0 P-120A; 1-1 V-200 |"
-  expect after_from(app.analysis.plan.value, "jjjjjK").0.analysis.plan.value == plan
-  expect not draft.write(app.analysis.value).printed().contains("WP2")
+  moved = planner.after("jJ")
+  expect outline_of(moved.plan()) == "0-0 K-210; 0-0 P-120B*; 0-0 P-120A; 1-1 V-200 |"
+  expect opened(moved.plan()).after("jjjjjK").plan() == plan
+  expect not draft.write(moved.app.analysis.value).printed().contains("WP2")
 }
 
 test "what's done can be renamed" {
-  plan = after_from(halfway(), "rMon\rjr!\rjr!\r").0.analysis.plan.value
+  plan = opened(halfway()).after("rMon\rjr!\rjr!\r").plan()
   expect plan.shifts[0] == "Mon" and plan.packages[1].name == "V-200!"
   expect plan.packages[1].jobs == [Job { tag: "V-200", title: "Overhaul!", is_finished: true }]
 }
@@ -222,8 +198,7 @@ test "a new package starts no earlier than the next shift, and < brings it into 
   var plan = under_way("0 P-120A*", 1)
   plan.insert_job(Slot { package: none, at: 0 }, Job { tag: "F-120A", title: "Clean" })
   (keys, outline) = each(("n\r", "2-2"), ("g", "2-2"), ("g<", "1-1"))
-  expect outline_of(after_from(plan, "\x1b[F{keys}").0.analysis.plan.value)
-    == "0-0 P-120A*; {outline} F-120A |"
+  expect outline_of(opened(plan).after("\x1b[F{keys}").plan()) == "0-0 P-120A*; {outline} F-120A |"
 }
 
 test "moving a package clears its flag, and undo brings it back" {
@@ -283,13 +258,12 @@ test "g on a package pulls in the unplanned jobs that share its valves" {
 const water_train = "0 V-305 K-210; 0 P-310A; 1 V-300 V-305 P-310A P-310B"
 
 fn valves_after(outline: Str, keys: Str, package: Size) -> Text {
-  analysis = after(outline, keys).0.analysis
+  analysis = after(outline, keys).app.analysis
   tags_of(analysis.network.value, analysis.schedule.isolations[package].valves)
 }
 
 test "nesting offers a package that the job is inside before any other" {
-  screen = screen_after(water_train, "jx\x1b[Fkn")
-  offers = screen.lines().filter(line => line.contains("(shift") or line.contains("A new package"))
+  offers = after(water_train, "jx\x1b[Fkn").offers()
   expect offers.size == 3
   expect offers[0].contains("WP2") and offers[0].contains("no more closures")
   expect offers[1].contains("WP1") and offers[1].contains("shares 1 of 3 valves")
@@ -335,7 +309,7 @@ test "only Enter changes the plan while the handover sheet is open" {
 test "or while the hand-back sheet is" {
   key = each(commands).replace("\r", "")
   plan = under_way("0 P-120A*; 1 V-100", 0, "HV-121A HV-122A")
-  expect after_from(plan, "jO{key}").0.analysis.plan.value == plan
+  expect opened(plan).after("jO{key}").plan() == plan
 }
 
 const commands = [
@@ -349,15 +323,14 @@ fn job_tags(plan: Plan) -> List<Text> {
 
 test "whatever is typed, no job is lost and all can be undone" (choices: List<u8>) {
   start = plan_of("0 P-120A F-120A; 0-1 P-120B; 1 E-120A CH-100")
-  var app = App.new(platform(), start), session = ui.Session.new((60, 12))
+  var planner = planner_of(start, size: (60, 12))
   steps = choices.first_items(20)
   for choice in steps {
     keys = commands[choice % commands.size]
-    before = job_tags(app.analysis.plan.value)
-    session.send_keys(keys)
-    _ = render(edit session, edit app)
+    before = job_tags(planner.plan())
+    planner.press(keys)
 
-    plan = app.analysis.plan.value
+    plan = planner.plan()
     expect plan.packages.map(package => package.first_shift).is_sorted()
     if keys == "x" {
       expect before.size - job_tags(plan).size is 0 | 1
@@ -368,6 +341,6 @@ test "whatever is typed, no job is lost and all can be undone" (choices: List<u8
     }
   }
 
-  for _ in steps { app.undo() }
-  expect app.analysis.plan.value == start
+  for _ in steps { planner.app.undo() }
+  expect planner.plan() == start
 }
