@@ -1,3 +1,4 @@
+import ./planner { Planner, planner_of, start_shift }
 import ./plants { analysis_of, plan_of, under_way }
 
 fn draft_of(outline: Str) -> Text { write(analysis_of(plan_of(outline))).printed() }
@@ -137,4 +138,46 @@ test "once under way, the draft begins with the current shift, and its packages 
           [ ] K-210    Overhaul
     """)
   expect printed.contains("Continues, as described in shift 2.") and not printed.contains("WP1")
+}
+
+// ## On the screen
+
+const scroll_bar = "┃"
+
+// What the draft says between its totals and its first shift.
+fn Planner.top_of_draft(edit self) -> List<Text> {
+  @press("d")
+  lines = @rows().map(line => copy line.trim_suffix(scroll_bar).trim()).filter(line => line != "")
+  @press("\x1b")
+  totals = lines.find_where(line => line.contains("Now in shift")) else panic("it has no totals")
+  copy lines[totals + 1..lines.find("== Shift 1 ==") else panic("it has no shift")]
+}
+
+const waiting = "CLOSE VALVES. Don't work until these are closed and on record:"
+
+test "the draft gives no all-clear until the valves are closed, though that isn't a flag" {
+  var planner = planner_of(plan_of("0 P-120A"))
+  planner.press(start_shift)
+  expect planner.top_of_draft() == ["Needs attention", "WP1 {waiting} HV-121A, HV-122A."]
+  expect planner.screen.starts_with(" DRAFT No flags")
+
+  planner.press("C")
+  expect planner.top_of_draft()
+    == ["No package is open to pressure, and no pair of pumps is stopped."]
+}
+
+test "it names each package that's waiting, along with any flags" {
+  var planner = planner_of(plan_of("0 P-120A; 0 P-120B"))
+  flag = "BOTH PUMPS STOPPED in shift 1: P-120A and its standby P-120B, by WP1, WP2."
+  planner.press(start_shift)
+  expect planner.top_of_draft() == [
+    "Needs attention",
+    "WP1 {waiting} HV-121A, HV-122A.",
+    "WP2 {waiting} HV-121B, HV-122B.",
+    flag,
+  ]
+  expect planner.screen.starts_with(" DRAFT 1 flag ·")
+
+  planner.press("C")
+  expect planner.top_of_draft() == ["Needs attention", flag]
 }

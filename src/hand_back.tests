@@ -1,7 +1,12 @@
-// Which valves a hand-back reopens, on the example platform. handover.tests has the keys.
+// Hands packages back, mostly on the example platform.
+import json
 import random
-import ./plants { analysis_of, may_let_pressure_in, platform, under_way }
+import ./plan { Job, Slot }
+import ./planner { planner_of, start_shift }
+import ./plants { analysis_of, may_let_pressure_in, plan_of, platform, under_way }
 import ./random_plants { random_plant }
+
+// ## Which valves are reopened
 
 // Hands back the first package in the first shift, and returns the tags that are reopened, kept
 // closed and left on record.
@@ -116,4 +121,121 @@ test "whichever jobs on valves have begun, pressure is kept out, and nothing els
       if not may_let_pressure_in(network, sites, record, free) { expect to_reopen == free }
     }
   }
+}
+
+// ## By keys, and by what the screen shows
+
+const hand_back_keys = "O\r"
+
+test "a finished package is handed back within its shift, and that can be undone" {
+  var planner = planner_of(plan_of("0 P-120A; 1 P-120B"))
+  planner.press("{start_shift}C")
+  planner.press_on("] P-120A", " k")
+  (plan, screen) = (planner.plan(), planner.screen)
+  planner.press("O")
+  expect planner.rows() == [
+    "WP1 P-120A",
+    "Reopen",
+    "HV-121A Train A suction",
+    "HV-122A Pump A discharge",
+    "enter hand back escape back",
+  ]
+  planner.press("\x1b")
+  expect planner.plan() == plan and planner.screen == screen
+  expect planner.listed(1, "Closed") == "HV-121A HV-122A"
+
+  planner.press_on("WP1", hand_back_keys)
+  expect planner.row("WP1") == "WP1 P-120A done" and planner.row("Shift 1") == "Shift 1 NOW"
+  planner.press_on("Shift 1", "")
+  expect planner.details()
+    == ["Shift 1", "NOW. This is the current shift.", "Nothing is closed or worked on."]
+
+  planner.press("u")
+  expect planner.plan() == plan and planner.screen == screen
+  expect planner.row("WP1") == "WP1 P-120A isolated"
+  expect planner.listed(1, "Closed") == "HV-121A HV-122A"
+}
+
+test "the standby can then go out in the same shift, with no flag" {
+  var planner = planner_of(plan_of("0 P-120A; 1 P-120B"))
+  planner.press("{start_shift}C")
+  planner.press_on("] P-120A", " k{hand_back_keys}")
+  planner.press_on("WP2", "<")
+  expect planner.plan().is_in_progress(1) and planner.row("WP2") == "WP2 P-120B CLOSE VALVES"
+  expect planner.listed(1, "Close now") == "HV-121B HV-122B"
+  expect planner.screen.starts_with(" DRAFT No flags")
+}
+
+test "handing back an overrun clears the flag, while the standby is still waiting for C" {
+  var planner = planner_of(plan_of("0 P-120A; 1 P-120B"))
+  planner.press("{start_shift}C{start_shift}")
+  expect planner.row("Shift 2") == "Shift 2 NOW BOTH PUMPS"
+  planner.press_on("] P-120A", " kO")
+  expect planner.rows()[1..4] == ["Reopen", "HV-121A Train A suction", "HV-122A Pump A discharge"]
+
+  planner.press("\r")
+  expect planner.app.cursor() == :package(0)
+  if each(false, true) {
+    planner = planner_of(json.decode_saved<Plan>(json.encode(planner.plan())))
+  }
+
+  expect planner.screen.starts_with(" DRAFT No flags")
+  expect planner.row("WP1") == "WP1 P-120A 1-2 done"
+  expect planner.listed(2, "Closed") == "" and planner.listed(2, "Close now") == "HV-121B HV-122B"
+}
+
+test "a long package ends as it's handed back, and can then only be renamed" {
+  var plan = plan_of("0-2 K-210")
+  plan.insert_job(Slot { package: none, at: 0 }, Job { tag: "V-200", title: "Clean" })
+  var planner = planner_of(plan)
+  planner.press("{start_shift}C")
+  planner.press_on("] K-210", " O")
+  expect planner.rows()[1..4] == ["Reopen", "HV-210 Compressor suction", "XV-220 Gas export riser"]
+
+  planner.press("\r")
+  for shift in 1..=3 {
+    planner.press_on("Shift {shift}", "")
+    expect planner.details().has("Nothing is closed or worked on.")
+  }
+
+  for row in ["WP1", "] K-210"] {
+    for key in " +-<>JKOxags".chars {
+      planner.expect_refusal(row, "{key}", "it can only be renamed")
+    }
+  }
+
+  planner.press_on("WP1", "r!\r")
+  expect planner.row("WP1") == "WP1 K-210! done"
+  planner.press_on("] V-200", "n")
+  expect planner.screen.contains("A new package") and not planner.screen.contains("(shift")
+  planner.press("\x1b")
+  planner.press("H")
+  expect planner.rows()[..2] == ["Nothing to reopen.", "Nothing overruns."]
+}
+
+test "O is refused until the package is in progress, isolated and finished" {
+  var planner = planner_of(plan_of("0 P-120A* F-120A*; 1 K-210*"))
+  planner.expect_refusal("WP1", "O", "WP1 isn't in progress")
+  planner.press(start_shift)
+  planner.expect_refusal("WP1", "O", "WP1 has valves to close first")
+  planner.press_on("] F-120A", "C ")
+  planner.expect_refusal("WP1", "O", "WP1 has a job to finish first")
+  planner.expect_refusal("WP2", "O", "WP2 isn't in progress")
+  planner.expect_refusal("Shift 1", "O", "Select a package first")
+  planner.press_on("] F-120A", " {hand_back_keys}")
+  expect planner.row("WP1") == "WP1 P-120A+F-120A done"
+}
+
+test "a valve stays closed for work that has begun on one valve on record, and not on another" {
+  var planner = planner_of(plan_of("0 P-120A; 0 OIL-OUT M-130; 1 HV-123A"))
+  planner.press("{start_shift}C")
+  planner.press_on("WP1", "aHV-122A\rFix\r+{each("aHV-121A\rFix\r", "")}")
+  planner.press_on("] OIL-OUT", " j O")
+  expect planner.on_sheet("Reopen") == "XV-140"
+  expect planner.on_sheet("Keep closed") == "HV-123A HV-123B"
+  expect planner.row("HV-123A") == "HV-123A Train A outlet (until the handover)"
+  expect planner.row("HV-123B") == "HV-123B Train B outlet (for WP1, WP3)"
+
+  planner.press("\r")
+  expect planner.plan().record() == ["HV-121A", "HV-122A", "HV-123A", "HV-123B"]
 }
