@@ -90,7 +90,7 @@ test "a valve that's been worked on isn't closed again until a shift needs it" {
     == ["shift 1: P-310A", "shift 2: P-310A", "shift 4: P-120A", "shift 4: P-310A"]
 }
 
-test "any other valve is carried over through an idle shift" {
+test "a valve that isn't worked on is carried over through an idle shift" {
   printed = draft_of("0 P-120A; 2 F-120A")
   expect printed.contains(all_clear) and printed.contains("""
     == Shift 2 ==
@@ -166,7 +166,7 @@ test "the draft gives no all-clear until the valves are closed, though that isn'
     == ["No package is open to pressure, and no pair of pumps is stopped."]
 }
 
-test "it names each package that's waiting, along with any flags" {
+test "the draft names each package that has valves to close, along with any flags" {
   var planner = planner_of(plan_of("0 P-120A; 0 P-120B"))
   flag = "BOTH PUMPS STOPPED in shift 1: P-120A and its standby P-120B, by WP1, WP2."
   planner.press(start_shift)

@@ -20,28 +20,28 @@ fn outcome(outline: Str, record: Str) -> (Text, Text, Text) {
   )
 }
 
-test "its own valves are reopened, and one that nothing needs elsewhere is left" {
+test "a hand-back reopens the package's valves, and leaves an unneeded one that's elsewhere" {
   expect outcome("0 P-120A*", "HV-122A HV-210 HV-121A") == ("HV-121A HV-122A", "", "HV-210")
 }
 
-test "so is a valve inside it, which it needed before it gained a job" {
+test "a hand-back reopens a valve inside the package, which it needed before it gained a job" {
   expect outcome("0 P-120A* E-120A*", "HV-121A HV-122A HV-123A")
     == ("HV-121A HV-122A HV-123A", "", "")
 }
 
-test "a valve stays closed for another package, now or later, finished or not" {
+test "a hand-back keeps a valve closed for another package, now or later, finished or not" {
   other = "{each("0", "1", "3")} E-120A{each("", "*")}"
   last = each("", " HV-123A")
   expect outcome("0-1 P-120A*; {other}", "HV-121A HV-122A{last}")
     == ("HV-121A", "HV-122A", "HV-122A{last}")
 }
 
-test "a later package's needs are those that it has once this one has ended" {
+test "a hand-back goes by the valves that a later package needs once the two no longer overlap" {
   // While the two overlap, the second does without HV-122A and uses HV-123A.
   expect outcome("0-1 HV-122A*; 1 P-120A", "HV-121A HV-123A") == ("HV-123A", "HV-121A", "HV-121A")
 }
 
-test "a valve that it worked on comes off the record, and no package in that shift uses it" {
+test "a hand-back takes a valve that was worked on off the record, and that shift does without it" {
   expect outcome("0 HV-122A*", "HV-121A HV-122A HV-123A") == ("HV-121A HV-123A", "", "")
 
   before = analysis_of(under_way("0 HV-122A*; 0 P-120A", 0, "HV-121A HV-122A HV-123A"))
@@ -50,12 +50,12 @@ test "a valve that it worked on comes off the record, and no package in that shi
   expect after.plan.value.record() == ["HV-121A", "HV-123A"] and after.status(1) == :isolated
 }
 
-test "a valve that another package is working on isn't listed" {
+test "a hand-back doesn't list a valve that another package is working on" {
   expect outcome("0 P-120A*; 0 HV-122A", "HV-121A HV-122A HV-123A")
     == ("", "HV-121A HV-123A", "HV-121A HV-122A HV-123A")
 }
 
-test "a package that's waiting for new valves keeps the old ones that shut its work in" {
+test "a hand-back keeps the old valves that shut in a package with new ones to close" {
   // The second package was on F-120A alone. It now needs XV-110, HV-121B and HV-122A.
   outline = "0 P-120A*; 0 F-120A OIL-IN"
   expect outcome(outline, "HV-121A HV-122A") == ("", "HV-121A HV-122A", "HV-121A HV-122A")
@@ -63,12 +63,12 @@ test "a package that's waiting for new valves keeps the old ones that shut its w
     == ("HV-121A", "HV-122A", "HV-122A XV-110 HV-121B")
 }
 
-test "it keeps them even if it has gained a job on its other valve, which may not have begun" {
+test "a hand-back keeps work shut in when a job on its other valve may not have begun" {
   expect outcome("0 P-120A*; 0 E-120A HV-123A P-120A OIL-IN", "HV-121A HV-122A HV-123A")
     == ("", "HV-121A HV-122A", "HV-121A HV-122A HV-123A")
 }
 
-test "it keeps only those around that work, and none if the work stays shut in without them" {
+test "a hand-back keeps only the valves around work at risk, and none if it stays shut in anyway" {
   expect outcome("0 V-300* K-210*; 0 P-310A", "HV-210 XV-220 XV-300 HV-301")
     == ("HV-210 XV-220 XV-300", "HV-301", "HV-301")
   expect outcome("0 P-310A*; 0 P-310B; 0 V-300", "XV-300 HV-301 HV-311A HV-312A")
@@ -156,7 +156,7 @@ test "a finished package is handed back within its shift, and that can be undone
   expect planner.listed(1, "Closed") == "HV-121A HV-122A"
 }
 
-test "the standby can then go out in the same shift, with no flag" {
+test "once a pump is handed back, its standby can go out in the same shift with no flag" {
   var planner = planner_of(plan_of("0 P-120A; 1 P-120B"))
   planner.press("{start_shift}C")
   planner.press_on("] P-120A", " k{hand_back_keys}")

@@ -86,7 +86,7 @@ test "no handover or move starts a package that isn't isolated" {
   planner.expect_refusal("WP2", "<", "WP2 in progress and NOT ISOLATED")
 }
 
-test "nor does the first handover, and a refusal uses the numbers on the screen" {
+test "the first handover starts no package that isn't isolated, and refusals use the shown numbers" {
   var planner = planner_of(plan_of("0 XV-220; 1 P-120A"))
   planner.expect_refusal("Shift 1", "H", "would leave WP1 in progress")
   planner.press_on("WP1", ">J{start_shift}")

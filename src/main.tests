@@ -44,7 +44,7 @@ test "the terminal is put back after SIGTERM" {
   expect Terminal.mode is :normal and Signals.exit_signal == :term
 }
 
-test "it says so if there's no terminal" {
+test "with no terminal, the program says so and fails" {
   Terminal.attached = false
   expect main() == 1 and Log.lines.any(line => line.contains("can't use the terminal"))
 }
@@ -200,12 +200,12 @@ test "Escape closes a hand-back's sheet when the next keys arrive with it" {
   expect plan.is_in_progress(0) and plan.is_done(1) and plan.record() == ["HV-121A", "HV-122A"]
 }
 
-test "and a handover's" {
+test "Escape closes a handover's sheet when the next keys arrive with it" {
   plan = after_typing(plan_of("0 P-120A"), ["H", "\x1brMon\r"])
   expect plan.shifts == ["Mon"] and plan.now is none
 }
 
-test "even if the next key is O, with which a terminal's own codes begin" {
+test "Escape closes a sheet when O arrives with it, though a terminal's own codes begin that way" {
   plan = after_typing(two_finished(), ["jH", "\x1bO\r"])
   expect plan.is_current(0) and plan.is_done(0) and plan.is_in_progress(1)
 }

@@ -43,7 +43,7 @@ test "a carriage return alone ends a line, so a comment or a description can't s
   expect mistake_in("source S\r\ndrain D\rflow S > X") == "3: X isn't declared"
 }
 
-test "a line separator from a word processor ends a line too" {
+test "a line separator from a word processor ends a line" {
   expect parse("{two_pumps}\n# The bypass\u{2028}flow IN > OUT").pipes.has(bypass)
 }
 

@@ -41,7 +41,7 @@ test "the first handover starts the first shift, with nothing on record" {
   expect plan.is_in_progress(0) and not plan.is_in_progress(1)
 }
 
-test "a later handover adds a shift if need be, and takes the opened valves off the record" {
+test "a handover adds a shift if need be, and takes the opened valves off the record" {
   var plan = under_way("0 A*", 0, "V1 V2 V3")
   plan.start_next_shift(["V2", "V9"])
   expect plan.now == Now { shift: 1, record: ["V1", "V3"] } and plan.shifts.size == 2

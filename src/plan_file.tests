@@ -13,7 +13,7 @@ test "a plan reads back as it was saved" {
   expect loaded() == plan and file.holds(plan)
 }
 
-test "the current shift, the record and what's late read back too" {
+test "the current shift, the record and what's late read back as they were saved" {
   var file = load("plan.json", platform())
   plan = under_way("0 P-120A; 0 K-210*", 1, "HV-121A HV-122A")
   file.save("plan.json", Frozen.of(plan))
@@ -27,7 +27,7 @@ test "a plan that hasn't been started is written as it always was, and opens as 
   expect loaded().now is none
 }
 
-test "one that's under way is too, until a package is handed back, which then reads back" {
+test "a plan under way is written with no trace of hand-backs until it has one, which reads back" {
   var plan = under_way("0", 0, "HV-121A"), file = load("plan.json", platform())
   expect json.encode(plan)
     == `{"shifts":[""],"packages":[{"name":"","first_shift":0,"last_shift":0,"jobs":[]}],"unplanned":[],"now":{"shift":0,"record":["HV-121A"]}}`

@@ -2,7 +2,7 @@
 import ./planner { planner_of, start_shift }
 import ./plants { plan_of }
 
-test "the sheet says which valves stay closed, and why" {
+test "a hand-back's sheet says which valves stay closed, and why" {
   var planner = planner_of(plan_of("0 P-120A*; 0 F-120A"))
   planner.press("{start_shift}C")
   planner.press_on("WP2", "aOIL-IN\rInspect\r")
@@ -36,7 +36,7 @@ test "a closed valve that's then worked on is on the sheet that ends its package
   expect planner.screen.contains("hand over") and not planner.screen.contains("Worked on")
 }
 
-test "a handover leaves it out while its package overruns, or if it's to be closed now" {
+test "a handover doesn't list a valve as worked on if its package overruns, or it's to be closed" {
   var planner = planner_of(plan_of("0 HV-123A; 1 E-120A"))
   planner.press("{start_shift}CH")
   expect planner.rows().has("WP1 HV-123A (shifts 1-2)")

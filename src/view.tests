@@ -29,7 +29,7 @@ test "a long package is marked for pumps that it stops in any of its shifts" {
   expect planner.row("BOTH PUMPS") == "Shift {shift + 1} BOTH PUMPS"
 }
 
-test "the header counts open packages as well as stopped pumps" {
+test "the header counts packages that are open to pressure as well as stopped pumps" {
   (outline, count) = each(
     ("0 P-120A; 0", "No flags"),
     ("0 XV-220", "1 flag"),
@@ -159,7 +159,7 @@ test "once under way, an edit to the past or to work in progress is refused, and
   }
 }
 
-test "once under way, the other edits are made, and pass over what's done" {
+test "once under way, the edits that are allowed are made, and pass over what's done" {
   (row, keys, outline) = each(
     ("WP1", "J", "0-1 K-210; 0-0 V-200*; 0-1 P-120A; 1-1 P-310A V-305; 2-2 E-120B | F-120A"),
     ("WP3", "K", "0-1 K-210; 0-0 V-200*; 0-1 P-120A; 1-1 P-310A V-305; 2-2 E-120B | F-120A"),
@@ -306,7 +306,7 @@ test "only Enter changes the plan while the handover sheet is open" {
   expect plan_after("0 P-120A; 1 V-100", "jjH{key}") == plan_of("0 P-120A; 1 V-100")
 }
 
-test "or while the hand-back sheet is" {
+test "only Enter changes the plan while the hand-back sheet is open" {
   key = each(commands).replace("\r", "")
   plan = under_way("0 P-120A*; 1 V-100", 0, "HV-121A HV-122A")
   expect opened(plan).after("jO{key}").plan() == plan
