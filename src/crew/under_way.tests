@@ -301,6 +301,12 @@ test "whatever the planner does, the record is what the crew has closed, and it'
   follow(seed, crew => crew.check_draft())
 }
 
+// A flag ends with the packages and then the unneeded valves that are to blame, and only a valve's
+// tag begins with V in a random plant.
+fn has_flag_that_names_valve(printed: Str) -> Bool {
+  printed.split_text("BOTH PUMPS").list()[1..].any(flag => flag.cut('.').0.contains(", V"))
+}
+
 // The test above would pass if no shutdown ever got going.
 test "random shutdowns get under way, overrun, hand back and leave valves that nothing needs" {
   set_time_limit(120s)
@@ -313,17 +319,11 @@ test "random shutdowns get under way, overrun, hand back and leave valves that n
     })
   }
 
-  for words in [
-    "Now in shift 3",
-    "CLOSE VALVES",
-    "Isolated. ",
-    "LATE",
-    "until the other valves",
-    ", V",
-  ] {
+  for words in ["Now in shift 3", "CLOSE VALVES", "Isolated. ", "LATE", "until the other valves"] {
     expect drafts.count(text => text.contains(words)) >= 3
   }
 
+  expect drafts.count(text => has_flag_that_names_valve(text)) >= 3
   for words in ["Reopen", "Keep closed", "Worked on"] {
     expect sheets.count(text => text.contains(words)) >= 3
   }
