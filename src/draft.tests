@@ -142,6 +142,17 @@ test "once under way, the draft begins with the current shift, and its packages 
 
 // ## On the screen
 
+test "a valve is carried over for a later package, even if it will be worked on before then" {
+  var planner = planner_of(plan_of("0 V-305; 2 HV-301; 3 XV-300"))
+  carried_over = "Carried over, so check that they're closed"
+  expect planner.listed(2, carried_over) == "HV-301 HV-311A HV-311B"
+  expect planner.details().any(line => line.ends_with("its standby P-310B, by WP2, WP3."))
+  expect planner.details().has("HV-301 Hydrocyclone outlet (for WP3)")
+  expect planner.listed(3, carried_over) == "HV-311A HV-311B"
+  expect planner.listed(3, "Close at the start") == "XV-300"
+  expect planner.listed(4, "Close at the start") == "XV-100 XV-110 XV-200 HV-301"
+}
+
 const scroll_bar = "┃"
 
 // What the draft says between its totals and its first shift.

@@ -239,3 +239,33 @@ test "a valve stays closed for work that has begun on one valve on record, and n
   planner.press("\r")
   expect planner.plan().record() == ["HV-121A", "HV-122A", "HV-123A", "HV-123B"]
 }
+
+test "a hand-back keeps every valve around the spaces that jobs on valves would join" {
+  record = "XV-110 HV-122A HV-123A HV-121B HV-123B HV-130"
+  var planner = planner_of(under_way("0 F-120A* HV-122B*; 0 HV-121B HV-123B M-130", 0, record))
+  planner.press_on("WP1", "O")
+  expect planner.rows()[1..9] == [
+    "Nothing to reopen.",
+    "Keep closed",
+    "XV-110 Separator oil outlet (for WP2)",
+    "HV-122A Pump A discharge (until the handover)",
+    "HV-123A Train A outlet (for WP2)",
+    "HV-130 Meter inlet (until the handover)",
+    "Worked on, and taken to be open",
+    "HV-122B Pump B discharge",
+  ]
+
+  planner.press("\r")
+  expect planner.plan().is_done(0) and planner.plan().record().join(" ") == record
+}
+
+test "a valve that's been worked on and handed back can't be used for the rest of the shift" {
+  var planner = planner_of(plan_of("0 HV-123A; 1 E-120A"))
+  planner.press("{start_shift}C")
+  planner.press_on("] HV-123A", " {hand_back_keys}")
+  planner.press_on("WP2", "<")
+  expect planner.plan().record() == ["HV-122A"]
+  expect planner.row("WP2") == "WP2 E-120A PUMPS CLOSE VALVES"
+  expect planner.details().any(line => line.ends_with("closed and on record: HV-123B, HV-130."))
+  expect planner.in_details("Valves that can't be used, as they're being worked on") == "HV-123A"
+}

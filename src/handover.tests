@@ -186,3 +186,33 @@ test "a line that's added to the network has to be closed too" {
   expect planner.row("WP1") == "WP1 P-120A CLOSE VALVES"
   expect planner.listed(1, "Close now") == "FV-125A"
 }
+
+test "a valve that an overrun newly needs is both reopened and closed, and comes off the record" {
+  var planner = planner_of(plan_of("0 P-120A; 0 E-120A*; 1 HV-122A OIL-OUT"))
+  planner.press("{start_shift}CH")
+  expect planner.on_sheet("Reopen") == "HV-123A" and planner.rows().has("WP1 P-120A (shifts 1-2)")
+  expect planner.on_sheet("Close now") == "HV-123A HV-123B HV-130"
+
+  planner.press("\r")
+  expect planner.plan().record() == ["HV-121A", "HV-122A"]
+}
+
+test "a package that has overrun is LATE whenever it has an unfinished job, even after +" {
+  var planner = planner_of(plan_of("0 P-120A"))
+  planner.press("{start_shift}C{start_shift}")
+  planner.press_on("WP1", "+")
+  expect planner.row("WP1") == "WP1 P-120A 1-3 LATE isolated"
+  expect planner.details().has("LATE. It was to end in shift 1.")
+
+  planner.press_on("] P-120A", " ")
+  expect planner.row("WP1") == "WP1 P-120A 1-3 isolated"
+  planner.press(" ")
+  expect planner.row("WP1") == "WP1 P-120A 1-3 LATE isolated"
+}
+
+test "a job that's added on a past shift is unplanned" {
+  var planner = planner_of(plan_of("0 P-120A"))
+  planner.press("{start_shift}C{start_shift}")
+  planner.press_on("Shift 1", "aK-210\rFix\r")
+  expect planner.rows().last_items(2) == ["Unplanned", "[ ] K-210 Fix"]
+}

@@ -215,6 +215,12 @@ test "Escape, O and a third key still close the sheet, if they make no key's cod
   expect after_typing(two_finished(), ["jH", keys]) == two_finished()
 }
 
+test "Escape, O and C at once are the right arrow's code, so the sheet stays open" {
+  plan = plan_of("0 P-120A")
+  expect after_typing(plan, ["H", "\x1bOC"]) == plan
+  expect after_typing(plan, ["H", "\x1bOC", "\r"]) == under_way("0 P-120A", 0)
+}
+
 // Pressing s and Enter afterwards shows in the plan which row is selected, or which dialog is open.
 test "Escape closes any dialog, and whichever key arrives with it then acts as if none had opened" {
   set_time_limit(120s)

@@ -75,8 +75,11 @@ pub fn Planner.offers(self) -> List<Text> {
 // Selects a shift, and returns the valves below a heading in its details.
 pub fn Planner.listed(edit self, shift: Int, heading: Str) -> Text {
   @press_on("Shift {shift}", "")
-  @valves_below(@details(), heading)
+  @in_details(heading)
 }
+
+// The valves below a heading in the selected row's details.
+pub fn Planner.in_details(self, heading: Str) -> Text { @valves_below(@details(), heading) }
 
 // The valves below a heading on the open sheet.
 pub fn Planner.on_sheet(self, heading: Str) -> Text { @valves_below(@rows(), heading) }

@@ -112,6 +112,30 @@ test "each key makes its edit, and the selection follows what moved" {
   expect outline_after("0 V-100 V-200; 0 V-300", keys) == outline
 }
 
+test "Shift and down moves a job, right offers to nest it, and the Delete key removes it" {
+  var planner = opened(plan_of("0 P-120A F-120A; 1 K-210"))
+  planner.press_on("] P-120A", "\x1b[1;2B")
+  expect outline_of(planner.plan()) == "0-0 F-120A P-120A; 1-1 K-210 |"
+
+  planner.press("\x1b[C")
+  expect planner.offers() == ["A new package", "WP2 K-210 (shift 2)"]
+
+  planner.press("\x1b")
+  planner.press("\x1b[3~")
+  expect outline_of(planner.plan()) == "0-0 F-120A; 1-1 K-210 |"
+  expect planner.screen.contains("Deleted. Press u to undo.")
+}
+
+test "a key that makes no sense for the selected row says what to select" {
+  var planner = opened(plan_of("0 P-120A F-120A; 1 K-210"))
+  (row, key, reason) = each(
+    ("Unplanned", "r", "Select a job, a package or a shift first."),
+    ("Unplanned", "x", "Select a job, a package or a shift first."),
+    ("Shift 1", "g", "Select a job first."),
+  )
+  planner.expect_refusal(row, key, reason)
+}
+
 test "a shift is added after the selected one, and can be deleted" {
   expect outline_after("0 V-100; 1 V-200", "s") == "0-0 V-100; 2-2 V-200 |"
   expect plan_after("0 V-100; 1 V-200", "sx") == plan_of("0 V-100; 1 V-200")
