@@ -155,11 +155,19 @@ pub fn position_before(at: Size, row: Row, next_row: Row) -> Size {
 
 // A done package can lie between two that are in progress, though it's shown in an earlier shift.
 fn package_above(plan: Plan, at: Size) -> Size? {
-  plan.packages[..at].find_last_where(package => not plan.is_done_with(package))
+  for above in reverse 0..at {
+    if not plan.is_done(above) { return above }
+  }
+
+  none
 }
 
 fn package_below(plan: Plan, at: Size) -> Size? {
-  at + 1 + try plan.packages[at + 1..].find_where(package => not plan.is_done_with(package))
+  for below in at + 1..plan.packages.size {
+    if not plan.is_done(below) { return below }
+  }
+
+  none
 }
 
 // ## Jobs

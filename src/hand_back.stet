@@ -105,14 +105,15 @@ pub fn hand_back(before: Analysis, at: Size) -> HandBack {
 // The valves on record that aren't being worked on.
 fn closed_now(analysis: Analysis) -> Set<Id> {
   plan = analysis.plan.value
-  worked_on = analysis.schedule.shifts[plan.past_shifts()].worked_on
+  now = plan.now else panic("a package is in progress")
+  worked_on = analysis.schedule.shifts[now.shift].worked_on
   valves_on_record(analysis.network.value, plan).difference(worked_on)
 }
 
 // Those of `valves` that nothing relies on. `plan` has the package handed back already, since a
 // later one that no longer overlaps it may need other valves than it did.
 fn free_valves(network: Network, plan: Plan, valves: [Id]) -> List<Id> {
-  claim every isolation in isolate_each(network, plan.packages, plan.past_shifts()) {
+  claim every isolation in isolate_each(network, plan.packages, plan.now?.shift) {
     every id in isolation.valves { not result.has(id) }
   }
 
@@ -122,7 +123,8 @@ fn free_valves(network: Network, plan: Plan, valves: [Id]) -> List<Id> {
     }
   }
 
-  steps = draw_up(network, plan).shifts[plan.past_shifts()]
+  now = plan.now else panic("a package was in progress")
+  steps = draw_up(network, plan).shifts[now.shift]
   on_record = valves_on_record(network, plan)
   closed = on_record.difference(steps.worked_on)
   unneeded = valves.filter(id => steps.unneeded.has(id))

@@ -20,8 +20,9 @@ pub fn Package.is_in(self, shift: Int) -> Bool { @first_shift <= shift <= @last_
 pub fn Package.has_unfinished_job(self) -> Bool { @jobs.any(job => not job.is_finished) }
 pub fn Package.is_late(self) -> Bool { @due_shift is not none and @has_unfinished_job() }
 
-pub fn Package.is_done_after(self, past_shifts: Size) -> Bool {
-  @handed_back_in is not none or @last_shift < past_shifts
+// There's no current shift until the first handover.
+pub fn Package.is_done_as_of(self, current_shift: Size?) -> Bool {
+  @handed_back_in is not none or (current_shift is some(shift) and @last_shift < shift)
 }
 
 pub fn Package.overlaps(self, other: Package) -> Bool {
@@ -76,11 +77,7 @@ pub fn Plan.next_shift(self) -> Size {
   if @now is some(now) { now.shift + 1 } else { 0 }
 }
 
-pub fn Plan.past_shifts(self) -> Size { @now?.shift else 0 }
-
-pub fn Plan.is_done_with(self, package: Package) -> Bool { package.is_done_after(@past_shifts()) }
-
-pub fn Plan.is_done(self, at: Size) -> Bool { @is_done_with(@packages[at]) }
+pub fn Plan.is_done(self, at: Size) -> Bool { @packages[at].is_done_as_of(@now?.shift) }
 
 pub fn Plan.is_in_progress(self, at: Size) -> Bool {
   @now is some(now) and @packages[at].is_in(now.shift) and not @is_done(at)
@@ -95,7 +92,7 @@ pub fn Plan.shown_in(self, at: Size) -> Size {
 // It covers those that have been handed back.
 pub spec fn Plan.leaves_no_work_behind(self) -> Bool {
   every package in @packages {
-    if @is_done_with(package) {
+    if package.is_done_as_of(@now?.shift) {
       every job in package.jobs { job.is_finished }
     }
   }
@@ -163,9 +160,9 @@ pub fn Plan.hand_back(edit self, at: Size) {
   claim if (old self).is_in_order() { @is_in_order() }
   claim if (old self).leaves_no_work_behind() { @leaves_no_work_behind() }
 
-  shift = @next_shift() - 1
-  @packages[at].last_shift = shift
-  @packages[at].handed_back_in = shift
+  now = @now else panic("no package is in progress until the first handover")
+  @packages[at].last_shift = now.shift
+  @packages[at].handed_back_in = now.shift
 }
 
 // ## Jobs

@@ -40,11 +40,11 @@ pub fn draw_up(network: Network, plan: Plan) -> Schedule {
   claim result.isolations.size == plan.packages.size, result.shifts.size == plan.shifts.size
 
   // The record makes no difference to any package's valves.
-  claim result.isolations == isolate_each(network, plan.packages, plan.past_shifts())
+  claim result.isolations == isolate_each(network, plan.packages, plan.now?.shift)
 
   // A package is isolated only if every path from a pressure source crosses one of its valves.
   claim every at, package in plan.packages {
-    plan.is_done_with(package) or protects(network, package, result.isolations[at])
+    plan.is_done(at) or protects(network, package, result.isolations[at])
   }
 
   // Those valves are closed in each of its shifts that isn't past, and nobody is working on them
@@ -134,7 +134,7 @@ pub fn draw_up(network: Network, plan: Plan) -> Schedule {
     }
   }
 
-  isolations = isolate_each(network, plan.packages, plan.past_shifts())
+  isolations = isolate_each(network, plan.packages, plan.now?.shift)
   holds = find_holds(plan.packages, isolations)
   worked_on_now =
     gather(isolations.map(isolation => isolation.sites), at => plan.is_in_progress(at))
@@ -309,10 +309,14 @@ pub fn site_of(network: Network, job: Job) -> Id {
 
 // A package keeps the same valves from start to end, so it does without any valve that's worked on
 // in one of its shifts, even a past one. A done package has no valves or sites.
-pub fn isolate_each(network: Network, packages: [Package], past_shifts: Size) -> List<Isolation> {
+pub fn isolate_each(
+  network: Network,
+  packages: [Package],
+  current_shift: Size?,
+) -> List<Isolation> {
   claim result.size == packages.size
   claim every at, package in packages {
-    if package.is_done_after(past_shifts) {
+    if package.is_done_as_of(current_shift) {
       result[at].valves.size == 0
     } else {
       protects(network, package, result[at])
@@ -326,7 +330,7 @@ pub fn isolate_each(network: Network, packages: [Package], past_shifts: Size) ->
   for at, package in packages {
     invariant isolations.size == at
     invariant every a in 0..at {
-      if packages[a].is_done_after(past_shifts) {
+      if packages[a].is_done_as_of(current_shift) {
         isolations[a].sites.size == 0 and isolations[a].valves.size == 0
       } else {
         isolations[a].sites == sites[a] and protects(network, packages[a], isolations[a])
@@ -339,7 +343,7 @@ pub fn isolate_each(network: Network, packages: [Package], past_shifts: Size) ->
       }
     }
 
-    if package.is_done_after(past_shifts) {
+    if package.is_done_as_of(current_shift) {
       isolations.push(Isolation { sites: [], valves: [], open_sources: [], passed_valves: [] })
       continue
     }
