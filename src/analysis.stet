@@ -5,37 +5,37 @@ import ./plan { Job, Plan }
 import ./reach { Route }
 import ./schedule { Schedule, draw_up, is_on_record, pressure_is_kept_out }
 import ./service { can_run, stays_stopped }
-import ./standby { Flags, blocked_in, check_shift, names_enough }
+import ./standby { PumpWarnings, blocked_in, check_shift, names_enough }
 
 pub type Analysis {
   pub readonly network: Frozen<Network>,
   pub readonly plan: Frozen<Plan>,
   pub readonly schedule: Schedule,
   // These are by shift.
-  pub readonly flags: List<Flags>,
+  pub readonly pump_warnings: List<PumpWarnings>,
   pub readonly grouping: Grouping,
 }
   claim @schedule.isolations.size == @plan.packages.size
-  claim @schedule.shifts.size == @plan.shifts.size, @flags.size == @plan.shifts.size
+  claim @schedule.shifts.size == @plan.shifts.size, @pump_warnings.size == @plan.shifts.size
 
   // What's proved of `draw_up` and `check_shift` holds for this analysis's own plan.
   claim draw_up(@network.value, @plan.value) returns _
   claim identical(@schedule, draw_up(@network.value, @plan.value))
-  claim every shift, flags in @flags {
+  claim every shift, warnings in @pump_warnings {
     check_shift(@network.value, @plan.value, @schedule, shift) returns _
-      and flags == check_shift(@network.value, @plan.value, @schedule, shift)
+      and warnings == check_shift(@network.value, @plan.value, @schedule, shift)
   }
 
 pub fn Analysis.new(take network: Frozen<Network>, take plan: Frozen<Plan>) -> Analysis {
   claim identical(result.network, old network), identical(result.plan, old plan)
 
   schedule = draw_up(network.value, plan.value)
-  flags = List.filled_by(
+  pump_warnings = List.filled_by(
     plan.shifts.size,
     shift => check_shift(network.value, plan.value, schedule, shift),
   )
   grouping = Grouping.new(network.value, plan.value)
-  Analysis { network, plan, schedule, flags, grouping }
+  Analysis { network, plan, schedule, pump_warnings, grouping }
 }
 
 pub type Status = done | empty | isolated | close_valves | not_isolated
@@ -51,7 +51,7 @@ pub spec fn Analysis.is_open(self, package: Size) -> Bool {
 // Whether no package is open to pressure, and no shift stops both pumps of a pair.
 pub spec fn Analysis.has_no_flags(self) -> Bool {
   (every package in 0..@plan.packages.size { not @is_open(package) })
-    and every flags in @flags { flags.clashes.size == 0 }
+    and every warnings in @pump_warnings { warnings.clashes.size == 0 }
 }
 
 // Whether all of the package's valves are on record as closed, and none is being worked on now.
@@ -133,18 +133,18 @@ pub fn Analysis.open_in_progress(self) -> List<Size> {
   @open_packages().filter(package => @plan.value.is_in_progress(package))
 }
 
-pub fn Analysis.problem_count(self) -> Int {
+pub fn Analysis.flag_count(self) -> Int {
   claim (result == 0) == @has_no_flags()
 
-  @open_packages().size + @flags.sum(flags => flags.clashes.size)
+  @open_packages().size + @pump_warnings.sum(warnings => warnings.clashes.size)
 }
 
 pub fn Analysis.is_flagged(self, package: Size) -> Bool {
-  claim result == any flags in @flags {
-    any clash in flags.clashes { clash.packages.has(package) }
+  claim result == any warnings in @pump_warnings {
+    any clash in warnings.clashes { clash.packages.has(package) }
   }
 
-  @flags.any(flags => flags.clashes.any(clash => clash.packages.has(package)))
+  @pump_warnings.any(warnings => warnings.clashes.any(clash => clash.packages.has(package)))
 }
 
 pub fn Analysis.closures(self) -> Int { @schedule.shifts.sum(steps => steps.to_close.size) }
@@ -203,7 +203,7 @@ pub proof fn stopped_pumps_are_flagged(
 
   require not can_run(network, blocked, pair.duty), not can_run(network, blocked, pair.standby)
 
-  claim any clash in analysis.flags[shift].clashes {
+  claim any clash in analysis.pump_warnings[shift].clashes {
     clash.pair == pair and names_enough(network, plan, analysis.schedule, shift, clash)
   }
 

@@ -50,14 +50,14 @@ fn add_problems(edit page: Page, analysis: Analysis) {
     if analysis.is_waiting(package) { report.add_waiting_package(package: package) called }
   }
 
-  claim every shift, flags in analysis.flags {
-    every clash in flags.clashes {
+  claim every shift, warnings in analysis.pump_warnings {
+    every clash in warnings.clashes {
       Page.add(text: report.clash_warning(analysis, shift, clash)) called
     }
   }
 
   waiting = analysis.waiting_packages()
-  if analysis.problem_count() == 0 and waiting.is_empty() { return page.add(all_clear, :good) }
+  if analysis.flag_count() == 0 and waiting.is_empty() { return page.add(all_clear, :good) }
 
   page.section("Needs attention", :danger, (edit list) => {
     for package in analysis.open_packages() {
@@ -66,8 +66,8 @@ fn add_problems(edit page: Page, analysis: Analysis) {
 
     for package in waiting { report.add_waiting_package(edit list, analysis, package) }
 
-    for shift, flags in analysis.flags {
-      for clash in flags.clashes {
+    for shift, warnings in analysis.pump_warnings {
+      for clash in warnings.clashes {
         list.add(report.clash_warning(analysis, shift, clash), :danger)
       }
     }

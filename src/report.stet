@@ -83,8 +83,8 @@ pub fn add_package(edit page: Page, analysis: Analysis, package: Size) {
     page.add("LATE. It was to end in shift {due + 1}.", :caution)
   }
 
-  for shift, flags in analysis.flags {
-    for clash in flags.clashes {
+  for shift, warnings in analysis.pump_warnings {
+    for clash in warnings.clashes {
       if clash.packages.has(package) { page.add(clash_warning(analysis, shift, clash), :danger) }
     }
   }
@@ -248,7 +248,7 @@ pub fn add_shift_warnings(edit page: Page, analysis: Analysis, shift: Size) {
     if analysis.plan.packages[at].is_in(shift) { add_open_package(edit page, analysis, at) }
   }
 
-  for clash in analysis.flags[shift].clashes {
+  for clash in analysis.pump_warnings[shift].clashes {
     page.add(clash_warning(analysis, shift, clash), :danger)
   }
 
@@ -286,22 +286,22 @@ fn add_valve_cautions(edit page: Page, analysis: Analysis, shift: Size) {
 
 fn add_pump_cautions(edit page: Page, analysis: Analysis, shift: Size) {
   network = analysis.network.value
-  flags = analysis.flags[shift]
-  for pair in flags.changeovers {
+  warnings = analysis.pump_warnings[shift]
+  for pair in warnings.changeovers {
     page.add(pump_caution(network, pair, "shift {shift} and reopen its valves"), :caution)
   }
 
-  for overrun in flags.overruns {
-    if not overrun.valves.is_empty() {
+  for overrun in warnings.overruns {
+    if not overrun.to_reopen.is_empty() {
       pumps = pair_name(network, overrun.pair)
-      page.add("Reopen {tags(network, overrun.valves)} first, or {pumps} both stop.", :caution)
+      page.add("Reopen {tags(network, overrun.to_reopen)} first, or {pumps} both stop.", :caution)
     }
 
-    is_said = flags.changeovers.has(overrun.pair)
-      and overrun.packages.all(at => analysis.plan.packages[at].last_shift == shift - 1)
-    if is_said or overrun.packages.is_empty() { continue }
-    whose = if overrun.packages.size == 1 { "its" } else { "their" }
-    work = "{codes(overrun.packages)} and reopen {whose} valves"
+    is_said = warnings.changeovers.has(overrun.pair)
+      and overrun.to_finish.all(at => analysis.plan.packages[at].last_shift == shift - 1)
+    if is_said or overrun.to_finish.is_empty() { continue }
+    whose = if overrun.to_finish.size == 1 { "its" } else { "their" }
+    work = "{codes(overrun.to_finish)} and reopen {whose} valves"
     page.add(pump_caution(network, overrun.pair, work), :caution)
   }
 }

@@ -1,20 +1,24 @@
-// Flags the shifts in which a duty pump and its standby are both stopped.
+// Flags the shifts in which a duty pump and its standby are both stopped, and finds those that need
+// a caution because they would be if earlier work weren't finished.
 import ./network { Id, Network, PumpPair }
 import ./plan { Plan }
 import ./schedule { Schedule, Steps }
 import ./service { Flow, can_run, flow }
 
-// `packages` are those that are to blame, in the plan's order. So are `valves`, which are on record
-// though no package needs them.
+// A flag for a pair of pumps. `packages` are those that are to blame, in the plan's order. So are
+// `valves`, which are on record though no package needs them.
 pub data Clash { pair: PumpPair, packages: List<Size>, valves: List<Id> }
 
-pub data Flags {
+// A caution for a pair that has a pump to run only if these earlier packages are finished first,
+// and these valves on record are reopened.
+pub data Overrun { pair: PumpPair, to_finish: List<Size>, to_reopen: List<Id> }
+
+// Only the clashes are flags. The rest are cautions.
+pub data PumpWarnings {
   clashes: List<Clash>,
   // These pairs have a pump to run in this shift and in the one before, but not if the two overlap.
   changeovers: List<PumpPair>,
-  // These pairs have a pump to run in this shift only if some earlier packages are finished first,
-  // or valves on record reopened.
-  overruns: List<Clash>,
+  overruns: List<Overrun>,
 }
 
 // What one package closes or works on in a shift, and the flow if that were all.
@@ -23,7 +27,7 @@ data Share { package: Size, alone: Flow }
 // A valve on record that no package needs, and the flow if nothing else were closed.
 data Leftover { valve: Id, alone: Flow }
 
-pub fn check_shift(network: Network, plan: Plan, schedule: Schedule, shift: Size) -> Flags {
+pub fn check_shift(network: Network, plan: Plan, schedule: Schedule, shift: Size) -> PumpWarnings {
   require shift < schedule.shifts.size
   proved require schedule.shifts[shift].is_needed(plan.packages, schedule.isolations, shift)
   claim every pair: PumpPair {
@@ -36,7 +40,7 @@ pub fn check_shift(network: Network, plan: Plan, schedule: Schedule, shift: Size
   claim every clash in result.clashes { names_enough(network, plan, schedule, shift, clash) }
 
   now = flow(network, blocked_in(schedule.shifts[shift]))
-  Flags {
+  PumpWarnings {
     clashes: find_clashes(network, plan, schedule, shift, now),
     changeovers: if shift == 0 {
       []
@@ -265,7 +269,7 @@ fn changeovers(network: Network, previous: Steps, now: Flow) -> List<PumpPair> {
 // In a new plan nothing is finished, so what earlier shifts leave closed would in the end stop
 // every pair. A pair that they stop by themselves is only pointed out again if this shift stops one
 // of its pumps.
-fn overruns(network: Network, schedule: Schedule, shift: Size, now: Flow) -> List<Clash> {
+fn overruns(network: Network, schedule: Schedule, shift: Size, now: Flow) -> List<Overrun> {
   left_closed = schedule.left_closed(shift)
   if left_closed.is_empty() { return [] }
 
@@ -280,14 +284,11 @@ fn overruns(network: Network, schedule: Schedule, shift: Size, now: Flow) -> Lis
   at_risk.map(pair => {
     lost = [pair.duty, pair.standby].flat_map(pump => now.lost_routes(network, overlap, pump))
     in_the_way = Set.of(lost).intersection(left_closed).keys().sorted()
-    (held, valves) = (
-      in_the_way.filter(id => schedule.holds.has(id)),
-      in_the_way.filter(id => not schedule.holds.has(id)),
-    )
-    Clash {
+    held = in_the_way.filter(id => schedule.holds.has(id))
+    Overrun {
       pair,
-      packages: Set.of(held.flat_map(id => schedule.holds[id])).keys().sorted(),
-      valves,
+      to_finish: Set.of(held.flat_map(id => schedule.holds[id])).keys().sorted(),
+      to_reopen: in_the_way.filter(id => not schedule.holds.has(id)),
     }
   })
 }

@@ -4,7 +4,7 @@ import ./plants {
 }
 import ./schedule { draw_up, site_of }
 
-fn flags_in(network: Network, outline: Str, shift: Size) -> Flags {
+fn warnings_in(network: Network, outline: Str, shift: Size) -> PumpWarnings {
   plan = plan_of(outline)
   check_shift(network, plan, draw_up(network, plan), shift)
 }
@@ -15,7 +15,7 @@ fn clashes(
   shift: Size = 0,
   network: Network = platform(),
 ) -> List<(Text, List<Size>)> {
-  flags_in(network, outline, shift).clashes
+  warnings_in(network, outline, shift).clashes
     .map(clash => (network.items[clash.pair.duty].tag, clash.packages))
 }
 
@@ -94,13 +94,13 @@ test "a past shift has no flag, and a later one takes the valves on record to be
 }
 
 test "a change from one pump to the other is pointed out" {
-  expect flags_in(platform(), "0 P-120A; 1 P-120B", 1).changeovers.size == 1
-  expect flags_in(platform(), "0 P-120A; 1 P-310B", 1).changeovers.is_empty()
+  expect warnings_in(platform(), "0 P-120A; 1 P-120B", 1).changeovers.size == 1
+  expect warnings_in(platform(), "0 P-120A; 1 P-310B", 1).changeovers.is_empty()
 }
 
 // Each pair's earlier packages that have to be finished before this shift.
 fn awaited(outline: Str, shift: Size) -> List<List<Size>> {
-  flags_in(platform(), outline, shift).overruns.map(overrun => overrun.packages)
+  warnings_in(platform(), outline, shift).overruns.map(overrun => overrun.to_finish)
 }
 
 test "a caution names the unfinished packages in the other pump's way, and no bystander" {

@@ -68,9 +68,9 @@ fn handle_keys(edit app: App) {
 fn verdict(analysis: Analysis) -> Run {
   claim (result.text == "No flags") == analysis.has_no_flags()
 
-  problems = analysis.problem_count()
-  if problems == 0 { return run("No flags", :good) }
-  run(problems.with_noun("flag", "flags"), :danger)
+  flags = analysis.flag_count()
+  if flags == 0 { return run("No flags", :good) }
+  run(flags.with_noun("flag", "flags"), :danger)
 }
 
 fn header(analysis: Analysis) {
@@ -114,14 +114,14 @@ spec fn says(marks: [Run], words: Str) -> Bool {
 }
 
 fn shift_marks(analysis: Analysis, shift: Size) -> List<Run> {
-  claim if analysis.flags[shift].clashes.size > 0 { says(result, " BOTH PUMPS") }
+  claim if analysis.pump_warnings[shift].clashes.size > 0 { says(result, " BOTH PUMPS") }
 
   plan = analysis.plan.value
   steps = analysis.schedule.shifts[shift]
   var marks = List<Run>()
   if plan.is_past(shift) { marks.push(run(" done", :muted)) }
   if plan.is_current(shift) { marks.push(run(" NOW", :heading)) }
-  if not analysis.flags[shift].clashes.is_empty() {
+  if not analysis.pump_warnings[shift].clashes.is_empty() {
     marks.push(run(" BOTH PUMPS", :danger))
   } else if plan.is_current(shift) and not steps.to_close.is_empty() {
     marks.push(run(" {steps.to_close.size} to close", :caution))
@@ -141,8 +141,8 @@ fn package_marks(analysis: Analysis, at: Size) -> List<Run> {
     analysis.has_valves_closed(at)
   }
 
-  claim every flags in analysis.flags {
-    every clash in flags.clashes {
+  claim every warnings in analysis.pump_warnings {
+    every clash in warnings.clashes {
       if clash.packages.has(at) { says(result, " PUMPS") }
     }
   }
