@@ -41,7 +41,7 @@ pub fn Analysis.new(take network: Frozen<Network>, take plan: Frozen<Plan>) -> A
 pub type Status = done | empty | isolated | close_valves | not_isolated
 
 // Whether the package isn't done, and has jobs and a pressure source that no valve shuts out.
-pub spec fn Analysis.is_open(self, package: Size) -> Bool {
+pub spec fn Analysis.is_open_to_pressure(self, package: Size) -> Bool {
   package < @plan.packages.size
     and not @plan.value.is_done(package)
     and @plan.packages[package].jobs.size > 0
@@ -50,7 +50,7 @@ pub spec fn Analysis.is_open(self, package: Size) -> Bool {
 
 // Whether no package is open to pressure, and no shift stops both pumps of a pair.
 pub spec fn Analysis.has_no_flags(self) -> Bool {
-  (every package in 0..@plan.packages.size { not @is_open(package) })
+  (every package in 0..@plan.packages.size { not @is_open_to_pressure(package) })
     and every warnings in @pump_warnings { warnings.clashes.size == 0 }
 }
 
@@ -64,16 +64,16 @@ pub spec fn Analysis.has_valves_closed(self, package: Size) -> Bool {
 }
 
 // Whether the package is in progress and could be isolated, but isn't yet.
-pub spec fn Analysis.is_waiting(self, package: Size) -> Bool {
+pub spec fn Analysis.has_valves_to_close(self, package: Size) -> Bool {
   package < @plan.packages.size
     and @plan.value.is_in_progress(package)
     and @plan.packages[package].jobs.size > 0
-    and not @is_open(package)
+    and not @is_open_to_pressure(package)
     and not @has_valves_closed(package)
 }
 
 pub spec fn Analysis.is_all_clear(self) -> Bool {
-  @has_no_flags() and every package in 0..@plan.packages.size { not @is_waiting(package) }
+  @has_no_flags() and every package in 0..@plan.packages.size { not @has_valves_to_close(package) }
 }
 
 // The valves that the current shift needs, and that aren't on record.
@@ -85,58 +85,58 @@ pub fn Analysis.status(self, package: Size) -> Status {
   claim (result == :isolated)
     == (@plan.packages[package].jobs.size > 0
       and not @plan.value.is_done(package)
-      and not @is_open(package)
+      and not @is_open_to_pressure(package)
       and if @plan.value.is_in_progress(package) { @has_valves_closed(package) })
-  claim (result == :not_isolated) == @is_open(package)
-  claim (result == :close_valves) == @is_waiting(package)
+  claim (result == :not_isolated) == @is_open_to_pressure(package)
+  claim (result == :close_valves) == @has_valves_to_close(package)
 
   isolation = @schedule.isolations[package]
   if @plan.value.is_done(package) { return :done }
   if @plan.packages[package].jobs.is_empty() { return :empty }
   if not isolation.is_complete() { return :not_isolated }
-  is_waiting =
+  is_still_to_close =
     @plan.value.is_in_progress(package) and isolation.valves.any(id => @close_now().has(id))
-  if is_waiting { :close_valves } else { :isolated }
+  if is_still_to_close { :close_valves } else { :isolated }
 }
 
-// The packages that can't be isolated.
-pub fn Analysis.open_packages(self) -> List<Size> {
-  claim every package: Size { result.has(package) == @is_open(package) }
+// The packages that are marked NOT ISOLATED.
+pub fn Analysis.packages_open_to_pressure(self) -> List<Size> {
+  claim every package: Size { result.has(package) == @is_open_to_pressure(package) }
 
-  var open = List<Size>()
+  var found = List<Size>()
   for package in 0..@plan.packages.size {
-    if @status(package) == :not_isolated { open.push(package) }
+    if @status(package) == :not_isolated { found.push(package) }
   }
 
-  open
+  found
 }
 
 // The packages that are marked CLOSE VALVES.
-pub fn Analysis.waiting_packages(self) -> List<Size> {
-  claim every package: Size { result.has(package) == @is_waiting(package) }
+pub fn Analysis.packages_with_valves_to_close(self) -> List<Size> {
+  claim every package: Size { result.has(package) == @has_valves_to_close(package) }
 
-  var waiting = List<Size>()
+  var found = List<Size>()
   for package in 0..@plan.packages.size {
-    if @status(package) == :close_valves { waiting.push(package) }
+    if @status(package) == :close_valves { found.push(package) }
   }
 
-  waiting
+  found
 }
 
-pub spec fn Analysis.is_open_now(self, package: Size) -> Bool {
-  @is_open(package) and @plan.value.is_in_progress(package)
+pub spec fn Analysis.is_open_to_pressure_now(self, package: Size) -> Bool {
+  @is_open_to_pressure(package) and @plan.value.is_in_progress(package)
 }
 
-pub fn Analysis.open_in_progress(self) -> List<Size> {
-  claim every package: Size { result.has(package) == @is_open_now(package) }
+pub fn Analysis.packages_open_to_pressure_now(self) -> List<Size> {
+  claim every package: Size { result.has(package) == @is_open_to_pressure_now(package) }
 
-  @open_packages().filter(package => @plan.value.is_in_progress(package))
+  @packages_open_to_pressure().filter(package => @plan.value.is_in_progress(package))
 }
 
 pub fn Analysis.flag_count(self) -> Int {
   claim (result == 0) == @has_no_flags()
 
-  @open_packages().size + @pump_warnings.sum(warnings => warnings.clashes.size)
+  @packages_open_to_pressure().size + @pump_warnings.sum(warnings => warnings.clashes.size)
 }
 
 pub fn Analysis.is_flagged(self, package: Size) -> Bool {
@@ -163,7 +163,7 @@ pub proof fn isolated_means_safe(
   spec plan = analysis.plan.value
 
   require at < plan.packages.size, plan.packages[at].jobs.has(job), plan.packages[at].is_in(shift)
-  require not plan.is_past(shift), not plan.is_done(at), not analysis.is_open(at)
+  require not plan.is_past(shift), not plan.is_done(at), not analysis.is_open_to_pressure(at)
   require route.follows(network, :either_way)
   require route.start() is some(site) and network.find(job.tag) == site
   require route.end() is some(source) and network.has_pressure(source)

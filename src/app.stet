@@ -113,7 +113,7 @@ pub fn App.group(edit self) {
     []
   }
 
-  @apply(:gather(companions))
+  @apply(:group(companions))
 }
 
 pub fn App.close_valves(edit self) {

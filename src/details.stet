@@ -44,7 +44,7 @@ fn add_job(edit page: Page, analysis: Analysis, slot: Slot) {
   if alone.is_complete() {
     page.add("Unplanned. By itself, it would need:", :muted)
   } else {
-    page.add(report.open_path_warning(network, alone), :danger)
+    page.add(report.not_isolated_warning(network, alone), :danger)
   }
 
   report.add_boundary(edit page, network, alone)

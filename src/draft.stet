@@ -43,11 +43,15 @@ pub fn write(analysis: Analysis) -> Page {
 
 fn add_problems(edit page: Page, analysis: Analysis) {
   claim every package: Size {
-    if analysis.is_open(package) { report.add_open_package(package: package) called }
+    if analysis.is_open_to_pressure(package) {
+      report.add_not_isolated_warning(package: package) called
+    }
   }
 
   claim every package: Size {
-    if analysis.is_waiting(package) { report.add_waiting_package(package: package) called }
+    if analysis.has_valves_to_close(package) {
+      report.add_close_valves_warning(package: package) called
+    }
   }
 
   claim every shift, warnings in analysis.pump_warnings {
@@ -56,15 +60,17 @@ fn add_problems(edit page: Page, analysis: Analysis) {
     }
   }
 
-  waiting = analysis.waiting_packages()
-  if analysis.flag_count() == 0 and waiting.is_empty() { return page.add(all_clear, :good) }
+  to_close = analysis.packages_with_valves_to_close()
+  if analysis.flag_count() == 0 and to_close.is_empty() { return page.add(all_clear, :good) }
 
   page.section("Needs attention", :danger, (edit list) => {
-    for package in analysis.open_packages() {
-      report.add_open_package(edit list, analysis, package)
+    for package in analysis.packages_open_to_pressure() {
+      report.add_not_isolated_warning(edit list, analysis, package)
     }
 
-    for package in waiting { report.add_waiting_package(edit list, analysis, package) }
+    for package in to_close {
+      report.add_close_valves_warning(edit list, analysis, package)
+    }
 
     for shift, warnings in analysis.pump_warnings {
       for clash in warnings.clashes {

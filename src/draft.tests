@@ -164,12 +164,12 @@ fn Planner.top_of_draft(edit self) -> List<Text> {
   copy lines[totals + 1..lines.find("== Shift 1 ==") else panic("it has no shift")]
 }
 
-const waiting = "CLOSE VALVES. Don't work until these are closed and on record:"
+const close_valves = "CLOSE VALVES. Don't work until these are closed and on record:"
 
 test "the draft gives no all-clear until the valves are closed, though that isn't a flag" {
   var planner = planner_of(plan_of("0 P-120A"))
   planner.press(start_shift)
-  expect planner.top_of_draft() == ["Needs attention", "WP1 {waiting} HV-121A, HV-122A."]
+  expect planner.top_of_draft() == ["Needs attention", "WP1 {close_valves} HV-121A, HV-122A."]
   expect planner.screen.starts_with(" DRAFT No flags")
 
   planner.press("C")
@@ -183,8 +183,8 @@ test "the draft names each package that has valves to close, along with any flag
   planner.press(start_shift)
   expect planner.top_of_draft() == [
     "Needs attention",
-    "WP1 {waiting} HV-121A, HV-122A.",
-    "WP2 {waiting} HV-121B, HV-122B.",
+    "WP1 {close_valves} HV-121A, HV-122A.",
+    "WP2 {close_valves} HV-121B, HV-122B.",
     flag,
   ]
   expect planner.screen.starts_with(" DRAFT 1 flag ·")

@@ -17,7 +17,7 @@ pub type Edit =
   | rename(Text)
   | nest_in(package: Size)
   | nest_in_new_package
-  | gather(unplanned: List<Size>)
+  | group(unplanned: List<Size>)
 
 pub table Refusal  | message: Str {
   blank_name       | "A job or a package needs a name."
@@ -113,7 +113,7 @@ pub fn apply(edit plan: Plan, row: Row, change: Edit) -> Row {
     :rename(name) => rename(edit plan, row, name)
     :nest_in(package) => move_to_end(edit plan, slot_of(row), package)
     :nest_in_new_package => :package(start_package(edit plan, slot_of(row)))
-    :gather(unplanned) => gather(edit plan, row, unplanned)
+    :group(unplanned) => group(edit plan, row, unplanned)
   }
 }
 
@@ -241,7 +241,7 @@ fn start_package(edit plan: Plan, slot: Slot) -> Size {
 }
 
 // Moves these unplanned jobs into the row's package, or into a new one with the row's own job.
-fn gather(edit plan: Plan, row: Row, unplanned: [Size]) -> Row {
+fn group(edit plan: Plan, row: Row, unplanned: [Size]) -> Row {
   if row.owner() is some(package) {
     if unplanned.is_empty() { fail Refusal.no_companions }
     return pull_in(edit plan, package, unplanned)

@@ -52,7 +52,7 @@ pub fn hand_over(analysis: Analysis) -> Analysis {
 
   claim if succeeds {
     every at in 0..before.packages.size {
-      if result.is_open_now(at) { analysis.is_open_now(at) }
+      if result.is_open_to_pressure_now(at) { analysis.is_open_to_pressure_now(at) }
     }
   }
 
@@ -113,12 +113,13 @@ pub fn hand_over(analysis: Analysis) -> Analysis {
 // where a package in progress was before the change.
 pub fn check_isolation(before: Analysis, after: Analysis, position_before: fn(Size) -> Size) {
   claim succeeds == every at in 0..after.plan.packages.size {
-    if after.is_open_now(at) { before.is_open_now(position_before(at)) }
+    if after.is_open_to_pressure_now(at) { before.is_open_to_pressure_now(position_before(at)) }
   }
 
-  were_open = before.open_in_progress()
-  opened =
-    after.open_in_progress().map(at => position_before(at)).filter(at => not were_open.has(at))
+  were_open = before.packages_open_to_pressure_now()
+  opened = after.packages_open_to_pressure_now()
+    .map(at => position_before(at))
+    .filter(at => not were_open.has(at))
   if not opened.is_empty() {
     fail Refusal {
       message: "That would leave {report.codes(opened.sorted())} in progress and NOT ISOLATED.",

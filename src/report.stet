@@ -59,7 +59,7 @@ pub fn add_package(edit page: Page, analysis: Analysis, package: Size) {
   // The line that calls it isolated is the only one with this tone.
   claim before Page.add(_, _, tone, _) {
     if tone == :good {
-      not analysis.is_open(package)
+      not analysis.is_open_to_pressure(package)
         and if analysis.plan.value.is_in_progress(package) { analysis.has_valves_closed(package) }
     }
   }
@@ -76,7 +76,7 @@ pub fn add_package(edit page: Page, analysis: Analysis, package: Size) {
     :isolated if plan.is_in_progress(package) =>
       page.add("Isolated. The valves below are on record as closed.", :good)
     :isolated => page.add("Isolated once the valves below are closed.", :good)
-    :not_isolated => page.add(open_path_warning(analysis.network.value, isolation), :danger)
+    :not_isolated => page.add(not_isolated_warning(analysis.network.value, isolation), :danger)
   }
 
   if plan.packages[package].is_late() and plan.packages[package].due_shift is some(due) {
@@ -98,21 +98,21 @@ fn close_valves_warning(analysis: Analysis, isolation: Isolation) -> Text {
   "CLOSE VALVES. Don't work until these are closed and on record: {open}."
 }
 
-pub fn open_path_warning(network: Network, isolation: Isolation) -> Text {
+pub fn not_isolated_warning(network: Network, isolation: Isolation) -> Text {
   sources = tags(network, isolation.open_sources)
   "NOT ISOLATED. No usable valve shuts out pressure from {sources}. Don't start this work."
 }
 
-pub fn add_open_package(edit page: Page, analysis: Analysis, package: Size) {
+pub fn add_not_isolated_warning(edit page: Page, analysis: Analysis, package: Size) {
   claim Page.add(
-    text: open_path_warning(analysis.network.value, analysis.schedule.isolations[package])
+    text: not_isolated_warning(analysis.network.value, analysis.schedule.isolations[package])
   ) called
 
-  warning = open_path_warning(analysis.network.value, analysis.schedule.isolations[package])
+  warning = not_isolated_warning(analysis.network.value, analysis.schedule.isolations[package])
   page.add(warning, :danger, lead: "{package_code(package)} ")
 }
 
-pub fn add_waiting_package(edit page: Page, analysis: Analysis, package: Size) {
+pub fn add_close_valves_warning(edit page: Page, analysis: Analysis, package: Size) {
   claim Page.add(text: close_valves_warning(analysis, analysis.schedule.isolations[package])) called
 
   warning = close_valves_warning(analysis, analysis.schedule.isolations[package])
@@ -244,8 +244,8 @@ pub fn add_shift_start(edit page: Page, analysis: Analysis, shift: Size) {
 }
 
 pub fn add_shift_warnings(edit page: Page, analysis: Analysis, shift: Size) {
-  for at in analysis.open_packages() {
-    if analysis.plan.packages[at].is_in(shift) { add_open_package(edit page, analysis, at) }
+  for at in analysis.packages_open_to_pressure() {
+    if analysis.plan.packages[at].is_in(shift) { add_not_isolated_warning(edit page, analysis, at) }
   }
 
   for clash in analysis.pump_warnings[shift].clashes {

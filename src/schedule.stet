@@ -137,7 +137,7 @@ pub fn draw_up(network: Network, plan: Plan) -> Schedule {
   isolations = isolate_each(network, plan.packages, plan.now?.shift)
   holds = find_holds(plan.packages, isolations)
   worked_on_now =
-    gather(isolations.map(isolation => isolation.sites), at => plan.is_in_progress(at))
+    union_of(isolations.map(isolation => isolation.sites), at => plan.is_in_progress(at))
   closed_now = valves_on_record(network, plan).difference(worked_on_now)
   var shifts = List<Steps>()
   for shift in 0..plan.shifts.size {
@@ -180,8 +180,8 @@ pub fn valves_on_record(network: Network, plan: Plan) -> Set<Id> {
   )
 }
 
-// The valves that the shifts before this one kept closed for unfinished work. No list reopens them
-// until that work is marked finished.
+// The valves that the shifts before this one kept closed at their ends. Those in `holds` wait for
+// unfinished work, and the rest only for the current shift's other valves to be put on record.
 pub fn Schedule.left_closed(self, shift: Size) -> Set<Id> {
   require shift <= @shifts.size
   claim every id: Id {
@@ -348,15 +348,15 @@ pub fn isolate_each(
       continue
     }
 
-    worked_on = gather(sites, other => other == at or package.overlaps(packages[other]))
+    worked_on = union_of(sites, other => other == at or package.overlaps(packages[other]))
     isolations.push(surround(network, usable_valves(network, worked_on), sites[at]))
   }
 
   isolations
 }
 
-// Merges the lists whose positions are wanted.
-fn gather(lists: [List<Id>], is_wanted: fn(Size) -> Bool) -> Set<Id> {
+// The union of the lists whose positions are wanted.
+fn union_of(lists: [List<Id>], is_wanted: fn(Size) -> Bool) -> Set<Id> {
   claim every id: Id {
     result.has(id) == any at in 0..lists.size { is_wanted(at) and lists[at].has(id) }
   }
@@ -467,9 +467,10 @@ fn steps_for(
 
   packages = plan.packages
   valves = isolations.map(isolation => isolation.valves)
-  needed_now = gather(valves, at => packages[at].is_in(shift))
-  needed_later = gather(valves, at => packages[at].last_shift > shift)
-  worked_on = gather(isolations.map(isolation => isolation.sites), at => packages[at].is_in(shift))
+  needed_now = union_of(valves, at => packages[at].is_in(shift))
+  needed_later = union_of(valves, at => packages[at].last_shift > shift)
+  worked_on =
+    union_of(isolations.map(isolation => isolation.sites), at => packages[at].is_in(shift))
   prove every id in needed_now { not worked_on.has(id) }
   prove every id in needed_now { is_needed_in(packages, isolations, shift, id) }
   prove every id in needed_later { is_needed_after(packages, isolations, shift, id) }

@@ -89,7 +89,7 @@ test "pressure never reaches work in progress" (sketch: Sketch, packages: List<S
   var closed = List<Id>()
   for shift, steps in schedule.shifts {
     // The crew stops at a package that isn't isolated.
-    if any_is_open(plan, schedule, shift) { return }
+    if any_is_open_to_pressure(plan, schedule, shift) { return }
     sites = sites_where(network, plan, package => package.is_in(shift))
     closed = (closed + steps.to_close).filter(id => not sites.has(id))
     expect not sites.any(site => is_pressurized(network, site, closed))
@@ -147,7 +147,7 @@ test "a shutdown that goes to plan has the lists of its first draft" (seed: u64)
   }
 }
 
-fn any_is_open(plan: Plan, schedule: Schedule, shift: Int) -> Bool {
+fn any_is_open_to_pressure(plan: Plan, schedule: Schedule, shift: Int) -> Bool {
   for at, package in plan.packages {
     if package.is_in(shift) and not schedule.isolations[at].is_complete() { return true }
   }

@@ -133,7 +133,7 @@ fn shift_marks(analysis: Analysis, shift: Size) -> List<Run> {
 }
 
 fn package_marks(analysis: Analysis, at: Size) -> List<Run> {
-  claim if analysis.is_open(at) {
+  claim if analysis.is_open_to_pressure(at) {
     says(result, " NOT ISOLATED") and not says(result, " isolated")
   }
 

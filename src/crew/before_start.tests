@@ -41,19 +41,20 @@ test "each package is described with its jobs, and valves that isolate it if any
       "[{if job.is_finished { "x" } else { " " }}] {job.tag.pad_end(8)} {job.title}"
     })
 
-    is_open = shutdown.model().is_open_to_pressure(package)
-    expect says(text, "NOT ISOLATED") == is_open
-    expect shutdown.is_called_isolated(at) == (package.jobs.size > 0 and not is_open)
+    is_open_to_pressure = shutdown.model().is_open_to_pressure(package)
+    expect says(text, "NOT ISOLATED") == is_open_to_pressure
+    expect shutdown.is_called_isolated(at) == (package.jobs.size > 0 and not is_open_to_pressure)
 
     valves = shutdown.valves_of(at)
     expect shutdown.model()
         .sites_of(package)
         .any(site => is_pressurized(shutdown.plant, site, valves))
-      == is_open
+      == is_open_to_pressure
     for shift in 0..shutdown.plan.shifts.size {
       is_in = package.first_shift <= shift <= package.last_shift
       if is_in { expect valves.all(id => shutdown.closed_in(shift).has(id)) }
-      expect says(shutdown.shift_text(shift), "WP{at + 1} NOT ISOLATED") == (is_in and is_open)
+      expect says(shutdown.shift_text(shift), "WP{at + 1} NOT ISOLATED")
+        == (is_in and is_open_to_pressure)
     }
   }
 }
@@ -84,9 +85,14 @@ test "the top of the draft has every problem, and the all-clear only if there ar
   }
 
   expect flags_in(top) == flags
-  open = shutdown.plan.packages.map(package => shutdown.model().is_open_to_pressure(package))
-  for at, is_open in open { expect says(top, "WP{at + 1} NOT ISOLATED") == is_open }
-  expect says(shutdown.draft, "No package is open") == (flags.is_empty() and not open.has(true))
+  open_to_pressure =
+    shutdown.plan.packages.map(package => shutdown.model().is_open_to_pressure(package))
+  for at, is_open_to_pressure in open_to_pressure {
+    expect says(top, "WP{at + 1} NOT ISOLATED") == is_open_to_pressure
+  }
+
+  expect says(shutdown.draft, "No package is open")
+    == (flags.is_empty() and not open_to_pressure.has(true))
 }
 
 test "a flag names each package that stops one of its pumps, and is repeated on them" (seed: u64) {
