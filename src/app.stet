@@ -7,6 +7,7 @@ import ./network { Id, Network }
 import ./outline { Row }
 import ./page { Page }
 import ./plan { Plan, has_same_jobs }
+import ./refusal { Refusal }
 
 // The whole state is copied at every key, so the large parts are shared.
 pub type App {
@@ -51,16 +52,19 @@ pub fn App.select(edit self, row: Int) {
   @notice.clear()
 }
 
+// If the command is refused, the notice says why.
+fn App.attempt(edit self, command: fn(edit App) fails Refusal) {
+  command(edit self) catch refusal { @notice = refusal.message() }
+}
+
 pub fn App.open(edit self, dialog: Dialog) {
   @typed.clear()
   @choice = 0
   @notice.clear()
-  @prepare(dialog) catch refusal {
-    @notice = refusal.message
-    return
-  }
-
-  @dialog = dialog
+  @attempt((edit app) => {
+    app.prepare(dialog)
+    app.dialog = dialog
+  })
 }
 
 // Fails if the dialog makes no sense for the selected row.
@@ -81,24 +85,18 @@ pub fn App.apply(edit self, change: Edit) {
   claim @analysis.plan.now == (old @analysis).plan.now
 
   @close_dialog()
-  var plan = @analysis.plan.value
-  cursor = edits.apply(edit plan, @cursor(), change) catch refusal {
-    @notice = refusal.message
-    return
-  }
-
-  after = Analysis.new(@analysis.network, Frozen.of(plan))
-  handover.check_isolation(
-    @analysis.value,
-    after,
-    at => edits.position_before(at, @cursor(), cursor),
-  ) catch refusal {
-    @notice = refusal.message
-    return
-  }
-
-  @change_to(after, cursor)
-  if change is :delete { @notice = "Deleted. Press u to undo." }
+  @attempt((edit app) => {
+    var plan = app.analysis.plan.value
+    cursor = edits.apply(edit plan, app.cursor(), change)
+    after = Analysis.new(app.analysis.network, Frozen.of(plan))
+    handover.check_isolation(
+      app.analysis.value,
+      after,
+      at => edits.position_before(at, app.cursor(), cursor),
+    )
+    app.change_to(after, cursor)
+    if change is :delete { app.notice = "Deleted. Press u to undo." }
+  })
 }
 
 // Groups the selected package or job with the unplanned jobs that are inside or share its valves.
@@ -117,55 +115,37 @@ pub fn App.group(edit self) {
 }
 
 pub fn App.close_valves(edit self) {
-  plan = handover.close_valves(@analysis.value) catch refusal {
-    @notice = refusal.message
-    return
-  }
-
-  @change_to(Analysis.new(@analysis.network, Frozen.of(plan)), @cursor())
+  @attempt((edit app) => {
+    plan = handover.close_valves(app.analysis.value)
+    app.change_to(Analysis.new(app.analysis.network, Frozen.of(plan)), app.cursor())
+  })
 }
 
 pub fn App.open_handover(edit self) {
-  sheet = handover.sheet(@analysis.value) catch refusal {
-    @notice = refusal.message
-    return
-  }
-
-  @open(:handover(Frozen.of(sheet)))
+  @attempt((edit app) => app.open(:handover(Frozen.of(handover.sheet(app.analysis.value)))))
 }
 
 pub fn App.hand_over(edit self) {
   @close_dialog()
-  after = handover.hand_over(@analysis.value) catch refusal {
-    @notice = refusal.message
-    return
-  }
-
-  @change_to(after, :shift(@analysis.plan.value.next_shift()))
+  @attempt((edit app) => {
+    after = handover.hand_over(app.analysis.value)
+    app.change_to(after, :shift(app.analysis.plan.value.next_shift()))
+  })
 }
 
 pub fn App.open_hand_back(edit self) {
-  package = edits.package_of(@cursor()) catch refusal {
-    @notice = refusal.message
-    return
-  }
-
-  sheet = hand_back.sheet(@analysis.value, package) catch refusal {
-    @notice = refusal.message
-    return
-  }
-
-  @open(:hand_back(package, Frozen.of(sheet)))
+  @attempt((edit app) => {
+    package = edits.package_of(app.cursor())
+    app.open(:hand_back(package, Frozen.of(hand_back.sheet(app.analysis.value, package))))
+  })
 }
 
 pub fn App.hand_back(edit self, package: Size) {
   @close_dialog()
-  outcome = hand_back.hand_back(@analysis.value, package) catch refusal {
-    @notice = refusal.message
-    return
-  }
-
-  @change_to(outcome.after, @cursor())
+  @attempt((edit app) => {
+    outcome = hand_back.hand_back(app.analysis.value, package)
+    app.change_to(outcome.after, app.cursor())
+  })
 }
 
 pub fn App.undo(edit self) {

@@ -1,6 +1,7 @@
 // What the planner can do to the selected row.
 import ./outline { Row }
 import ./plan { Job, Plan, Slot, has_same_jobs }
+import ./refusal { Refusal }
 
 pub type Edit =
   | move_up
@@ -18,23 +19,6 @@ pub type Edit =
   | nest_in(package: Size)
   | nest_in_new_package
   | group(unplanned: List<Size>)
-
-pub table Refusal  | message: Str {
-  blank_name       | "A job or a package needs a name."
-  needs_job        | "Select a job first."
-  needs_package    | "Select a package first."
-  no_companions    | "No unplanned job shares a valve with this package, or is inside it."
-  cannot_move      | "That can't move any further."
-  too_short        | "A package takes at least one shift."
-  shift_in_use     | "Only an empty shift can be deleted, and not the only one."
-  needs_item       | "Select a job, a package or a shift first."
-  done             | "That's done, so it can only be renamed."
-  before_now       | "Nothing can be put before the current shift."
-  shift_is_current | "The current shift can't be deleted."
-  in_progress      | "A package in progress can't be deleted or moved to another shift."
-  ends_in_past     | "A package in progress can't be shortened into the past."
-  job_in_progress  | "No job can leave a package in progress."
-}
 
 // Whether the edit is one of those that may not add, remove or change a job.
 pub spec fn only_rearranges(change: Edit, row: Row) -> Bool {

@@ -1,10 +1,11 @@
 // Hands a finished package back to production, without waiting for the handover.
 import ./analysis { Analysis }
-import ./handover { Refusal, tags_of }
+import ./handover { tags_of }
 import ./network { Id, Network, is_piped }
 import ./page { Page }
 import ./plan { Package, Plan }
 import ./reach { Reach, Route, has_open_route, only_stops_matter, route_grows, spread }
+import ./refusal { NotReady, Refusal }
 import ./report
 import ./schedule { draw_up, is_on_record, isolate_each, valves_on_record }
 
@@ -141,17 +142,17 @@ fn free_valves(network: Network, plan: Plan, valves: [Id]) -> List<Id> {
 
 fn check_is_ready(analysis: Analysis, at: Size) {
   plan = analysis.plan.value
-  reason = match analysis.status(at) {
-    :done => "is done, so it can only be renamed."
-    _ if not plan.is_in_progress(at) => "isn't in progress, so it can't be handed back."
-    :empty => "has no jobs, so it can't be handed back."
-    :not_isolated => "is NOT ISOLATED, so it can't be handed back."
-    :close_valves => "has valves to close first. Press C once they're closed."
-    :isolated if plan.packages[at].has_unfinished_job() => "has a job to finish first."
+  reason: NotReady = match analysis.status(at) {
+    :done => :done
+    _ if not plan.is_in_progress(at) => :not_in_progress
+    :empty => :empty
+    :not_isolated => :not_isolated
+    :close_valves => :valves_to_close
+    :isolated if plan.packages[at].has_unfinished_job() => :job_to_finish
     :isolated => return
   }
 
-  fail Refusal { message: "{report.package_code(at)} {reason}" }
+  fail Refusal.not_ready(at, reason)
 }
 
 spec fn has_job_in_progress(network: Network, plan: Plan, id: Id) -> Bool {

@@ -89,7 +89,7 @@ test "only a finished package that's in progress and isolated is handed back" {
     _ = hand_back(before, 0)
     ""
   } catch refusal {
-    refusal.message
+    refusal.message()
   }
 
   expect message == "WP1 {reason}"

@@ -3,10 +3,9 @@ import ./analysis { Analysis }
 import ./network { Id }
 import ./page { Page }
 import ./plan { Plan, has_same_jobs }
+import ./refusal { Refusal }
 import ./report
 import ./schedule { is_on_record }
-
-pub data Refusal { message: Text }
 
 // The plan with the current shift's "Close now" valves on record.
 pub fn close_valves(analysis: Analysis) -> Plan {
@@ -25,13 +24,8 @@ pub fn close_valves(analysis: Analysis) -> Plan {
       and result.next_shift() == analysis.plan.value.next_shift()
   }
 
-  if analysis.plan.now is none {
-    fail Refusal { message: "The shutdown hasn't started. Press H to start it." }
-  }
-
-  if analysis.close_now().is_empty() {
-    fail Refusal { message: "There are no valves to close now." }
-  }
+  if analysis.plan.now is none { fail Refusal.not_started }
+  if analysis.close_now().is_empty() { fail Refusal.nothing_to_close }
 
   var plan = analysis.plan.value
   plan.put_on_record(tags_of(analysis, analysis.close_now()))
@@ -78,9 +72,7 @@ pub fn hand_over(analysis: Analysis) -> Analysis {
     }
   }
 
-  if not analysis.close_now().is_empty() {
-    fail Refusal { message: "There are valves to close first. Press C once they're closed." }
-  }
+  if not analysis.close_now().is_empty() { fail Refusal.valves_to_close }
 
   prove every at, package in before.packages {
     if before.now is some(now) and package.is_in(now.shift) {
@@ -120,11 +112,7 @@ pub fn check_isolation(before: Analysis, after: Analysis, position_before: fn(Si
   opened = after.packages_open_to_pressure_now()
     .map(at => position_before(at))
     .filter(at => not were_open.has(at))
-  if not opened.is_empty() {
-    fail Refusal {
-      message: "That would leave {report.codes(opened.sorted())} in progress and NOT ISOLATED.",
-    }
-  }
+  if not opened.is_empty() { fail Refusal.would_open_to_pressure(opened.sorted()) }
 }
 
 pub fn tags_of(analysis: Analysis, ids: [Id]) -> List<Text> {
