@@ -8,6 +8,7 @@ import ./outline { Row }
 import ./page { Page }
 import ./plan { Plan, has_same_jobs }
 import ./refusal { Refusal }
+import ./safeguard { check_isolation }
 
 // The whole state is copied at every key, so the large parts are shared.
 pub type App {
@@ -89,7 +90,7 @@ pub fn App.apply(edit self, change: Edit) {
     var plan = app.analysis.plan.value
     cursor = edits.apply(edit plan, app.cursor(), change)
     after = Analysis.new(app.analysis.network, Frozen.of(plan))
-    handover.check_isolation(
+    check_isolation(
       app.analysis.value,
       after,
       at => edits.position_before(at, app.cursor(), cursor),

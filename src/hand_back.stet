@@ -1,6 +1,5 @@
 // Hands a finished package back to production, without waiting for the handover.
 import ./analysis { Analysis }
-import ./handover { tags_of }
 import ./network { Id, Network, is_piped }
 import ./page { Page }
 import ./plan { Package, Plan }
@@ -79,7 +78,7 @@ pub fn hand_back(before: Analysis, at: Size) -> HandBack {
   // Its work will no longer be in the lists, so a valve that it worked on would count as closed.
   var plan = before.plan.value
   plan.hand_back(at)
-  plan.take_off_record(tags_of(before, own.sites))
+  plan.take_off_record(network.tags_of(own.sites))
 
   to_reopen = free_valves(network, plan, valves)
   prove every holding: Set<Id> {
@@ -95,7 +94,7 @@ pub fn hand_back(before: Analysis, at: Size) -> HandBack {
     }
   }
 
-  plan.take_off_record(tags_of(before, to_reopen))
+  plan.take_off_record(network.tags_of(to_reopen))
   HandBack {
     after: Analysis.new(before.network, Frozen.of(plan)),
     to_reopen,

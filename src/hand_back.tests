@@ -3,7 +3,7 @@ import json
 import random
 import ./plan { Job, Slot }
 import ./planner { planner_of, start_shift }
-import ./plants { analysis_of, may_let_pressure_in, plan_of, platform, under_way }
+import ./plants { analysis_of, may_let_pressure_in, plan_of, platform, tags_of, under_way }
 import ./random_plants { random_plant }
 
 // ## Which valves are reopened
@@ -14,8 +14,8 @@ fn outcome(outline: Str, record: Str) -> (Text, Text, Text) {
   before = analysis_of(under_way(outline, 0, record))
   HandBack { after, to_reopen, to_keep } = hand_back(before, 0)
   (
-    tags_of(before, to_reopen).join(" "),
-    tags_of(before, to_keep).join(" "),
+    tags_of(before.network.value, to_reopen),
+    tags_of(before.network.value, to_keep),
     after.plan.value.record().join(" "),
   )
 }
@@ -46,7 +46,7 @@ test "a hand-back takes a valve that was worked on off the record, and that shif
 
   before = analysis_of(under_way("0 HV-122A*; 0 P-120A", 0, "HV-121A HV-122A HV-123A"))
   after = hand_back(before, 0).after
-  expect tags_of(after, after.schedule.isolations[1].valves) == ["HV-121A", "HV-123A"]
+  expect tags_of(after.network.value, after.schedule.isolations[1].valves) == "HV-121A HV-123A"
   expect after.plan.value.record() == ["HV-121A", "HV-123A"] and after.status(1) == :isolated
 }
 
@@ -109,8 +109,8 @@ test "whichever jobs on valves have begun, pressure is kept out, and nothing els
       record = valves.filter(_ => rng.below(10) > 0)
       sites = record.filter(_ => rng.below(4) == 0).first_items(4) + [rng.below(network.items.size)]
       later = valves.filter(_ => rng.below(4) > 0)
-      outline = "0 {own}*; 0-1 {plants.tags_of(network, sites)}; 1 {plants.tags_of(network, later)}"
-      plan = under_way(outline, 0, plants.tags_of(network, record))
+      outline = "0 {own}*; 0-1 {tags_of(network, sites)}; 1 {tags_of(network, later)}"
+      plan = under_way(outline, 0, tags_of(network, record))
       before = analysis_of(plan, network)
       if before.status(0) != :isolated { continue }
 

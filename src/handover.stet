@@ -5,6 +5,7 @@ import ./page { Page }
 import ./plan { Plan, has_same_jobs }
 import ./refusal { Refusal }
 import ./report
+import ./safeguard { check_isolation }
 import ./schedule { is_on_record }
 
 // The plan with the current shift's "Close now" valves on record.
@@ -28,7 +29,7 @@ pub fn close_valves(analysis: Analysis) -> Plan {
   if analysis.close_now().is_empty() { fail Refusal.nothing_to_close }
 
   var plan = analysis.plan.value
-  plan.put_on_record(tags_of(analysis, analysis.close_now()))
+  plan.put_on_record(analysis.network.value.tags_of(analysis.close_now()))
   plan
 }
 
@@ -94,31 +95,10 @@ pub fn hand_over(analysis: Analysis) -> Analysis {
     []
   }
 
-  plan.start_next_shift(tags_of(analysis, opened))
+  plan.start_next_shift(analysis.network.value.tags_of(opened))
   after = Analysis.new(analysis.network, Frozen.of(plan))
   check_isolation(analysis, after, at => at)
   after
-}
-
-// Fails if a change would start a package that's open to pressure, or open one that's in progress.
-// One that the network has opened already is let be, or no key would work. `position_before` says
-// where a package in progress was before the change.
-pub fn check_isolation(before: Analysis, after: Analysis, position_before: fn(Size) -> Size) {
-  claim succeeds == every at in 0..after.plan.packages.size {
-    if after.is_open_to_pressure_now(at) { before.is_open_to_pressure_now(position_before(at)) }
-  }
-
-  were_open = before.packages_open_to_pressure_now()
-  opened = after.packages_open_to_pressure_now()
-    .map(at => position_before(at))
-    .filter(at => not were_open.has(at))
-  if not opened.is_empty() { fail Refusal.would_open_to_pressure(opened.sorted()) }
-}
-
-pub fn tags_of(analysis: Analysis, ids: [Id]) -> List<Text> {
-  claim every id, item in analysis.network.items { result.has(item.tag) == ids.has(id) }
-
-  ids.map(id => analysis.network.items[id].tag)
 }
 
 // What a handover would do, for the planner to confirm.

@@ -113,6 +113,12 @@ pub fn Network.find(self, tag: Str) -> Id? {
   @ids.get(tag)
 }
 
+pub fn Network.tags_of(self, ids: [Id]) -> List<Text> {
+  claim every id, item in @items { result.has(item.tag) == ids.has(id) }
+
+  ids.map(id => @items[id].tag)
+}
+
 // The items that are one pipe away, each once.
 pub fn Network.neighbors(self, id: Id, direction: Direction) -> [Id] {
   claim every other: Id { result.has(other) == is_piped(@pipes, id, other, direction) }

@@ -17,9 +17,7 @@ pub fn ids_of(network: Network, tags: Str) -> List<Id> {
   tags.words().map(tag => network.find(tag) else panic("there's no {tag}"))
 }
 
-pub fn tags_of(network: Network, ids: [Id]) -> Text {
-  ids.map(id => network.items[id].tag).join(" ")
-}
+pub fn tags_of(network: Network, ids: [Id]) -> Text { network.tags_of(ids).join(" ") }
 
 // Generated plants have a source, an outlet and a pair of pumps, and six more items that are
 // mostly valves. Any item may be piped to any other.

@@ -33,7 +33,7 @@ pub fn checkbox(job: Job) -> Str {
 }
 
 pub fn codes(packages: [Size]) -> Text { packages.map(package_code).join(", ") }
-fn tags(network: Network, ids: [Id]) -> Text { ids.map(id => network.items[id].tag).join(", ") }
+fn tags(network: Network, ids: [Id]) -> Text { network.tags_of(ids).join(", ") }
 
 // Most tags fit in this, so that what follows them lines up.
 fn tag_column(tag: Str) -> Text { tag.pad_end(8) + " " }
@@ -189,7 +189,7 @@ fn add_noted_items(
 
 pub fn clash_warning(analysis: Analysis, shift: Size, clash: Clash) -> Text {
   pumps = pair_name(analysis.network.value, clash.pair)
-  names = clash.packages.map(package_code) + clash.valves.map(id => analysis.network.items[id].tag)
+  names = clash.packages.map(package_code) + analysis.network.value.tags_of(clash.valves)
   "BOTH PUMPS STOPPED in shift {shift + 1}: {pumps}, by {names.join(", ")}."
 }
 
