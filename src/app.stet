@@ -9,6 +9,7 @@ import ./page { Page }
 import ./plan { Plan, has_same_jobs }
 import ./refusal { Refusal }
 import ./safeguard { check_isolation }
+import ./sheets
 
 // The whole state is copied at every key, so the large parts are shared.
 pub type App {
@@ -123,7 +124,7 @@ pub fn App.close_valves(edit self) {
 }
 
 pub fn App.open_handover(edit self) {
-  @attempt((edit app) => app.open(:handover(Frozen.of(handover.sheet(app.analysis.value)))))
+  @attempt((edit app) => app.open(:handover(Frozen.of(sheets.for_handover(app.analysis.value)))))
 }
 
 pub fn App.hand_over(edit self) {
@@ -137,7 +138,7 @@ pub fn App.hand_over(edit self) {
 pub fn App.open_hand_back(edit self) {
   @attempt((edit app) => {
     package = edits.package_of(app.cursor())
-    app.open(:hand_back(package, Frozen.of(hand_back.sheet(app.analysis.value, package))))
+    app.open(:hand_back(package, Frozen.of(sheets.for_hand_back(app.analysis.value, package))))
   })
 }
 

@@ -43,8 +43,10 @@ pub fn show(edit app: App) {
     :nest => nest(edit app)
     :help => help(edit app)
     :draft(page) => draft(edit app, page.value)
-    :handover(page) => handover(edit app, page.value)
-    :hand_back(package, page) => hand_back(edit app, package, page.value)
+    :handover(page) => if sheet(edit app, "Handover", page.value, "hand over") { app.hand_over() }
+    :hand_back(package, page) => if sheet(edit app, "Hand back", page.value, "hand back") {
+      app.hand_back(package)
+    }
   }
 }
 
@@ -200,18 +202,14 @@ fn draft(edit app: App, page: Page) {
   })
 }
 
-fn handover(edit app: App, page: Page) {
-  ui.dialog("handover", "Handover", width: :percent(100), height: :percent(100), () => {
+// Returns true when the planner confirms the sheet. `action` says what that will do.
+fn sheet(edit app: App, title: Str, page: Page, action: Str) -> Bool {
+  var is_confirmed = false
+  ui.dialog(title, title, width: :percent(100), height: :percent(100), () => {
     styles.scrolling_page("lines", page)
-    if ui.is_pressed(:enter, help: "hand over") { app.hand_over() }
+    is_confirmed = ui.is_pressed(:enter, help: action)
     footer(edit app)
   })
-}
 
-fn hand_back(edit app: App, package: Size, page: Page) {
-  ui.dialog("hand back", "Hand back", width: :percent(100), height: :percent(100), () => {
-    styles.scrolling_page("lines", page)
-    if ui.is_pressed(:enter, help: "hand back") { app.hand_back(package) }
-    footer(edit app)
-  })
+  is_confirmed
 }

@@ -1,11 +1,9 @@
 // Hands a finished package back to production, without waiting for the handover.
 import ./analysis { Analysis }
 import ./network { Id, Network, is_piped }
-import ./page { Page }
 import ./plan { Package, Plan }
 import ./reach { Reach, Route, has_open_route, only_stops_matter, route_grows, spread }
 import ./refusal { NotReady, Refusal }
-import ./report
 import ./schedule { draw_up, is_on_record, isolate_each, valves_on_record }
 
 // Both lists have valves on record that are the package's own or inside it, in the network's order.
@@ -207,20 +205,6 @@ fn safe_to_open(network: Network, closed: Set<Id>, wanted: [Id], sites: Set<Id>)
   }
 
   safe
-}
-
-// What handing the package back would do, for the planner to confirm.
-pub fn sheet(before: Analysis, at: Size) -> Page {
-  HandBack { after, to_reopen, to_keep } = hand_back(before, at)
-  var page = Page.new()
-  page.add(report.package_name(before.plan.value, at), :heading)
-  page.add_gap()
-  report.add_items(edit page, before.network.value, "Reopen", to_reopen, :good)
-  if to_reopen.is_empty() { page.add("Nothing to reopen.", :muted) }
-  report.add_kept_valves(edit page, after, to_keep)
-  sites = Set.of(before.schedule.isolations[at].sites)
-  report.add_worked_valves(edit page, before.network.value, sites)
-  page
 }
 
 // ## Jobs on valves that may or may not have begun

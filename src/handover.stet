@@ -1,10 +1,8 @@
 // Puts closed valves on record, and hands over from one shift to the next.
 import ./analysis { Analysis }
 import ./network { Id }
-import ./page { Page }
 import ./plan { Plan, has_same_jobs }
 import ./refusal { Refusal }
-import ./report
 import ./safeguard { check_isolation }
 import ./schedule { is_on_record }
 
@@ -99,54 +97,4 @@ pub fn hand_over(analysis: Analysis) -> Analysis {
   after = Analysis.new(analysis.network, Frozen.of(plan))
   check_isolation(analysis, after, at => at)
   after
-}
-
-// What a handover would do, for the planner to confirm.
-pub fn sheet(before: Analysis) -> Page {
-  after = hand_over(before)
-  network = before.network.value
-  plan = after.plan.value
-  shift = before.plan.value.next_shift()
-
-  var page = Page.new()
-  to_reopen = if before.plan.now is some(now) {
-    before.schedule.shifts[now.shift].to_reopen[..]
-  } else {
-    []
-  }
-
-  report.add_items(edit page, network, "Reopen", to_reopen, :good)
-  if to_reopen.is_empty() { page.add("Nothing to reopen.", :muted) }
-
-  // A package that was done already has no sites.
-  var sites = Set<Id>()
-  for at, isolation in before.schedule.isolations {
-    if plan.is_done(at) { sites.extend(isolation.sites) }
-  }
-
-  report.add_worked_valves(edit page, network, sites.difference(Set.of(after.close_now())))
-
-  var overruns = List<Size>()
-  for at, package in plan.packages {
-    if package.last_shift > before.plan.packages[at].last_shift { overruns.push(at) }
-  }
-
-  if overruns.is_empty() {
-    page.add("Nothing overruns.", :muted)
-  } else {
-    page.section("Overrunning", :caution, (edit list) => {
-      for at in overruns {
-        list.add("{report.package_name(plan, at)} ({report.span(plan, at)})")
-      }
-    })
-  }
-
-  page.add_gap()
-  page.section("== {report.shift_name(plan, shift)} ==", (edit body) => {
-    report.add_shift_warnings(edit body, after, shift)
-    report.add_items(edit body, network, "Close now", after.close_now(), :caution)
-    if after.close_now().is_empty() { body.add("Nothing to close.", :muted) }
-  })
-
-  page
 }

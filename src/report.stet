@@ -159,7 +159,7 @@ pub fn add_items(edit page: Page, network: Network, title: Str, ids: [Id], tone:
   add_noted_items(edit page, network, title, ids, tone, _ => "")
 }
 
-fn add_noted_items(
+pub fn add_noted_items(
   edit page: Page,
   network: Network,
   title: Str,
@@ -351,22 +351,8 @@ pub fn add_shift_end(edit page: Page, analysis: Analysis, shift: Size) {
   add_items(edit page, network, "At the end, reopen", steps.to_reopen, :good)
 }
 
-// Adds the valves that a hand-back leaves closed. `analysis` is of the plan after it.
-pub fn add_kept_valves(edit page: Page, analysis: Analysis, valves: [Id]) {
-  add_noted_items(edit page, analysis.network.value, "Keep closed", valves, :caution, id => {
-    users = users_from(analysis, id, 0)
-    if users.is_empty() { "(until the handover)" } else { "(for {codes(users)})" }
-  })
-}
-
-// Adds the valves among the sites of work that's ending. Nothing says how they were left.
-pub fn add_worked_valves(edit page: Page, network: Network, sites: Set<Id>) {
-  valves = sites.keys().filter(id => network.is_valve(id)).sorted()
-  add_items(edit page, network, "Worked on, and taken to be open", valves, :caution)
-}
-
 // The packages that need the valve, and end in this shift or later.
-fn users_from(analysis: Analysis, valve: Id, shift: Size) -> List<Size> {
+pub fn users_from(analysis: Analysis, valve: Id, shift: Size) -> List<Size> {
   var users = List<Size>()
   for at, package in analysis.plan.packages {
     if package.last_shift >= shift and analysis.schedule.isolations[at].valves.has(valve) {
