@@ -70,7 +70,8 @@ pub fn hand_back(before: Analysis, at: Size) -> HandBack {
   check_is_ready(before, at)
   network = before.network.value
   own = before.schedule.isolations[at]
-  closed = closed_now(before)
+  now = before.plan.now else panic("a package is in progress")
+  closed = before.schedule.shifts[now.shift].already_closed()
   valves = own.inside(network).union(Set.of(own.valves)).intersection(closed).keys().sorted()
 
   // Its work will no longer be in the lists, so a valve that it worked on would count as closed.
@@ -100,14 +101,6 @@ pub fn hand_back(before: Analysis, at: Size) -> HandBack {
   }
 }
 
-// The valves on record that aren't being worked on.
-fn closed_now(analysis: Analysis) -> Set<Id> {
-  plan = analysis.plan.value
-  now = plan.now else panic("a package is in progress")
-  worked_on = analysis.schedule.shifts[now.shift].worked_on
-  valves_on_record(analysis.network.value, plan).difference(worked_on)
-}
-
 // Those of `valves` that nothing relies on. `plan` has the package handed back already, since a
 // later one that no longer overlaps it may need other valves than it did.
 fn free_valves(network: Network, plan: Plan, valves: [Id]) -> List<Id> {
@@ -124,11 +117,10 @@ fn free_valves(network: Network, plan: Plan, valves: [Id]) -> List<Id> {
   now = plan.now else panic("a package was in progress")
   steps = draw_up(network, plan).shifts[now.shift]
   on_record = valves_on_record(network, plan)
-  closed = on_record.difference(steps.worked_on)
   unneeded = valves.filter(id => steps.unneeded.has(id))
 
   // Work that has begun on a valve joins the spaces on either side, and they're kept shut as one.
-  safe_if_all_begun = safe_to_open(network, closed, unneeded, steps.worked_on)
+  safe_if_all_begun = safe_to_open(network, steps.already_closed(), unneeded, steps.worked_on)
   free = safe_whichever_have_begun(network, on_record, safe_if_all_begun, steps.worked_on)
   prove every id: Id {
     if has_job_in_progress(network, plan, id) { steps.worked_on.has(id) }

@@ -231,7 +231,7 @@ pub fn add_shift_start(edit page: Page, analysis: Analysis, shift: Size) {
     return page.add(idle, :muted)
   }
 
-  already_closed = steps.closed.difference(Set.of(steps.to_close)).keys().sorted()
+  already_closed = steps.already_closed().keys().sorted()
   if is_current {
     add_items(edit page, network, "Closed", already_closed)
     add_items(edit page, network, "Close now", steps.to_close, :caution)

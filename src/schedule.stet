@@ -35,6 +35,10 @@ pub data Steps {
   to_reopen: List<Id> = [],
 }
 
+// The closed valves that the shift doesn't have to close. In the current shift, they're those on
+// record that aren't being worked on.
+pub fn Steps.already_closed(self) -> Set<Id> { @closed.difference(Set.of(@to_close)) }
+
 // Every job's tag has to be in the network, and so does every tag on record.
 pub fn draw_up(network: Network, plan: Plan) -> Schedule {
   claim result.isolations.size == plan.packages.size, result.shifts.size == plan.shifts.size
@@ -136,9 +140,6 @@ pub fn draw_up(network: Network, plan: Plan) -> Schedule {
 
   isolations = isolate_each(network, plan.packages, plan.now?.shift)
   holds = find_holds(plan.packages, isolations)
-  worked_on_now =
-    union_of(isolations.map(isolation => isolation.sites), at => plan.is_in_progress(at))
-  closed_now = valves_on_record(network, plan).difference(worked_on_now)
   var shifts = List<Steps>()
   for shift in 0..plan.shifts.size {
     invariant shifts.size == shift
@@ -149,7 +150,7 @@ pub fn draw_up(network: Network, plan: Plan) -> Schedule {
     }
 
     carried_in = if plan.is_current(shift) {
-      copy closed_now
+      valves_on_record(network, plan)
     } else if shift > 0 {
       Set.of(shifts[shift - 1].to_carry)
     } else {
@@ -427,8 +428,8 @@ fn hold(edit holds: Map<Id, List<Size>>, valves: [Id], awaited: [Size]) {
   }
 }
 
-// `carried_in` has the valves that are closed as the shift starts. For the current shift, they're
-// those on record that aren't being worked on.
+// `carried_in` has the valves that are closed as the shift starts, which for the current shift are
+// those on record. One that the shift works on no longer counts as closed.
 fn steps_for(
   plan: Plan,
   isolations: [Isolation],
