@@ -203,3 +203,61 @@ pub proof fn only_stops_matter(
     route_stays_inside(network, back, reach, reversed)
   }
 }
+
+// If a search gets to the end of an open route, it gets to its start too.
+proof fn search_goes_back(network: Network, blocked: Set<Id>, starts: [Id], route: Route) {
+  require route.items.size > 0, route.follows(network, :either_way), route.avoids(blocked)
+  decreases route.items.size
+  claim if has_open_route(
+    network,
+    :either_way,
+    blocked,
+    starts,
+    route.items[route.items.size - 1],
+  ) {
+    has_open_route(network, :either_way, blocked, starts, route.items[0])
+  }
+
+  if route.items.size == 1 { return }
+  search_goes_back(network, blocked, starts, Route { items: route.items[1..] })
+  if has_open_route(network, :either_way, blocked, starts, route.items[1]) {
+    route_grows(network, :either_way, blocked, starts, route.items[1], route.items[0])
+  }
+}
+
+// `around` is a search from `center` as far as `edge`. If no open route leads to `center`, none
+// leads to that search's stops either.
+pub proof fn stops_stay_out_of_reach(
+  network: Network,
+  around: Reach,
+  edge: Set<Id>,
+  blocked: Set<Id>,
+  starts: [Id],
+  center: Id,
+) {
+  require every id in blocked { edge.has(id) }
+  require every id in around.items { has_open_route(network, :either_way, edge, [center], id) }
+  require every id in around.stops { around.leads_to(network, :either_way, id) }
+  require not has_open_route(network, :either_way, blocked, starts, center)
+  claim every id in around.stops {
+    not has_open_route(network, :either_way, blocked, starts, id)
+  }
+
+  prove every id in around.items, route: Route {
+    if route.joins([center], id) and route.follows(network, :either_way) and route.avoids(edge) {
+      not has_open_route(network, :either_way, blocked, starts, id)
+    }
+  } by {
+    search_goes_back(network, blocked, starts, route)
+  }
+
+  prove every from in around.items, to: Id {
+    if is_piped(network.pipes, from, to, :either_way) {
+      not has_open_route(network, :either_way, blocked, starts, to)
+    }
+  } by {
+    if has_open_route(network, :either_way, blocked, starts, to) {
+      route_grows(network, :either_way, blocked, starts, to, from)
+    }
+  }
+}
