@@ -4,6 +4,7 @@ import extra/term_ui as ui
 import ./analysis { Analysis }
 import ./app { App }
 import ./edits { Edit }
+import ./escape
 import ./network { Id, Network }
 import ./page { Page }
 import ./plan { Job, Slot }
@@ -50,20 +51,6 @@ pub fn show(edit app: App) {
   }
 }
 
-fn footer(edit app: App) {
-  if ui.is_pressed(:escape, help: "back") { app.close_dialog() }
-
-  // Escape, O and one more key make a code that may mean nothing. An Enter that's typed ahead
-  // mustn't then confirm this dialog.
-  ui.on_event(event => {
-    is_escape = event is :unknown(code) and code.starts_with("\x1bO")
-    if is_escape { app.close_dialog() }
-    is_escape
-  })
-
-  ui.key_help()
-}
-
 fn job_site(edit app: App) {
   ui.dialog("site", "What is the job on?", width: :fixed(60), () => {
     is_entered =
@@ -84,7 +71,8 @@ fn job_site(edit app: App) {
     )
 
     if is_entered and matches.get(app.choice) is some(site) { app.open(:job_title(site)) }
-    footer(edit app)
+    escape.close_dialog_if_pressed(edit app)
+    ui.key_help()
   })
 }
 
@@ -109,14 +97,16 @@ fn job_title(edit app: App, site: Id) {
       app.apply(:add_job(Job { tag, title: app.typed.trim() }))
     }
 
-    footer(edit app)
+    escape.close_dialog_if_pressed(edit app)
+    ui.key_help()
   })
 }
 
 fn rename(edit app: App) {
   ui.dialog("rename", "Rename", width: :fixed(60), () => {
     if ui.text_input("name", edit app.typed) { app.apply(:rename(app.typed.trim())) }
-    footer(edit app)
+    escape.close_dialog_if_pressed(edit app)
+    ui.key_help()
   })
 }
 
@@ -139,7 +129,8 @@ fn nest(edit app: App) {
     if ui.is_pressed(:char('j')) and app.choice + 1 < options.size { app.choice += 1 }
     if ui.is_pressed(:char('k')) and app.choice > 0 { app.choice -= 1 }
     if ui.is_pressed(:enter, help: "nest") { app.apply(options[app.choice].change) }
-    footer(edit app)
+    escape.close_dialog_if_pressed(edit app)
+    ui.key_help()
   })
 }
 
@@ -186,7 +177,8 @@ fn destinations(analysis: Analysis, slot: Slot) -> List<Destination> {
 fn help(edit app: App) {
   ui.dialog("help", "Keys", width: :fixed(70), () => {
     for (keys, action) in key_guide { ui.label("{keys.pad_end(10)}{action}") }
-    footer(edit app)
+    escape.close_dialog_if_pressed(edit app)
+    ui.key_help()
   })
 }
 
@@ -198,7 +190,8 @@ fn draft(edit app: App, page: Page) {
       ui.quit()
     }
 
-    footer(edit app)
+    escape.close_dialog_if_pressed(edit app)
+    ui.key_help()
   })
 }
 
@@ -208,7 +201,8 @@ fn sheet(edit app: App, title: Str, page: Page, action: Str) -> Bool {
   ui.dialog(title, title, width: :percent(100), height: :percent(100), () => {
     styles.scrolling_page("lines", page)
     is_confirmed = ui.is_pressed(:enter, help: action)
-    footer(edit app)
+    escape.close_dialog_if_pressed(edit app)
+    ui.key_help()
   })
 
   is_confirmed

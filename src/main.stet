@@ -9,6 +9,7 @@ import extra/term_ui as ui
 import ./analysis { Analysis }
 import ./app { App }
 import ./draft
+import ./escape
 import ./network { Network }
 import ./network_file
 import ./plan_file { PlanFile }
@@ -88,8 +89,7 @@ fn show_file_problem(state: State) {
 
 // Takes over the terminal, runs the view until it ends, and then puts the terminal back.
 fn run_on_screen(files: Files, edit state: State) -> ui.Ending {
-  // No command uses Alt, and with it an Escape would be lost to a key that followed at once.
-  options = ui.Options { uses_alt: false }
+  options = ui.Options { uses_alt: escape.uses_alt }
   (ending, received) = terminal.full_screen(time_to_stop, screen => with ScreenIo = screen.io() {
     ui.run(edit state, options, (edit current, edit provider) => with ui.View = edit provider {
       view.show(edit current.app)

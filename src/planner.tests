@@ -1,6 +1,7 @@
 // A planner at a screen with no terminal. Tests of the screen press keys and read it through this.
 import extra/term_ui as ui
 import ./app { App }
+import ./escape
 import ./plan { Plan }
 import ./plants { platform }
 import ./view
@@ -28,7 +29,7 @@ pub fn Planner.plan(self) -> Plan { @app.analysis.plan.value }
 // ## Pressing keys
 
 pub fn Planner.press(edit self, keys: Str) {
-  @session.send_keys(keys, uses_alt: false)
+  @session.send_keys(keys, uses_alt: escape.uses_alt)
   @screen =
     @session.render((edit provider) => with ui.View = edit provider { view.show(edit @app) }).text()
 }

@@ -6,6 +6,7 @@ import ./app { App }
 import ./details
 import ./dialogs
 import ./draft
+import ./escape
 import ./outline { Row }
 import ./report
 import ./styles { run }
@@ -22,23 +23,12 @@ pub fn show(edit app: App) {
 
   ui.label(app.notice, style: styles.style(:caution))
   ui.key_help()
-  handle_joined_escape(edit app)
   handle_keys(edit app)
   dialogs.show(edit app)
 }
 
-// A terminal's key codes begin with Escape and O or [. If no code follows, the two keys arrive as
-// one, with Alt.
-fn handle_joined_escape(edit app: App) {
-  ui.intercept_keys(event => {
-    :key(:char(key), :alt) = event else return false
-    app.close_dialog()
-    if key == 'O' { app.open_hand_back() }
-    true
-  })
-}
-
 fn handle_keys(edit app: App) {
+  key_after_escape = escape.split_off_next_key(edit app)
   if ui.is_pressed(:char('?'), help: "keys") { app.open(:help) }
   if ui.is_pressed(:char('a'), help: "add") { app.open(:job_site) }
   if ui.is_pressed(:char('n'), help: "nest") or ui.is_pressed(:right) { app.open(:nest) }
@@ -56,7 +46,7 @@ fn handle_keys(edit app: App) {
   if ui.is_pressed(:char('x')) or ui.is_pressed(:delete) { app.apply(:delete) }
   if ui.is_pressed(:char('H')) { app.open_handover() }
   if ui.is_pressed(:char('C')) { app.close_valves() }
-  if ui.is_pressed(:char('O')) { app.open_hand_back() }
+  if ui.is_pressed(:char('O')) or key_after_escape == 'O' { app.open_hand_back() }
   if ui.is_pressed(:char('u')) { app.undo() }
   if ui.is_pressed(:char('d'), help: "draft") {
     app.open(:draft(Frozen.of(draft.write(app.analysis.value))))
