@@ -1,21 +1,69 @@
 # Shutdown Job Grouper
 
-A full-screen planning outline for offshore maintenance. You nest jobs into work packages and order
-them across shifts. It finds the valves around each package, the equipment that goes out of service
-with it and the closures that carry over, and prints a draft for the crew's formal safety review.
-Once work begins, it follows the shutdown from shift to shift, with a record of what's really closed.
-The draft isn't a permit, and it's only as right as the network that you give it.
+This is a full-screen terminal program for planning an offshore maintenance shutdown, so that the crew
+doesn't close and reopen the same valves for separate jobs. You give it a simplified network of pipes,
+valves and equipment, nest jobs into work packages, and order those across shifts. It finds the valves
+around each package, the equipment that goes out of service with it and the closures that can carry
+over, and it prints a draft for the crew's formal safety review. Once work begins, it follows the
+shutdown from shift to shift.
 
-## Running it
+The draft isn't a permit, and it's only as right as the network that you give it. Read the
+[limits](#limits) and [what's proved](#whats-proved-and-whats-only-tested) before you rely on it.
+
+## Words that it uses
+
+- A *job* is work on one item of the network. A *package* is a group of jobs that share their valves,
+  over one or more shifts. A job that's in no package is *unplanned*, and no valve is closed for it.
+- A package is *isolated* if every path to it from a source of pressure crosses a closed valve. If no
+  usable valves could do that, it's *open to pressure*, and is marked `NOT ISOLATED`.
+- A job is *inside* an isolated package if its item can be reached from one of the package's jobs
+  without touching a valve that the package closes. It can join that package with no more closures.
+- A *flag* marks a package that's open to pressure, or a shift that stops both a duty pump and its
+  standby. Flags take earlier shifts' work to have finished.
+- A *caution* says what to finish before a shift starts, where an overrun would stop both pumps or
+  take away a valve that's relied on. It isn't a flag.
+- At the end of a shift, a closed valve is *carried over* if a later shift needs it, *kept closed* if
+  it's waiting for a job to be marked finished, or else *reopened*.
+- A *handover* starts the next shift, and a *hand-back* returns one finished package to production
+  before then. Each shows a *sheet* for you to confirm.
+- The *record* is the list of valves that you've confirmed as closed.
+
+## Planning a shutdown
+
+Build the program, and print the draft of the example plan:
 
     stet build
-    cp examples/plan.json my-plan.json
-    tmp/main examples/platform.txt my-plan.json            # edit the plan
-    tmp/main examples/platform.txt my-plan.json --print    # print the draft
+    tmp/main examples/platform.txt examples/plan.json --print
 
-The example starts with a flag, as both oil pumps are out on Monday. Select "Oil pump B" and press
-`>` twice to move it to Tuesday, and then `g` to bring in the strainer job that shares its valves.
-To start from nothing, name a plan that doesn't exist. Changes are saved as you go.
+After its title and a notice, the draft begins like this:
+
+    0 of 11 jobs finished. 7 closures, against 12 job by job.
+
+    Needs attention
+      BOTH PUMPS STOPPED in shift 1: P-120A and its standby P-120B, by WP1, WP2.
+
+    == Shift 1: Mon day ==
+      BOTH PUMPS STOPPED in shift 1: P-120A and its standby P-120B, by WP1, WP2.
+      Close at the start
+        HV-121A  Train A suction
+        HV-122A  Pump A discharge
+        HV-121B  Train B suction
+        HV-122B  Pump B discharge
+
+There's a flag, as both oil pumps are out on Monday. To clear it, open a copy of the plan:
+
+    cp examples/plan.json my-plan.json
+    tmp/main examples/platform.txt my-plan.json
+
+Select "Oil pump B" with the arrows, and press `>` twice to move it to Tuesday. Press `g` to bring in
+the strainer job that shares its valves, and then `d` to read the draft, which now has the all-clear:
+
+    0 of 11 jobs finished. 7 closures, against 14 job by job.
+
+    No package is open to pressure, and no pair of pumps is stopped.
+
+Escape goes back to the outline. Changes are saved as you go. To start from nothing, name a plan that
+doesn't exist.
 
 | Key | What it does |
 |-|-|
@@ -36,33 +84,17 @@ To start from nothing, name a plan that doesn't exist. Changes are saved as you 
 | `?`, `q` | List the keys, quit |
 
 Escape closes any sheet or dialog, however soon the next key follows, and that key then acts as usual.
-The limit is that a terminal's own key codes begin with Escape too. Escape, `O` and Enter works, but
-Escape, `O` and a printable character are read as one code if they arrive together:
-
-- If it's a key's code, it acts as that key and **the sheet stays open.** So `C` makes `→`, and `H`
-  makes Home. The others are `A`, `B`, `D`, `F`, `M`, `P` to `S`, `a` to `d` and `~`.
-- Otherwise the sheet closes, and the `O` and that character are lost.
-
-Escape can also be lost before `[`, `]`, `P` or `_` and another character, but none of those four is a
-command. Alt and a letter is read as Escape and that letter.
-
-A job is *inside* an isolated package if its item can be reached from one of the package's jobs without
-touching a valve that the package closes. It can join that package with no more closures.
-
-At the end of a shift, each closed valve is in one of three lists. It's *carried over* if a later
-shift needs it, *kept closed* if it's waiting for a job to be marked finished, or else *reopened*.
-Flags take earlier shifts' work to have finished. Where an overrun would stop both pumps or take away
-a valve that's relied on, the shift starts with a caution that says what to finish first.
+The few exceptions are among the limits.
 
 ## Following the shutdown
 
-Carry on from the example above, with "Oil pump B" on Tuesday.
+This carries on from the example above, with "Oil pump B" on Tuesday.
 
 1. Press `H`. The handover sheet says that shift 1 has to close HV-121A and HV-122A. Press Enter.
    Shift 1 is marked `NOW`, and "Oil pump A" is marked `CLOSE VALVES`. That isn't a flag, but the
    draft has the package and those valves under "Needs attention", in place of its all-clear.
 2. When the crew has closed them, press `C`. They move from "Close now" to "Closed", which is the
-   *record*, and the package is `isolated`. Until then, `H` is refused.
+   record, and the package is `isolated`. Until then, `H` is refused.
 3. Mark both of its jobs finished with Space, and press `H`. The sheet says to reopen HV-121A, and
    what shift 2 has to close. HV-122A stays closed for the cooler. Press Enter, and then `C`. Shift 1
    and its package are `done`, and the draft now begins with shift 2.
@@ -75,9 +107,9 @@ Carry on from the example above, with "Oil pump B" on Tuesday.
 
 A package is *in progress* if the current shift is one of its own, and *done* if its last shift is
 past or it's been handed back. What's past or done can only be renamed. A package in progress can gain
-jobs, but can't lose one, or be moved or deleted. If it then needs other valves, it's marked
-`CLOSE VALVES` again, and the shift's lists reopen no valve on record until they're closed. A new
-package starts no earlier than the next shift, and `<` brings it into the current one. No edit or
+jobs, but can't lose one, or be moved to another shift or deleted. If it then needs other valves, it's
+marked `CLOSE VALVES` again, and the shift's lists reopen no valve on record until they're closed. A
+new package starts no earlier than the next shift, and `<` brings it into the current one. No edit or
 handover may start a package that's `NOT ISOLATED`, or make one in progress so.
 
 To be handed back, a package has to be in progress and `isolated`, with all of its jobs finished. It
@@ -91,12 +123,11 @@ was on record as closed. The sheet that ends its package, a hand-back's or a han
 "Worked on, and taken to be open", unless the handover has it under "Close now". **Have the crew check
 each of these valves.** One that's been left closed could stop both pumps with no flag.
 
-`H`, `C` and `O` are saved and undone like any edit. The record is kept by tag, under `now` in the
-plan's file, so if you rename a closed valve in the network, rename it there too. Undo only goes back
-to the start of the session. If `C` was pressed by mistake and the program has been restarted since,
-quit and take the valve's tag out of that record by hand.
+`H`, `C` and `O` are saved and undone like any edit. Undo goes back to the start of the session.
 
-## The network
+## The network's file
+
+The network is a text file that you write, such as examples/platform.txt or this one:
 
     # Each item is KIND TAG, and then any description.
     source   IN   Separator
@@ -127,13 +158,100 @@ A recycle line carries pressure like any other pipe, so it counts for a package'
 what's cut off. But it's never anything's supply or way out. A pipe that's written both as `flow` and
 as `recycle`, in the same direction, counts as `flow`.
 
-## What's proved
+## The plan's file
 
-These hold for every network and plan. They don't say that the program can't crash or hang.
+The program writes the plan as JSON. This one is in its first shift, with pump A's valves closed:
 
-Here and in the draft, a package is *open to pressure* if no usable valves could isolate it. One that's
-only waiting for its valves to be closed doesn't count, so the header can say `No flags` while a package
-is marked `CLOSE VALVES`. Both that and the draft's all-clear can be shown while a shift has a caution.
+    {
+      "shifts": ["Mon day", "Mon night"],
+      "packages": [
+        {
+          "name": "Oil pump A",
+          "first_shift": 0,
+          "last_shift": 0,
+          "jobs": [{"tag": "P-120A", "title": "Replace mechanical seal", "is_finished": true}]
+        }
+      ],
+      "unplanned": [{"tag": "F-120B", "title": "Clean strainer"}],
+      "now": {"shift": 0, "record": ["HV-121A", "HV-122A"]}
+    }
+
+Shifts are counted from 0 here, and a plan with no `now` hasn't started. A package that has overrun
+also has the `due_shift` that it was to end in, and one that's been handed back has `handed_back_in`.
+
+There are three reasons to edit the file by hand. Quit the program first.
+
+- If you rename an item in the network, change its tag in any job, and in `record` if it's there.
+- If `C` was pressed by mistake and the program has been restarted since, take the valves' tags out of
+  `record`.
+- If a job was added by mistake to a package in progress and the program has been restarted since,
+  take it out of that package's `jobs`. The program won't let it leave.
+
+## Limits
+
+**What the program can't see**
+
+- It doesn't cover trapped pressure, draining, purging or electrical isolation. If a package on a pump
+  gains the cooler beside it, the valve between them can be listed for reopening while both jobs are
+  unfinished. The draft has a notice about trapped pressure, but the sheets don't.
+- It only checks the pumps that a `standby` line pairs, and the draft doesn't list those pairs. A
+  missing line can give a false all-clear, and so can a loop that's written with `flow`.
+- The header can say `No flags`, and the draft give the all-clear, while a shift has a caution. Read
+  each shift.
+
+**Valves that stay closed, or can't be used**
+
+- A valve is carried over for a later package even if it will be worked on before then. Through an
+  idle shift, it stays closed for nothing, and what it stops is shown and flagged.
+- A hand-back can leave its pump stopped, and its sheet doesn't say so. A valve on record that no
+  package needs, and that's outside this one, waits for the handover. Only the shift's lists show it.
+- A valve that's been worked on can't be used for the rest of that shift, even after a hand-back.
+  Other packages use the next valves out, which may stop more.
+- A handover's sheet can say both to reopen a valve and to close it, if a package that overruns newly
+  needs it. It comes off the record until you press `C`.
+
+**Saving**
+
+- If the screen says `NOT SAVED`, quit with `q`, which prints the plan so that you can keep it. Closing
+  the terminal loses everything since the last save, even `H` and `C`. Any change by someone else to
+  the plan's file, even a blank line, stops every later save.
+
+**Typing ahead after Escape**
+
+- A terminal's own key codes begin with Escape too. Escape, `O` and Enter works, but Escape, `O` and a
+  printable character are read as one code if they arrive together. If it's a key's code, it acts as
+  that key and **the sheet stays open.** So `C` makes `→`, and `H` makes Home. The others are `A`, `B`,
+  `D`, `F`, `M`, `P` to `S`, `a` to `d` and `~`. Otherwise the sheet closes, and both keys are lost.
+- Escape can also be lost before `[`, `]`, `P` or `_` and another character, but none of those four is
+  a command. Alt and a letter is read as Escape and that letter.
+
+**Speed**
+
+- With 5,500 items and 2,000 jobs over 28 shifts, an edit takes about a third of a second, and the
+  draft four seconds. Halfway through, with 1,000 valves on record that no package needs and a flag to
+  explain, an edit takes 1.5 seconds, and so do `O` and the Enter after it.
+- With all of that work in every shift, the draft takes 20 seconds. If it's also under way with 500
+  pairs of pumps flagged, the draft or an edit can take over half a minute.
+- Edits that are typed ahead of a slow screen can be lost if a signal stops the program.
+
+## What's proved, and what's only tested
+
+The main rules are proved for every network and plan:
+
+- A package counts as isolated only if every path to it from a source of pressure crosses a closed
+  valve, and one in progress only if its valves are on record.
+- No shift lists a package's valve for reopening while that package has an unfinished job.
+- A shift is flagged exactly when its closures and work stop both a duty pump and its standby.
+- A hand-back lets no pressure reach a job in progress that the record was shutting in. Any valve
+  that the package itself worked on is taken to be open already.
+- The draft gives the all-clear only if nothing is flagged, and no package is marked `CLOSE VALVES`.
+
+The cautions, undo, saving, which key does what, and the wording and layout of the screen, the sheets
+and the draft are only tested. Nothing proves that the program can't crash or hang. To check it all,
+run `stet prove --thorough` and then `stet test --thorough --scripts`. The rest of this page says just
+where each proof stops.
+
+### What's proved
 
 **Valves and pumps.** The results behind the screen and the draft are those of the plan they show.
 
@@ -192,8 +310,8 @@ That the same holds for a package in a whole plan is only tested.
 **The draft.** The proof stops where a line is added to the page. Wrapping, printing, the wording of
 a warning, and that each line ends up in the right place are only tested.
 
-- It gives the all-clear only if there's no such problem, and no package in progress is waiting for a
-  valve to be put on record. It adds a warning for each problem, and each package that's waiting.
+- It gives the all-clear only if nothing is flagged, and no package is marked `CLOSE VALVES`. It adds
+  a warning for each flag, and for each such package.
 - A package that's open to pressure never gets the green line that calls it isolated.
 - Each shift that isn't past lists every valve that it counts as closed, as closed already or to
   close. Each list at its end is there, with exactly the valves that were worked out for that heading.
@@ -210,7 +328,9 @@ tested.
   duplicates or finishes one. Renaming or ticking a job changes no other.
 - A plan is loaded with its packages in order of their first shifts, and each edit keeps that order.
 
-## What's checked as it runs
+### What's checked as it runs
+
+The program checks these each time, and refuses or warns if one doesn't hold.
 
 - The plan's shifts, tags and record, and the network's rules in NOTES.md, as each file is loaded.
 - That no package is started while it's open to pressure, and none in progress is opened to it, at each
@@ -219,9 +339,11 @@ tested.
   which a text editor doesn't take, so its save in that same instant could still be lost.
 - That neither file has changed behind the screen, every second and before `p` prints the draft.
 
-## What's only tested
+### What's only tested
 
-- From a random network's text to its printed draft, against a slow model (src/crew.tests): that
+The tests cover these.
+
+- From a random network's text to its printed draft, against a slow model (src/crew/): that
   pressure never reaches a crew that follows the lists, even if work overruns; that work is isolated
   whenever valves can do it; the flags, and that they name each package that stops a pump by itself;
   the cautions, and that heeding one leaves a pump running; and which equipment is cut off or
@@ -241,9 +363,4 @@ tested.
 - By example: which valves a flag names, the words of each refusal, that a plan with nothing handed
   back is saved as it always was, refusing a bad file, saving (also with a failing disk, and two
   planners at once), a file that changes behind the screen, the keys (also straight after Escape), the
-  totals and the layout.
-
-With 5,500 items and 2,000 jobs, an edit takes about a third of a second, and the draft four
-seconds. That's with the work spread over 28 shifts. With all of it in every shift, the draft takes
-20. Halfway through, with 1,000 valves on record that no package needs and a flag to explain, an
-edit takes 1.5 seconds, and so do `O` and the Enter after it.
+  totals, the layout, and the printed draft, the handovers and the plan's file on this page.

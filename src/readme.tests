@@ -1,9 +1,37 @@
 // Follows the examples in README.md.
 import json
+import ./draft
 import ./plan { Plan }
 import ./planner { planner_of, start_shift }
 
 const example_plan: [u8] = embed "../examples/plan.json"
+const readme: [u8] = embed "../README.md"
+
+// The indented block that follows these words in the README, moved to the margin.
+fn shown_after(words: Str) -> Text {
+  rest = readme.utf8_lossy().cut_text(words).1 else panic("the README doesn't say {words}")
+  lines = rest.lines()
+  start = lines.find_where(line => line.starts_with("    ")) else panic("no block follows {words}")
+  block = lines[start..]
+  end = block.find_where(line => not line.is_empty() and not line.starts_with("    "))
+  block[..end else block.size].map(line => copy line.trim_prefix("    ")).join("\n")
+}
+
+test "the README's drafts are as it shows, before and after the flag is cleared" {
+  var planner = planner_of(json.decode_saved<Plan>(example_plan))
+  expect draft.write(planner.app.analysis.value).printed().contains(shown_after("begins like this"))
+
+  planner.press_on("Oil pump B", ">>g")
+  expect draft.write(planner.app.analysis.value)
+    .printed()
+    .contains(shown_after("has the all-clear"))
+}
+
+test "the plan's file that the README shows opens, with its package isolated" {
+  planner = planner_of(json.decode_saved<Plan>(shown_after("writes the plan as JSON")))
+  expect planner.row("Shift 1") == "Shift 1: Mon day NOW 2 closed"
+  expect planner.row("WP1") == "WP1 Oil pump A isolated"
+}
 
 test "the README's handovers go as it says" {
   var planner = planner_of(json.decode_saved<Plan>(example_plan))
