@@ -10,7 +10,7 @@ fn words_of(page: Page, first_line: Size) -> Text {
     .join(" ")
 }
 
-// crew.tests checks the draft, so this carries those checks over to the screen.
+// The tests in crew/ check the draft, so this carries those checks over to the screen.
 test "the details of a shift, a package or its job are what the draft says of it" (seed: u64) {
   var rng = random.new(seed)
   network = random_plant(edit rng)
